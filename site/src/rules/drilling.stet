@@ -1,0 +1,27 @@
+// Hole spacings, and how they're rounded to what the shop can drill. Both are counted in whole
+// tenths of a millimeter, so that "a multiple of the step" is exact.
+
+pub type Step = Int where 1 <= it <= 500
+
+// Holes that are under 10 mm apart would run together, and no chair has room for a 2 m link.
+pub const least_spacing = 100
+pub const greatest_spacing = 20_000
+pub type Spacing = Int where least_spacing <= it <= greatest_spacing
+
+pub fn millimeters(tenths: Int) -> F64 { F64(tenths) / 10.0 }
+
+// The multiple of the step that's nearest to a length in millimeters.
+pub fn round_to_step(length: F64, step: Step) -> Int {
+  require 0.0 <= length <= 1e5
+  claim result % step == 0
+  claim (F64(result) - length * 10.0).abs() <= F64(step) / 2.0 + 1e-6
+
+  (length * 10.0 / F64(step)).round().to_int_clamped(0, 2_000_000) * step
+}
+
+expect round_to_step(183.26, 1) == 1833
+expect round_to_step(183.26, 5) == 1835
+expect round_to_step(183.26, 50) == 1850
+expect round_to_step(182.4, 50) == 1800
+expect round_to_step(175.9, 320) == 1600
+expect round_to_step(182.5, 50) == 1850  // A tie goes to the longer spacing.
