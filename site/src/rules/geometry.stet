@@ -27,6 +27,17 @@ pub fn Point.moved(self, heading: Point, ahead: F64, left: F64) -> Point {
   }
 }
 
+// Where a rigid part is. Its own x axis starts at `origin`, and runs along `heading`.
+pub data Placement { origin: Point, heading: Point }
+
+// Where a point of the part is, given in the part's own axes.
+pub fn Placement.point(self, own: Point) -> Point { @origin.moved(@heading, own.x, own.y) }
+
+// The opposite of `point`.
+pub fn Placement.own_point(self, point: Point) -> Point {
+  Point { x: @heading.dot(point - @origin), y: @heading.cross(point - @origin) }
+}
+
 // The center of the circle through three points, which is where the perpendicular bisectors of its
 // chords meet. There's none if the points are in a line, or if two of them are the same.
 pub fn circle_center(first: Point, second: Point, third: Point) -> Point? {

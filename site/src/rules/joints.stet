@@ -21,8 +21,8 @@ fn is_heading(heading: Point) -> Bool {
 
 // The far end of a link that starts at `from` and points toward `target`.
 pub fn link_end(from: Point, target: Point, length: F64) -> Point? {
-  require is_within(from, 1e4), is_within(target, 1e4), 10.0 <= length <= 2000.0
-  claim if result is some(end) { spans(from, end, length) }
+  require is_within(from, 7000.0), is_within(target, 1e4), 10.0 <= length <= 2000.0
+  claim if result is some(end) { spans(from, end, length) and is_within(end, 1e4) }
 
   (heading, _) = try bearing(from, target)
   end = from.moved(heading, length, 0.0)

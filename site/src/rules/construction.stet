@@ -1,0 +1,59 @@
+// The classic construction for three poses. An attachment point is in three places, one circle goes
+// through those, and its center is the only fixed pivot from which a link can reach them all.
+import ./design { Design, Link, Stage }
+import ./drilling
+import ./geometry
+import ./joints { Bend }
+import ./linkage { Arm, Linkage }
+
+// Why no linkage can be made.
+pub type Obstacle =
+  | no_pivot(Link)  // The point's three places are in a line, or nearly, or two are the same.
+  | short_link(Link)
+  | close_holes
+  | close_pivots
+  | distant_pivots
+
+pub fn construct(design: Design) -> Linkage fails Obstacle {
+  claim if succeeds { result.step == design.step }
+
+  driver = exact_arm(design, design.driven) else fail Obstacle.no_pivot(design.driven)
+  follower =
+    exact_arm(design, design.driven.other()) else fail Obstacle.no_pivot(design.driven.other())
+
+  bend = bend_in(design, :tucked, follower.pivot)
+  Linkage.drilled(driver, follower, bend, design.step) else fail obstacle(design, driver, follower)
+}
+
+// A link as it's constructed, before any rounding.
+pub fn exact_arm(design: Design, link: Link) -> Arm? {
+  first = design.pin(link, :tucked)
+  pivot = try geometry.circle_center(first, design.pin(link, :midway), design.pin(link, :open))
+  length = pivot.distance_to(first)
+  if length > drilling.millimeters(drilling.greatest_spacing) { return none }
+  Arm { pivot, length, hole: design.attachment(link).point() }
+}
+
+// The bend that the linkage would need to have in a pose.
+pub fn bend_in(design: Design, stage: Stage, follower_pivot: geometry.Point) -> Bend {
+  driver_pin = design.pin(design.driven, stage)
+  follower_pin = design.pin(design.driven.other(), stage)
+  if (follower_pivot - driver_pin).cross(follower_pin - driver_pin) >= 0.0 { :left } else { :right }
+}
+
+// Finds which spacing couldn't be drilled.
+fn obstacle(design: Design, driver: Arm, follower: Arm) -> Obstacle {
+  if rounded(design, driver.hole.distance_to(follower.hole)) < drilling.least_spacing {
+    return :close_holes
+  }
+
+  for (link, arm) in [(design.driven, driver), (design.driven.other(), follower)] {
+    if rounded(design, arm.length) < drilling.least_spacing { return :short_link(link) }
+    if rounded(design, arm.length) > drilling.greatest_spacing { return :no_pivot(link) }
+  }
+
+  frame = rounded(design, driver.pivot.distance_to(follower.pivot))
+  if frame < drilling.least_spacing { :close_pivots } else { :distant_pivots }
+}
+
+fn rounded(design: Design, length: F64) -> Int { drilling.round_to_step(length, design.step) }

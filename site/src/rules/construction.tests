@@ -1,0 +1,62 @@
+import ./helpers { hole, is_at, parallelogram, pose, random_design }
+
+test "the pivots are the centers of the circles through the attachment points" {
+  made = construct(parallelogram())
+  expect is_at(made.driver_pivot, -100.0, 300.0) and is_at(made.follower_pivot, -203.0, 300.0)
+  expect (made.frame, made.driver, made.bracket, made.follower) == (1030, 1300, 1030, 1300)
+}
+
+test "a coarse step rounds every spacing, and moves both pivots equally" {
+  made = construct(Design { ..parallelogram(), step: 200 })
+  expect (made.frame, made.bracket) == (1000, 1000)
+  expect is_at(made.driver_pivot, -101.5, 300.0) and is_at(made.follower_pivot, -201.5, 300.0)
+
+  coarser = construct(Design { ..parallelogram(), step: 320 })
+  expect (coarser.frame, coarser.driver, coarser.bracket, coarser.follower)
+    == (960, 1280, 960, 1280)
+}
+
+test "the motion follows the rounded links, and not the exact ones" {
+  made = construct(Design { ..parallelogram(), step: 320 })
+  hanging = made.position(9000) else panic("the links should meet")
+  expect is_at(hanging.driver_pin, -103.5, 172.0) and is_at(hanging.follower_pin, -199.5, 172.0)
+  expect is_at(hanging.footrest.origin, -100.0, 212.0) and is_at(hanging.footrest.heading, 1.0, 0.0)
+  expect made.leverage(hanging).is_near(90.0, 1e-6)
+}
+
+test "each design that can't be built says why" {
+  level = parallelogram()
+  in_line = [pose(0, 100, 0), pose(50, 150, 0), pose(200, 300, 0)]
+  repeated = [pose(0, 100, -90), pose(0, 100, -90), pose(200, 300, 0)]
+  hinged = [pose(0, 300, -90), pose(0, 300, -45), pose(0, 300, 0)]
+  tiny = [pose(0, 300, 0), pose(5, 295, 0), pose(10, 300, 0)]
+  expect construct(Design { ..level, poses: in_line }) fails Obstacle.no_pivot(:a)
+  expect construct(Design { ..level, poses: repeated, driven: :b }) fails Obstacle.no_pivot(:b)
+  expect construct(Design { ..level, poses: hinged }) fails Obstacle.close_pivots
+  expect construct(Design { ..level, poses: tiny }) fails Obstacle.short_link(:a)
+  expect construct(Design {
+    ..level,
+    attachments: [hole(0, 40), hole(9, 40)],
+  }) fails Obstacle.close_holes
+}
+
+test "an exact link reaches its attachment point in all three poses" (seed: Int, link: Link) {
+  design = random_design(seed)
+  arm = exact_arm(design, link) else return
+  for stage in Stage.all {
+    expect arm.pivot.distance_to(design.pin(link, stage)).is_near(arm.length, 1e-6)
+  }
+}
+
+test "the footrest's holes stay on the pins" (seed: Int, angle: i16) {
+  design = Design { ..random_design(seed), step: 1 }
+  made = construct(design) catch _ { return }
+  position = made.position(angle) else return
+  footrest = position.footrest
+  driver_hole = footrest.point(design.attachment(design.driven).point())
+  follower_hole = footrest.point(design.attachment(design.driven.other()).point())
+
+  // Each hole moves by half of a rounding, which is at most half of a step.
+  expect driver_hole.distance_to(position.driver_pin) < 0.026
+  expect follower_hole.distance_to(position.follower_pin) < 0.026
+}

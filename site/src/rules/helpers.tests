@@ -1,0 +1,37 @@
+import random
+import ./design { Attachment, Design, Pose }
+import ./geometry { Point }
+
+pub fn pose(x: Int, y: Int, tilt: Int) -> Pose { Pose { x, y, tilt } }
+pub fn hole(along: Int, depth: Int) -> Attachment { Attachment { along, depth } }
+
+pub fn is_at(point: Point, x: F64, y: F64) -> Bool { point.distance_to(Point { x, y }) < 0.01 }
+
+// A footrest that stays level on two links of 130 mm, which hang from (-100, 300) and (-203, 300).
+// Each pose is a 5-12-13 triangle from the pivots, so its answers can be worked out by hand.
+pub fn parallelogram() -> Design {
+  Design {
+    poses: [pose(-220, 290, 0), pose(-150, 220, 0), pose(20, 290, 0)],
+    attachments: [hole(0, 40), hole(-103, 40)],
+    seat_height: 600,
+  }
+}
+
+// Generated numbers lean toward small ones and the ends of ranges, where most designs can't be
+// built. So this spreads a seed over designs that a person might draw.
+pub fn random_design(seed: Int) -> Design {
+  var rng = random.new(seed)
+  Design {
+    poses: [
+      pose(rng.below(300) - 250, rng.below(200) + 100, rng.below(100) - 150),
+      pose(rng.below(300) - 100, rng.below(250) + 100, rng.below(100) - 100),
+      pose(rng.below(300) + 50, rng.below(250) + 200, rng.below(60) - 30),
+    ],
+    attachments: [
+      hole(rng.below(481) - 240, rng.below(241)),
+      hole(rng.below(481) - 240, rng.below(241)),
+    ],
+    driven: if rng.below(2) == 0 { :a } else { :b },
+    step: [1, 5, 10, 25, 100][rng.below(5)],
+  }
+}

@@ -1,0 +1,121 @@
+// A four-bar linkage as the shop would make it. It keeps only the rounded spacings, so a check that
+// is given one can't use the exact lengths by mistake.
+import ./drilling { Spacing, Step, millimeters, round_to_step }
+import ./geometry { Placement, Point }
+import ./joints { Bend, is_within, spans }
+
+// The driven link's angle is counted in hundredths of a degree, counterclockwise from where it
+// points at the other fixed pivot. Whole numbers let a claim cover every angle of a swing.
+pub const one_degree = 100
+pub const half_turn = 18_000
+pub const full_turn = 36_000
+
+// One link of the exact construction. `hole` is its attachment point, in the footrest's own axes.
+pub data Arm { pivot: Point, length: F64, hole: Point }
+  where is_within(pivot, 4000.0) and 0.0 <= length <= 2000.0 and is_within(hole, 1000.0)
+
+// The designer turns the driver, which carries the footrest, which carries the follower. `frame` is
+// the spacing of the fixed pivots, and `bracket` is that of the footrest's holes. The bend at the
+// follower's pin is set as the linkage is put together, and only a lock can change it.
+pub type Linkage {
+  pub readonly step: Step,
+  pub readonly frame: Spacing,
+  pub readonly driver: Spacing,
+  pub readonly bracket: Spacing,
+  pub readonly follower: Spacing,
+  pub readonly driver_pivot: Point,
+  pub readonly follower_pivot: Point,
+  pub readonly bend: Bend,
+  holes: Placement,  // From between the footrest's holes toward the follower's, in its own axes.
+}
+  claim @frame % @step == 0 and @driver % @step == 0
+  claim @bracket % @step == 0 and @follower % @step == 0
+  claim is_within(@driver_pivot, 7000.0) and is_within(@follower_pivot, 1e4)
+  claim spans(@driver_pivot, @follower_pivot, millimeters(@frame))
+
+pub data Position { angle: Int, driver_pin: Point, follower_pin: Point, footrest: Placement }
+
+// Rounds all four spacings. The two pivots keep their midpoint and their line, and so do the two
+// holes in the footrest. There's no linkage if a spacing is too short or too long to make.
+pub fn Linkage.drilled(driver: Arm, follower: Arm, bend: Bend, step: Step) -> Linkage? {
+  claim if result is some(made) {
+    made.step == step
+      and made.driver == round_to_step(driver.length, step)
+      and made.follower == round_to_step(follower.length, step)
+      and made.frame == round_to_step(driver.pivot.distance_to(follower.pivot), step)
+      and made.bracket == round_to_step(driver.hole.distance_to(follower.hole), step)
+  }
+
+  exact_frame = driver.pivot.distance_to(follower.pivot)
+  exact_bracket = driver.hole.distance_to(follower.hole)
+  frame = try Spacing.of(round_to_step(exact_frame, step))
+  bracket = try Spacing.of(round_to_step(exact_bracket, step))
+  driver_pivot = driver.pivot
+    + (follower.pivot - driver.pivot) * ((1.0 - millimeters(frame) / exact_frame) / 2.0)
+
+  if not is_within(driver_pivot, 7000.0) { return none }
+  follower_pivot = try joints.link_end(driver_pivot, follower.pivot, millimeters(frame))
+  Linkage {
+    step,
+    frame,
+    driver: try Spacing.of(round_to_step(driver.length, step)),
+    bracket,
+    follower: try Spacing.of(round_to_step(follower.length, step)),
+    driver_pivot,
+    follower_pivot,
+    bend,
+    holes: Placement {
+      origin: driver.hole.halfway_to(follower.hole),
+      heading: (follower.hole - driver.hole) / exact_bracket,
+    },
+  }
+}
+
+// Whether each of the three moving bars has its drilled length.
+pub fn Linkage.holds(self, position: Position) -> Bool {
+  spans(@driver_pivot, position.driver_pin, millimeters(@driver))
+    and spans(position.driver_pin, position.follower_pin, millimeters(@bracket))
+    and spans(@follower_pivot, position.follower_pin, millimeters(@follower))
+}
+
+// Where everything is when the driver is at an angle, or none if the links can't meet there.
+pub fn Linkage.position(self, angle: Int) -> Position? {
+  claim if result is some(position) { @holds(position) and position.angle == angle }
+
+  turn = Point.at_degrees(F64(angle) / F64(one_degree))
+  target = @driver_pivot.moved(@frame_heading(), turn.x * 100.0, turn.y * 100.0)
+  if not is_within(target, 1e4) { return none }
+  driver_pin = try joints.link_end(@driver_pivot, target, millimeters(@driver))
+  follower_pin = try joints.elbow(
+    driver_pin,
+    millimeters(@bracket),
+    @follower_pivot,
+    millimeters(@follower),
+    @bend,
+  )
+
+  Position { angle, driver_pin, follower_pin, footrest: @footrest_on(driver_pin, follower_pin) }
+}
+
+// The angle at which the driver points at a point, from -180° to 180°.
+pub fn Linkage.angle_toward(self, point: Point) -> Int {
+  frame = Placement { origin: @driver_pivot, heading: @frame_heading() }
+  (frame.own_point(point).degrees() * F64(one_degree)).round().to_int_clamped(-half_turn, half_turn)
+}
+
+// How many degrees the footrest's holes are from lying in line with the follower, which is the
+// transmission angle. The driver has the most leverage at 90, and none at 0, where the links lock.
+pub fn Linkage.leverage(self, position: Position) -> F64 {
+  bracket = position.follower_pin - position.driver_pin
+  follower = position.follower_pin - @follower_pivot
+  bracket.cross(follower).abs().atan2(bracket.dot(follower).abs()).to_degrees()
+}
+
+fn Linkage.frame_heading(self) -> Point { (@follower_pivot - @driver_pivot) / millimeters(@frame) }
+
+fn Linkage.footrest_on(self, driver_pin: Point, follower_pin: Point) -> Placement {
+  across = (follower_pin - driver_pin) / millimeters(@bracket)
+  heading = Point { x: @holes.heading.dot(across), y: @holes.heading.cross(across) }
+  origin = driver_pin.halfway_to(follower_pin).moved(heading, -@holes.origin.x, -@holes.origin.y)
+  Placement { origin, heading }
+}
