@@ -6,6 +6,10 @@
 // samples of the motion.
 import ./linkage { Linkage, full_turn, half_turn, one_degree }
 
+// Friction jams real links a little before they're exactly in line, so this many degrees of
+// leverage counts as none.
+pub const locking_leverage = 3.0
+
 // The links fold up once the driver is within `folded` of pointing at the other pivot, and pull
 // straight once it's `straight` away. A lock that never comes is just outside the half turn.
 pub data Travel { folded: Int, straight: Int }
@@ -15,30 +19,38 @@ pub data Travel { folded: Int, straight: Int }
 pub type Range = endless | between(low: Int, high: Int)
 
 pub fn Travel.of_linkage(linkage: Linkage) -> Travel {
-  // A pin that's right on top of the other pivot leaves the follower free to spin, so a tenth of a
-  // millimeter from there counts as folded.
-  shortest = max((linkage.bracket - linkage.follower).abs(), 1)
-  longest = linkage.bracket + linkage.follower
-  can_fold = (linkage.frame - linkage.driver).abs() <= shortest
-  can_straighten = linkage.frame + linkage.driver >= longest
+  folded = cosine_at(linkage, locking_leverage)
+  straight = cosine_at(linkage, 180.0 - locking_leverage)
   Travel {
-    folded: if can_fold { whole(angle_at(linkage, shortest).ceil()) } else { -1 },
-    straight: if can_straighten {
-      whole(angle_at(linkage, longest).floor())
-    } else {
-      half_turn + 1
-    },
+    folded: if folded > 1.0 { -1 } else { angle_of(folded) },
+    straight: if straight < -1.0 { half_turn + 1 } else { angle_of(straight) },
   }
 }
 
-// The driver's angle when its pin is at a distance from the follower's pivot.
-fn angle_at(linkage: Linkage, distance: Int) -> F64 {
-  (frame, driver) = (linkage.frame, linkage.driver)
-  cosine = F64(frame * frame + driver * driver - distance * distance) / F64(2 * frame * driver)
-  cosine.clamp(-1.0, 1.0).acos().to_degrees() * F64(one_degree)
+// The cosine of the driver's angle when the corner at the follower's pin is so many degrees. It's
+// outside -1 to 1 if the corner never gets there.
+fn cosine_at(linkage: Linkage, corner: F64) -> F64 {
+  (frame, driver) = (F64(linkage.frame), F64(linkage.driver))
+  (bracket, follower) = (F64(linkage.bracket), F64(linkage.follower))
+  diagonal_squared =
+    bracket * bracket + follower * follower - 2.0 * bracket * follower * corner.to_radians().cos()
+
+  (frame * frame + driver * driver - diagonal_squared) / (2.0 * frame * driver)
 }
 
-fn whole(angle: F64) -> Int { angle.to_int_clamped(0, half_turn) }
+fn angle_of(cosine: F64) -> Int {
+  degrees = cosine.clamp(-1.0, 1.0).acos().to_degrees()
+  (degrees * F64(one_degree)).round().to_int_clamped(0, half_turn)
+}
+
+// How many tenths of a millimeter the bracket and the follower have to spare when the driver points
+// at the other pivot, and when it points away. Where that's negative, they can't meet at all.
+pub fn slack(linkage: Linkage) -> (Int, Int) {
+  (
+    (linkage.frame - linkage.driver).abs() - (linkage.bracket - linkage.follower).abs(),
+    linkage.bracket + linkage.follower - linkage.frame - linkage.driver,
+  )
+}
 
 pub fn Travel.is_free(self, angle: Int) -> Bool {
   turned = angle.floor_mod(full_turn)
@@ -67,15 +79,16 @@ pub fn Travel.range_around(self, start: Int) -> Range {
   if start > 0 { :between(@folded, far) } else { :between(-far, -@folded) }
 }
 
-// The angle in the range that points the same way as `angle`, if there is one.
-pub fn Range.find(self, angle: Int) -> Int? {
-  :between(low, high) = self else return angle
-  found = low + (angle - low).floor_mod(full_turn)
-  if low < found < high { found } else { none }
+pub fn Range.has(self, angle: Int) -> Bool {
+  :between(low, high) = self else return true
+  low < angle < high
 }
 
-// Whether the driver can turn from one angle to another, in either order, without meeting a lock.
-pub fn Range.covers(self, from: Int, to: Int) -> Bool {
-  :between(low, high) = self else return true
-  low < from < high and low < to < high
+pub fn Range.ends_at(self, angle: Int) -> Bool { not (@has(angle - 1) and @has(angle + 1)) }
+
+// The angle in the range that points the same way as `angle`, if there is one.
+pub fn Range.find(self, angle: Int) -> Int? {
+  :between(low, _) = self else return angle
+  found = low + (angle - low).floor_mod(full_turn)
+  if @has(found) { found } else { none }
 }

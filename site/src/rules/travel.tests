@@ -16,22 +16,23 @@ test "a crank turns all the way round" {
   expect Travel.of_linkage(four_bar(100, 30, 90, 80)).range_around(0) == :endless
 }
 
-test "a rocker stops where the other two bars pull straight" {
-  // The pin is 50 mm from the other pivot when the driver is square to the frame.
+test "a rocker stops just before the other two bars pull straight" {
+  // They'd be straight at 90°, with the pin 50 mm from the other pivot. At 3° of leverage it's
+  // 50 cos 1.5° away, which the law of cosines puts at 89.959°.
   travel = Travel.of_linkage(four_bar(40, 30, 25, 25))
-  expect travel.range_around(100) == :between(-9000, 9000)
+  expect travel.range_around(100) is :between(_, 8996)
 }
 
 test "a driver that can both fold and straighten the links has two separate ranges" {
-  // The pin is 100 mm away at 60°, and 140 mm away at 88.854°.
+  // The corner at the follower's pin is 3° when the driver is at 60.022°, and 177° at 88.835°.
   travel = Travel.of_linkage(four_bar(100, 100, 20, 120))
-  expect travel.range_around(7000) is :between(6000 | 6001, 8885)
-  expect travel.range_around(-7000) is :between(-8885, -6000 | -6001)
+  expect travel.range_around(7000) == :between(6002, 8884)
+  expect travel.range_around(-7000) == :between(-8884, -6002)
   expect travel.range_around(7000).find(-7000) is none
 }
 
-test "a parallelogram locks at the two instants when it lies flat" {
-  expect Travel.of_linkage(four_bar(100, 60, 100, 60)).range_around(9000) == :between(0, 18_000)
+test "a parallelogram locks as it comes to lie flat" {
+  expect Travel.of_linkage(four_bar(100, 60, 100, 60)).range_around(9000) == :between(300, 17_700)
 }
 
 test "an angle is found in a range that runs past the half turn" {
@@ -43,21 +44,18 @@ test "an angle is found in a range that runs past the half turn" {
 fn check_against_assembly(made: Linkage) {
   travel = Travel.of_linkage(made)
   edges = [travel.folded + 1, travel.straight - 1, -travel.folded - 1, 1 - travel.straight]
-  for angle in edges {
-    if travel.is_free(angle) { expect made.position(angle) is not none }
-  }
-
-  for angle in -half_turn..=half_turn by 250 {
-    if made.position(angle) is some(position) {
-      expect travel.is_free(angle) or made.leverage(position) < 3.0 or is_on_pivot(made, position)
-    } else {
-      expect not travel.is_free(angle)
-    }
-  }
+  for angle in edges { check_angle(made, travel, angle) }
+  for angle in -half_turn..=half_turn by 250 { check_angle(made, travel, angle) }
 }
 
-fn is_on_pivot(made: Linkage, position: linkage.Position) -> Bool {
-  position.driver_pin.distance_to(made.follower_pivot) < 0.5
+fn check_angle(made: Linkage, travel: Travel, angle: Int) {
+  leverage = made.position(angle).map(it => made.leverage(it)) else 0.0
+  if travel.is_free(angle) {
+    expect leverage > 3.0
+  } else if angle.abs() != travel.folded and angle.abs() != travel.straight {
+    // A lock's own angle was rounded, so it may fall on either side.
+    expect leverage < 3.0
+  }
 }
 
 test "the links meet at each free angle, and have no leverage left at any other" (seed: Int) {

@@ -1,0 +1,69 @@
+// How near the drilled linkage comes to one pose. Rounding has changed its lengths, so it no longer
+// passes exactly through the pose, and comes nearest at a slightly different angle.
+import ./design { Design, Stage }
+import ./geometry { Placement }
+import ./linkage { Linkage, full_turn, half_turn, one_degree }
+import ./travel { Range, Travel }
+
+// How far from the constructed angle a pose is looked for.
+const search_width = 15 * one_degree
+
+// How far the footrest is from a pose, at whichever of its two ends is further off.
+pub fn miss(design: Design, stage: Stage, footrest: Placement) -> F64 {
+  (heel, toe) = design.board_ends(footrest)
+  (wanted_heel, wanted_toe) = design.board_ends(design.pose(stage).placement())
+  max(heel.distance_to(wanted_heel), toe.distance_to(wanted_toe))
+}
+
+pub fn miss_at(design: Design, linkage: Linkage, stage: Stage, angle: Int) -> F64? {
+  position = try linkage.position(angle)
+  miss(design, stage, position.footrest)
+}
+
+pub fn constructed_angle(design: Design, linkage: Linkage, stage: Stage) -> Int {
+  linkage.angle_toward(design.pin(design.driven, stage))
+}
+
+// The constructed angle, or if the links lock there, the nearest one at which they don't.
+pub fn free_angle(design: Design, linkage: Linkage, stage: Stage) -> Int? {
+  claim if result is some(angle) {
+    -half_turn <= angle <= half_turn and Travel.of_linkage(linkage).is_free(angle)
+  }
+
+  travel = Travel.of_linkage(linkage)
+  wanted = constructed_angle(design, linkage, stage)
+  for offset in 0..=search_width {
+    if travel.is_free(wanted + offset) { return within_half_turn(wanted + offset) }
+    if travel.is_free(wanted - offset) { return within_half_turn(wanted - offset) }
+  }
+
+  none
+}
+
+fn within_half_turn(angle: Int) -> Int { (angle + half_turn).floor_mod(full_turn) - half_turn }
+
+// Walks from an angle toward the smallest miss, in ever shorter strides, and never past a lock.
+pub fn nearest_angle(
+  design: Design,
+  linkage: Linkage,
+  range: Range,
+  stage: Stage,
+  from: Int,
+) -> Int {
+  claim if range.has(from) { range.has(result) }
+
+  var best = from, stride = 128
+  var least = miss_at(design, linkage, stage, from) else F64.infinity()
+  while stride > 0 {
+    before = best
+    for angle in [before - stride, before + stride] {
+      if (angle - from).abs() > search_width or not range.has(angle) { continue }
+      distance = miss_at(design, linkage, stage, angle) else continue
+      if distance < least { (best, least) = (angle, distance) }
+    }
+
+    if best == before { stride /= 2 }
+  }
+
+  best
+}

@@ -1,0 +1,126 @@
+// Whether the drilled linkage really gets through the three poses.
+//
+// The construction only promises that the links fit in each pose. They may still lock on the way,
+// meet the poses in the wrong order, or fit only once they've been taken apart and bent the other
+// way. And rounding moves the footrest a little, so each pose is measured again.
+import ./approach
+import ./construction
+import ./design { Design, Stage }
+import ./linkage { Linkage, full_turn }
+import ./travel { Range, Travel }
+
+pub type Defect =
+  | locks_before(Stage)
+  | needs_taking_apart(Stage)
+  | out_of_order
+  | misses(Stage, distance: F64)
+
+// Where the driver comes nearest to a pose, and by how many millimeters the footrest misses it.
+pub data Stop { stage: Stage, angle: Int, miss: F64 }
+
+// The driver turns from `start` to `end`, and `stops` has the poses that it comes to. If there's a
+// defect, the route shows what the linkage does instead, such as running into a lock.
+pub data Route { start: Int, end: Int, range: Range, stops: List<Stop>, defect: Defect? }
+
+// The rule that a design has to meet. With one linkage, and so one bend, the driver turns one way
+// through three angles, meets no lock, and has the footrest in each pose in turn.
+pub spec fn is_sound(design: Design, linkage: Linkage, route: Route) -> Bool {
+  route.stops.size == 3
+    and (route.start < route.stops[1].angle < route.end
+      or route.start > route.stops[1].angle > route.end)
+    and is_in_pose(design, linkage, :tucked, route.start)
+    and is_in_pose(design, linkage, :midway, route.stops[1].angle)
+    and is_in_pose(design, linkage, :open, route.end)
+    and every angle in min(route.start, route.end)..=max(route.start, route.end) {
+      Travel.of_linkage(linkage).is_free(angle)
+    }
+}
+
+spec fn is_in_pose(design: Design, linkage: Linkage, stage: Stage, angle: Int) -> Bool {
+  position = linkage.position(angle) else return false
+  approach.miss(design, stage, position.footrest) <= F64(design.tolerance)
+}
+
+// There's no route if the rounded links can't even be put together near the first pose.
+pub fn plan(design: Design, linkage: Linkage) -> Route? {
+  claim if result is some(route) and route.defect is none { is_sound(design, linkage, route) }
+
+  assembled = try approach.free_angle(design, linkage, :tucked)
+  range = Travel.of_linkage(linkage).range_around(assembled)
+  start = approach.nearest_angle(design, linkage, range, :tucked, assembled)
+  (second, second_defect) = aim(design, linkage, range, :midway)
+  (third, third_defect) = aim(design, linkage, range, :open)
+  (middle, end) = in_turning_order(range, start, second, third)
+
+  var stops = [stop_at(design, linkage, :tucked, start)].list()
+  if second_defect is some(defect) { return stranded(range, stops, middle, end, defect) }
+  stops.push(stop_at(design, linkage, :midway, middle))
+  if third_defect is some(defect) { return stranded(range, stops, middle, end, defect) }
+  if not (start < middle < end or start > middle > end) {
+    return Route { start, end: middle, range, stops, defect: some(:out_of_order) }
+  }
+
+  stops.push(stop_at(design, linkage, :open, end))
+  Route { start, end, range, stops, defect: first_shortfall(design, range, stops) }
+}
+
+// The driver's angle for a later pose, and what keeps the linkage from getting there, if anything.
+fn aim(design: Design, linkage: Linkage, range: Range, stage: Stage) -> (Int, Defect?) {
+  claim if result.1 is none { range.has(result.0) }
+
+  constructed = approach.constructed_angle(design, linkage, stage)
+  free = approach.free_angle(design, linkage, stage) else return (constructed, blocked(stage))
+
+  // A driver with two ranges can't get from one to the other, unless only a lock lies between them.
+  (folded_slack, straight_slack) = travel.slack(linkage)
+  found = range.find(free)
+    else return (constructed, blocked(stage, is_apart: folded_slack < 0 and straight_slack < 0))
+
+  angle = approach.nearest_angle(design, linkage, range, stage, found)
+  is_reached = stop_at(design, linkage, stage, angle).miss <= F64(design.tolerance)
+  if is_reached or construction.bend_in(design, stage, linkage.follower_pivot) == linkage.bend {
+    return (angle, none)
+  }
+
+  // The pose has the other bend. The two bends meet at a lock, and a crank never comes to one.
+  (angle, blocked(stage, is_apart: folded_slack > 0 and straight_slack > 0))
+}
+
+fn blocked(stage: Stage, is_apart: Bool = false) -> Defect {
+  if is_apart { :needs_taking_apart(stage) } else { :locks_before(stage) }
+}
+
+// Adds or takes off whole turns, to give the angles as the driver meets them after `start`. A range
+// leaves no choice, and a crank is turned whichever way comes to the second pose before the third.
+fn in_turning_order(range: Range, start: Int, second: Int, third: Int) -> (Int, Int) {
+  if range is :between(..) and range.has(second) { return (second, third) }
+  ahead = ((second - start).floor_mod(full_turn), (third - start).floor_mod(full_turn))
+  back = if ahead.0 < ahead.1 { start } else { start - full_turn }
+  (back + ahead.0, back + ahead.1)
+}
+
+// The driver sets off toward `middle` and goes as far as it can, or to `end` if it never locks.
+fn stranded(range: Range, take stops: List<Stop>, middle: Int, end: Int, defect: Defect) -> Route {
+  start = stops[0].angle
+  last = match range {
+    :endless => end
+    :between(low, high) => if middle > start { high - 1 } else { low + 1 }
+  }
+
+  Route { start, end: last, range, stops, defect }
+}
+
+fn stop_at(design: Design, linkage: Linkage, stage: Stage, angle: Int) -> Stop {
+  miss = approach.miss_at(design, linkage, stage, angle) else panic("links meet at a free angle")
+  Stop { stage, angle, miss }
+}
+
+// A pose that's right up against a lock doesn't count, since the links would jam as they got there.
+fn first_shortfall(design: Design, range: Range, stops: [Stop]) -> Defect? {
+  for stop in stops {
+    if range.ends_at(stop.angle) { return :locks_before(stop.stage) }
+    if not (stop.miss <= F64(design.tolerance)) { return :misses(stop.stage, stop.miss) }
+  }
+
+  none
+}
