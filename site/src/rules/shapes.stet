@@ -1,0 +1,122 @@
+// The shape of each part, and the gaps between them. The page draws these same shapes.
+import ./design { Design, Link }
+import ./geometry { Placement, Point }
+import ./linkage { Linkage, Position }
+
+pub const seat_depth = 540.0
+const seat_radius = 50.0
+const board_radius = 20.0
+const link_radius = 10.0
+
+// Everything that's within `radius` of a line, which makes a bar with round ends.
+pub data Capsule { from: Point, to: Point, radius: F64 }
+
+// The narrowest place between two parts. The width is negative if they overlap.
+pub data Gap { width: F64, at: Point }
+
+pub type Part = floor | seat | footrest | link(Link)
+
+// A moving part, and another that it might come close to.
+pub data Pair { moving: Part, other: Part }
+
+pub const pairs: List<Pair> = [
+  Pair { moving: :footrest, other: :floor },
+  Pair { moving: :footrest, other: :seat },
+  Pair { moving: :link(:a), other: :floor },
+  Pair { moving: :link(:b), other: :floor },
+  Pair { moving: :link(:a), other: :seat },
+  Pair { moving: :link(:b), other: :seat },
+  Pair { moving: :link(:a), other: :footrest },
+  Pair { moving: :link(:b), other: :footrest },
+  Pair { moving: :link(:a), other: :link(:b) },
+]
+
+// The links run beside the seat, the footrest and each other, so they shear past and don't collide.
+pub fn Pair.can_collide(self) -> Bool { @other == :floor or @moving == :footrest }
+
+pub fn seat(design: Design) -> Capsule {
+  y = F64(design.seat_height) - seat_radius
+  Capsule {
+    from: Point { x: seat_radius - seat_depth, y },
+    to: Point { x: -seat_radius, y },
+    radius: seat_radius,
+  }
+}
+
+pub fn board(design: Design, footrest: Placement) -> Capsule {
+  reach = footrest.heading * (F64(design.board_length) / 2.0 - board_radius)
+  Capsule { from: footrest.origin - reach, to: footrest.origin + reach, radius: board_radius }
+}
+
+// A link, from its fixed pivot to its pin.
+pub fn bar(design: Design, linkage: Linkage, position: Position, link: Link) -> Capsule {
+  if link == design.driven {
+    Capsule { from: linkage.driver_pivot, to: position.driver_pin, radius: link_radius }
+  } else {
+    Capsule { from: linkage.follower_pivot, to: position.follower_pin, radius: link_radius }
+  }
+}
+
+// The chair's side panel, where a fixed pivot can be bolted, by its lower rear and upper front
+// corners.
+pub fn side_panel(design: Design) -> (Point, Point) {
+  (Point { x: -seat_depth, y: 40.0 }, Point { x: 0.0, y: F64(design.seat_height) })
+}
+
+pub fn is_on_side_panel(design: Design, pivot: Point) -> Bool {
+  (low, high) = side_panel(design)
+  low.x + link_radius <= pivot.x <= high.x - link_radius
+    and low.y + link_radius <= pivot.y <= high.y - link_radius
+}
+
+pub fn gap(design: Design, linkage: Linkage, position: Position, pair: Pair) -> Gap {
+  moving = shape_of(design, linkage, position, pair.moving) else panic("the floor doesn't move")
+  other = shape_of(design, linkage, position, pair.other) else return moving.gap_to_floor()
+  moving.gap_to(other)
+}
+
+fn shape_of(design: Design, linkage: Linkage, position: Position, part: Part) -> Capsule? {
+  match part {
+    :floor => none
+    :seat => seat(design)
+    :footrest => board(design, position.footrest)
+    :link(link) => bar(design, linkage, position, link)
+  }
+}
+
+pub fn Capsule.gap_to_floor(self) -> Gap {
+  low = if @from.y < @to.y { @from } else { @to }
+  Gap { width: low.y - @radius, at: Point { x: low.x, y: (low.y - @radius) / 2.0 } }
+}
+
+fn Capsule.gap_to(self, other: Capsule) -> Gap {
+  if @crossing(other) is some(at) { return Gap { width: -@radius - other.radius, at } }
+
+  // Two lines that don't cross are nearest at an end of one of them.
+  narrower(
+    narrower(@gap_to_disc(other.from, other.radius), @gap_to_disc(other.to, other.radius)),
+    narrower(other.gap_to_disc(@from, @radius), other.gap_to_disc(@to, @radius)),
+  )
+}
+
+fn narrower(a: Gap, b: Gap) -> Gap {
+  if b.width < a.width { b } else { a }
+}
+
+fn Capsule.gap_to_disc(self, center: Point, radius: F64) -> Gap {
+  line = @to - @from
+  nearest = @from + line * ((center - @from).dot(line) / line.dot(line)).clamp(0.0, 1.0)
+  distance = nearest.distance_to(center)
+  width = distance - @radius - radius
+  share = if distance > 0.0 { ((@radius + width / 2.0) / distance).clamp(0.0, 1.0) } else { 0.0 }
+  Gap { width, at: nearest + (center - nearest) * share }
+}
+
+fn Capsule.crossing(self, other: Capsule) -> Point? {
+  (line, other_line) = (@to - @from, other.to - other.from)
+  divisor = line.cross(other_line)
+  if divisor.abs() < 1e-9 { return none }
+  share = (other.from - @from).cross(other_line) / divisor
+  other_share = (other.from - @from).cross(line) / divisor
+  if 0.0 <= share <= 1.0 and 0.0 <= other_share <= 1.0 { @from + line * share } else { none }
+}
