@@ -13,6 +13,7 @@ pub type Obstacle =
   | close_holes
   | close_pivots
   | distant_pivots
+  | no_fit  // Once they're rounded, the links can't be put together near the first pose.
 
 pub fn construct(design: Design) -> Linkage fails Obstacle {
   claim if succeeds { result.step == design.step }

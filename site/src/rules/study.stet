@@ -1,0 +1,87 @@
+// The whole review of a design: its drilled linkage, how that moves, and whether it's accepted.
+import ./construction { Obstacle }
+import ./design { Design, Link }
+import ./drilling { Spacing }
+import ./geometry { Point }
+import ./hazards { Hazard }
+import ./linkage { Linkage, Position }
+import ./route { Route }
+import ./shapes
+import ./swing
+
+// How many degrees an open footrest may slope, and how many millimeters a tucked one may stick out.
+const level_slope = 3.0
+const tucked_overhang = 10.0
+
+// Something about the design as a whole that's worth a second look, but doesn't refuse it.
+pub type Caution = pivot_off_panel(Link) | not_tucked(overhang: F64) | not_level(tilt: F64)
+
+// Only `review` makes one of these, so its parts all come from one design and one drilled linkage.
+pub type Study {
+  pub readonly design: Design,
+  pub readonly linkage: Linkage,
+  pub readonly route: Route,
+  pub readonly swing: List<Position>,
+  pub readonly hazards: List<Hazard>,
+}
+  claim @linkage.step == @design.step
+  claim every position in @swing { @linkage.holds(position) }
+  claim if @route.defect is none { route.is_sound(@design, @linkage, @route) }
+  claim if not @hazards.any(hazard => hazard is :strike(..)) {
+    hazards.is_clear(@design, @linkage, @swing)
+  }
+
+pub type Review = unbuilt(Obstacle) | built(Study)
+
+pub fn review(design: Design) -> Review {
+  claim if result is :built(study) { study.design == design }
+
+  linkage = construction.construct(design) catch obstacle { return :unbuilt(obstacle) }
+  planned = route.plan(design, linkage) else return :unbuilt(:no_fit)
+  positions = swing.sample(design, linkage, planned)
+  :built(Study {
+    design,
+    linkage,
+    route: planned,
+    swing: positions,
+    hazards: hazards.find(design, linkage, positions),
+  })
+}
+
+pub fn Study.is_accepted(self) -> Bool {
+  claim if result { route.is_sound(@design, @linkage, @route) }
+  claim if result { hazards.is_clear(@design, @linkage, @swing) }
+
+  @route.defect is none and not @hazards.any(hazard => hazard is :strike(..))
+}
+
+pub fn Study.cautions(self) -> List<Caution> {
+  var found = List<Caution>()
+  for link in Link.all {
+    if not shapes.is_on_side_panel(@design, @pivot(link)) { found.push(:pivot_off_panel(link)) }
+  }
+
+  tucked = shapes.board(@design, @position(@route.start).footrest)
+  overhang = max(tucked.from.x, tucked.to.x) + tucked.radius
+  if overhang > tucked_overhang { found.push(:not_tucked(overhang)) }
+
+  // A linkage with a defect never gets to its open pose.
+  tilt = @position(@route.end).footrest.heading.degrees()
+  if @route.defect is none and tilt.abs() > level_slope { found.push(:not_level(tilt)) }
+  found
+}
+
+pub fn Study.pivot(self, link: Link) -> Point {
+  if link == @design.driven { @linkage.driver_pivot } else { @linkage.follower_pivot }
+}
+
+pub fn Study.length(self, link: Link) -> Spacing {
+  if link == @design.driven { @linkage.driver } else { @linkage.follower }
+}
+
+// For an angle on the route, or one that's short of a lock.
+pub fn Study.position(self, angle: Int) -> Position {
+  claim @linkage.holds(result)
+
+  swing.position_at(@linkage, angle)
+}

@@ -1,0 +1,102 @@
+import ./design { Pose }
+import ./helpers { is_at, parallelogram, random_design }
+import ./shapes { Pair }
+
+fn study_of(design: Design) -> Study {
+  :built(found) = review(design) else panic("the design should be buildable")
+  found
+}
+
+// The parallelogram with all its poses lowered. Its pins hang 170 mm up before that, so the links'
+// round ends clear the floor by 160 mm.
+fn lowered(by: Int) -> Design {
+  [first, second, third] = parallelogram().poses
+  Design {
+    ..parallelogram(),
+    poses: [
+      Pose { ..first, y: first.y - by },
+      Pose { ..second, y: second.y - by },
+      Pose { ..third, y: third.y - by },
+    ],
+  }
+}
+
+const link_and_floor = Pair { moving: :link(:a), other: :floor }
+
+fn floor_hazards(design: Design) -> List<Hazard> {
+  study_of(design).hazards.filter(hazard => match hazard {
+    :strike(pair, _) | :pinch(pair, _, _) => pair == link_and_floor
+    :stiff(_) => false
+  })
+}
+
+test "a link that dips into the floor between two poses refuses the design" {
+  // In the second pose the link still clears the floor by 5 mm.
+  [:strike(_, spot)] = floor_hazards(lowered(165)) else panic("there should be one strike")
+  expect spot.least.is_near(-5.0, 0.01) and (spot.angle - 9000).abs() <= 50
+  expect study_of(lowered(165)).route.defect is none and not study_of(lowered(165)).is_accepted()
+}
+
+test "one that comes within a finger of the floor pinches, both ways, and is still accepted" {
+  [:pinch(_, spot, :both)] = floor_hazards(lowered(140)) else panic("there should be one pinch")
+  expect spot.least.is_near(20.0, 0.01) and study_of(lowered(140)).is_accepted()
+
+  // The gap is under 25 mm while the link is within 15.9° of hanging straight down.
+  expect (spot.from - 7406).abs() <= 100 and (spot.to - 10_594).abs() <= 100
+  expect floor_hazards(Design { ..lowered(140), finger_gap: 19 }).is_empty()
+}
+
+test "a strike is judged by the rounded links" {
+  // The exact link clears the floor by 2 mm, but a step of 13.5 mm makes it 5 mm longer.
+  expect floor_hazards(lowered(158)) is [:pinch(..)]
+  expect floor_hazards(Design { ..lowered(158), step: 135 }) is [:strike(..)]
+}
+
+test "a footrest that rises into the seat refuses the design" {
+  // The footrest's top is 310 mm up in its first pose, and the seat's underside is at 300 mm.
+  low_seat = study_of(Design { ..parallelogram(), seat_height: 400 })
+  expect not low_seat.is_accepted()
+  expect low_seat.hazards.any(
+    it => it is :strike(pair, spot) and pair.other == :seat and spot.least.is_near(-10.0, 0.02)
+  )
+}
+
+test "the cautions are about the pivots, the tuck and the finish" {
+  expect study_of(parallelogram()).cautions().is_empty()
+
+  [first, second, third] = parallelogram().poses
+  moved = [first, second, third].map(pose => Pose { ..pose, x: pose.x + 150 })
+  forward = study_of(Design { ..parallelogram(), poses: [moved[0], moved[1], moved[2]] })
+  expect is_at(forward.pivot(:a), 50.0, 300.0)
+  expect forward.cautions() is [:pivot_off_panel(:a), :not_tucked(overhang)]
+    and overhang.is_near(40.0, 0.02)
+
+  sloped = [Pose { ..first, tilt: 5 }, Pose { ..second, tilt: 5 }, Pose { ..third, tilt: 5 }]
+  expect study_of(Design { ..parallelogram(), poses: sloped }).cautions() is [:not_level(tilt)]
+    and tilt.is_near(5.0, 0.01)
+}
+
+test "any design that the page allows can be reviewed" (design: Design) {
+  if review(design) is :built(found) { _ = found.cautions() }
+}
+
+test "looking twenty times a degree finds no strike or pinch that the review missed" {
+  set_time_limit(120s)
+  for seed in 0..150 {
+    :built(found) = review(random_design(seed)) else continue
+    (start, end) = (found.route.start, found.route.end)
+    var dense = List<Position>()
+    for angle in min(start, end)..=max(start, end) by 5 { dense.push(found.position(angle)) }
+    for pair in shapes.pairs { check_pair(found, dense, pair) }
+  }
+}
+
+fn check_pair(found: Study, dense: [Position], pair: Pair) {
+  gaps = hazards.widths(found.design, found.linkage, dense, pair)
+  (least, most) = (gaps.min() else panic("no gaps"), gaps.max() else panic("no gaps"))
+  strikes = found.hazards.any(it => it is :strike(struck, _) and struck == pair)
+  pinches = found.hazards.any(it => it is :pinch(pinched, _, _) and pinched == pair)
+  if pair.can_collide() and least < -0.2 { expect strikes }
+  if least < 24.8 and most > least + 1.5 { expect strikes or pinches }
+  if least > 25.2 { expect not strikes and not pinches }
+}
