@@ -3,7 +3,7 @@ import ./design { Design, Link }
 import ./geometry { Placement, Point }
 import ./linkage { Linkage, Position }
 
-pub const seat_depth = 540.0
+pub const seat_depth = 480.0
 const seat_radius = 50.0
 const board_radius = 20.0
 const link_radius = 10.0

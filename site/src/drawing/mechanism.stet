@@ -1,0 +1,57 @@
+// The drilled linkage: the whole of its swing, and its parts at one moment.
+import ../rules/design { Link }
+import ../rules/geometry { Point }
+import ../rules/linkage { Position }
+import ../rules/shapes
+import ../rules/study { Study }
+import ./paths
+
+// Every so many positions of the swing, the footrest leaves a faint outline.
+const echo_spacing = 6
+
+pub view Swing(study: Study) {
+  (design, swing) = (study.design, study.swing)
+
+  <g class="swing">
+    for i in 0..swing.size by echo_spacing {
+      <path class="echo" d={paths.outline(shapes.board(design, swing[i].footrest))}/>
+    }
+    <path class="trace heel" d={paths.line(swing.map(it => design.board_ends(it.footrest).0))}/>
+    <path class="trace toe" d={paths.line(swing.map(it => design.board_ends(it.footrest).1))}/>
+    for link in Link.all {
+      <path class="arc link-{link.name}" d={paths.line(swing.map(it => pin(study, it, link)))}/>
+    }
+  </g>
+}
+
+pub view Mechanism(study: Study, position: Position) {
+  board = shapes.board(study.design, position.footrest)
+
+  <g class="mechanism">
+    <path class="bracket" d="{paths.line(bracket_corners(study, position))} Z"/>
+    <path class="board" d={paths.outline(board)}/>
+    for link in Link.all {
+      bar = shapes.bar(study.design, study.linkage, position, link)
+      <g class="link-{link.name}">
+        <path class="bar" d={paths.outline(bar)}/>
+        <circle class="pin" r="4.5" transform={paths.translation(bar.to)}/>
+        <g class="pivot" transform={paths.translation(bar.from)}>
+          <circle r="14"/>
+          <path d="M -7 0 h 14 M 0 -7 v 14"/>
+        </g>
+      </g>
+    }
+  </g>
+}
+
+fn pin(study: Study, position: Position, link: Link) -> Point {
+  shapes.bar(study.design, study.linkage, position, link).to
+}
+
+// A plate from the two pins to the middle of the footrest, with the rearmost pin first.
+fn bracket_corners(study: Study, position: Position) -> List<Point> {
+  footrest = position.footrest
+  pins = [position.driver_pin, position.follower_pin].sorted_by(it => footrest.own_point(it).x)
+  foot = F64(study.design.board_length) / 5.0
+  pins + [footrest.point(Point { x: foot }), footrest.point(Point { x: -foot })]
+}

@@ -1,0 +1,32 @@
+// Helpers for the page tests, which read the drawing back in millimeters.
+import test_tabs { BrowserTab, css, open_blank_tab }
+import ./rules/geometry { Point }
+
+// With reduced motion, the page doesn't start playing by itself.
+pub fn open_still(address: Str = "/") -> BrowserTab {
+  tab = open_blank_tab()
+  tab.set_reduced_motion(true)
+  tab.visit(address)
+  tab
+}
+
+// Where an element has been translated to.
+pub fn place_of(tab: BrowserTab, selector: Str) -> Point {
+  transform = tab.attribute(css(selector), "transform") else panic("it has no transform")
+  (numbers, _) = transform.replace("translate(", "").cut(')')
+  points_in(numbers)[0]
+}
+
+// The corners of a path that's made of straight lines.
+pub fn path_of(tab: BrowserTab, selector: Str) -> List<Point> {
+  points_in(tab.attribute(css(selector), "d") else panic("it isn't a path"))
+}
+
+fn points_in(text: Str) -> List<Point> {
+  numbers = text.split(' ').list().filter_map(word => word.to_float())
+  List.filled_by(numbers.size / 2, i => Point { x: numbers[2 * i], y: -numbers[2 * i + 1] })
+}
+
+pub fn is_near(point: Point, x: F64, y: F64, within: F64 = 1.0) -> Bool {
+  point.distance_to(Point { x, y }) <= within
+}
