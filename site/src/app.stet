@@ -1,6 +1,7 @@
 import icons { Icon }
 import site
 import ./drawing/sheet { Sheet }
+import ./panels/timeline { Timeline }
 
 const config = site.Config { base: "./" }
 
@@ -11,6 +12,7 @@ view Page() {
     </header>
     <main class="bench">
       <Sheet/>
+      <Timeline/>
     </main>
   </div>
 }

@@ -1,12 +1,11 @@
 // Helpers for the page tests, which read the drawing back in millimeters.
-import test_tabs { BrowserTab, css, open_blank_tab }
+import test_tabs { BrowserTab, css, open_tab }
 import ./rules/geometry { Point }
 
-// With reduced motion, the page doesn't start playing by itself.
+// Opens the page, and stops the animation at the first pose.
 pub fn open_still(address: Str = "/") -> BrowserTab {
-  tab = open_blank_tab()
-  tab.set_reduced_motion(true)
-  tab.visit(address)
+  tab = open_tab(address)
+  tab.click("Go to Tucked")
   tab
 }
 

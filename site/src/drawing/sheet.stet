@@ -1,5 +1,6 @@
 // The drawing as a whole.
 import ../state/editor
+import ../state/playback
 import ./chair { Chair, Room }
 import ./mechanism { Mechanism, Swing }
 
@@ -15,7 +16,7 @@ pub view Sheet() {
       <Chair design={editor.design}/>
       if editor.built is some(study) {
         <Swing study={study}/>
-        <Mechanism study={study} position={study.position(study.route.end)}/>
+        <Mechanism study={study} position={study.position(playback.angle_on(study.route))}/>
       }
     </svg>
   </div>

@@ -22,6 +22,22 @@ pub data Stop { stage: Stage, angle: Int, miss: F64 }
 // defect, the route shows what the linkage does instead, such as running into a lock.
 pub data Route { start: Int, end: Int, range: Range, stops: List<Stop>, defect: Defect? }
 
+// How much of the route is behind the driver when it's at an angle, from 0 to 1.
+pub fn Route.share_at(self, angle: Int) -> F64 {
+  if @start == @end { 0.0 } else { (F64(angle - @start) / F64(@end - @start)).clamp(0.0, 1.0) }
+}
+
+// The opposite of `share_at`.
+pub fn Route.angle_at(self, share: F64) -> Int {
+  (F64(@start) + F64(@end - @start) * share).round()
+    .to_int_clamped(min(@start, @end), max(@start, @end))
+}
+
+// The stop for a pose, if the driver comes to it between the start and the end.
+pub fn Route.stop(self, stage: Stage) -> Stop? {
+  @stops.first_where(it => it.stage == stage and min(@start, @end) <= it.angle <= max(@start, @end))
+}
+
 // The rule that a design has to meet. With one linkage, and so one bend, the driver turns one way
 // through three angles, meets no lock, and has the footrest in each pose in turn.
 pub spec fn is_sound(design: Design, linkage: Linkage, route: Route) -> Bool {

@@ -1,0 +1,55 @@
+import test_tabs { css, open_blank_tab, open_tab, wait }
+import ../reading { is_near, open_still, place_of }
+
+with test_tabs
+
+test "each pose's button puts the pins in that pose, and reads out its clearances" {
+  tab = open_still()
+  expect is_near(place_of(tab, ".link-a .pin"), -177.4, 169.9)
+  expect tab.texts(css(".reading")) == ["0°", "31 mm", "29 mm", "57°"]
+
+  tab.click("Go to Midway")
+  expect is_near(place_of(tab, ".link-a .pin"), 9.6, 131.9)
+  expect is_near(place_of(tab, ".link-b .pin"), -147.6, 168.8)
+  expect tab.texts(css(".reading")) == ["61°", "122 mm", "29 mm", "86°"]
+
+  tab.click("Go to Open")
+  expect is_near(place_of(tab, ".link-b .pin"), -15.0, 220.0)
+  expect tab.texts(css(".reading")) == ["122°", "210 mm", "29 mm", "60°"]
+}
+
+test "the footrest opens and tucks again by itself, and its links never change length" {
+  tab = open_tab("/")
+  tab.set_frame_rate(20)
+  var highest = 0.0
+  for _ in 0..14 {
+    wait(500ms)
+    (a, b) = (place_of(tab, ".link-a .pin"), place_of(tab, ".link-b .pin"))
+    expect a.distance_to(place_of(tab, ".link-a .pivot")).is_near(189.0, 0.02)
+    expect b.distance_to(place_of(tab, ".link-b .pivot")).is_near(138.0, 0.02)
+    expect a.distance_to(b).is_near(162.0, 0.02)
+    highest = max(highest, a.y)
+  }
+
+  expect highest.is_near(280.0, 2.0)
+    and is_near(place_of(tab, ".link-a .pin"), -177.4, 169.9, within: 3.0)
+}
+
+test "the slider stops the animation, and Play goes on from there" {
+  tab = open_tab("/")
+  tab.type("Swing", "500")
+  wait(1s)
+  expect tab.texts(css(".turned")) == ["61°"]
+  tab.click("Play")
+  wait(200ms)
+  tab.click("Pause")
+  expect 560 < (tab.value("Swing").to_int() else 0) < 610
+}
+
+test "it doesn't play by itself for someone who asked for less motion" {
+  tab = open_blank_tab()
+  tab.set_reduced_motion(true)
+  tab.visit("/")
+  wait(1s)
+  expect tab.is_visible("Play") and tab.value("Swing") == "0"
+}

@@ -1,0 +1,30 @@
+// The three measures that are charted along the swing.
+import ./hazards
+import ./linkage { Position }
+import ./shapes
+import ./study { Study }
+
+// A chart's lane runs from 0 up to `full`.
+pub table Gauge | label: Str        | unit: Str | full: F64 {
+  floor         | "Floor clearance" | " mm"     | 200.0
+  gap           | "Narrowest gap"   | " mm"     | 100.0
+  leverage      | "Leverage"        | "°"       | 90.0
+}
+
+pub fn Gauge.read(self, study: Study, position: Position) -> F64 {
+  if self == :leverage { return study.linkage.leverage(position) }
+  var least = F64.infinity()
+  for pair in shapes.pairs {
+    if (pair.other == :floor) == (self == :floor) {
+      least = min(least, shapes.gap(study.design, study.linkage, position, pair).width)
+    }
+  }
+
+  // A depth below the floor means something, but a gap that has closed is just closed.
+  if self == :gap { max(least, 0.0) } else { least }
+}
+
+// A reading under this is too low.
+pub fn Gauge.limit(self, study: Study) -> F64 {
+  if self == :leverage { hazards.stiff_leverage } else { F64(study.design.finger_gap) }
+}
