@@ -1,18 +1,23 @@
 import icons { Icon }
 import site
+import widgets/tooltips
 import ./drawing/sheet { Sheet }
 import ./panels/timeline { Timeline }
+import ./panels/toolbar { Toolbar }
+import ./state/commands
 
 const config = site.Config { base: "./" }
 
 view Page() {
-  <div class="app">
+  <div class="app" on.keydown={commands.press(event)}>
     <header>
       <h1><Icon name={icons.armchair}/>"Footrest Linkage Designer"</h1>
+      <Toolbar/>
     </header>
     <main class="bench">
       <Sheet/>
       <Timeline/>
     </main>
+    <tooltips.Tooltips/>
   </div>
 }

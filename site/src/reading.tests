@@ -29,3 +29,15 @@ fn points_in(text: Str) -> List<Point> {
 pub fn is_near(point: Point, x: F64, y: F64, within: F64 = 1.0) -> Bool {
   point.distance_to(Point { x, y }) <= within
 }
+
+pub const sheet = "svg[aria-label='Side view of the chair']"
+
+pub fn point_to(tab: BrowserTab, x: F64, y: F64) { tab.point_at(css(sheet), x, -y) }
+
+// Presses at one point of the drawing and moves to another, without letting go.
+pub fn pull(tab: BrowserTab, from: (F64, F64), to: (F64, F64)) {
+  point_to(tab, from.0, from.1)
+  tab.pointer_down()
+  point_to(tab, (from.0 + to.0) / 2.0, (from.1 + to.1) / 2.0)
+  point_to(tab, to.0, to.1)
+}

@@ -2,7 +2,7 @@
 .fine { stroke-width: 0.5; opacity: 0.07; }
 .coarse { stroke-width: 1; opacity: 0.11; }
 
-.floor { fill: var(--floor); }
+.ground { fill: var(--floor); }
 .floor-line { stroke: var(--ink); stroke-width: 2; opacity: 0.6; }
 .ruler { fill: var(--muted-foreground); font-size: 15px; text-anchor: middle; }
 

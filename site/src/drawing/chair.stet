@@ -14,10 +14,10 @@ pub view Room() {
     </pattern>
   </defs>
   <rect fill="url(#grid)" x="-6000" y="-6000" width="12000" height="6000"/>
-  <rect class="floor" x="-6000" width="12000" height="6000"/>
+  <rect class="ground" x="-6000" width="12000" height="6000"/>
   <path class="floor-line" d="M -6000 0 H 6000"/>
   for x in -600..=800 by 100 {
-    <text class="ruler" x={x} y="28">"{x}"</text>
+    <text class="ruler" x={x} y="46">"{x}"</text>
   }
 }
 

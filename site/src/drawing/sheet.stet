@@ -1,16 +1,29 @@
-// The drawing as a whole.
+// The drawing as a whole, and what the pointer does on it.
+import ../rules/handles { Handle }
+import ../state/camera
 import ../state/editor
 import ../state/playback
 import ./chair { Chair, Room }
 import ./mechanism { Mechanism, Swing }
+import ./poses { Poses }
+
+// A handle hears a press first, and leaves itself here for the sheet, which knows where it was.
+var pressed: Handle? = none
+
+// Only the pointer that began a drag can go on with it.
+var dragging_pointer = 0
 
 pub view Sheet() {
   <div class="sheet">
     <svg
-      viewBox="-560 -670 1000 720"
+      viewBox="{camera.left} {camera.top} {camera.width} {camera.height}"
       preserveAspectRatio="xMidYMax meet"
       role="group"
       aria-label="Side view of the chair"
+      on.pointerdown={press(event)}
+      on.pointermove={move(event)}
+      on.pointerup={if is_dragging(event) { editor.release() }}
+      on.pointercancel={if is_dragging(event) { editor.cancel_drag() }}
     >
       <Room/>
       <Chair design={editor.design}/>
@@ -18,6 +31,31 @@ pub view Sheet() {
         <Swing study={study}/>
         <Mechanism study={study} position={study.position(playback.angle_on(study.route))}/>
       }
+      <Poses design={editor.design} on.press={@pressed = value}/>
     </svg>
   </div>
+}
+
+fn is_dragging(event: PointerEvent) -> Bool {
+  editor.held is not none and event.id == @dragging_pointer
+}
+
+fn press(event: PointerEvent) {
+  handle = @pressed.take() else return
+  if event.button != 0 or editor.held is not none { return }
+  @dragging_pointer = event.id
+  poses.attend_to(handle.stage())
+  editor.grab(handle, camera.point_under(event))
+}
+
+fn move(event: PointerEvent) {
+  if is_dragging(event) { editor.drag_to(camera.point_under(event)) }
+}
+
+// A button that's let go in another window is never reported.
+task release_on_blur {
+  loop {
+    await Window.wait_for(["blur"])
+    editor.release()
+  }
 }

@@ -12,7 +12,7 @@
 
 /* The slider's thumb stops half its width short of each end, so the charts are inset to match. */
 .track { position: relative; align-self: stretch; margin-inline: 8px; }
-.track input { position: absolute; bottom: 0; left: -8px; width: calc(100% + 16px); height: 1.4rem; margin: 0; }
+.track input { position: absolute; bottom: 0; left: -8px; width: calc(100% + 16px); max-width: none; height: 1.4rem; margin: 0; }
 .lane { width: calc(100% - 16px); height: 100%; margin-inline: 8px; border-radius: 3px; background: var(--paper); }
 
 .stop {

@@ -1,8 +1,64 @@
-// The design that's being worked on, and its review.
+// The design that's being worked on, its review, and its history.
+import extra/undo
+import ../rules/design { Design, Stage }
 import ../rules/examples
+import ../rules/geometry { Point }
+import ../rules/handles { Handle }
 import ../rules/study { Study }
+
+// A drag is always worked out from where it began, so that rounding doesn't build up along the way.
+data Drag { handle: Handle, from: Point, before: Design }
 
 pub var design = examples.starting_design()
 
+// The pose that shows the attachment points.
+pub var selected = Stage.open
+
+var history = undo.History<Design>.new()
+var drag: Drag? = none
+
 pub live review = study.review(@design)
 pub live built: Study? = if @review is :built(found) { found } else { none }
+pub live held: Handle? = @drag?.handle
+pub live can_undo = @history.can_undo()
+pub live can_redo = @history.can_redo()
+
+pub fn select(stage: Stage) { @selected = stage }
+
+// Makes a change as one step of the history.
+pub fn change_to(next: Design) {
+  release()
+  if next == @design { return }
+  @history.record(@design)
+  @design = next
+}
+
+pub fn grab(handle: Handle, at: Point) {
+  release()
+  @drag = Drag { handle, from: at, before: @design }
+}
+
+pub fn drag_to(at: Point) {
+  if @drag is some(drag) {
+    @design = handles.dragged(drag.before, drag.handle, drag.from, at)
+  }
+}
+
+// Ends a drag, which becomes one step of the history.
+pub fn release() {
+  ended = @drag.take() else return
+  if ended.before != @design { @history.record(ended.before) }
+}
+
+pub fn cancel_drag() {
+  if @drag.take() is some(ended) { @design = ended.before }
+}
+
+// In the middle of a drag, it's the drag that's undone.
+pub fn step_back() {
+  if @drag is none { @history.undo(edit @design) } else { cancel_drag() }
+}
+
+pub fn step_forward() {
+  if @drag is none { @history.redo(edit @design) }
+}

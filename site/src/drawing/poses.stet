@@ -1,0 +1,94 @@
+// The three poses and the two attachment points, as handles for a pointer or the arrow keys.
+import ../rules/design { Design, Link, Stage }
+import ../rules/geometry { Point }
+import ../rules/handles { Handle }
+import ../rules/shapes
+import ../state/editor
+import ../state/playback
+import ./paths
+
+// How far the knob that tilts a pose is from its toe end.
+const knob_reach = 42.0
+
+pub view Poses(design: Design, on.press: Handle) {
+  for stage in Stage.all {
+    footrest = design.pose(stage).placement()
+    (_, toe) = design.board_ends(footrest)
+    knob = toe + footrest.heading * knob_reach
+    <g class="pose {stage.name}" class.selected={stage == editor.selected}>
+      <Grip handle={:body(stage)} label="Move {stage.label}" on.press={on.press(value)}>
+        <path class="ghost" d={paths.outline(shapes.board(design, footrest))}/>
+        <g class="number" transform={paths.translation(footrest.origin)}>
+          <circle r="14"/>
+          <text>"{stage.number}"</text>
+        </g>
+      </Grip>
+      <path class="stalk" d={paths.line([toe, knob])}/>
+      <Grip handle={:tilt(stage)} label="Tilt {stage.label}" on.press={on.press(value)}>
+        <g class="knob" transform={paths.translation(knob)}>
+          <circle class="reach" r="22"/>
+          <circle r="11"/>
+          <path d="M 4.5 -3 A 5.4 5.4 0 1 0 5.2 1.5 M 5 -7 V -2.5 H 0.5"/>
+        </g>
+      </Grip>
+    </g>
+  }
+  for link in Link.all {
+    <Hole design={design} link={link} on.press={on.press(value)}/>
+  }
+}
+
+view Hole(design: Design, link: Link, on.press: Handle) {
+  stage = editor.selected
+  pin = design.pin(link, stage)
+
+  <g class="hole link-{link.name}">
+    <path class="stalk" d={paths.line([design.pose(stage).placement().origin, pin])}/>
+    <Grip handle={:hole(stage, link)} label="Move point {link.letter}" on.press={on.press(value)}>
+      <g class="letter" transform={paths.translation(pin)}>
+        <circle class="reach" r="24"/>
+        <circle r="15"/>
+        <text>{link.letter}</text>
+      </g>
+    </Grip>
+  </g>
+}
+
+view Grip(handle: Handle, label: Str, children: view(), on.press: Handle) {
+  <g
+    class="grip"
+    role="button"
+    tabindex="0"
+    aria-label={label}
+    on.pointerdown={on.press(handle)}
+    on.pointermove={}
+    on.keydown={nudge(handle, event)}
+  >
+    children()
+  </g>
+}
+
+// Picks a pose, and brings the linkage to it.
+pub fn attend_to(stage: Stage) {
+  editor.select(stage)
+  playback.show_pose(stage)
+}
+
+fn nudge(handle: Handle, event: KeyEvent) {
+  if event.ctrl or event.meta or event.alt or editor.held is not none { return }
+  direction = match event.key {
+    "ArrowLeft" => Point { x: -1.0 }
+    "ArrowRight" => Point { x: 1.0 }
+    "ArrowUp" => Point { y: 1.0 }
+    "ArrowDown" => Point { y: -1.0 }
+    "Enter" => return attend_to(handle.stage())
+    else => return
+  }
+
+  event.prevent_default()
+  event.stop_propagation()
+  attend_to(handle.stage())
+  editor.change_to(
+    handles.nudged(editor.design, handle, direction * if event.shift { 10.0 } else { 1.0 })
+  )
+}

@@ -1,0 +1,80 @@
+import test_tabs { BrowserTab, css }
+import ../reading { is_near, open_still, place_of, point_to, pull, sheet }
+
+with test_tabs
+
+fn is_midway_at(tab: BrowserTab, x: F64, y: F64) -> Bool {
+  is_near(place_of(tab, ".midway .number"), x, y, within: 2.0)
+}
+
+test "a pose follows the pointer, the pivots move, and one Undo takes back the whole drag" {
+  tab = open_still()
+  tab.resize(each(1900, 1100), 900)
+  pull(tab, (135.0, 215.0), (105.0, 195.0))
+  tab.pointer_up()
+  point_to(tab, 300.0, 100.0)
+  expect is_midway_at(tab, 105.0, 195.0)
+  expect not is_near(place_of(tab, ".link-a .pivot"), -51.4, 310.7)
+
+  tab.click("Undo")
+  expect is_midway_at(tab, 135.0, 215.0) and tab.is_disabled("Undo")
+  tab.click("Redo")
+  expect is_midway_at(tab, 105.0, 195.0)
+}
+
+test "the knob tilts a pose about its middle" {
+  tab = open_still()
+  pull(tab, (342.0, 420.0), (340.0, 570.0))
+  tab.pointer_up()
+  expect is_near(place_of(tab, ".open .number"), 190.0, 420.0)
+  expect is_near(place_of(tab, ".open .knob"), 297.5, 527.5, within: 3.0)
+}
+
+test "an attachment point is dragged, and then shows on whichever pose is picked" {
+  tab = open_still()
+  pull(tab, (135.0, 280.0), (155.0, 270.0))
+  tab.pointer_up()
+  expect is_near(place_of(tab, ".link-a .letter"), 155.0, 270.0, within: 2.0)
+  expect is_near(place_of(tab, ".link-a .pin"), 155.0, 270.0, within: 3.0)
+
+  // It's now 35 mm behind the footrest's middle, and 150 mm under it.
+  tab.press_in("Move Midway", "enter")
+  expect is_near(place_of(tab, ".link-a .letter"), 20.3, 112.2, within: 2.0)
+}
+
+test "Escape or Undo in the middle of a drag puts the pose back, and ends the drag" {
+  tab = open_still()
+  pull(tab, (135.0, 215.0), (105.0, 195.0))
+  tab.press(each("escape", "ctrl+z"))
+  point_to(tab, 90.0, 180.0)
+  tab.pointer_up()
+  expect is_midway_at(tab, 135.0, 215.0) and tab.is_disabled("Undo")
+}
+
+test "a second finger doesn't take over a drag, and a canceled touch puts the pose back" {
+  tab = open_still()
+  tab.finger_down(css(sheet), 135.0, -215.0)
+  tab.finger_down(css(sheet), 190.0, -420.0, finger: 2)
+  tab.finger_move(css(sheet), 105.0, -195.0)
+  tab.finger_move(css(sheet), 250.0, -420.0, finger: 2)
+  tab.finger_up(finger: 2)
+  expect is_midway_at(tab, 105.0, 195.0) and is_near(place_of(tab, ".open .number"), 190.0, 420.0)
+  tab.cancel_touch()
+  expect is_midway_at(tab, 135.0, 215.0)
+}
+
+test "a click that moves nothing leaves nothing to undo" {
+  tab = open_still()
+  pull(tab, (135.0, 215.0), (135.0, 215.0))
+  tab.pointer_up()
+  expect tab.count(css(".midway.selected")) == 1 and tab.is_disabled("Undo")
+}
+
+test "the arrow keys move a handle by 1 mm, or by 10 with Shift" {
+  tab = open_still()
+  tab.press_in("Move Midway", "left")
+  tab.press_in("Move Midway", "shift+up")
+  expect is_near(place_of(tab, ".midway .number"), 134.0, 225.0, within: 0.01)
+  tab.press("ctrl+z")
+  expect is_near(place_of(tab, ".midway .number"), 134.0, 215.0, within: 0.01)
+}
