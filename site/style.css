@@ -43,3 +43,19 @@ h1 { display: flex; align-items: center; gap: 0.5rem; margin: 0 auto 0 0; font-s
 h1 svg { color: var(--leather); }
 
 .bench { grid-area: bench; display: grid; grid-template: minmax(0, 1fr) auto / minmax(0, 1fr); }
+
+.report, .inputs { display: flex; flex-direction: column; gap: 1.25rem; padding: 1rem; overflow-y: auto; }
+.report { grid-area: report; border-left: 1px solid var(--border); }
+.inputs { grid-area: inputs; border-right: 1px solid var(--border); }
+
+aside h2 {
+  margin: 0 0 0.5rem;
+  color: var(--muted-foreground);
+  font-size: 0.75rem;
+  letter-spacing: 0.06em;
+  text-transform: uppercase;
+}
+
+.tone-good { --tone: var(--good); }
+.tone-caution { --tone: var(--caution); }
+.tone-fault { --tone: var(--fault); }

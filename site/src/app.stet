@@ -2,6 +2,7 @@ import icons { Icon }
 import site
 import widgets/tooltips
 import ./drawing/sheet { Sheet }
+import ./panels/checklist { Checklist, Verdict }
 import ./panels/timeline { Timeline }
 import ./panels/toolbar { Toolbar }
 import ./state/commands
@@ -18,6 +19,10 @@ view Page() {
       <Sheet/>
       <Timeline/>
     </main>
+    <aside class="report" aria-label="Report">
+      <Verdict/>
+      <Checklist/>
+    </aside>
     <tooltips.Tooltips/>
   </div>
 }

@@ -41,3 +41,13 @@ pub fn pull(tab: BrowserTab, from: (F64, F64), to: (F64, F64)) {
   point_to(tab, (from.0 + to.0) / 2.0, (from.1 + to.1) / 2.0)
   point_to(tab, to.0, to.1)
 }
+
+pub fn open_example(label: Str) -> BrowserTab {
+  tab = open_tab("/")
+  tab.click("Examples")
+  tab.click(label)
+  tab.click("Go to Tucked")
+  tab
+}
+
+pub fn verdict(tab: BrowserTab) -> Text { tab.texts(css(".verdict"))[0] }

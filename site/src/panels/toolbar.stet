@@ -1,8 +1,16 @@
 // The buttons along the top.
 import icons { Icon }
+import widgets/menus
+import ../rules/examples { Example }
 import ../state/editor
 
 pub view Toolbar() {
+  <menus.Menu class="ghost">
+    view label() { "Examples" <Icon name={icons.chevron_down}/> }
+    for example in Example.all {
+      <menus.MenuItem on.click={editor.change_to(example.design())}>{example.label}</menus.MenuItem>
+    }
+  </menus.Menu>
   <button
     class="ghost icon"
     aria-label="Undo"

@@ -1,6 +1,28 @@
 // Designs to start from. Apart from the first, each shows one way that a footrest goes wrong.
 import ./design { Attachment, Design, Pose }
 
+pub table Example | label: Str {
+  clean           | "A clean swing"
+  pinch           | "Pinches a finger"
+  strike          | "Strikes the floor"
+  lock            | "Locks on the way"
+  apart           | "Has to be taken apart"
+  order           | "Meets the poses out of order"
+  coarse          | "Spoiled by a coarse drilling step"
+}
+
+pub fn Example.design(self) -> Design {
+  match self {
+    :clean => starting_design()
+    :pinch => recliner((90, 210, -40), (-60, 180), (-80, 210))
+    :strike => recliner((120, 130, -65), (-140, 200), (-130, 60))
+    :lock => recliner((120, 180, -45), (-90, 150), (-220, 90))
+    :apart => recliner((130, 230, -30), (-100, 90), (-160, 80))
+    :order => recliner((120, 160, -40), (-200, 170), (-170, 170))
+    :coarse => Design { ..starting_design(), step: 160 }
+  }
+}
+
 pub fn starting_design() -> Design { recliner((135, 215, -35), (-55, 140), (-205, 200)) }
 
 // The examples all tuck and open to the same places, and differ in how they get there.

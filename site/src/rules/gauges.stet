@@ -24,6 +24,10 @@ pub fn Gauge.read(self, study: Study, position: Position) -> F64 {
   if self == :gap { max(least, 0.0) } else { least }
 }
 
+pub fn Gauge.least(self, study: Study) -> F64 {
+  study.swing.map(position => @read(study, position)).min() else panic("a swing has a start")
+}
+
 // A reading under this is too low.
 pub fn Gauge.limit(self, study: Study) -> F64 {
   if self == :leverage { hazards.stiff_leverage } else { F64(study.design.finger_gap) }

@@ -71,6 +71,13 @@ pub fn Study.cautions(self) -> List<Caution> {
   found
 }
 
+// The last angles that the driver can get to before the links lock, first on the side where the
+// route starts and then on the side where it ends. A crank has none.
+pub fn Study.lock_angles(self) -> (Int, Int)? {
+  :between(low, high) = @route.range else return none
+  if @route.end >= @route.start { (low + 1, high - 1) } else { (high - 1, low + 1) }
+}
+
 pub fn Study.pivot(self, link: Link) -> Point {
   if link == @design.driven { @linkage.driver_pivot } else { @linkage.follower_pivot }
 }

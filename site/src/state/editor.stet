@@ -19,6 +19,7 @@ var drag: Drag? = none
 
 pub live review = study.review(@design)
 pub live built: Study? = if @review is :built(found) { found } else { none }
+pub live is_accepted = @built?.is_accepted() else false
 pub live held: Handle? = @drag?.handle
 pub live can_undo = @history.can_undo()
 pub live can_redo = @history.can_redo()

@@ -32,6 +32,10 @@ pub fn show_share(share: F64) {
   @playhead = :share(share)
 }
 
+pub fn show_angle(angle: Int) {
+  if editor.built is some(study) { show_share(study.route.share_at(angle)) }
+}
+
 // The driver eases in and out, as a hand would move it.
 task play {
   run while @is_playing and editor.built is not none

@@ -1,0 +1,64 @@
+import test_tabs { BrowserTab, css }
+import ../reading { is_near, open_example, open_still, place_of, pull, verdict }
+
+with test_tabs
+
+fn faults(tab: BrowserTab) -> List<Text> { tab.texts(css(".findings .tone-fault strong")) }
+fn details(tab: BrowserTab) -> List<Text> { tab.texts(css(".findings p")) }
+
+test "the starting design passes every check" {
+  tab = open_still()
+  expect verdict(tab) == "Accepted"
+  expect details(tab) == [
+    "As drilled, it's off by 0.6, 0.4 and 0.3 mm.",
+    "It stays 31 mm above the floor, and off the seat.",
+    "No gap closes to under 25 mm.",
+    "Link A could turn right round without the links locking.",
+  ]
+}
+
+test "each example that's refused is refused for the reason in its name" {
+  (label, fault) = each(
+    ("Strikes the floor", "The footrest strikes the floor"),
+    ("Locks on the way", "Locks short of Open"),
+    ("Has to be taken apart", "Has to be taken apart to reach Open"),
+    ("Meets the poses out of order", "Meets the poses out of order"),
+    ("Spoiled by a coarse drilling step", "Misses Tucked by 10.7 mm"),
+  )
+
+  tab = open_example(label)
+  expect verdict(tab) == "Not accepted" and faults(tab) == [fault]
+  expect not tab.is_visible("Swings clear") and not tab.is_visible("No pinch points")
+}
+
+test "a pinch is a warning, and doesn't refuse the design" {
+  tab = open_example("Pinches a finger")
+  expect verdict(tab) == "Accepted, with 1 warning"
+  expect tab.is_visible("Pinch between link A and link B") and tab.is_visible("Swings clear")
+  expect tab.is_visible("They close like scissors as it tucks, at Tucked.")
+  expect not tab.is_visible("No pinch points")
+}
+
+test "Show goes to the moment of a strike" {
+  tab = open_example("Strikes the floor")
+  expect details(tab)[0] == "It goes 4.0 mm deep, 20° into the swing."
+  expect details(tab).last() == "The locks are 5° before Tucked, and 92° past Open."
+  tab.click("Show: The footrest strikes the floor")
+  expect tab.texts(css(".reading"))[..2] == ["20°", "-4 mm"]
+}
+
+test "a linkage that locks is animated only as far as its lock" {
+  tab = open_example("Locks on the way")
+  tab.type("Swing", "1000")
+  expect tab.texts(css(".turned, .reading.leverage")) == ["69°", "3°"]
+  expect tab.is_visible("Go to Midway") and not tab.is_visible("Go to Open")
+}
+
+test "two points in one place build nothing, until they're parted again" {
+  tab = open_still()
+  pull(tab, (135.0, 280.0), (-15.0, 220.0))
+  expect verdict(tab) == "Not accepted" and faults(tab) == ["Points A and B are too close"]
+  expect tab.count(css(".mechanism")) == 0 and not tab.is_visible("Play")
+  tab.press("escape")
+  expect verdict(tab) == "Accepted" and is_near(place_of(tab, ".link-a .pin"), 135.0, 280.0)
+}
