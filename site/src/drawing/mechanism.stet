@@ -26,9 +26,11 @@ pub view Swing(study: Study) {
 
 pub view Mechanism(study: Study, position: Position) {
   board = shapes.board(study.design, position.footrest)
+  bracket =
+    shapes.bracket(study.design, position.footrest, position.driver_pin, position.follower_pin)
 
   <g class="mechanism">
-    <path class="bracket" d="{paths.line(bracket_corners(study, position))} Z"/>
+    <path class="bracket" d="{paths.line(bracket)} Z"/>
     <path class="board" d={paths.outline(board)}/>
     for link in Link.all {
       bar = shapes.bar(study.design, study.linkage, position, link)
@@ -46,12 +48,4 @@ pub view Mechanism(study: Study, position: Position) {
 
 fn pin(study: Study, position: Position, link: Link) -> Point {
   shapes.bar(study.design, study.linkage, position, link).to
-}
-
-// A plate from the two pins to the middle of the footrest, with the rearmost pin first.
-fn bracket_corners(study: Study, position: Position) -> List<Point> {
-  footrest = position.footrest
-  pins = [position.driver_pin, position.follower_pin].sorted_by(it => footrest.own_point(it).x)
-  foot = F64(study.design.board_length) / 5.0
-  pins + [footrest.point(Point { x: foot }), footrest.point(Point { x: -foot })]
 }

@@ -3,7 +3,7 @@
 
 .ghost { fill: var(--paper); fill-opacity: 0.12; stroke: var(--ink); stroke-width: 1.5; stroke-dasharray: 7 5; }
 .selected .ghost, .grip:hover .ghost { stroke-width: 2.5; stroke-dasharray: none; }
-.stalk { stroke: var(--link, var(--ink)); stroke-width: 1.2; opacity: 0.55; pointer-events: none; }
+.stalk, .plate { fill: none; stroke: var(--ink); stroke-width: 1.2; opacity: 0.4; pointer-events: none; }
 
 circle { fill: var(--paper); stroke: var(--ink); stroke-width: 1.5; }
 text { fill: var(--ink); font-size: 17px; font-weight: 700; text-anchor: middle; dominant-baseline: central; }

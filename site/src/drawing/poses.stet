@@ -33,9 +33,19 @@ pub view Poses(design: Design, on.press: Handle) {
       </Grip>
     </g>
   }
+  <path class="plate" d="{paths.line(plate(design, editor.selected))} Z"/>
   for link in Link.all {
     <Hole design={design} link={link} on.press={on.press(value)}/>
   }
+}
+
+fn plate(design: Design, stage: Stage) -> List<Point> {
+  shapes.bracket(
+    design,
+    design.pose(stage).placement(),
+    design.pin(:a, stage),
+    design.pin(:b, stage),
+  )
 }
 
 view Hole(design: Design, link: Link, on.press: Handle) {
@@ -43,7 +53,6 @@ view Hole(design: Design, link: Link, on.press: Handle) {
   pin = design.pin(link, stage)
 
   <g class="hole link-{link.name}">
-    <path class="stalk" d={paths.line([design.pose(stage).placement().origin, pin])}/>
     <Grip handle={:hole(stage, link)} label="Move point {link.letter}" on.press={on.press(value)}>
       <g class="letter" transform={paths.translation(pin)}>
         <circle class="reach" r="24"/>

@@ -1,11 +1,16 @@
 // The drawing as a whole, and what the pointer does on it.
+import ../rules/design { Link }
 import ../rules/handles { Handle }
 import ../state/camera
 import ../state/editor
 import ../state/playback
 import ./chair { Chair, Room }
+import ./compass { Compass }
+import ./marks { Locks, Marks }
 import ./mechanism { Mechanism, Swing }
 import ./poses { Poses }
+
+var shows_construction = false
 
 // A handle hears a press first, and leaves itself here for the sheet, which knows where it was.
 var pressed: Handle? = none
@@ -27,12 +32,23 @@ pub view Sheet() {
     >
       <Room/>
       <Chair design={editor.design}/>
+      if @shows_construction {
+        for link in Link.all { <Compass design={editor.design} link={link}/> }
+      }
       if editor.built is some(study) {
+        angle = playback.angle_on(study.route)
         <Swing study={study}/>
-        <Mechanism study={study} position={study.position(playback.angle_on(study.route))}/>
+        <Mechanism study={study} position={study.position(angle)}/>
+        <Locks study={study}/>
+        <Marks study={study} angle={angle}/>
       }
       <Poses design={editor.design} on.press={@pressed = value}/>
     </svg>
+    <div class="layers">
+      <label>
+        <input type="checkbox" role="switch" checked={edit @shows_construction}/>"Construction"
+      </label>
+    </div>
   </div>
 }
 

@@ -48,6 +48,14 @@ pub fn board(design: Design, footrest: Placement) -> Capsule {
   Capsule { from: footrest.origin - reach, to: footrest.origin + reach, radius: board_radius }
 }
 
+// The corners of a plate from the two pins to the footrest's center line. It lies between parts
+// that are checked against the floor, and is otherwise only drawn.
+pub fn bracket(design: Design, footrest: Placement, pin: Point, other_pin: Point) -> List<Point> {
+  foot = F64(design.board_length) / 5.0
+  [pin, other_pin].sorted_by(it => footrest.own_point(it).x)
+    + [footrest.point(Point { x: foot }), footrest.point(Point { x: -foot })]
+}
+
 // A link, from its fixed pivot to its pin.
 pub fn bar(design: Design, linkage: Linkage, position: Position, link: Link) -> Capsule {
   if link == design.driven {

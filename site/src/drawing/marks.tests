@@ -1,0 +1,30 @@
+import test_tabs { css }
+import ../reading { is_near, open_example, open_still, path_of, place_of }
+
+with test_tabs
+
+test "a strike is marked where the toe goes into the floor, and lights up as it happens" {
+  tab = open_example("Strikes the floor")
+  expect is_near(place_of(tab, ".mark.strike"), 54.0, -2.0, within: 2.5)
+  expect tab.count(css(".strike.now")) == 0 and tab.count(css(".mark.pinch")) == 2
+  tab.click("Show: The footrest strikes the floor")
+  expect tab.count(css(".strike.now")) == 1
+}
+
+test "both locks are drawn, and the one that's in the way stands out" {
+  tab = open_example("Locks on the way")
+  expect is_near(place_of(tab, ".lock.met .padlock"), -15.6, 143.6)
+  expect is_near(place_of(tab, ".lock:not(.met) .padlock"), 94.2, 248.1)
+  expect is_near(path_of(tab, ".lock.met .skeleton")[2], -71.6, 275.2)
+}
+
+test "a clean design has no marks" { expect open_still().count(css(".mark, .lock")) == 0 }
+
+test "the construction's bisectors run from the middles of the chords to the pivot" {
+  tab = open_still()
+  expect tab.count(css(".compass")) == 0
+  tab.click("Construction")
+  lines = path_of(tab, ".link-a .bisectors")
+  expect is_near(lines[0], -83.9, 150.9) and is_near(lines[1], -51.4, 310.7)
+  expect is_near(lines[2], 72.3, 205.9)
+}
