@@ -25,7 +25,7 @@
 
 .app {
   display: grid;
-  grid-template: auto minmax(0, 1fr) / 15.5rem minmax(0, 1fr) 23.5rem;
+  grid-template: auto minmax(0, 1fr) / 17rem minmax(0, 1fr) 23rem;
   grid-template-areas: "header header header" "inputs bench report";
   height: 100dvh;
 }

@@ -1,8 +1,10 @@
 import icons { Icon }
 import site
+import widgets/toasts
 import widgets/tooltips
 import ./drawing/sheet { Sheet }
 import ./panels/checklist { Checklist, Verdict }
+import ./panels/inputs { PointInputs, PoseInputs, ShopInputs }
 import ./panels/timeline { Timeline }
 import ./panels/toolbar { Toolbar }
 import ./state/commands
@@ -19,10 +21,16 @@ view Page() {
       <Sheet/>
       <Timeline/>
     </main>
+    <aside class="inputs" aria-label="Design">
+      <PoseInputs/>
+      <PointInputs/>
+      <ShopInputs/>
+    </aside>
     <aside class="report" aria-label="Report">
       <Verdict/>
       <Checklist/>
     </aside>
+    <toasts.ToastList/>
     <tooltips.Tooltips/>
   </div>
 }

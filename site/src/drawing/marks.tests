@@ -13,9 +13,9 @@ test "a strike is marked where the toe goes into the floor, and lights up as it 
 
 test "both locks are drawn, and the one that's in the way stands out" {
   tab = open_example("Locks on the way")
-  expect is_near(place_of(tab, ".lock.met .padlock"), -15.6, 143.6)
-  expect is_near(place_of(tab, ".lock:not(.met) .padlock"), 94.2, 248.1)
-  expect is_near(path_of(tab, ".lock.met .skeleton")[2], -71.6, 275.2)
+  expect is_near(place_of(tab, ".lock.met .padlock"), 75.7, 425.4)
+  expect is_near(place_of(tab, ".lock:not(.met) .padlock"), -298.8, 458.0)
+  expect is_near(path_of(tab, ".lock.met .skeleton")[2], -35.4, 287.7)
 }
 
 test "a clean design has no marks" { expect open_still().count(css(".mark, .lock")) == 0 }

@@ -34,8 +34,8 @@ test "each example that's refused is refused for the reason in its name" {
 test "a pinch is a warning, and doesn't refuse the design" {
   tab = open_example("Pinches a finger")
   expect verdict(tab) == "Accepted, with 1 warning"
-  expect tab.is_visible("Pinch between link A and link B") and tab.is_visible("Swings clear")
-  expect tab.is_visible("They close like scissors as it tucks, at Tucked.")
+  expect tab.is_visible("Pinch between link A and the footrest") and tab.is_visible("Swings clear")
+  expect tab.is_visible("The gap closes to 3.4 mm both ways, 12° into the swing.")
   expect not tab.is_visible("No pinch points")
 }
 
@@ -50,7 +50,7 @@ test "Show goes to the moment of a strike" {
 test "a linkage that locks is animated only as far as its lock" {
   tab = open_example("Locks on the way")
   tab.type("Swing", "1000")
-  expect tab.texts(css(".turned, .reading.leverage")) == ["69°", "3°"]
+  expect tab.texts(css(".turned, .reading.leverage")) == ["77°", "3°"]
   expect tab.is_visible("Go to Midway") and not tab.is_visible("Go to Open")
 }
 

@@ -31,6 +31,7 @@ pub const y_limits = Limits { least: 0, most: 800 }
 pub const tilt_limits = Limits { least: -180, most: 180 }
 pub const along_limits = Limits { least: -240, most: 240 }
 pub const depth_limits = Limits { least: 0, most: 240 }
+pub const step_limits = Limits { least: 1, most: drilling.greatest_step }
 pub const tolerance_limits = Limits { least: 1, most: 25 }
 pub const finger_limits = Limits { least: 5, most: 50 }
 pub const seat_limits = Limits { least: 350, most: 600 }

@@ -1,7 +1,8 @@
 // Hole spacings, and how they're rounded to what the shop can drill. Both are counted in whole
 // tenths of a millimeter, so that "a multiple of the step" is exact.
 
-pub type Step = Int where 1 <= it <= 500
+pub const greatest_step = 500
+pub type Step = Int where 1 <= it <= greatest_step
 
 // Holes that are under 10 mm apart would run together, and no chair has room for a 2 m link.
 pub const least_spacing = 100

@@ -14,9 +14,9 @@ pub table Example | label: Str {
 pub fn Example.design(self) -> Design {
   match self {
     :clean => starting_design()
-    :pinch => recliner((90, 210, -40), (-60, 180), (-80, 210))
+    :pinch => recliner((110, 190, -35), (-55, 140), (-205, 200))
     :strike => recliner((120, 130, -65), (-140, 200), (-130, 60))
-    :lock => recliner((120, 180, -45), (-90, 150), (-220, 90))
+    :lock => recliner((130, 250, -65), (-120, 30), (-170, 200))
     :apart => recliner((130, 230, -30), (-100, 90), (-160, 80))
     :order => recliner((120, 160, -40), (-200, 170), (-170, 170))
     :coarse => Design { ..starting_design(), step: 160 }

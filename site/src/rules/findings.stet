@@ -123,7 +123,9 @@ fn pinch_detail(spot: Spot, closing: Closing, moment: Str) -> Text {
     :opening => "as it opens"
     :tucking => "as it tucks"
     :both => "both ways"
-    :steady => return "They overlap throughout, and slide like scissors."
+    :steady if spot.least <= 0.0 => return "They overlap throughout, and slide like scissors."
+    :steady =>
+      return "They stay {rounded_down(spot.least)} mm apart, at the tip of a closing wedge."
   }
 
   if spot.least <= 0.0 {

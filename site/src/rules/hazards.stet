@@ -15,8 +15,8 @@ const least_closing = 1.0
 // fallen to `least`, and `at` is the place to look.
 pub data Spot { from: Int, angle: Int, to: Int, least: F64, at: Point }
 
-// Which way the footrest is going when a gap closes. One that's `steady` is a pair of parts that
-// overlap throughout, and slide over each other like the blades of scissors.
+// Which way the footrest is going when a gap closes. A `steady` gap keeps its width, because it's
+// beside a joint or the parts cross. They still turn on each other, so a wedge next to it closes.
 pub type Closing = opening | tucking | both | steady
 
 pub type Hazard = strike(Pair, Spot) | pinch(Pair, Spot, Closing) | stiff(Spot)
@@ -28,6 +28,7 @@ pub fn widths(design: Design, linkage: Linkage, swing: [Position], pair: Pair) -
 
 pub fn find(design: Design, linkage: Linkage, swing: [Position]) -> List<Hazard> {
   claim if not result.any(hazard => hazard is :strike(..)) { is_clear(design, linkage, swing) }
+  claim if result.all(hazard => hazard is :stiff(..)) { is_finger_safe(design, linkage, swing) }
 
   var found = List<Hazard>()
   for pair in shapes.pairs { found.append(of_pair(design, linkage, swing, pair)) }
@@ -50,9 +51,29 @@ spec fn is_pair_clear(design: Design, linkage: Linkage, swing: [Position], pair:
   }
 }
 
+// No gap is narrower than a finger.
+pub spec fn is_finger_safe(design: Design, linkage: Linkage, swing: [Position]) -> Bool {
+  every pair in shapes.pairs { is_pair_finger_safe(design, linkage, swing, pair) }
+}
+
+spec fn is_pair_finger_safe(
+  design: Design,
+  linkage: Linkage,
+  swing: [Position],
+  pair: Pair,
+) -> Bool {
+  every position in swing {
+    not (shapes.gap(design, linkage, position, pair).width < F64(design.finger_gap))
+  }
+}
+
 fn of_pair(design: Design, linkage: Linkage, swing: [Position], pair: Pair) -> List<Hazard> {
   claim if not result.any(hazard => hazard is :strike(..)) {
     is_pair_clear(design, linkage, swing, pair)
+  }
+
+  claim if result.all(hazard => hazard is :stiff(..)) {
+    is_pair_finger_safe(design, linkage, swing, pair)
   }
 
   gaps = widths(design, linkage, swing, pair)
@@ -67,22 +88,20 @@ fn of_pair(design: Design, linkage: Linkage, swing: [Position], pair: Pair) -> L
   for dip in dips(gaps, F64(design.finger_gap)) {
     // A gap that closes all the way has been reported as a strike.
     if pair.can_collide() and gaps[dip.lowest] < 0.0 { continue }
-    closing = closing_at(gaps, dip.lowest) else continue
     at = shapes.gap(design, linkage, swing[dip.lowest], pair).at
-    found.push(:pinch(pair, spot(swing, gaps, dip, at), closing))
+    found.push(:pinch(pair, spot(swing, gaps, dip, at), closing_at(gaps, dip.lowest)))
   }
 
   found
 }
 
-// A narrow gap that never changes can't pinch, and so has no Closing.
-fn closing_at(gaps: [F64], narrowest: Size) -> Closing? {
+fn closing_at(gaps: [F64], narrowest: Size) -> Closing {
   wider = gaps[narrowest] + least_closing
   match (gaps[..narrowest].any(gap => gap >= wider), gaps[narrowest..].any(gap => gap >= wider)) {
     (true, true) => :both
     (true, false) => :opening
     (false, true) => :tucking
-    (false, false) => if gaps[narrowest] <= 0.0 { :steady } else { none }
+    (false, false) => :steady
   }
 }
 
@@ -102,8 +121,8 @@ pub fn Hazard.spot(self) -> Spot {
   }
 }
 
-expect closing_at([40.0, 10.0, 10.5], 1) == some(:opening)
-expect closing_at([10.0, 20.0], 0) == some(:tucking)
-expect closing_at([40.0, 10.0, 40.0], 1) == some(:both)
-expect closing_at([-20.0, -20.0], 0) == some(:steady)
-expect closing_at([10.0, 10.5], 0) is none
+expect closing_at([40.0, 10.0, 10.5], 1) == :opening
+expect closing_at([10.0, 20.0], 0) == :tucking
+expect closing_at([40.0, 10.0, 40.0], 1) == :both
+expect closing_at([-20.0, -20.0], 0) == :steady
+expect closing_at([10.0, 10.5], 0) == :steady

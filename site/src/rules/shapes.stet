@@ -17,7 +17,7 @@ pub data Gap { width: F64, at: Point }
 pub type Part = floor | seat | footrest | link(Link)
 
 // A moving part, and another that it might come close to.
-pub data Pair { moving: Part, other: Part }
+pub data Pair { moving: Part, other: Part } where moving != :floor
 
 pub const pairs: List<Pair> = [
   Pair { moving: :footrest, other: :floor },

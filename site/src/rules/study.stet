@@ -30,6 +30,9 @@ pub type Study {
   claim if not @hazards.any(hazard => hazard is :strike(..)) {
     hazards.is_clear(@design, @linkage, @swing)
   }
+  claim if @hazards.all(hazard => hazard is :stiff(..)) {
+    hazards.is_finger_safe(@design, @linkage, @swing)
+  }
 
 pub type Review = unbuilt(Obstacle) | built(Study)
 

@@ -93,10 +93,10 @@ test "looking twenty times a degree finds no strike or pinch that the review mis
 
 fn check_pair(found: Study, dense: [Position], pair: Pair) {
   gaps = hazards.widths(found.design, found.linkage, dense, pair)
-  (least, most) = (gaps.min() else panic("no gaps"), gaps.max() else panic("no gaps"))
+  least = gaps.min() else panic("no gaps")
   strikes = found.hazards.any(it => it is :strike(struck, _) and struck == pair)
   pinches = found.hazards.any(it => it is :pinch(pinched, _, _) and pinched == pair)
   if pair.can_collide() and least < -0.2 { expect strikes }
-  if least < 24.8 and most > least + 1.5 { expect strikes or pinches }
+  if least < 24.8 { expect strikes or pinches }
   if least > 25.2 { expect not strikes and not pinches }
 }

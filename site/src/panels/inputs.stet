@@ -1,0 +1,120 @@
+// The design as numbers, for when dragging isn't exact enough.
+import widgets/toasts
+import ../drawing/poses
+import ../rules/design { Design, Link, Stage }
+import ../rules/settings { Setting }
+import ../state/editor
+
+type Tenths = Decimal(1)
+
+pub view PoseInputs() {
+  <section>
+    <h2>"Poses"</h2>
+    <div class="grid poses">
+      <span></span>
+      <small>"Forward"</small>
+      <small>"Height"</small>
+      <small>"Tilt °"</small>
+      for stage in Stage.all {
+        <button
+          class="plain name"
+          aria-label="Select {stage.label}"
+          aria-pressed={stage == editor.selected}
+          on.click={poses.attend_to(stage)}
+        >
+          <b>"{stage.number}"</b>{stage.label}
+        </button>
+        <NumberField setting={:x(stage)} label="{stage.label} forward"/>
+        <NumberField setting={:y(stage)} label="{stage.label} height"/>
+        <NumberField setting={:tilt(stage)} label="{stage.label} tilt"/>
+      }
+    </div>
+  </section>
+}
+
+pub view PointInputs() {
+  <section>
+    <h2>"Attachment points"</h2>
+    <div class="grid points">
+      <span></span>
+      <small>"Along"</small>
+      <small>"Under"</small>
+      <small>"Driven"</small>
+      for link in Link.all {
+        <span class="name link-{link.name}"><b>{link.letter}</b>"Point"</span>
+        <NumberField setting={:along(link)} label="Point {link.letter} along"/>
+        <NumberField setting={:depth(link)} label="Point {link.letter} under"/>
+        <input
+          type="radio"
+          name="driven"
+          aria-label="Drive link {link.letter}"
+          checked={editor.design.driven == link}
+          on.change={editor.change_to(Design { ..editor.design, driven: link })}
+        />
+      }
+    </div>
+  </section>
+}
+
+pub view ShopInputs() {
+  <section>
+    <h2>"Shop and chair"</h2>
+    <div class="grid shop">
+      <label data-tip="Every hole spacing is rounded to a multiple of this">
+        "Drilling step"
+        <input
+          type="number"
+          step="0.1"
+          value={Tenths.units(editor.design.step)}
+          on.change={accept(:step, "Drilling step", value.units)}
+        />
+      </label>
+      <ShopField
+        setting={:tolerance}
+        label="Pose tolerance"
+        tip="How far either end of the footrest may miss a pose"
+      />
+      <ShopField
+        setting={:finger_gap}
+        label="Finger gap"
+        tip="A gap that closes to less than this is a pinch point"
+      />
+      <ShopField
+        setting={:seat_height}
+        label="Seat height"
+        tip="From the floor to the top of the cushion"
+      />
+      <ShopField
+        setting={:board_length}
+        label="Footrest length"
+        tip="From its heel end to its toe end"
+      />
+    </div>
+    <small>"Lengths are in millimeters."</small>
+  </section>
+}
+
+view ShopField(setting: Setting, label: Str, tip: Str) {
+  <label data-tip={tip}>{label} <NumberField setting={setting} label={label}/></label>
+}
+
+view NumberField(setting: Setting, label: Str) {
+  <input
+    type="number"
+    aria-label={label}
+    value={setting.read(editor.design)}
+    on.change={accept(setting, label, value)}
+  />
+}
+
+fn accept(setting: Setting, label: Str, number: Int) {
+  if setting.changed(editor.design, number) is some(changed) { return editor.change_to(changed) }
+  limits = setting.limits()
+  range = if setting == :step {
+    "{Tenths.units(limits.least)} to {Tenths.units(limits.most)}"
+  } else {
+    "{limits.least} to {limits.most}"
+  }
+
+  toasts.show("{label} has to be from {range}.", kind: :warning)
+}
