@@ -4,10 +4,12 @@ import widgets/toasts
 import widgets/tooltips
 import ./drawing/sheet { Sheet }
 import ./panels/checklist { Checklist, Verdict }
+import ./panels/holes { Holes }
 import ./panels/inputs { PointInputs, PoseInputs, ShopInputs }
 import ./panels/timeline { Timeline }
 import ./panels/toolbar { Toolbar }
 import ./state/commands
+import ./state/editor
 
 const config = site.Config { base: "./" }
 
@@ -29,6 +31,7 @@ view Page() {
     <aside class="report" aria-label="Report">
       <Verdict/>
       <Checklist/>
+      if editor.built is some(study) { <Holes study={study}/> }
     </aside>
     <toasts.ToastList/>
     <tooltips.Tooltips/>

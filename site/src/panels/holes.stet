@@ -1,0 +1,50 @@
+// The hole spacings, and the files that take them to the shop.
+import browser
+import icons { Icon }
+import extra/data_table
+import ../rules/cut_list
+import ../rules/study { Study }
+import ../rules/template
+
+pub view Holes(study: Study) {
+  live columns = [
+    data_table.column("part", "Part", sortable: false),
+    data_table.column("exact", "Exact", sortable: false),
+    data_table.column("drilled", "Drill at", sortable: false),
+  ]
+  live table = data_table.table(cut_list.rows(study), row => row.part, @columns)
+  live is_refused = not study.is_accepted()
+
+  <section class="holes">
+    <h2>"Hole spacings, to {cut_list.spacing_text(study.design.step)} mm"</h2>
+    <data_table.Table table={@table} label="Hole spacings" cards={false}>
+      view cell(row, field) {
+        match field {
+          "exact" => <span class="muted">{row.exact.to_fixed(2)}</span>
+          "drilled" => <strong>"{cut_list.spacing_text(row.drilled)} mm"</strong>
+          else => "{row.part}"
+        }
+      }
+    </data_table.Table>
+    <details>
+      <summary>"Where the holes go"</summary>
+      for (hole, place) in cut_list.places(study) key hole { <p><b>{hole}</b>" {place}"</p> }
+    </details>
+    <div class="row">
+      <button
+        disabled={@is_refused}
+        on.click={download("footrest-template.svg", template.svg(study))}
+      >
+        <Icon name={icons.download}/>"Drilling template"
+      </button>
+      <button disabled={@is_refused} on.click={download("footrest-holes.csv", cut_list.csv(study))}>
+        <Icon name={icons.download}/>"CSV"
+      </button>
+    </div>
+    if @is_refused {
+      <small class="muted">"Only an accepted design can be sent to the shop."</small>
+    }
+  </section>
+}
+
+fn download(name: Str, text: Str) { Files.download(File([text], name)) }

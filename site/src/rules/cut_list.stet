@@ -1,0 +1,63 @@
+// What the shop needs: the four hole spacings, and where the holes go on the chair.
+import fields
+import ./construction
+import ./design { Link }
+import ./drilling { Spacing }
+import ./geometry { Point }
+import ./study { Study }
+
+// `exact` is the constructed spacing in millimeters, and `drilled` is the one that was checked.
+pub data Row { part: Text, exact: F64, drilled: Spacing }
+pub Row is fields.Fields
+
+pub fn rows(study: Study) -> List<Row> {
+  claim every row in result { row.drilled % study.design.step == 0 }
+  claim result.map(row => row.drilled)
+    == [study.length(:a), study.length(:b), study.linkage.bracket, study.linkage.frame]
+
+  a = construction.exact_arm(study.design, :a) else panic("a study has both links")
+  b = construction.exact_arm(study.design, :b) else panic("a study has both links")
+  [
+    Row { part: "Link A", exact: a.length, drilled: study.length(:a) },
+    Row { part: "Link B", exact: b.length, drilled: study.length(:b) },
+    Row {
+      part: "Footrest bracket",
+      exact: a.hole.distance_to(b.hole),
+      drilled: study.linkage.bracket,
+    },
+    Row { part: "Side panel", exact: a.pivot.distance_to(b.pivot), drilled: study.linkage.frame },
+  ]
+}
+
+pub fn spacing_text(tenths: Int) -> Text { "{tenths / 10}.{tenths % 10}" }
+
+// Where a fixed pivot goes, measured from the front of the seat and from the floor.
+fn pivot_place(study: Study, link: Link) -> Text {
+  pivot = study.pivot(link)
+  side = if pivot.x > 0.0 { "ahead of" } else { "behind" }
+  "{pivot.x.abs().to_fixed(1)} {side} the seat's front, {pivot.y.to_fixed(1)} above the floor"
+}
+
+// Where a hole in the bracket goes, once the rounding has moved it.
+fn hole_place(study: Study, link: Link) -> Text {
+  position = study.swing[0]
+  pin = if link == study.design.driven { position.driver_pin } else { position.follower_pin }
+  Point { x, y } = position.footrest.own_point(pin)
+  end = if x > 0.0 { "toe" } else { "heel" }
+  "{x.abs().to_fixed(1)} from the footrest's middle toward its {end}, {(0.0 - y).to_fixed(1)} under"
+}
+
+// Each hole's name, and where it goes.
+pub fn places(study: Study) -> List<(Text, Text)> {
+  Link.all.map(link => ("Pivot {link.letter}", pivot_place(study, link)))
+    + Link.all.map(link => ("Point {link.letter}", hole_place(study, link)))
+}
+
+pub fn csv(study: Study) -> Text {
+  var text = "Part,Drill at (mm),Exact (mm)\r\n"
+  for row in rows(study) {
+    text.add("{row.part},{spacing_text(row.drilled)},{row.exact.to_fixed(2)}\r\n")
+  }
+
+  text
+}

@@ -1,0 +1,48 @@
+// A drilling template: an SVG file that prints each spacing at full size.
+import markup
+import ./cut_list { Row }
+import ./drilling
+import ./study { Study }
+
+const margin = 25.0
+const row_height = 36.0
+
+pub fn svg(study: Study) -> Text {
+  rows = cut_list.rows(study)
+  longest = drilling.millimeters(rows.map(row => row.drilled).max() else 0)
+  width = max(longest, 140.0) + 2.0 * margin
+  var strips = List<Html>(), notes = List<Html>()
+  for i, row in rows { strips.push(strip(row, 44.0 + F64(i) * row_height)) }
+  for i, (hole, place) in cut_list.places(study) {
+    notes.push("<text x='{margin}' y='{176 + 6 * i}'>{hole}: {place}</text>")
+  }
+
+  file: Html = """
+    <svg xmlns="http://www.w3.org/2000/svg" width="{width}mm" height="225mm" viewBox="0 0 {width} 225"
+      font-family="sans-serif" font-size="3.5">
+    <text x="{margin}" y="14" font-size="5">Footrest linkage, drilled to {cut_list.spacing_text(study.design.step)} mm</text>
+    <text x="{margin}" y="20">Lengths are in millimeters. Link {study.design.driven.letter} is driven.</text>
+    {strips}
+    {notes}
+    <path d="M {margin} 205 v 3 h 100 v -3" fill="none" stroke="black" stroke-width="0.2"/>
+    <text x="{margin}" y="214">Print at full size, and check that this line is 100 mm.</text>
+    </svg>
+    """
+
+  file.text()
+}
+
+fn strip(row: Row, y: F64) -> Html {
+  spacing = cut_list.spacing_text(row.drilled)
+  length = drilling.millimeters(row.drilled)
+  """
+    <g transform="translate({margin} {y})">
+    <text y="-12">{row.part}: {spacing} mm</text>
+    <g fill="none" stroke="black" stroke-width="0.2">
+    <rect x="-10" y="-10" width="{length + 20.0}" height="20" rx="10"/>
+    <circle cx="0" r="3"/><circle cx="{spacing}" r="3"/>
+    <path d="M -6 0 H {length + 6.0} M 0 -6 V 6 M {spacing} -6 V 6"/>
+    </g>
+    </g>
+    """
+}
