@@ -4,6 +4,7 @@ import widgets/toasts
 import widgets/tooltips
 import ./drawing/sheet { Sheet }
 import ./panels/checklist { Checklist, Verdict }
+import ./panels/hints { Hints }
 import ./panels/holes { Holes }
 import ./panels/inputs { PointInputs, PoseInputs, ShopInputs }
 import ./panels/timeline { Timeline }
@@ -26,6 +27,7 @@ view Page() {
     <aside class="inputs" aria-label="Design">
       <PoseInputs/>
       <PointInputs/>
+      <Hints/>
       <ShopInputs/>
     </aside>
     <aside class="report" aria-label="Report">

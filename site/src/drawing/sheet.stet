@@ -9,6 +9,7 @@ import ./compass { Compass }
 import ./marks { Locks, Marks }
 import ./mechanism { Mechanism, Swing }
 import ./poses { Poses }
+import ./spots { Spots }
 
 var shows_construction = false
 
@@ -42,6 +43,7 @@ pub view Sheet() {
         <Locks study={study}/>
         <Marks study={study} angle={angle}/>
       }
+      <Spots/>
       <Poses design={editor.design} on.press={@pressed = value}/>
     </svg>
     <div class="layers">

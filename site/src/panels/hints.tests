@@ -1,0 +1,51 @@
+import test_tabs { becomes_true, css, wait }
+import ../reading { enter, open_example, open_still, place_of, pull, verdict }
+
+with test_tabs
+
+test "Suggest points rescues a design, and Undo puts the old points back" {
+  set_time_limit(120s)
+  tab = open_example("Has to be taken apart")
+  tab.click("Suggest points")
+  expect becomes_true(3s, () => verdict(tab).starts_with("Accepted"))
+  expect tab.value("Midway forward") == "130"
+  tab.click("Undo")
+  expect verdict(tab) == "Not accepted" and tab.value("Point A along") == "-100"
+}
+
+test "an edit during the search isn't overwritten" {
+  tab = open_example("Has to be taken apart")
+  tab.click("Suggest points")
+  enter(tab, "Point A along", "-101")
+  wait(3s)
+  expect tab.value("Point A along") == "-101"
+  expect tab.is_visible("The search stopped, because the design changed.")
+}
+
+test "the search and the map say so when nothing works" {
+  set_time_limit(120s)
+  tab = open_still()
+  enter(tab, "Tucked height", "50")
+  tab.click("Suggest points")
+  tab.click("Map point B")
+  wait(2s)
+  expect tab.is_visible("No points were found that work. Try moving a pose.")
+  expect tab.is_visible("No spot works for B. Move point A, or a pose.")
+}
+
+test "a point that's dragged to a green dot gives a clean design" {
+  set_time_limit(120s)
+  tab = open_still()
+  enter(tab, "Point B along", "-120")
+  expect verdict(tab) != "Accepted"
+  tab.click("Map point B")
+  wait(1s)
+  dots = tab.count(css(".spots circle"))
+  green = place_of(tab, ".spots circle:nth-child(1 of .clean)")
+  pull(tab, (70.0, 220.0), (green.x, green.y))
+  tab.pointer_up()
+  expect verdict(tab) == "Accepted" and tab.count(css(".spots circle")) == dots
+
+  tab.click("Map point B")
+  expect tab.count(css(".spots circle")) == 0
+}
