@@ -31,4 +31,5 @@ input[type="radio"] { justify-self: center; }
 
 .name[aria-pressed="true"] b, .points b { background: var(--link, var(--ink)); color: var(--paper); }
 
-.shop label { display: grid; grid-template-columns: 1fr 4.5rem; align-items: center; font-size: inherit; font-weight: 400; }
+.shop label input { flex: none; width: 4.5rem; }
+.shop label { display: flex; flex-flow: row; justify-content: space-between; align-items: center; font-size: inherit; font-weight: 400; }

@@ -3,6 +3,7 @@ import icons { Icon }
 import widgets/menus
 import ../rules/examples { Example }
 import ../state/editor
+import ../state/links
 
 pub view Toolbar() {
   <menus.Menu class="ghost">
@@ -28,5 +29,8 @@ pub view Toolbar() {
     on.click={editor.step_forward()}
   >
     <Icon name={icons.redo_2}/>
+  </button>
+  <button class="ghost" aria-label="Copy link" on.click={links.copy_link()}>
+    <Icon name={icons.link}/><span class="wide-only">"Copy link"</span>
   </button>
 }

@@ -1,4 +1,5 @@
 // The design that's being worked on, its review, and its history.
+import storage
 import extra/undo
 import ../rules/design { Design, Stage }
 import ../rules/examples
@@ -9,7 +10,11 @@ import ../rules/study { Study }
 // A drag is always worked out from where it began, so that rounding doesn't build up along the way.
 data Drag { handle: Handle, from: Point, before: Design }
 
-pub var design = examples.starting_design()
+live saved =
+  storage.slot("footrest-design", examples.starting_design(), on.outside_change: adopt_saved())
+
+// This runs ahead of what's saved only during a drag.
+pub var design = @saved.value
 
 // The pose that shows the attachment points.
 pub var selected = Stage.open
@@ -32,6 +37,7 @@ pub fn change_to(next: Design) {
   if next == @design { return }
   @history.record(@design)
   @design = next
+  save()
 }
 
 pub fn grab(handle: Handle, at: Point) {
@@ -48,7 +54,9 @@ pub fn drag_to(at: Point) {
 // Ends a drag, which becomes one step of the history.
 pub fn release() {
   ended = @drag.take() else return
-  if ended.before != @design { @history.record(ended.before) }
+  if ended.before == @design { return }
+  @history.record(ended.before)
+  save()
 }
 
 pub fn cancel_drag() {
@@ -57,9 +65,19 @@ pub fn cancel_drag() {
 
 // In the middle of a drag, it's the drag that's undone.
 pub fn step_back() {
-  if @drag is none { @history.undo(edit @design) } else { cancel_drag() }
+  if @drag is not none { return cancel_drag() }
+  if @history.undo(edit @design) { save() }
 }
 
 pub fn step_forward() {
-  if @drag is none { @history.redo(edit @design) }
+  if @drag is none and @history.redo(edit @design) { save() }
+}
+
+fn save() { @saved.set(@design) }
+
+// Another tab has changed the design. The history goes, or Undo would erase that tab's work.
+fn adopt_saved() {
+  @drag = none
+  @design = @saved.value
+  @history.clear()
 }

@@ -1,0 +1,30 @@
+// Sharing a design by a link.
+import browser
+import router
+import widgets/toasts
+import ../rules/sharing
+import ./editor
+
+// A link's design is one more step of the history, so Undo brings back the work that it replaced.
+task open_link {
+  code = router.query("design") else return
+  if sharing.decode(code) is some(shared) {
+    editor.change_to(shared)
+  } else {
+    toasts.show("That link doesn't hold a design that can be read.", kind: :error)
+  }
+
+  // Otherwise a reload would throw away any changes to it.
+  router.replace("/")
+}
+
+pub action copy_link() {
+  skip if running
+
+  page = "{window.location.origin}{window.location.pathname}"
+  if await Clipboard.write("{page}?design={sharing.encode(editor.design)}") {
+    toasts.show("Copied a link to this design.", kind: :success)
+  } else {
+    toasts.show("This browser wouldn't copy the link.", kind: :error)
+  }
+}

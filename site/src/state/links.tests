@@ -1,0 +1,33 @@
+import test_tabs { open_tab }
+import ../reading { enter, open_still }
+
+with test_tabs
+
+test "a copied link opens the same design elsewhere, and changes to it outlast a reload" {
+  tab = open_still()
+  enter(tab, "Drilling step", "0.5")
+  tab.click("Drive link B")
+  tab.click("Copy link")
+  (_, query) = (tab.copied() else "").cut('?')
+  friend = open_tab("/?{query else ""}", browser: "friend")
+  expect friend.value("Drilling step") == "0.5" and friend.is_checked("Drive link B")
+
+  enter(friend, "Seat height", "460")
+  friend.reload()
+  expect friend.value("Seat height") == "460"
+}
+
+test "Undo brings back the work that a link replaced" {
+  tab = open_still()
+  enter(tab, "Seat height", "470")
+  tab.visit("/?design=a_-30_140_-80_135_215_-35_190_420_0_-55_140_-205_200_10_3_25_500_220")
+  expect tab.value("Seat height") == "500"
+  tab.click("Undo")
+  expect tab.value("Seat height") == "470"
+}
+
+test "a damaged link changes nothing, and says so" {
+  tab = open_still("/?design=a_-30_140")
+  expect tab.is_visible("That link doesn't hold a design that can be read.")
+  expect tab.value("Midway forward") == "135" and tab.is_disabled("Undo")
+}
