@@ -1,4 +1,6 @@
 // The drawing as a whole, and what the pointer does on it.
+import icons { Icon }
+import extra/gestures
 import ../rules/design { Link }
 import ../rules/handles { Handle }
 import ../state/camera
@@ -11,6 +13,8 @@ import ./mechanism { Mechanism, Swing }
 import ./poses { Poses }
 import ./spots { Spots }
 
+const zoom_step = 1.5
+
 var shows_construction = false
 
 // A handle hears a press first, and leaves itself here for the sheet, which knows where it was.
@@ -19,37 +23,85 @@ var pressed: Handle? = none
 // Only the pointer that began a drag can go on with it.
 var dragging_pointer = 0
 
+// The pointers that went down on the background, which pan and zoom.
+var panning = gestures.Pointers.new()
+
 pub view Sheet() {
+  live placement = camera.placement
+
   <div class="sheet">
     <svg
+      class="drawing"
       viewBox="{camera.left} {camera.top} {camera.width} {camera.height}"
       preserveAspectRatio="xMidYMax meet"
       role="group"
       aria-label="Side view of the chair"
       on.pointerdown={press(event)}
       on.pointermove={move(event)}
-      on.pointerup={if is_dragging(event) { editor.release() }}
-      on.pointercancel={if is_dragging(event) { editor.cancel_drag() }}
+      on.pointerup={lift(event)}
+      on.pointercancel={cancel(event)}
+      on.wheel.prevent={camera.follow(event, gestures.wheel(event, always_zooms: true))}
     >
-      <Room/>
-      <Chair design={editor.design}/>
-      if @shows_construction {
-        for link in Link.all { <Compass design={editor.design} link={link}/> }
-      }
-      if editor.built is some(study) {
-        angle = playback.angle_on(study.route)
-        <Swing study={study}/>
-        <Mechanism study={study} position={study.position(angle)}/>
-        <Locks study={study}/>
-        <Marks study={study} angle={angle}/>
-      }
-      <Spots/>
-      <Poses design={editor.design} on.press={@pressed = value}/>
+      <g
+        class="scene"
+        transform="translate({@placement.x} {@placement.y}) scale({@placement.scale})"
+      >
+        <Scene/>
+      </g>
     </svg>
-    <div class="layers">
+    <Controls/>
+  </div>
+}
+
+view Scene() {
+  <Room/>
+  <Chair design={editor.design}/>
+  if @shows_construction {
+    for link in Link.all { <Compass design={editor.design} link={link}/> }
+  }
+  if editor.built is some(study) {
+    angle = playback.angle_on(study.route)
+    <Swing study={study}/>
+    <Mechanism study={study} position={study.position(angle)}/>
+    <Locks study={study}/>
+    <Marks study={study} angle={angle}/>
+  }
+  <Spots/>
+  <Poses design={editor.design} on.press={@pressed = value}/>
+}
+
+view Controls() {
+  <div class="controls">
+    <p>"Drag the poses " <b>"1 2 3"</b> " and the points " <b>"A B"</b></p>
+    <div class="tools">
       <label>
-        <input type="checkbox" role="switch" checked={edit @shows_construction}/>"Construction"
+        <input type="checkbox" role="switch" checked={edit @shows_construction}/>
+        "Construction"
       </label>
+      <button
+        class="ghost icon small"
+        aria-label="Zoom out"
+        data-tip="Zoom out"
+        on.click={camera.zoom(1.0 / zoom_step)}
+      >
+        <Icon name={icons.minus}/>
+      </button>
+      <button
+        class="ghost icon small"
+        aria-label="Zoom in"
+        data-tip="Zoom in"
+        on.click={camera.zoom(zoom_step)}
+      >
+        <Icon name={icons.plus}/>
+      </button>
+      <button
+        class="ghost icon small"
+        aria-label="Reset the view"
+        data-tip="Reset the view"
+        on.click={camera.reset()}
+      >
+        <Icon name={icons.scan}/>
+      </button>
     </div>
   </div>
 }
@@ -59,15 +111,32 @@ fn is_dragging(event: PointerEvent) -> Bool {
 }
 
 fn press(event: PointerEvent) {
-  handle = @pressed.take() else return
+  under = @pressed.take()
   if event.button != 0 or editor.held is not none { return }
-  @dragging_pointer = event.id
-  poses.attend_to(handle.stage())
-  editor.grab(handle, camera.point_under(event))
+
+  // The second finger of a pinch may land on a handle.
+  if under is some(handle) and @panning.count() == 0 {
+    @dragging_pointer = event.id
+    poses.attend_to(handle.stage())
+    editor.grab(handle, camera.point_under(event))
+  } else {
+    @panning.press(event)
+  }
 }
 
 fn move(event: PointerEvent) {
   if is_dragging(event) { editor.drag_to(camera.point_under(event)) }
+  if @panning.move(event) is some(motion) { camera.follow(event, motion) }
+}
+
+fn lift(event: PointerEvent) {
+  if is_dragging(event) { editor.release() }
+  @panning.lift(event)
+}
+
+fn cancel(event: PointerEvent) {
+  if is_dragging(event) { editor.cancel_drag() }
+  @panning.cancel(event)
 }
 
 // A button that's let go in another window is never reported.
@@ -75,5 +144,6 @@ task release_on_blur {
   loop {
     await Window.wait_for(["blur"])
     editor.release()
+    @panning = gestures.Pointers.new()
   }
 }

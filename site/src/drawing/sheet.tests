@@ -78,3 +78,35 @@ test "the arrow keys move a handle by 1 mm, or by 10 with Shift" {
   tab.press("ctrl+z")
   expect is_near(place_of(tab, ".midway .number"), 134.0, 215.0, within: 0.01)
 }
+
+test "after a pan, a handle is dragged where it now shows, and Reset brings the view back" {
+  tab = open_still()
+  pull(tab, (-300.0, 100.0), (-400.0, 150.0))
+  tab.pointer_up()
+  expect is_near(place_of(tab, ".scene"), -100.0, 50.0, within: 2.0) and tab.is_disabled("Undo")
+
+  pull(tab, (35.0, 265.0), (5.0, 245.0))
+  tab.pointer_up()
+  expect is_midway_at(tab, 105.0, 195.0)
+  tab.click("Reset the view")
+  expect tab.attribute(css(".scene"), "transform") == "translate(0 0) scale(1)"
+}
+
+test "zoomed in, the pointer moves a pose less" {
+  tab = open_still()
+  tab.click("Zoom in")
+
+  // The view has grown by half about (-40, 212).
+  pull(tab, (222.5, 216.5), (162.5, 216.5))
+  tab.pointer_up()
+  expect is_midway_at(tab, 95.0, 215.0)
+}
+
+test "a pinch zooms, even if its second finger lands on a handle" {
+  tab = open_still()
+  tab.finger_down(css(sheet), -265.0, -115.0)
+  tab.finger_down(css(sheet), 135.0, -215.0, finger: 2)
+  tab.finger_move(css(sheet), 335.0, -315.0, finger: 2)
+  expect is_midway_at(tab, 135.0, 215.0)
+  expect tab.attribute(css(".scene"), "transform") != "translate(0 0) scale(1)"
+}
