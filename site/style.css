@@ -59,3 +59,29 @@ aside h2 {
 .tone-good { --tone: var(--good); }
 .tone-caution { --tone: var(--caution); }
 .tone-fault { --tone: var(--fault); }
+
+dialog.help { width: min(36rem, 100% - 2rem); }
+dialog.help ol { display: grid; gap: 0.4rem; padding-left: 1.25rem; }
+
+/* With no room for three columns, the panels go under the drawing, and the page scrolls. */
+@media (width < 72rem) {
+  .app {
+    grid-template-columns: repeat(2, minmax(0, 1fr));
+    grid-template-rows: auto max(24rem, min(100dvh - 8rem, 76vw + 10rem)) auto;
+    grid-template-areas: "header header" "bench bench" "inputs report";
+    height: auto;
+  }
+
+  .report, .inputs { border-top: 1px solid var(--border); border-left: 0; }
+}
+
+@media (width < 40rem) {
+  .app {
+    grid-template: auto calc(76vw + 13rem) auto auto / minmax(0, 1fr);
+    grid-template-areas: "header" "bench" "report" "inputs";
+  }
+
+  .app > header { flex-wrap: wrap; justify-content: end; row-gap: 0; padding-bottom: 0.25rem; }
+  h1 { width: 100%; }
+  .inputs { border-right: 0; }
+}

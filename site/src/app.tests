@@ -1,4 +1,4 @@
-import test_tabs
+import test_tabs { css, open_tab, role }
 import ./reading { is_near, open_still, path_of, place_of }
 
 with test_tabs
@@ -12,4 +12,36 @@ test "the first screen has the pivots, and the toe's curve from tucked to open" 
   toe = path_of(tab, ".trace.toe")
   expect is_near(toe[0], -10.9, 31.7) and is_near(toe[toe.size - 1], 300.0, 420.0)
   expect toe.any(it => is_near(it, 225.1, 151.9, within: 2.5))
+}
+
+test "P plays and pauses, but not while a number is being typed" {
+  tab = open_still()
+  tab.press("p")
+  expect tab.is_visible("Pause")
+  tab.press_in("Seat height", "p")
+  expect tab.is_visible("Pause")
+}
+
+test "the help opens, with the limits that the checks use, and closes" {
+  tab = open_still()
+  tab.click("Help")
+  expect tab.has_text(role(:dialog), "stiff under 15°, and locks at 3°")
+  tab.click("Close")
+  expect tab.count(role(:dialog)) == 0
+}
+
+test "it fits a phone, a tablet and a laptop" {
+  tab = open_still()
+  for width in [360, 800, 1200] {
+    tab.resize(width, 740)
+    expect not tab.overflows_horizontally(css("html"))
+    expect tab.bounding_box(css(".sheet")).height > 250.0
+  }
+}
+
+test "clicking and typing at random breaks nothing" {
+  set_time_limit(120s)
+  tab = open_tab("/")
+  tab.set_frame_rate(4)
+  tab.run_random_steps(80)
 }

@@ -25,3 +25,8 @@
 
 .tools { display: flex; align-items: center; padding: 0.15rem 0.2rem 0.15rem 0.6rem; pointer-events: auto; }
 .tools label { margin-right: 0.5rem; font-size: inherit; }
+
+@media (width < 40rem) {
+  .controls { justify-content: end; }
+  .controls p { display: none; }
+}

@@ -4,8 +4,11 @@ import widgets/menus
 import ../rules/examples { Example }
 import ../state/editor
 import ../state/links
+import ./help { Help }
 
 pub view Toolbar() {
+  var shows_help = false
+
   <menus.Menu class="ghost">
     view label() { "Examples" <Icon name={icons.chevron_down}/> }
     for example in Example.all {
@@ -33,4 +36,8 @@ pub view Toolbar() {
   <button class="ghost" aria-label="Copy link" on.click={links.copy_link()}>
     <Icon name={icons.link}/><span class="wide-only">"Copy link"</span>
   </button>
+  <button class="ghost icon" aria-label="Help" data-tip="How it works" on.click={@shows_help = true}>
+    <Icon name={icons.circle_question_mark}/>
+  </button>
+  if @shows_help { <Help on.close={@shows_help = false}/> }
 }
