@@ -48,11 +48,21 @@ pub view Marks(study: Study, angle: Int) {
       transform={paths.translation(spot.at)}
     >
       if hazard is :strike(..) { <path d={burst}/> } else { <circle r="23"/> }
-      <text y={if hazard is :pinch(..) { -30 } else { 42 }}>
-        {caption(hazard)}
-      </text>
+      if not is_crowded(hazard, study.hazards[..i]) {
+        <text y={if hazard is :pinch(..) { -30 } else { 42 }}>
+          {caption(hazard)}
+        </text>
+      }
     </g>
   }
+}
+
+// Whether a mark's caption would run into that of an earlier one.
+fn is_crowded(hazard: Hazard, earlier: [Hazard]) -> Bool {
+  earlier.any(other => {
+    apart = other.spot().at - hazard.spot().at
+    other.name == hazard.name and apart.x.abs() < 85.0 and apart.y.abs() < 22.0
+  })
 }
 
 fn is_during(spot: Spot, angle: Int) -> Bool {

@@ -40,7 +40,7 @@ pub view Sheet() {
       on.pointermove={move(event)}
       on.pointerup={lift(event)}
       on.pointercancel={cancel(event)}
-      on.wheel.prevent={camera.follow(event, gestures.wheel(event, always_zooms: true))}
+      on.wheel={turn_wheel(event)}
     >
       <g
         class="scene"
@@ -137,6 +137,13 @@ fn lift(event: PointerEvent) {
 fn cancel(event: PointerEvent) {
   if is_dragging(event) { editor.cancel_drag() }
   @panning.cancel(event)
+}
+
+// Where the page itself scrolls, a plain turn of the wheel is left to do that.
+fn turn_wheel(event: PointerEvent) {
+  if Window.matches_media("(width < 72rem)") and not (event.ctrl or event.meta) { return }
+  event.prevent_default()
+  camera.follow(event, gestures.wheel(event, always_zooms: true))
 }
 
 // A button that's let go in another window is never reported.

@@ -96,8 +96,8 @@ test "zoomed in, the pointer moves a pose less" {
   tab = open_still()
   tab.click("Zoom in")
 
-  // The view has grown by half about (-40, 212).
-  pull(tab, (222.5, 216.5), (162.5, 216.5))
+  // The view has grown by half about (-20, 212).
+  pull(tab, (212.5, 216.5), (152.5, 216.5))
   tab.pointer_up()
   expect is_midway_at(tab, 95.0, 215.0)
 }
@@ -109,4 +109,12 @@ test "a pinch zooms, even if its second finger lands on a handle" {
   tab.finger_move(css(sheet), 335.0, -315.0, finger: 2)
   expect is_midway_at(tab, 135.0, 215.0)
   expect tab.attribute(css(".scene"), "transform") != "translate(0 0) scale(1)"
+}
+
+test "the wheel zooms, unless the window is so narrow that the page scrolls" {
+  tab = open_still()
+  width = each(1400, 900)
+  tab.resize(width, 800)
+  tab.scroll_by(css(sheet), 0.0, -100.0)
+  expect (tab.attribute(css(".scene"), "transform") == "translate(0 0) scale(1)") == (width == 900)
 }

@@ -10,7 +10,7 @@ test "Suggest points rescues a design, and Undo puts the old points back" {
   expect becomes_true(3s, () => verdict(tab).starts_with("Accepted"))
   expect tab.value("Midway forward") == "130"
   tab.click("Undo")
-  expect verdict(tab) == "Not accepted" and tab.value("Point A along") == "-100"
+  expect verdict(tab) == "Not accepted" and tab.value("Point A along") == "-40"
 }
 
 test "an edit during the search isn't overwritten" {

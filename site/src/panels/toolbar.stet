@@ -36,7 +36,12 @@ pub view Toolbar() {
   <button class="ghost" aria-label="Copy link" on.click={links.copy_link()}>
     <Icon name={icons.link}/><span class="wide-only">"Copy link"</span>
   </button>
-  <button class="ghost icon" aria-label="Help" data-tip="How it works" on.click={@shows_help = true}>
+  <button
+    class="ghost icon"
+    aria-label="Help"
+    data-tip="How it works"
+    on.click={@shows_help = true}
+  >
     <Icon name={icons.circle_question_mark}/>
   </button>
   if @shows_help { <Help on.close={@shows_help = false}/> }

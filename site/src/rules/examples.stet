@@ -17,7 +17,7 @@ pub fn Example.design(self) -> Design {
     :pinch => recliner((110, 190, -35), (-55, 140), (-205, 200))
     :strike => recliner((120, 130, -65), (-140, 200), (-130, 60))
     :lock => recliner((130, 250, -65), (-120, 30), (-170, 200))
-    :apart => recliner((130, 230, -30), (-100, 90), (-160, 80))
+    :apart => recliner((130, 190, -35), (-40, 210), (-190, 100))
     :order => recliner((120, 160, -40), (-200, 170), (-170, 170))
     :coarse => Design { ..starting_design(), step: 160 }
   }

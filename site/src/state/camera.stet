@@ -4,7 +4,7 @@ import ../rules/geometry { Point }
 
 // The part that's in sight to begin with, in SVG's units. A frame of another shape shows more on
 // both sides, or above.
-pub const left = -490.0
+pub const left = -470.0
 pub const top = -620.0
 pub const width = 900.0
 pub const height = 680.0
@@ -28,11 +28,15 @@ pub fn follow(event: PointerEvent, motion: Motion) {
   move(Motion { ..motion, x, y, dx: motion.dx / scale, dy: motion.dy / scale })
 }
 
-pub fn zoom(scale: F64) { move(Motion { x: left + width / 2.0, y: top + height * 0.6, scale }) }
+pub fn zoom(scale: F64) {
+  move(Motion { x: left + width / 2.0, y: top + height * 0.6, scale })
+}
 
 pub fn reset() { @placement = Placement {} }
 
-fn move(motion: Motion) { @placement.follow(motion, min_scale: least_zoom, max_scale: most_zoom) }
+fn move(motion: Motion) {
+  @placement.follow(motion, min_scale: least_zoom, max_scale: most_zoom)
+}
 
 fn pixels_per_unit(event: PointerEvent) -> F64 { min(event.width / width, event.height / height) }
 
