@@ -1,5 +1,5 @@
 import test_tabs { css, open_blank_tab, open_tab, wait }
-import ../reading { is_near, open_still, place_of }
+import ../reading { is_near, open_example, open_still, path_of, place_of }
 
 with test_tabs
 
@@ -52,4 +52,18 @@ test "it doesn't play by itself for someone who asked for less motion" {
   tab.visit("/")
   wait(1s)
   expect tab.is_visible("Play") and tab.value("Swing") == "0"
+}
+
+test "the chart follows the floor clearance, and shades only where a gap is too narrow" {
+  tab = open_example("Pinches a finger")
+
+  // The lane is 1000 by 30, and its top is 200 mm. The footrest starts 31 mm up, and ends over 200.
+  area = path_of(tab, ".lane.floor .area")
+  expect is_near(area[1], 0.0, -25.3, within: 0.1) and is_near(area[area.size - 1], 1000.0, 0.0)
+  expect tab.count(css(".lane.floor .low, .lane.leverage .low")) == 0
+  expect tab.attribute(css(".lane.gap .low"), "x") == "0"
+
+  edge = (tab.attribute(css(".lane.gap .low"), "width") else "").to_float() else panic("no width")
+  tab.type("Swing", edge.to_fixed(0))
+  expect tab.texts(css(".reading.gap")) is ["24 mm" | "25 mm"]
 }

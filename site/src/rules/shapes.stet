@@ -83,6 +83,39 @@ pub fn gap(design: Design, linkage: Linkage, position: Position, pair: Pair) -> 
   moving.gap_to(other)
 }
 
+// No end of the footrest or of a link is below the floor.
+pub spec fn is_above_floor(design: Design, linkage: Linkage, position: Position) -> Bool {
+  footrest = board(design, position.footrest)
+  not is_buried(footrest.from, footrest.to)
+    and not is_buried(linkage.driver_pivot, position.driver_pin)
+    and not is_buried(linkage.follower_pivot, position.follower_pin)
+}
+
+spec fn is_buried(from: Point, to: Point) -> Bool {
+  (from.y <= to.y and from.y < 0.0) or (to.y <= from.y and to.y < 0.0)
+}
+
+// The list of pairs leaves out nothing that could go under the floor.
+pub proof fn floor_is_checked(design: Design, linkage: Linkage, position: Position) {
+  require every pair in pairs {
+    not (pair.can_collide() and gap(design, linkage, position, pair).width < 0.0)
+  }
+
+  claim is_above_floor(design, linkage, position)
+
+  prove not (gap(design, linkage, position, pairs[0]).width < 0.0)
+  prove not (gap(design, linkage, position, pairs[2]).width < 0.0)
+  prove not (gap(design, linkage, position, pairs[3]).width < 0.0)
+  proof clears_floor(board(design, position.footrest))
+  proof clears_floor(bar(design, linkage, position, :a))
+  proof clears_floor(bar(design, linkage, position, :b))
+}
+
+proof fn clears_floor(capsule: Capsule) {
+  require 1.0 <= capsule.radius <= 100.0, not (capsule.gap_to_floor().width < 0.0)
+  claim not is_buried(capsule.from, capsule.to)
+}
+
 fn shape_of(design: Design, linkage: Linkage, position: Position, part: Part) -> Capsule? {
   match part {
     :floor => none

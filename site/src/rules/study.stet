@@ -55,7 +55,19 @@ pub fn Study.is_accepted(self) -> Bool {
   claim if result { route.is_sound(@design, @linkage, @route) }
   claim if result { hazards.is_clear(@design, @linkage, @swing) }
 
-  @route.defect is none and not @hazards.any(hazard => hazard is :strike(..))
+  // The harm, said without the list of pairs or their gaps: nothing that moves is under the floor.
+  claim if result {
+    every position in @swing { shapes.is_above_floor(@design, @linkage, position) }
+  }
+
+  accepted = @route.defect is none and not @hazards.any(hazard => hazard is :strike(..))
+  if accepted {
+    prove every position in @swing { shapes.is_above_floor(@design, @linkage, position) } by {
+      shapes.floor_is_checked(@design, @linkage, position)
+    }
+  }
+
+  accepted
 }
 
 pub fn Study.cautions(self) -> List<Caution> {

@@ -1,0 +1,34 @@
+import ./design { Design, Pose }
+import ./helpers { parallelogram, random_design }
+
+fn check_agreement(design: Design) {
+  review = study.review(design)
+  is_accepted = review is :built(found) and found.is_accepted()
+  expect list(review).any(finding => finding.tone == :fault) != is_accepted
+  if review is :built(found) {
+    for finding in list(review) {
+      if finding.angle is some(angle) {
+        expect found.route.angle_at(found.route.share_at(angle)) == angle
+      }
+    }
+  }
+}
+
+test "a design is refused just when a fault is listed, and each finding can be shown" (seed: Int) {
+  check_agreement(random_design(seed))
+}
+
+test "and so is any design at all that the page allows" (design: Design) { check_agreement(design) }
+
+test "each caution has its words" {
+  [first, second, third] = parallelogram().poses.map(it => Pose { ..it, x: it.x + 150, tilt: 4 })
+    else panic("there are three poses")
+  found = list(study.review(Design { ..parallelogram(), poses: [first, second, third] }))
+  expect found.any(it => it.title == "Pivot A is off the side panel")
+  expect found.any(it => it.detail == "The footrest sticks out 40 mm beyond the seat.")
+  expect found.any(it => it.detail == "The open footrest is tilted 4°.")
+}
+
+test "a figure that breaks a limit never seems to meet it" {
+  expect rounded_up(3.004) == "3.1" and rounded_down(24.98) == "24.9"
+}
