@@ -103,9 +103,6 @@ pub proof fn floor_is_checked(design: Design, linkage: Linkage, position: Positi
 
   claim is_above_floor(design, linkage, position)
 
-  prove not (gap(design, linkage, position, pairs[0]).width < 0.0)
-  prove not (gap(design, linkage, position, pairs[2]).width < 0.0)
-  prove not (gap(design, linkage, position, pairs[3]).width < 0.0)
   proof clears_floor(board(design, position.footrest))
   proof clears_floor(bar(design, linkage, position, :a))
   proof clears_floor(bar(design, linkage, position, :b))
