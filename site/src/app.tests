@@ -12,6 +12,9 @@ test "the first screen has the pivots, and the toe's curve from tucked to open" 
   toe = path_of(tab, ".trace.toe")
   expect is_near(toe[0], -10.9, 31.7) and is_near(toe[toe.size - 1], 300.0, 420.0)
   expect toe.any(it => is_near(it, 225.1, 151.9, within: 2.5))
+
+  heel = path_of(tab, ".trace.heel")
+  expect is_near(heel[0], -49.1, 248.3) and is_near(heel[heel.size - 1], 80.0, 420.0)
 }
 
 test "P plays and pauses, but not while a number is being typed" {

@@ -28,3 +28,9 @@ test "the construction's bisectors run from the middles of the chords to the piv
   expect is_near(lines[0], -83.9, 150.9) and is_near(lines[1], -51.4, 310.7)
   expect is_near(lines[2], 72.3, 205.9)
 }
+
+test "a pinch is marked in its gap, with its width" {
+  tab = open_example("Pinches a finger")
+  expect is_near(place_of(tab, ".mark.pinch"), -53.9, 245.7, within: 2.0)
+  expect tab.texts(css(".mark")) == ["pinch 3.4"]
+}

@@ -52,6 +52,8 @@ test "a linkage that locks is animated only as far as its lock" {
   tab.type("Swing", "1000")
   expect tab.texts(css(".turned, .reading.leverage")) == ["77°", "3°"]
   expect tab.is_visible("Go to Midway") and not tab.is_visible("Go to Open")
+  expect tab.is_visible("From Tucked, link A turns 77° one way, and 105° the other.")
+  expect tab.is_visible("Close to locking") and tab.count(css(".mark.stiff")) == 1
 }
 
 test "two points in one place build nothing, until they're parted again" {

@@ -16,6 +16,11 @@ test "each pose's button puts the pins in that pose, and reads out its clearance
   tab.click("Go to Open")
   expect is_near(place_of(tab, ".link-b .pin"), -15.0, 220.0)
   expect tab.texts(css(".reading")) == ["122°", "210 mm", "29 mm", "60°"]
+
+  // The footrest's outline begins with its top edge.
+  top = path_of(tab, ".mechanism .board")
+  expect is_near(top[0], 100.0, 440.0) and is_near(top[1], 280.0, 440.0)
+  expect (tab.attribute("Go to Midway", "style") else "").contains("left: 49.5")
 }
 
 test "the footrest opens and tucks again by itself, and its links never change length" {
