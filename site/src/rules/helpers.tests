@@ -35,3 +35,22 @@ pub fn random_design(seed: Int) -> Design {
     step: [1, 5, 10, 25, 100][rng.below(5)],
   }
 }
+
+// The same, with any of the shop's settings, and often with poses from all over the sheet.
+pub fn wild_design(seed: Int) -> Design {
+  var rng = random.new(seed +% 1_000_003), design = random_design(seed)
+  if rng.below(3) == 0 {
+    for edit it in design.poses {
+      it = pose(rng.below(1401) - 600, rng.below(801), rng.below(361) - 180)
+    }
+  }
+
+  Design {
+    ..design,
+    step: 1 + rng.below([10, 100, 500][rng.below(3)]),
+    tolerance: 1 + rng.below(25),
+    finger_gap: 5 + rng.below(46),
+    seat_height: 350 + rng.below(251),
+    board_length: 120 + rng.below(281),
+  }
+}

@@ -1,0 +1,108 @@
+// Compares the whole review with the model in model.tests, which shares no code with it.
+import ./design { Design }
+import ./examples { Example }
+import ./geometry { Point }
+import ./helpers { parallelogram, random_design, wild_design }
+import ./model { Bars, Place }
+import ./study { Study }
+
+fn is_same(point: Point, place: Place) -> Bool {
+  model.distance(Place { x: point.x, y: point.y }, place) < 1e-6
+}
+
+fn check_motion(found: Study, bars: Bars) {
+  made = found.linkage
+  expect [made.frame, made.driver, made.bracket, made.follower].map(it => F64(it) / 10.0)
+    == [bars.frame, bars.driver, bars.bracket, bars.follower]
+
+  expect is_same(made.driver_pivot, bars.driver_pivot)
+  expect is_same(made.follower_pivot, bars.follower_pivot)
+  for position in found.swing {
+    stance = bars.stance(position.angle) else panic("the model's links should meet")
+    tilt = stance.board.tilt
+    expect is_same(position.driver_pin, stance.driver_pin)
+    expect is_same(position.follower_pin, stance.follower_pin)
+    expect is_same(position.footrest.origin, stance.board.middle)
+    expect is_same(position.footrest.heading, Place { x: tilt.cos(), y: tilt.sin() })
+    expect stance.leverage > 3.0 and made.leverage(position).is_near(stance.leverage, 1e-6)
+  }
+
+  for stop in found.route.stops {
+    stance = bars.stance(stop.angle) else panic("the model's links should meet")
+    expect stop.miss.is_near(bars.misses(stance.board)[Int(stop.stage)], 1e-6)
+  }
+}
+
+// The model looks ten times a degree, and not at the review's samples.
+fn least_clearance(found: Study, bars: Bars) -> F64 {
+  (low, high) = (min(found.route.start, found.route.end), max(found.route.start, found.route.end))
+  var least = F64.infinity()
+  for angle in low..high + 10 by 10 {
+    stance = bars.stance(min(angle, high)) else panic("the model's links should meet")
+    least = min(least, bars.clearance(stance))
+  }
+
+  least
+}
+
+type Verdict = unbuilt | unreached | struck | accepted
+
+// The model's marks are up to 0.2 mm apart, so it gets half of that as slack either way.
+fn checked_verdict(design: Design) -> Verdict {
+  (review, tolerance) = (study.review(design), F64(design.tolerance))
+  bars = model.build(design) else {
+    expect review is :unbuilt(_)
+    return :unbuilt
+  }
+
+  needed = bars.tolerance_needed()
+  :built(found) = review else {
+    expect review is :unbuilt(:no_fit) and needed.past > tolerance - 0.1
+    return :unbuilt
+  }
+
+  check_motion(found, bars)
+  if found.route.defect is not none {
+    expect not found.is_accepted() and needed.past > tolerance - 0.1
+    return :unreached
+  }
+
+  expect needed.near <= tolerance + 0.1
+  if found.is_accepted() {
+    expect least_clearance(found, bars) > -0.1
+    :accepted
+  } else {
+    expect least_clearance(found, bars) < 0.1
+    :struck
+  }
+}
+
+test "the model finds the parallelogram's links and motion as they are by hand" {
+  bars = model.build(parallelogram()) else panic("it should be buildable")
+  hanging = bars.stance(9000) else panic("the links should meet")
+  expect (bars.frame, bars.driver, bars.bracket, bars.follower) == (103.0, 130.0, 103.0, 130.0)
+  expect is_same(Point { x: -100.0, y: 210.0 }, hanging.board.middle)
+  expect bars.clearance(hanging).is_near(160.0, 1e-6) and bars.tolerance_needed().past < 0.1
+}
+
+test "the model agrees about the examples" {
+  expect Example.all.map(it => checked_verdict(it.design()))
+    == [Verdict.accepted, :accepted, :struck, :unreached, :unreached, :unreached, :unreached]
+}
+
+test "and about 3,000 designs, which get every verdict" {
+  set_time_limit(120s)
+  var verdicts = List<Verdict>()
+  for seed in 0..1500 {
+    verdicts.extend([checked_verdict(random_design(seed)), checked_verdict(wild_design(seed))])
+  }
+
+  for verdict in Verdict.all { expect verdicts.count(it => it == verdict) > 100 }
+}
+
+test "and about a new design on each run" (seed: Int) { _ = checked_verdict(wild_design(seed)) }
+
+test "it reaches the poses of any accepted design that the page allows" (design: Design) {
+  :built(found) = study.review(design) else return
+  if found.is_accepted() { expect checked_verdict(design) == :accepted }
+}

@@ -1,0 +1,212 @@
+// A second opinion on a design, worked out from README.md's rules alone. It reads the design's
+// numbers and calls none of the program's code, so that one slip can't change both. Where the
+// program has vectors and formulas for the locks, this has angles, and tries them in turn.
+import math { pi, tau }
+import ./design { Attachment, Design, Pose }
+
+pub data Place { x: F64, y: F64 }
+
+pub fn distance(a: Place, b: Place) -> F64 { (a.x - b.x).hypot(a.y - b.y) }
+
+fn direction(from: Place, to: Place) -> F64 { (to.y - from.y).atan2(to.x - from.x) }
+
+fn walk(from: Place, radians: F64, length: F64) -> Place {
+  Place { x: from.x + length * radians.cos(), y: from.y + length * radians.sin() }
+}
+
+fn middle(a: Place, b: Place) -> Place { Place { x: (a.x + b.x) / 2.0, y: (a.y + b.y) / 2.0 } }
+
+// The corner of a triangle that's between two of its sides. It's NaN if they make no triangle.
+fn corner(side: F64, other_side: F64, opposite: F64) -> F64 {
+  ((side * side + other_side * other_side - opposite * opposite) / (2.0 * side * other_side)).acos()
+}
+
+// The footrest's middle, and its tilt in radians.
+pub data Board { middle: Place, tilt: F64 }
+
+fn board_in(pose: Pose) -> Board {
+  Board { middle: Place { x: F64(pose.x), y: F64(pose.y) }, tilt: F64(pose.tilt) * pi / 180.0 }
+}
+
+fn Board.hole(self, at: Attachment) -> Place {
+  walk(walk(@middle, @tilt, F64(at.along)), @tilt - pi / 2.0, F64(at.depth))
+}
+
+// The center of a circle is as far from the middle of a chord as the angle opposite it says.
+fn pivot_for(design: Design, at: Attachment) -> Place {
+  [a, b, c] = [0, 1, 2].map(i => board_in(design.poses[i]).hole(at)) else panic("three poses")
+  opposite = direction(c, b) - direction(c, a)
+  walk(middle(a, b), direction(a, b) + pi / 2.0, distance(a, b) / 2.0 / opposite.tan())
+}
+
+// The drilled linkage. Its spacings are in millimeters. It can be put together on two sides, 1 and
+// -1, and has the one that the Tucked pose has.
+pub data Bars {
+  design: Design,
+  driver_pivot: Place,
+  follower_pivot: Place,
+  frame: F64,
+  driver: F64,
+  bracket: F64,
+  follower: F64,
+  side: F64,
+}
+
+// The driven link's attachment point, and then the other's.
+fn holes_of(design: Design) -> (Attachment, Attachment) {
+  [a, b] = design.attachments
+  if design.driven == :a { (a, b) } else { (b, a) }
+}
+
+// There's none if a link is over 2 m as it's constructed, or a spacing can't be drilled.
+pub fn build(design: Design) -> Bars? {
+  (first, second) = holes_of(design)
+  (pivot, other_pivot) = (pivot_for(design, first), pivot_for(design, second))
+  tucked = board_in(design.poses[0])
+  exact = [
+    distance(pivot, other_pivot),
+    distance(pivot, tucked.hole(first)),
+    F64(first.along - second.along).hypot(F64(first.depth - second.depth)),
+    distance(other_pivot, tucked.hole(second)),
+  ]
+
+  step = F64(design.step)
+  spacings = exact.map(length => (length * 10.0 / step).round() * step / 10.0)
+  if not (max(exact[1], exact[3]) <= 2000.0 and spacings.all(it => 10.0 <= it <= 2000.0)) {
+    return none
+  }
+
+  (between, line) = (middle(pivot, other_pivot), direction(pivot, other_pivot))
+  (pin, other_pin) = (tucked.hole(first), tucked.hole(second))
+  Bars {
+    design,
+    driver_pivot: walk(between, line, -spacings[0] / 2.0),
+    follower_pivot: walk(between, line, spacings[0] / 2.0),
+    frame: spacings[0],
+    driver: spacings[1],
+    bracket: spacings[2],
+    follower: spacings[3],
+    side: (direction(pin, other_pin) - direction(pin, other_pivot)).sin().sign(),
+  }
+}
+
+// `leverage` is in degrees.
+pub data Stance { driver_pin: Place, follower_pin: Place, board: Board, leverage: F64 }
+
+// The driver's angle is in hundredths of a degree from the other pivot.
+pub fn Bars.stance(self, angle: Int) -> Stance? {
+  radians = direction(@driver_pivot, @follower_pivot) + F64(angle) * tau / 36_000.0
+  driver_pin = walk(@driver_pivot, radians, @driver)
+  diagonal = distance(driver_pin, @follower_pivot)
+  across = direction(driver_pin, @follower_pivot) + @side * corner(diagonal, @bracket, @follower)
+  transmission = corner(@bracket, @follower, diagonal) * 180.0 / pi
+  if across.is_nan() or transmission.is_nan() { return none }
+
+  (first, second) = holes_of(@design)
+  tilt = across - F64(first.depth - second.depth).atan2(F64(second.along - first.along))
+  between = walk(driver_pin, across, @bracket / 2.0)
+  above = walk(between, tilt + pi / 2.0, F64(first.depth + second.depth) / 2.0)
+  Stance {
+    driver_pin,
+    follower_pin: walk(driver_pin, across, @bracket),
+    board: Board { middle: walk(above, tilt, -F64(first.along + second.along) / 2.0), tilt },
+    leverage: min(transmission, 180.0 - transmission),
+  }
+}
+
+// How far the footrest is from each of the three poses.
+pub fn Bars.misses(self, board: Board) -> List<F64> {
+  half = F64(@design.board_length) / 2.0
+  (heel, toe) = (walk(board.middle, board.tilt, -half), walk(board.middle, board.tilt, half))
+  @design.poses.map(pose => {
+    wanted = board_in(pose)
+    max(
+      distance(heel, walk(wanted.middle, wanted.tilt, -half)),
+      distance(toe, walk(wanted.middle, wanted.tilt, half)),
+    )
+  })
+}
+
+// Where the footrest is at one angle, and how far that is from each pose.
+data Mark { board: Board, misses: List<F64> }
+
+// There's none where the links jam.
+fn Bars.mark(self, angle: Int) -> Mark? {
+  stance = try @stance(angle)
+  if stance.leverage <= 3.0 { return none }
+  Mark { board: stance.board, misses: @misses(stance.board) }
+}
+
+// Adds the marks from one angle up to another, with more of them near a pose or a jam.
+fn Bars.add_marks(self, edit marks: List<Mark?>, from: Int, to: Int) {
+  (first, last) = (@mark(from), @mark(to))
+  needs_more = match (first, last) {
+    (some(a), some(b)) => {
+      move = distance(a.board.middle, b.board.middle) + 200.0 * (a.board.tilt - b.board.tilt).abs()
+      move > 0.2 and a.misses.any(miss => miss < F64(@design.tolerance) + 2.0 * move)
+    }
+    (none, none) => false
+    else => true
+  }
+
+  if needs_more and to - from > 1 {
+    @add_marks(edit marks, from, (from + to) / 2)
+    @add_marks(edit marks, (from + to) / 2, to)
+  } else {
+    marks.push(first)
+  }
+}
+
+// The least tolerance with which the footrest goes through the three poses in turn, without a jam.
+// It tries both ways of turning, from every angle. `near` counts a pose wherever the footrest is
+// near it, and `past` only where the footrest could go on past it, so not at a lock.
+pub data Needed { near: F64, past: F64 }
+
+pub fn Bars.tolerance_needed(self) -> Needed {
+  var lap = List<Mark?>()
+  for angle in 0..36_000 by 50 { @add_marks(edit lap, angle, angle + 50) }
+  (forward, backward) = (lap + lap, (lap + lap).reversed())
+  Needed {
+    near: min(least_along(forward, false), least_along(backward, false)),
+    past: min(least_along(forward, true), least_along(backward, true)),
+  }
+}
+
+fn least_along(marks: [Mark?], must_pass: Bool) -> F64 {
+  // What it takes to get through one pose, and through two, since the last jam.
+  var one = F64.infinity(), two = F64.infinity(), three = F64.infinity()
+  for i, mark in marks {
+    if mark is some(here) {
+      if not must_pass or is_passing(marks, i, 2) { three = min(three, max(two, here.misses[2])) }
+      if not must_pass or is_passing(marks, i, 1) { two = min(two, max(one, here.misses[1])) }
+      if not must_pass or is_passing(marks, i, 0) { one = min(one, here.misses[0]) }
+    } else {
+      (one, two) = (F64.infinity(), F64.infinity())
+    }
+  }
+
+  three
+}
+
+// Whether a mark is nearer to a pose than the two on each side of it, where there's no jam.
+fn is_passing(marks: [Mark?], at: Int, pose: Int) -> Bool {
+  here = marks[at] else return false
+  2 <= at < marks.size - 2
+    and marks[at - 2..at + 3].all(it => it is some(mark) and mark.misses[pose] >= here.misses[pose])
+}
+
+// How far the parts are from a strike, which is negative in one. The footrest is taken as a row of
+// discs, each 40 mm across, and the seat as a bar that's 100 mm thick and 480 mm deep.
+pub fn Bars.clearance(self, stance: Stance) -> F64 {
+  ends = [@driver_pivot, @follower_pivot, stance.driver_pin, stance.follower_pin]
+  var least = (ends.map(it => it.y).min() else panic("four ends")) - 10.0
+  reach = F64(@design.board_length) / 2.0 - 20.0
+  (along, up) = (stance.board.tilt.cos() * reach / 100.0, stance.board.tilt.sin() * reach / 100.0)
+  for i in -100..=100 {
+    disc = Place { x: stance.board.middle.x + along * F64(i), y: stance.board.middle.y + up * F64(i) }
+    seat = Place { x: disc.x.clamp(-430.0, -50.0), y: F64(@design.seat_height) - 50.0 }
+    least = min(least, min(disc.y, distance(disc, seat) - 50.0) - 20.0)
+  }
+
+  least
+}
