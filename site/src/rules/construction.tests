@@ -1,4 +1,4 @@
-import ./helpers { hole, is_at, parallelogram, pose, random_design }
+import ./helpers { hole, is_at, parallelogram, pose, random_design, wild_design }
 
 test "the pivots are the centers of the circles through the attachment points" {
   made = construct(parallelogram())
@@ -59,4 +59,19 @@ test "the footrest's holes stay on the pins" (seed: Int, angle: i16) {
   // Each hole moves by half of a rounding, which is at most half of a step.
   expect driver_hole.distance_to(position.driver_pin) < 0.026
   expect follower_hole.distance_to(position.follower_pin) < 0.026
+}
+
+test "at any step, each hole moves along their line by half of the rounding" (seed: Int) {
+  design = wild_design(seed)
+  made = construct(design) catch _ { return }
+  first = design.attachment(design.driven).point()
+  second = design.attachment(design.driven.other()).point()
+  shift = (second - first) * (1.0 - F64(made.bracket) / 10.0 / first.distance_to(second)) / 2.0
+  expect shift.length() <= F64(design.step) / 40.0 + 1e-9
+  for angle in -18_000..18_000 by 700 {
+    position = made.position(angle) else continue
+    expect position.footrest.point(first + shift).distance_to(position.driver_pin) < 1e-6
+    expect position.footrest.point(second - shift).distance_to(position.follower_pin) < 1e-6
+    expect position.footrest.heading.length().is_near(1.0, 1e-9)
+  }
 }
