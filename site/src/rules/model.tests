@@ -203,7 +203,11 @@ pub fn Bars.clearance(self, stance: Stance) -> F64 {
   reach = F64(@design.board_length) / 2.0 - 20.0
   (along, up) = (stance.board.tilt.cos() * reach / 100.0, stance.board.tilt.sin() * reach / 100.0)
   for i in -100..=100 {
-    disc = Place { x: stance.board.middle.x + along * F64(i), y: stance.board.middle.y + up * F64(i) }
+    disc = Place {
+      x: stance.board.middle.x + along * F64(i),
+      y: stance.board.middle.y + up * F64(i),
+    }
+
     seat = Place { x: disc.x.clamp(-430.0, -50.0), y: F64(@design.seat_height) - 50.0 }
     least = min(least, min(disc.y, distance(disc, seat) - 50.0) - 20.0)
   }

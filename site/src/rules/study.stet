@@ -25,6 +25,7 @@ pub type Study {
   pub readonly hazards: List<Hazard>,
 }
   claim @linkage.step == @design.step
+  claim swing.covers(@design, @linkage, @route, @swing)
   claim every position in @swing { @linkage.holds(position) }
   claim if @route.defect is none { route.is_sound(@design, @linkage, @route) }
   claim if not @hazards.any(hazard => hazard is :strike(..)) {

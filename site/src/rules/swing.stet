@@ -6,17 +6,53 @@ import ./route { Route }
 // The most that a pin or an end of the footrest moves from one position to the next, in mm.
 const longest_move = 4.0
 
+// The positions are the linkage's own, and go one way from the route's start to its end, with no
+// long move between two of them.
+pub spec fn covers(design: Design, linkage: Linkage, route: Route, positions: [Position]) -> Bool {
+  positions.size > 0
+    and positions[0].angle == route.start
+    and positions[positions.size - 1].angle == route.end
+    and (every position in positions { is_position_of(linkage, position) })
+    and every i in 1..positions.size { is_next(design, route, positions[i - 1], positions[i]) }
+}
+
+spec fn is_position_of(linkage: Linkage, position: Position) -> Bool {
+  linkage.position(position.angle) is some(own) and identical(own, position)
+}
+
+// The driver has gone on by a degree at most. Unless that's just a hundredth, no pin and neither
+// end of the footrest has moved over 4 mm.
+spec fn is_next(design: Design, route: Route, from: Position, to: Position) -> Bool {
+  turned = if route.start <= route.end { to.angle - from.angle } else { from.angle - to.angle }
+  (heel, toe) = design.board_ends(from.footrest)
+  (next_heel, next_toe) = design.board_ends(to.footrest)
+  is_short = heel.distance_to(next_heel) <= 4.0
+    and toe.distance_to(next_toe) <= 4.0
+    and from.driver_pin.distance_to(to.driver_pin) <= 4.0
+    and from.follower_pin.distance_to(to.follower_pin) <= 4.0
+
+  turned == 1 or (1 < turned <= 100 and is_short)
+}
+
 // Near a lock the footrest races while the driver hardly turns, so there the strides get shorter.
 pub fn sample(design: Design, linkage: Linkage, route: Route) -> List<Position> {
   claim every position in result { linkage.holds(position) }
-  claim result.size > 0 and result[0].angle == route.start
-  claim result[result.size - 1].angle == route.end
+  claim covers(design, linkage, route, result)
 
   var last = position_at(linkage, route.start)
   var positions: List<Position> = [last], stride = one_degree
   while last.angle != route.end {
+    invariant 1 <= stride <= one_degree
+    invariant min(route.start, route.end) <= last.angle <= max(route.start, route.end)
+    invariant positions.size > 0 and positions[0].angle == route.start
+    invariant identical(positions[positions.size - 1], last)
+    invariant every position in positions { is_position_of(linkage, position) }
+    invariant every i in 1..positions.size {
+      is_next(design, route, positions[i - 1], positions[i])
+    }
+
     next = position_at(linkage, last.angle + (route.end - last.angle).clamp(-stride, stride))
-    if stride > 1 and greatest_move(design, last, next) > longest_move {
+    if stride > 1 and not (greatest_move(design, last, next) <= longest_move) {
       stride /= 2
     } else {
       positions.push(next)
@@ -31,6 +67,7 @@ pub fn sample(design: Design, linkage: Linkage, route: Route) -> List<Position> 
 // For an angle on a route, where the links always meet.
 pub fn position_at(linkage: Linkage, angle: Int) -> Position {
   claim linkage.holds(result) and result.angle == angle
+  claim is_position_of(linkage, result)
 
   linkage.position(angle) else panic("the links meet at every angle of a route")
 }
