@@ -1,8 +1,8 @@
 // The controls for the animation, over a chart of the clearances along the swing.
 import icons { Icon }
+import ../rules/angles { one_degree }
 import ../rules/dips
 import ../rules/gauges { Gauge }
-import ../rules/linkage { one_degree }
 import ../rules/study { Study }
 import ../state/editor
 import ../state/playback

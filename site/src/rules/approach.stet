@@ -1,8 +1,9 @@
 // How near the drilled linkage comes to one pose. Rounding has changed its lengths, so it no longer
 // passes exactly through the pose, and comes nearest at a slightly different angle.
+import ./angles { full_turn, half_turn, one_degree }
 import ./design { Design, Stage }
 import ./geometry { Placement }
-import ./linkage { Linkage, full_turn, half_turn, one_degree }
+import ./linkage { Linkage }
 import ./travel { Range, Travel }
 
 // How far from the constructed angle a pose is looked for.

@@ -1,6 +1,7 @@
 // Everything that the designer chooses. Lengths are in whole millimeters, apart from the drilling
 // step, and angles are in whole degrees.
 import json { Json }
+import ./angles { one_degree }
 import ./drilling { Step }
 import ./geometry { Placement, Point }
 
@@ -46,7 +47,10 @@ pub data Pose {
 }
 
 pub fn Pose.placement(self) -> Placement {
-  Placement { origin: Point { x: F64(@x), y: F64(@y) }, heading: Point.at_degrees(F64(@tilt)) }
+  Placement {
+    origin: Point { x: F64(@x), y: F64(@y) },
+    heading: angles.heading(@tilt * one_degree),
+  }
 }
 
 // A hole in the footrest's bracket, which is `along` toward the toe end from the footrest's middle,

@@ -1,8 +1,8 @@
 // A review, put into the designer's words.
+import ./angles { one_degree }
 import ./construction { Obstacle }
 import ./gauges { Gauge }
 import ./hazards { Closing, Hazard, Spot }
-import ./linkage { one_degree }
 import ./route { Defect }
 import ./shapes { Part }
 import ./study { Caution, Review, Study }

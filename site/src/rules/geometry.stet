@@ -19,6 +19,15 @@ pub fn Point.distance_to(self, other: Point) -> F64 { (other - self).length() }
 pub fn Point.degrees(self) -> F64 { @y.atan2(@x).to_degrees() }
 pub fn Point.halfway_to(self, other: Point) -> Point { (self + other) / 2.0 }
 
+pub fn is_within(point: Point, limit: F64) -> Bool {
+  point.x.abs() <= limit and point.y.abs() <= limit
+}
+
+// Whether a point is at a distance of 1 from the origin, as nearly as floats allow.
+pub fn is_heading(heading: Point) -> Bool {
+  is_within(heading, 1.001) and (heading.x * heading.x + heading.y * heading.y - 1.0).abs() <= 1e-14
+}
+
 // Where one gets by going `ahead` along a heading of length 1, and then `left` across it.
 pub fn Point.moved(self, heading: Point, ahead: F64, left: F64) -> Point {
   Point {

@@ -1,6 +1,6 @@
 // Finding where a pin can be when rigid links hold it. Every position of the linkage comes from
 // here, so this is where it's proved that a link never stretches, even by rounding.
-import ./geometry { Point }
+import ./geometry { Point, is_heading, is_within }
 
 // Which way the corner at a pin points, as seen on the way from one of its neighbors to the other.
 pub type Bend = left | right
@@ -9,14 +9,6 @@ pub type Bend = left | right
 // well mean that the lengths agree to a thousandth of a millimeter.
 pub fn spans(a: Point, b: Point, length: F64) -> Bool {
   ((b.x - a.x) * (b.x - a.x) + (b.y - a.y) * (b.y - a.y) - length * length).abs() <= 0.01
-}
-
-pub fn is_within(point: Point, limit: F64) -> Bool {
-  point.x.abs() <= limit and point.y.abs() <= limit
-}
-
-fn is_heading(heading: Point) -> Bool {
-  is_within(heading, 1.001) and (heading.x * heading.x + heading.y * heading.y - 1.0).abs() <= 1e-14
 }
 
 // The far end of a link that starts at `from` and points toward `target`.

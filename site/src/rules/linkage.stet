@@ -1,14 +1,9 @@
 // A four-bar linkage as the shop would make it. It keeps only the rounded spacings, so a check that
 // is given one can't use the exact lengths by mistake.
+import ./angles { half_turn, one_degree }
 import ./drilling { Spacing, Step, millimeters, round_to_step }
-import ./geometry { Placement, Point }
-import ./joints { Bend, is_within, spans }
-
-// The driven link's angle is counted in hundredths of a degree, counterclockwise from where it
-// points at the other fixed pivot. Whole numbers let a claim cover every angle of a swing.
-pub const one_degree = 100
-pub const half_turn = 18_000
-pub const full_turn = 36_000
+import ./geometry { Placement, Point, is_within }
+import ./joints { Bend, spans }
 
 // One link of the exact construction. `hole` is its attachment point, in the footrest's own axes.
 pub data Arm { pivot: Point, length: F64, hole: Point }
@@ -33,6 +28,7 @@ pub type Linkage {
   claim is_within(@driver_pivot, 7000.0) and is_within(@follower_pivot, 1e4)
   claim spans(@driver_pivot, @follower_pivot, millimeters(@frame))
 
+// `angle` is the driver's, counterclockwise from where it points at the other fixed pivot.
 pub data Position { angle: Int, driver_pin: Point, follower_pin: Point, footrest: Placement }
 
 // Rounds all four spacings. The two pivots keep their midpoint and their line, and so do the two
@@ -82,7 +78,7 @@ pub fn Linkage.holds(self, position: Position) -> Bool {
 pub fn Linkage.position(self, angle: Int) -> Position? {
   claim if result is some(position) { @holds(position) and position.angle == angle }
 
-  turn = Point.at_degrees(F64(angle) / F64(one_degree))
+  turn = angles.heading(angle)
   target = @driver_pivot.moved(@frame_heading(), turn.x * 100.0, turn.y * 100.0)
   if not is_within(target, 1e4) { return none }
   driver_pin = try joints.link_end(@driver_pivot, target, millimeters(@driver))

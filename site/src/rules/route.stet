@@ -3,10 +3,11 @@
 // The construction only promises that the links fit in each pose. They may still lock on the way,
 // meet the poses in the wrong order, or fit only once they've been taken apart and bent the other
 // way. And rounding moves the footrest a little, so each pose is measured again.
+import ./angles { full_turn }
 import ./approach
 import ./construction
 import ./design { Design, Stage }
-import ./linkage { Linkage, full_turn }
+import ./linkage { Linkage }
 import ./travel { Range, Travel }
 
 pub type Defect =

@@ -1,6 +1,7 @@
 // The motion along a route, as positions that are close enough together to measure and to draw.
+import ./angles { one_degree }
 import ./design { Design }
-import ./linkage { Linkage, Position, one_degree }
+import ./linkage { Linkage, Position }
 import ./route { Route }
 
 // The most that a pin or an end of the footrest moves from one position to the next, in mm.

@@ -4,7 +4,8 @@
 // distance from the driver's pin to the follower's pivot, which grows steadily as the driver turns
 // away from that pivot. So the locks come from the law of cosines, and none can hide between two
 // samples of the motion.
-import ./linkage { Linkage, full_turn, half_turn, one_degree }
+import ./angles { full_turn, half_turn, one_degree }
+import ./linkage { Linkage }
 
 // Friction jams real links a little before they're exactly in line, so this many degrees of
 // leverage counts as none.
@@ -52,10 +53,7 @@ pub fn slack(linkage: Linkage) -> (Int, Int) {
   )
 }
 
-pub fn Travel.is_free(self, angle: Int) -> Bool {
-  turned = angle.floor_mod(full_turn)
-  @folded < min(turned, full_turn - turned) < @straight
-}
+pub fn Travel.is_free(self, angle: Int) -> Bool { @folded < angles.off_zero(angle) < @straight }
 
 pub fn Travel.range_around(self, start: Int) -> Range {
   require -half_turn <= start <= half_turn, @is_free(start)
