@@ -2,7 +2,7 @@
 // through those, and its center is the only fixed pivot from which a link can reach them all.
 import ./design { Design, Link, Stage }
 import ./drilling
-import ./geometry
+import ./geometry { Point }
 import ./joints { Bend }
 import ./linkage { Arm, Linkage }
 
@@ -15,8 +15,16 @@ pub type Obstacle =
   | distant_pivots
   | no_fit  // Once they're rounded, the links can't be put together near the first pose.
 
+// The linkage is the one that's drilled from this design's own poses, points and step.
+pub spec fn is_made_for(design: Design, linkage: Linkage) -> Bool {
+  exact_arm(design, design.driven) is some(driver)
+    and exact_arm(design, design.driven.other()) is some(follower)
+    and linkage.step == design.step
+    and linkage.is_drilled_from(driver, follower)
+}
+
 pub fn construct(design: Design) -> Linkage fails Obstacle {
-  claim if succeeds { result.step == design.step }
+  claim if succeeds { is_made_for(design, result) }
 
   driver = exact_arm(design, design.driven) else fail Obstacle.no_pivot(design.driven)
   follower =
@@ -28,6 +36,22 @@ pub fn construct(design: Design) -> Linkage fails Obstacle {
 
 // A link as it's constructed, before any rounding.
 pub fn exact_arm(design: Design, link: Link) -> Arm? {
+  claim if result is some(arm) {
+    arm.hole.x == F64(design.attachment(link).along)
+      and arm.hole.y == -F64(design.attachment(link).depth)
+      and reaches(arm, design.pin(link, :tucked))
+  }
+
+  spec is_sliver = geometry.is_sliver(
+    design.pin(link, :tucked),
+    design.pin(link, :midway),
+    design.pin(link, :open),
+  )
+
+  claim if result is some(arm) and not is_sliver {
+    reaches(arm, design.pin(link, :midway)) and reaches(arm, design.pin(link, :open))
+  }
+
   first = design.pin(link, :tucked)
   pivot = try geometry.circle_center(first, design.pin(link, :midway), design.pin(link, :open))
   length = pivot.distance_to(first)
@@ -35,8 +59,13 @@ pub fn exact_arm(design: Design, link: Link) -> Arm? {
   Arm { pivot, length, hole: design.attachment(link).point() }
 }
 
+// For a link of 5 mm or more, that's to a thousandth of a millimeter.
+spec fn reaches(arm: Arm, pin: Point) -> Bool {
+  (geometry.squared_distance(arm.pivot, pin) - arm.length * arm.length).abs() <= 0.01
+}
+
 // The bend that the linkage would need to have in a pose.
-pub fn bend_in(design: Design, stage: Stage, follower_pivot: geometry.Point) -> Bend {
+pub fn bend_in(design: Design, stage: Stage, follower_pivot: Point) -> Bend {
   driver_pin = design.pin(design.driven, stage)
   follower_pin = design.pin(design.driven.other(), stage)
   if (follower_pivot - driver_pin).cross(follower_pin - driver_pin) >= 0.0 { :left } else { :right }

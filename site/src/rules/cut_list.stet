@@ -11,21 +11,31 @@ pub data Row { part: Text, exact: F64, drilled: Spacing }
 pub Row is fields.Fields
 
 pub fn rows(study: Study) -> List<Row> {
-  claim every row in result { row.drilled % study.design.step == 0 }
+  claim every row in result {
+    drilling.is_nearest(row.drilled, row.exact, study.design.step)
+  }
+
   claim result.map(row => row.drilled)
     == [study.length(:a), study.length(:b), study.linkage.bracket, study.linkage.frame]
+  claim result[0].part == "Link A" and result[1].part == "Link B"
+  claim result[2].part == "Footrest bracket" and result[3].part == "Side panel"
 
   a = construction.exact_arm(study.design, :a) else panic("a study has both links")
   b = construction.exact_arm(study.design, :b) else panic("a study has both links")
+  (driver, follower) = if study.design.driven == :a { (a, b) } else { (b, a) }
   [
     Row { part: "Link A", exact: a.length, drilled: study.length(:a) },
     Row { part: "Link B", exact: b.length, drilled: study.length(:b) },
     Row {
       part: "Footrest bracket",
-      exact: a.hole.distance_to(b.hole),
+      exact: driver.hole.distance_to(follower.hole),
       drilled: study.linkage.bracket,
     },
-    Row { part: "Side panel", exact: a.pivot.distance_to(b.pivot), drilled: study.linkage.frame },
+    Row {
+      part: "Side panel",
+      exact: driver.pivot.distance_to(follower.pivot),
+      drilled: study.linkage.frame,
+    },
   ]
 }
 

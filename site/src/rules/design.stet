@@ -3,7 +3,7 @@
 import json { Json }
 import ./angles { one_degree }
 import ./drilling { Step }
-import ./geometry { Placement, Point }
+import ./geometry { Placement, Point, is_within }
 
 pub table Stage | number: Int | label: Str {
   tucked        | 1           | "Tucked"
@@ -77,6 +77,8 @@ pub fn Design.attachment(self, link: Link) -> Attachment { @attachments[Int(link
 
 // Where a link's attachment point is when the footrest is exactly in a pose.
 pub fn Design.pin(self, link: Link, stage: Stage) -> Point {
+  claim is_within(result, 1300.0)
+
   @pose(stage).placement().point(@attachment(link).point())
 }
 

@@ -11,11 +11,14 @@ pub type Spacing = Int where least_spacing <= it <= greatest_spacing
 
 pub fn millimeters(tenths: Int) -> F64 { F64(tenths) / 10.0 }
 
-// The multiple of the step that's nearest to a length in millimeters.
+// Whether a spacing is the multiple of the step that's nearest to a length in millimeters.
+pub spec fn is_nearest(spacing: Int, length: F64, step: Step) -> Bool {
+  spacing % step == 0 and (F64(spacing) - length * 10.0).abs() <= F64(step) / 2.0 + 1e-6
+}
+
 pub fn round_to_step(length: F64, step: Step) -> Int {
   require 0.0 <= length <= 1e5
-  claim result % step == 0
-  claim (F64(result) - length * 10.0).abs() <= F64(step) / 2.0 + 1e-6
+  claim is_nearest(result, length, step)
 
   (length * 10.0 / F64(step)).round().to_int_clamped(0, 2_000_000) * step
 }

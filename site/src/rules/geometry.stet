@@ -19,6 +19,10 @@ pub fn Point.distance_to(self, other: Point) -> F64 { (other - self).length() }
 pub fn Point.degrees(self) -> F64 { @y.atan2(@x).to_degrees() }
 pub fn Point.halfway_to(self, other: Point) -> Point { (self + other) / 2.0 }
 
+pub fn squared_distance(a: Point, b: Point) -> F64 {
+  (b.x - a.x) * (b.x - a.x) + (b.y - a.y) * (b.y - a.y)
+}
+
 pub fn is_within(point: Point, limit: F64) -> Bool {
   point.x.abs() <= limit and point.y.abs() <= limit
 }
@@ -50,10 +54,57 @@ pub fn Placement.own_point(self, point: Point) -> Point {
 // The center of the circle through three points, which is where the perpendicular bisectors of its
 // chords meet. There's none if the points are in a line, or if two of them are the same.
 pub fn circle_center(first: Point, second: Point, third: Point) -> Point? {
+  require is_within(first, 1300.0), is_within(second, 1300.0), is_within(third, 1300.0)
+  claim if not is_sliver(first, second, third) { result is not none }
+  claim if result is some(center)
+      and is_within(center, 4000.0)
+      and not is_sliver(first, second, third) {
+    (squared_distance(center, second) - squared_distance(center, first)).abs() <= 0.008
+      and (squared_distance(center, third) - squared_distance(center, first)).abs() <= 0.008
+  }
+
   (b, c) = (second - first, third - first)
   divisor = 2.0 * b.cross(c)
   if divisor.abs() < 1e-6 { return none }
-  first + Point { x: c.y * b.dot(b) - b.y * c.dot(c), y: b.x * c.dot(c) - c.x * b.dot(b) } / divisor
+  scaled = Point { x: c.y * b.dot(b) - b.y * c.dot(c), y: b.x * c.dot(c) - c.x * b.dot(b) }
+  offset = scaled / divisor
+  center = first + offset
+  if is_within(center, 4000.0) and divisor.abs() >= 400.0 {
+    prove is_within(b, 2601.0) and is_within(c, 2601.0)
+    prove is_within(scaled, 8e10) and divisor.abs() <= 3e7
+    prove is_within(offset, 1e9)
+    prove is_within(offset, 5400.0)
+    prove is_within(offset * divisor - scaled, 1e-4)
+    prove (2.0 * scaled.dot(b) - b.dot(b) * divisor).abs() <= 0.8
+    prove (2.0 * scaled.dot(c) - c.dot(c) * divisor).abs() <= 0.8
+    proof on_bisector(first, second, offset, scaled, divisor)
+    proof on_bisector(first, third, offset, scaled, divisor)
+  }
+
+  center
+}
+
+// A point that meets the equation of a chord's bisector is equally far from the chord's two ends.
+proof fn on_bisector(from: Point, to: Point, offset: Point, scaled: Point, divisor: F64) {
+  spec chord = to - from
+
+  require is_within(from, 1300.0), is_within(to, 1300.0), is_within(offset, 5400.0)
+  require is_within(scaled, 8e10), 400.0 <= divisor.abs() <= 3e7
+  require is_within(offset * divisor - scaled, 1e-4)
+  require (2.0 * scaled.dot(chord) - chord.dot(chord) * divisor).abs() <= 0.8
+
+  claim (squared_distance(from + offset, to) - squared_distance(from + offset, from)).abs() <= 0.008
+
+  error = 2.0 * offset.dot(chord) - chord.dot(chord)
+  prove is_within(chord, 2601.0) and error.abs() <= 1e8
+  prove (error * divisor).abs() <= 3.0
+  prove error.abs() <= 0.0076
+}
+
+// Whether a triangle has under 100 mm² of area. Rounding can then move its circle's center a long
+// way.
+pub spec fn is_sliver(first: Point, second: Point, third: Point) -> Bool {
+  (second - first).cross(third - first).abs() < 200.0
 }
 
 fn point(x: F64, y: F64) -> Point { Point { x, y } }

@@ -1,7 +1,7 @@
 // A four-bar linkage as the shop would make it. It keeps only the rounded spacings, so a check that
 // is given one can't use the exact lengths by mistake.
 import ./angles { half_turn, one_degree }
-import ./drilling { Spacing, Step, millimeters, round_to_step }
+import ./drilling { Spacing, Step, is_nearest, millimeters, round_to_step }
 import ./geometry { Placement, Point, is_within }
 import ./joints { Bend, spans }
 
@@ -31,9 +31,18 @@ pub type Linkage {
 // `angle` is the driver's, counterclockwise from where it points at the other fixed pivot.
 pub data Position { angle: Int, driver_pin: Point, follower_pin: Point, footrest: Placement }
 
+// Each of the four spacings is the multiple of the step that's nearest to its exact length.
+pub spec fn Linkage.is_drilled_from(self, driver: Arm, follower: Arm) -> Bool {
+  is_nearest(@driver, driver.length, @step)
+    and is_nearest(@follower, follower.length, @step)
+    and is_nearest(@frame, driver.pivot.distance_to(follower.pivot), @step)
+    and is_nearest(@bracket, driver.hole.distance_to(follower.hole), @step)
+}
+
 // Rounds all four spacings. The two pivots keep their midpoint and their line, and so do the two
 // holes in the footrest. There's no linkage if a spacing is too short or too long to make.
 pub fn Linkage.drilled(driver: Arm, follower: Arm, bend: Bend, step: Step) -> Linkage? {
+  claim if result is some(made) { made.bend == bend and made.is_drilled_from(driver, follower) }
   claim if result is some(made) {
     made.step == step
       and made.driver == round_to_step(driver.length, step)

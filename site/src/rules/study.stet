@@ -24,7 +24,7 @@ pub type Study {
   pub readonly swing: List<Position>,
   pub readonly hazards: List<Hazard>,
 }
-  claim @linkage.step == @design.step
+  claim construction.is_made_for(@design, @linkage)
   claim swing.covers(@design, @linkage, @route, @swing)
   claim every position in @swing { @linkage.holds(position) }
   claim if @route.defect is none { route.is_sound(@design, @linkage, @route) }
