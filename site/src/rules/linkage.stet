@@ -2,7 +2,7 @@
 // is given one can't use the exact lengths by mistake.
 import ./angles { half_turn, one_degree }
 import ./drilling { Spacing, Step, is_nearest, millimeters, round_to_step }
-import ./geometry { Placement, Point, is_within }
+import ./geometry { Placement, Point, is_heading, is_within }
 import ./joints { Bend, spans }
 
 // One link of the exact construction. `hole` is its attachment point, in the footrest's own axes.
@@ -21,26 +21,43 @@ pub type Linkage {
   pub readonly driver_pivot: Point,
   pub readonly follower_pivot: Point,
   pub readonly bend: Bend,
+  frame_heading: Point,  // From the driver's pivot toward the follower's.
   holes: Placement,  // From between the footrest's holes toward the follower's, in its own axes.
 }
   claim @frame % @step == 0 and @driver % @step == 0
   claim @bracket % @step == 0 and @follower % @step == 0
-  claim is_within(@driver_pivot, 7000.0) and is_within(@follower_pivot, 1e4)
+  claim is_within(@driver_pivot, 5100.0) and is_within(@follower_pivot, 5100.0)
   claim spans(@driver_pivot, @follower_pivot, millimeters(@frame))
+  claim joints.is_ahead(@driver_pivot, @follower_pivot, @frame_heading, millimeters(@frame))
+  claim is_heading(@frame_heading)
+    and is_heading(@holes.heading)
+    and is_within(@holes.origin, 4001.0)
 
 // `angle` is the driver's, counterclockwise from where it points at the other fixed pivot.
 pub data Position { angle: Int, driver_pin: Point, follower_pin: Point, footrest: Placement }
 
-// Each of the four spacings is the multiple of the step that's nearest to its exact length.
+// Each of the four spacings is the multiple of the step that's nearest to its exact length, and
+// each pair of holes keeps its midpoint and its line.
 pub spec fn Linkage.is_drilled_from(self, driver: Arm, follower: Arm) -> Bool {
   is_nearest(@driver, driver.length, @step)
     and is_nearest(@follower, follower.length, @step)
     and is_nearest(@frame, driver.pivot.distance_to(follower.pivot), @step)
     and is_nearest(@bracket, driver.hole.distance_to(follower.hole), @step)
+    and joints.is_respaced(
+      driver.pivot,
+      follower.pivot,
+      (@driver_pivot, @follower_pivot),
+      millimeters(@frame),
+    )
+    and joints.is_respaced(driver.hole, follower.hole, @drilled_holes(), millimeters(@bracket))
 }
 
-// Rounds all four spacings. The two pivots keep their midpoint and their line, and so do the two
-// holes in the footrest. There's no linkage if a spacing is too short or too long to make.
+// The driver's hole in the footrest and the follower's, in the footrest's own axes.
+spec fn Linkage.drilled_holes(self) -> (Point, Point) {
+  joints.straddle(@holes, millimeters(@bracket))
+}
+
+// Rounds all four spacings. There's no linkage if one is too short or too long to make.
 pub fn Linkage.drilled(driver: Arm, follower: Arm, bend: Bend, step: Step) -> Linkage? {
   claim if result is some(made) { made.bend == bend and made.is_drilled_from(driver, follower) }
   claim if result is some(made) {
@@ -51,15 +68,13 @@ pub fn Linkage.drilled(driver: Arm, follower: Arm, bend: Bend, step: Step) -> Li
       and made.bracket == round_to_step(driver.hole.distance_to(follower.hole), step)
   }
 
-  exact_frame = driver.pivot.distance_to(follower.pivot)
-  exact_bracket = driver.hole.distance_to(follower.hole)
-  frame = try Spacing.of(round_to_step(exact_frame, step))
-  bracket = try Spacing.of(round_to_step(exact_bracket, step))
-  driver_pivot = driver.pivot
-    + (follower.pivot - driver.pivot) * ((1.0 - millimeters(frame) / exact_frame) / 2.0)
-
-  if not is_within(driver_pivot, 7000.0) { return none }
-  follower_pivot = try joints.link_end(driver_pivot, follower.pivot, millimeters(frame))
+  frame = try Spacing.of(round_to_step(driver.pivot.distance_to(follower.pivot), step))
+  bracket = try Spacing.of(round_to_step(driver.hole.distance_to(follower.hole), step))
+  pivots = try joints.line_through(driver.pivot, follower.pivot)
+  holes = try joints.line_through(driver.hole, follower.hole)
+  (driver_pivot, follower_pivot) = joints.straddle(pivots, millimeters(frame))
+  proof joints.straddle_respaces(driver.pivot, follower.pivot, pivots, millimeters(frame))
+  proof joints.straddle_respaces(driver.hole, follower.hole, holes, millimeters(bracket))
   Linkage {
     step,
     frame,
@@ -69,10 +84,8 @@ pub fn Linkage.drilled(driver: Arm, follower: Arm, bend: Bend, step: Step) -> Li
     driver_pivot,
     follower_pivot,
     bend,
-    holes: Placement {
-      origin: driver.hole.halfway_to(follower.hole),
-      heading: (follower.hole - driver.hole) / exact_bracket,
-    },
+    frame_heading: pivots.heading,
+    holes,
   }
 }
 
@@ -87,10 +100,8 @@ pub fn Linkage.holds(self, position: Position) -> Bool {
 pub fn Linkage.position(self, angle: Int) -> Position? {
   claim if result is some(position) { @holds(position) and position.angle == angle }
 
-  turn = angles.heading(angle)
-  target = @driver_pivot.moved(@frame_heading(), turn.x * 100.0, turn.y * 100.0)
-  if not is_within(target, 1e4) { return none }
-  driver_pin = try joints.link_end(@driver_pivot, target, millimeters(@driver))
+  driver_pin =
+    joints.link_end(@driver_pivot, @frame_heading, angles.heading(angle), millimeters(@driver))
   follower_pin = try joints.elbow(
     driver_pin,
     millimeters(@bracket),
@@ -104,7 +115,7 @@ pub fn Linkage.position(self, angle: Int) -> Position? {
 
 // The angle at which the driver points at a point, from -180° to 180°.
 pub fn Linkage.angle_toward(self, point: Point) -> Int {
-  frame = Placement { origin: @driver_pivot, heading: @frame_heading() }
+  frame = Placement { origin: @driver_pivot, heading: @frame_heading }
   (frame.own_point(point).degrees() * F64(one_degree)).round().to_int_clamped(-half_turn, half_turn)
 }
 
@@ -115,8 +126,6 @@ pub fn Linkage.leverage(self, position: Position) -> F64 {
   follower = position.follower_pin - @follower_pivot
   bracket.cross(follower).abs().atan2(bracket.dot(follower).abs()).to_degrees()
 }
-
-fn Linkage.frame_heading(self) -> Point { (@follower_pivot - @driver_pivot) / millimeters(@frame) }
 
 fn Linkage.footrest_on(self, driver_pin: Point, follower_pin: Point) -> Placement {
   across = (follower_pin - driver_pin) / millimeters(@bracket)
