@@ -77,6 +77,7 @@ pub fn elbow(a: Point, a_length: F64, b: Point, b_length: F64, bend: Bend) -> Po
   require is_within(a, 1e4), is_within(b, 1e4)
   require 10.0 <= a_length <= 2000.0, 10.0 <= b_length <= 2000.0
   claim if result is some(pin) { spans(a, pin, a_length) and spans(b, pin, b_length) }
+  claim if result is some(pin) { is_within(pin, 2e4) }
 
   (heading, base) = try bearing(a, b)
   if base > a_length + b_length { return none }
@@ -87,6 +88,86 @@ pub fn elbow(a: Point, a_length: F64, b: Point, b_length: F64, bend: Bend) -> Po
   proof stepping_from_either_end(a, b, heading, base, ahead, left)
   proof turning_keeps_length(b, pin, heading, ahead - base, left, b_length)
   pin
+}
+
+// Where a part is when its two holes are on two pins. The holes straddle `line`, in its own axes.
+pub fn hang(line: Placement, spacing: F64, first: Point, second: Point) -> Placement {
+  require is_within(line.origin, 4001.0), is_heading(line.heading), 10.0 <= spacing <= 2000.0
+  require is_within(first, 1e4), is_within(second, 2e4), spans(first, second, spacing)
+  claim is_hung(result, straddle(line, spacing), first, second)
+
+  across = (second - first) / spacing
+  prove is_within(across, 3001.0)
+  prove is_within(across * spacing - (second - first), 1e-10)
+  prove (across.dot(across) * (spacing * spacing) - spacing * spacing).abs() <= 1.2e-4
+  prove (across.dot(across) - 1.0).abs() <= 1.5e-6
+  prove is_within(across, 1.001)
+  heading = Point { x: line.heading.dot(across), y: line.heading.cross(across) }
+  prove (heading.dot(heading) - 1.0).abs() <= 2e-6
+  prove is_within(heading, 1.001)
+  middle = first.halfway_to(second)
+  part = Placement { origin: middle.moved(heading, -line.origin.x, -line.origin.y), heading }
+  spec holes = straddle(line, spacing)
+  prove is_within(Point {}.moved(heading, line.heading.x, line.heading.y) - across, 1e-12)
+  prove is_within(part.origin, 3e4) and is_within(middle, 2e4)
+  prove is_ahead(line.origin, holes.0, line.heading, -spacing / 2.0)
+  prove is_ahead(line.origin, holes.1, line.heading, spacing / 2.0)
+  prove is_ahead(middle, first, across, -spacing / 2.0)
+  prove is_ahead(middle, second, across, spacing / 2.0)
+  proof lands_on_pin(
+    part,
+    line,
+    holes.0,
+    Placement { origin: middle, heading: across },
+    first,
+    -spacing / 2.0,
+  )
+  proof lands_on_pin(
+    part,
+    line,
+    holes.1,
+    Placement { origin: middle, heading: across },
+    second,
+    spacing / 2.0,
+  )
+  part
+}
+
+// If a part puts its line on the line of the pins, a hole lands on the pin that's as far along.
+proof fn lands_on_pin(
+  part: Placement,
+  line: Placement,
+  hole: Point,
+  pins: Placement,
+  pin: Point,
+  along: F64,
+) {
+  require is_within(part.origin, 3e4), is_within(part.heading, 1.001), along.abs() <= 1000.0
+  require is_within(line.origin, 4001.0), is_within(line.heading, 1.001), is_within(hole, 5100.0)
+  require is_within(pins.origin, 2e4), is_within(pins.heading, 1.001), is_within(pin, 2e4)
+  require part.origin == pins.origin.moved(part.heading, -line.origin.x, -line.origin.y)
+  require is_within(
+    Point {}.moved(part.heading, line.heading.x, line.heading.y) - pins.heading,
+    1e-12,
+  )
+  require is_ahead(line.origin, hole, line.heading, along),
+    is_ahead(pins.origin, pin, pins.heading, along)
+  claim is_within(part.point(hole) - pin, 1e-6)
+
+  prove is_within(part.point(line.origin) - pins.origin, 1e-9)
+
+  spec turned = Point {}.moved(part.heading, line.heading.x, line.heading.y)
+  prove is_within(part.point(hole) - part.point(line.origin) - turned * along, 1e-8)
+  prove is_within(turned * along - pins.heading * along, 1e-8)
+}
+
+// The part has kept its size to a millionth, and each of its holes is on its pin.
+pub fn is_hung(part: Placement, holes: (Point, Point), first: Point, second: Point) -> Bool {
+  is_within(part.origin, 3e4)
+    and is_within(part.heading, 1.001)
+    and (part.heading.dot(part.heading) - 1.0).abs() <= 2e-6
+    and is_within(part.point(holes.0) - first, 1e-6)
+    and is_within(part.point(holes.1) - second, 1e-6)
 }
 
 // The heading and the distance from one point to another, unless they're too close to tell.

@@ -53,9 +53,7 @@ pub spec fn Linkage.is_drilled_from(self, driver: Arm, follower: Arm) -> Bool {
 }
 
 // The driver's hole in the footrest and the follower's, in the footrest's own axes.
-spec fn Linkage.drilled_holes(self) -> (Point, Point) {
-  joints.straddle(@holes, millimeters(@bracket))
-}
+fn Linkage.drilled_holes(self) -> (Point, Point) { joints.straddle(@holes, millimeters(@bracket)) }
 
 // Rounds all four spacings. There's no linkage if one is too short or too long to make.
 pub fn Linkage.drilled(driver: Arm, follower: Arm, bend: Bend, step: Step) -> Linkage? {
@@ -89,11 +87,17 @@ pub fn Linkage.drilled(driver: Arm, follower: Arm, bend: Bend, step: Step) -> Li
   }
 }
 
-// Whether each of the three moving bars has its drilled length.
+// Whether each of the three moving bars has its drilled length, and the footrest is on its pins.
 pub fn Linkage.holds(self, position: Position) -> Bool {
   spans(@driver_pivot, position.driver_pin, millimeters(@driver))
     and spans(position.driver_pin, position.follower_pin, millimeters(@bracket))
     and spans(@follower_pivot, position.follower_pin, millimeters(@follower))
+    and joints.is_hung(
+      position.footrest,
+      @drilled_holes(),
+      position.driver_pin,
+      position.follower_pin,
+    )
 }
 
 // Where everything is when the driver is at an angle, or none if the links can't meet there.
@@ -110,7 +114,8 @@ pub fn Linkage.position(self, angle: Int) -> Position? {
     @bend,
   )
 
-  Position { angle, driver_pin, follower_pin, footrest: @footrest_on(driver_pin, follower_pin) }
+  footrest = joints.hang(@holes, millimeters(@bracket), driver_pin, follower_pin)
+  Position { angle, driver_pin, follower_pin, footrest }
 }
 
 // The angle at which the driver points at a point, from -180° to 180°.
@@ -125,11 +130,4 @@ pub fn Linkage.leverage(self, position: Position) -> F64 {
   bracket = position.follower_pin - position.driver_pin
   follower = position.follower_pin - @follower_pivot
   bracket.cross(follower).abs().atan2(bracket.dot(follower).abs()).to_degrees()
-}
-
-fn Linkage.footrest_on(self, driver_pin: Point, follower_pin: Point) -> Placement {
-  across = (follower_pin - driver_pin) / millimeters(@bracket)
-  heading = Point { x: @holes.heading.dot(across), y: @holes.heading.cross(across) }
-  origin = driver_pin.halfway_to(follower_pin).moved(heading, -@holes.origin.x, -@holes.origin.y)
-  Placement { origin, heading }
 }
