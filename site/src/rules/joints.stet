@@ -163,7 +163,9 @@ proof fn lands_on_pin(
 
 // The part has kept its size to a millionth, and each of its holes is on its pin.
 pub fn is_hung(part: Placement, holes: (Point, Point), first: Point, second: Point) -> Bool {
-  is_within(part.origin, 3e4)
+  is_within(first, 1e4)
+    and is_within(second, 2e4)
+    and is_within(part.origin, 3e4)
     and is_within(part.heading, 1.001)
     and (part.heading.dot(part.heading) - 1.0).abs() <= 2e-6
     and is_within(part.point(holes.0) - first, 1e-6)

@@ -1,6 +1,6 @@
 // The shape of each part, and the gaps between them. The page draws these same shapes.
 import ./design { Design, Link }
-import ./geometry { Placement, Point }
+import ./geometry { Placement, Point, is_within }
 import ./linkage { Linkage, Position }
 
 pub const seat_depth = 480.0
@@ -83,20 +83,23 @@ pub fn gap(design: Design, linkage: Linkage, position: Position, pair: Pair) -> 
   moving.gap_to(other)
 }
 
-// No end of the footrest or of a link is below the floor.
+// No part of the footrest, which is 40 mm thick, or of a link, which is 20 mm wide, is in the
+// floor. This has its own sizes and shapes, so that a slip in those above can't change both.
 pub spec fn is_above_floor(design: Design, linkage: Linkage, position: Position) -> Bool {
-  footrest = board(design, position.footrest)
-  not is_buried(footrest.from, footrest.to)
-    and not is_buried(linkage.driver_pivot, position.driver_pin)
-    and not is_buried(linkage.follower_pivot, position.follower_pin)
+  rise = position.footrest.heading.y * (F64(design.board_length) / 2.0 - 20.0)
+  has_room_below(position.footrest.origin.y - rise, 20.0)
+    and has_room_below(position.footrest.origin.y + rise, 20.0)
+    and has_room_below(linkage.driver_pivot.y, 10.0)
+    and has_room_below(position.driver_pin.y, 10.0)
+    and has_room_below(linkage.follower_pivot.y, 10.0)
+    and has_room_below(position.follower_pin.y, 10.0)
 }
 
-spec fn is_buried(from: Point, to: Point) -> Bool {
-  (from.y <= to.y and from.y < 0.0) or (to.y <= from.y and to.y < 0.0)
-}
+spec fn has_room_below(height: F64, radius: F64) -> Bool { height >= radius - 1e-6 }
 
 // The list of pairs leaves out nothing that could go under the floor.
 pub proof fn floor_is_checked(design: Design, linkage: Linkage, position: Position) {
+  require linkage.holds(position)
   require every pair in pairs {
     not (pair.can_collide() and gap(design, linkage, position, pair).width < 0.0)
   }
@@ -109,8 +112,9 @@ pub proof fn floor_is_checked(design: Design, linkage: Linkage, position: Positi
 }
 
 proof fn clears_floor(capsule: Capsule) {
+  require is_within(capsule.from, 4e4), is_within(capsule.to, 4e4)
   require 1.0 <= capsule.radius <= 100.0, not (capsule.gap_to_floor().width < 0.0)
-  claim not is_buried(capsule.from, capsule.to)
+  claim capsule.from.y >= capsule.radius - 1e-9 and capsule.to.y >= capsule.radius - 1e-9
 }
 
 fn shape_of(design: Design, linkage: Linkage, position: Position, part: Part) -> Capsule? {

@@ -56,7 +56,7 @@ pub fn Study.is_accepted(self) -> Bool {
   claim if result { route.is_sound(@design, @linkage, @route) }
   claim if result { hazards.is_clear(@design, @linkage, @swing) }
 
-  // The harm, said without the list of pairs or their gaps: nothing that moves is under the floor.
+  // The harm, said without the list of pairs or their gaps: nothing that moves is in the floor.
   claim if result {
     every position in @swing { shapes.is_above_floor(@design, @linkage, position) }
   }

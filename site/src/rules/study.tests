@@ -1,5 +1,5 @@
 import ./design { Pose }
-import ./helpers { is_at, parallelogram, random_design }
+import ./helpers { hole, is_at, parallelogram, random_design }
 import ./shapes { Pair }
 
 fn study_of(design: Design) -> Study {
@@ -37,7 +37,19 @@ test "a link that dips into the floor between two poses refuses the design" {
   expect study_of(lowered(165)).route.defect is none and not study_of(lowered(165)).is_accepted()
 }
 
-test "one that comes within a finger of the floor pinches, both ways, and is still accepted" {
+test "so does a footrest whose center line clears the floor, but not its underside" {
+  // The footrest's middle swings down to 210 mm before it's lowered. With the holes on its center
+  // line, the links' ends stay 10 mm above its underside.
+  flush = [hole(0, 0), hole(-103, 0)]
+  expect study_of(Design { ..lowered(189), attachments: flush }).is_accepted()
+
+  sunk = study_of(Design { ..lowered(191), attachments: flush })
+  [:strike(pair, spot)] = sunk.hazards.filter(it => it is :strike(..)) else panic("one strike")
+  expect pair == Pair { moving: :footrest, other: :floor } and spot.least.is_near(-1.0, 0.01)
+  expect not sunk.is_accepted()
+}
+
+test "a link that comes within a finger of the floor pinches, both ways, and is still accepted" {
   [:pinch(_, spot, :both)] = floor_hazards(lowered(140)) else panic("there should be one pinch")
   expect spot.least.is_near(20.0, 0.01) and study_of(lowered(140)).is_accepted()
 
