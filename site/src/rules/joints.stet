@@ -72,21 +72,34 @@ pub fn link_end(from: Point, heading: Point, turn: Point, length: F64) -> Point 
   end
 }
 
+// How far a pin is to its bend's side of the line from `a` to `b`, times the length of that line.
+pub spec fn lean(a: Point, b: Point, pin: Point, bend: Bend) -> F64 {
+  if bend == :left { (b - a).cross(pin - a) } else { -(b - a).cross(pin - a) }
+}
+
+// Whether two links can bridge the gap from `a` to `b`, and not quite lie in line.
+pub spec fn can_bridge(a: Point, a_length: F64, b: Point, b_length: F64) -> Bool {
+  (shortest, longest) = (a_length - b_length, a_length + b_length)
+  shortest * shortest + 0.2 <= squared_distance(a, b) <= longest * longest - 0.2
+}
+
 // The pin that joins a link from `a` to a link from `b`. There's none if the links can't meet.
 pub fn elbow(a: Point, a_length: F64, b: Point, b_length: F64, bend: Bend) -> Point? {
   require is_within(a, 1e4), is_within(b, 1e4)
   require 10.0 <= a_length <= 2000.0, 10.0 <= b_length <= 2000.0
   claim if result is some(pin) { spans(a, pin, a_length) and spans(b, pin, b_length) }
   claim if result is some(pin) { is_within(pin, 2e4) }
+  claim if result is some(pin) { lean(a, b, pin, bend) >= -1e-5 }
+  claim if can_bridge(a, a_length, b, b_length) {
+    result is some(pin) and lean(a, b, pin, bend) > 0.0
+  }
 
+  proof bridging_makes_triangle(a, a_length, b, b_length)
   (heading, base) = try bearing(a, b)
   if base > a_length + b_length { return none }
   (ahead, height) = try apex(base, a_length, b_length)
-  left = if bend == :left { height } else { -height }
-  pin = a.moved(heading, ahead, left)
-  proof turning_keeps_length(a, pin, heading, ahead, left, a_length)
-  proof stepping_from_either_end(a, b, heading, base, ahead, left)
-  proof turning_keeps_length(b, pin, heading, ahead - base, left, b_length)
+  pin = a.moved(heading, ahead, if bend == :left { height } else { -height })
+  proof top_joins_both_ends(a, a_length, b, b_length, bend, heading, base, ahead, height, pin)
   pin
 }
 
@@ -175,6 +188,7 @@ pub fn is_hung(part: Placement, holes: (Point, Point), first: Point, second: Poi
 // The heading and the distance from one point to another, unless they're too close to tell.
 fn bearing(from: Point, to: Point) -> (Point, F64)? {
   require is_within(from, 1e4), is_within(to, 1e4)
+  claim (result is none) == (from.distance_to(to) < 0.05)
   claim if result is some((heading, distance)) { is_heading(heading) and 0.05 <= distance <= 3e4 }
   claim if result is some((heading, distance)) {
     distance == from.distance_to(to) and is_ahead(from, to, heading, distance)
@@ -192,11 +206,123 @@ fn apex(base: F64, near: F64, far: F64) -> (F64, F64)? {
   claim if result is some((x, y)) { x.abs() <= 2000.0 and 0.0 <= y <= 2001.0 }
   claim if result is some((x, y)) { (x * x + y * y - near * near).abs() <= 1e-6 }
   claim if result is some((x, y)) { ((x - base) * (x - base) + y * y - far * far).abs() <= 1e-6 }
+  claim if is_triangle(base, near, far) { result is some((_, y)) and y >= 1e-4 }
 
   x = (base * base + near * near - far * far) / (2.0 * base)
   height_squared = near * near - x * x
+  prove if is_triangle(base, near, far) { x.abs() <= near and height_squared >= 2e-8 } by {
+    top_is_in_reach(base, near, far, x)
+    prove (near - x) * (near + x) >= 5e-8 by { cases x >= 0.0 }
+  }
+
   if x.abs() > near or height_squared < 0.0 { return none }
   (x, height_squared.sqrt())
+}
+
+spec fn is_triangle(base: F64, near: F64, far: F64) -> Bool {
+  base >= 0.4
+    and base + far - near >= 1e-5
+    and base + near - far >= 1e-5
+    and near + far - base >= 1e-5
+}
+
+proof fn bridging_makes_triangle(a: Point, a_length: F64, b: Point, b_length: F64) {
+  require is_within(a, 1e4), is_within(b, 1e4)
+  require 10.0 <= a_length <= 2000.0, 10.0 <= b_length <= 2000.0
+  claim if can_bridge(a, a_length, b, b_length) {
+    is_triangle(a.distance_to(b), a_length, b_length)
+  }
+
+  spec base = a.distance_to(b)
+  prove 0.0 <= base <= 3e4
+  prove (base * base - squared_distance(a, b)).abs() <= 1e-5
+  if can_bridge(a, a_length, b, b_length) {
+    proof squares_keep_order(base, a_length + b_length)
+    proof squares_keep_order(a_length - b_length, base)
+    proof squares_keep_order(b_length - a_length, base)
+    prove base * base >= 0.19
+    prove base >= 0.4
+  }
+}
+
+proof fn squares_keep_order(less: F64, more: F64) {
+  require less.abs() <= 3e4, 0.0 <= more <= 4001.0, more * more - less * less >= 0.19
+  claim more - less >= 2e-5
+
+  prove (more - less) * (more + less) >= 0.18
+  prove less <= 4002.0
+}
+
+// By the law of cosines, the top of a triangle is less than `near` along its base.
+proof fn top_is_in_reach(base: F64, near: F64, far: F64, x: F64) {
+  require 0.05 <= base <= 3e4, 10.0 <= near <= 2000.0, 10.0 <= far <= 2000.0
+  require is_triangle(base, near, far), x == (base * base + near * near - far * far) / (2.0 * base)
+  claim x.abs() <= near - 1e-8
+
+  prove base <= 4000.0 and x.abs() <= 3e7
+  prove (base + near - far) * (base + near + far) >= 9e-5
+  prove (near - x) * (2.0 * base) >= 8.9e-5
+  prove (near + x) * (2.0 * base) >= 8.9e-5
+  prove near - x >= 1.1e-8
+  prove near + x >= 1.1e-8
+}
+
+// A triangle keeps its sides when its base is laid from `a` to `b`, with its top on either side.
+proof fn top_joins_both_ends(
+  a: Point,
+  a_length: F64,
+  b: Point,
+  b_length: F64,
+  bend: Bend,
+  heading: Point,
+  base: F64,
+  ahead: F64,
+  height: F64,
+  pin: Point,
+) {
+  spec left = if bend == :left { height } else { -height }
+
+  require is_within(a, 1e4), is_within(b, 1e4), is_heading(heading), is_ahead(a, b, heading, base)
+  require 10.0 <= a_length <= 2000.0, 10.0 <= b_length <= 2000.0
+  require 0.0 <= base <= 4000.0, ahead.abs() <= 2000.0, 0.0 <= height <= 2001.0
+  require (ahead * ahead + height * height - a_length * a_length).abs() <= 1e-6
+  require ((ahead - base) * (ahead - base) + height * height - b_length * b_length).abs() <= 1e-6
+  require identical(pin, a.moved(heading, ahead, left))
+
+  claim spans(a, pin, a_length) and spans(b, pin, b_length) and is_within(pin, 2e4)
+  claim lean(a, b, pin, bend) >= -1e-5
+  claim if base >= 0.4 and height >= 1e-4 { lean(a, b, pin, bend) > 0.0 }
+
+  prove is_within(pin, 2e4) and left.abs() <= 2001.0
+  prove (left * left - height * height).abs() <= 1e-8
+  proof turning_keeps_length(a, pin, heading, ahead, left, a_length)
+  proof stepping_from_either_end(a, b, heading, base, ahead, left)
+  proof turning_keeps_length(b, pin, heading, ahead - base, left, b_length)
+  proof stepping_left_leans_left(a, b, heading, base, ahead, left)
+  prove base * height >= 0.0
+  prove ((b - a).cross(pin - a)).abs() <= 2e9
+  prove (lean(a, b, pin, bend) - base * height).abs() <= 1e-5 - 1e-6 by { cases bend == :left }
+  prove if base >= 0.4 and height >= 1e-4 { base * height >= 3e-5 }
+}
+
+// A step to the left of the line from `a` to `b` ends on that side of it.
+proof fn stepping_left_leans_left(
+  a: Point,
+  b: Point,
+  heading: Point,
+  base: F64,
+  ahead: F64,
+  left: F64,
+) {
+  require is_within(a, 1e4), is_within(b, 1e4), is_heading(heading), is_ahead(a, b, heading, base)
+  require 0.0 <= base <= 4000.0, ahead.abs() <= 2003.0, left.abs() <= 2003.0
+  claim ((b - a).cross(a.moved(heading, ahead, left) - a) - base * left).abs() <= 5e-6
+
+  spec step = Point {}.moved(heading, ahead, left)
+  prove is_within(step, 4100.0)
+  prove ((heading * base).cross(step) - base * left).abs() <= 1e-6
+  prove ((b - a).cross(step) - (heading * base).cross(step)).abs() <= 2e-6
+  prove ((b - a).cross(a.moved(heading, ahead, left) - a) - (b - a).cross(step)).abs() <= 1e-6
 }
 
 // A step of (ahead, left) has the same length whichever way one is heading.

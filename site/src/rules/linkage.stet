@@ -53,7 +53,9 @@ pub spec fn Linkage.is_drilled_from(self, driver: Arm, follower: Arm) -> Bool {
 }
 
 // The driver's hole in the footrest and the follower's, in the footrest's own axes.
-fn Linkage.drilled_holes(self) -> (Point, Point) { joints.straddle(@holes, millimeters(@bracket)) }
+spec fn Linkage.drilled_holes(self) -> (Point, Point) {
+  joints.straddle(@holes, millimeters(@bracket))
+}
 
 // Rounds all four spacings. There's no linkage if one is too short or too long to make.
 pub fn Linkage.drilled(driver: Arm, follower: Arm, bend: Bend, step: Step) -> Linkage? {
@@ -87,8 +89,9 @@ pub fn Linkage.drilled(driver: Arm, follower: Arm, bend: Bend, step: Step) -> Li
   }
 }
 
-// Whether each of the three moving bars has its drilled length, and the footrest is on its pins.
-pub fn Linkage.holds(self, position: Position) -> Bool {
+// Each of the three moving bars has its drilled length, the footrest is on its pins, and the links
+// haven't gone over to their other bend.
+pub spec fn Linkage.holds(self, position: Position) -> Bool {
   spans(@driver_pivot, position.driver_pin, millimeters(@driver))
     and spans(position.driver_pin, position.follower_pin, millimeters(@bracket))
     and spans(@follower_pivot, position.follower_pin, millimeters(@follower))
@@ -98,6 +101,7 @@ pub fn Linkage.holds(self, position: Position) -> Bool {
       position.driver_pin,
       position.follower_pin,
     )
+    and joints.lean(position.driver_pin, @follower_pivot, position.follower_pin, @bend) >= -1e-5
 }
 
 // Where everything is when the driver is at an angle, or none if the links can't meet there.
