@@ -38,11 +38,48 @@ pub fn cosine(angle: Int) -> F64 {
   upper_heading(angle).x
 }
 
+// The angle that has a cosine, to the nearest hundredth. std's acos proposes it, and the loops
+// would mend an answer that had some other angle on the wrong side.
+pub fn arccosine(wanted: F64) -> Int {
+  proved require wanted.abs() <= 1e6
+  claim 0 <= result <= half_turn
+  claim every angle in 0..result { cosine(angle) >= wanted }
+  claim every angle in result + 1..=half_turn { cosine(angle) <= wanted }
+
+  degrees = wanted.clamp(-1.0, 1.0).acos().to_degrees()
+  var found = (degrees * F64(one_degree)).round().to_int_clamped(0, half_turn)
+  while found < half_turn and cosine(found + 1) > wanted {
+    invariant 0 <= found <= half_turn
+
+    found += 1
+  }
+
+  while found > 0 and cosine(found - 1) < wanted {
+    invariant 0 <= found <= half_turn
+    invariant found == half_turn or cosine(found + 1) <= wanted
+
+    proof cosine_falls(found - 1, found)
+    found -= 1
+  }
+
+  prove every angle in 0..found { cosine(angle) >= wanted } by { cosine_falls(angle, found - 1) }
+  prove every angle in found + 1..=half_turn { cosine(angle) <= wanted } by {
+    cosine_falls(found + 1, angle)
+  }
+
+  found
+}
+
 fn upper_heading(angle: Int) -> Point { Point.at_degrees(F64(angle) / F64(one_degree)) }
 
 // Only proofs read these, so they aren't sent to the browser.
 const tried: List<Point> = List.filled_by(half_turn + 1, angle => upper_heading(angle))
 const are_headings: Bool = are_all_headings(tried)
+const are_falling: Bool = are_all_falling(tried)
+
+fn are_all_falling(points: [Point]) -> Bool {
+  every i in 1..points.size { points[i].x <= points[i - 1].x }
+}
 
 fn are_all_headings(points: [Point]) -> Bool { points.all(point => is_on_circle(point)) }
 
@@ -59,6 +96,22 @@ proof fn is_tried(angle: Int) {
   prove are_all_headings(tried)
   prove identical(tried[angle], upper_heading(angle))
 }
+
+proof fn cosine_falls(less: Int, more: Int) {
+  require 0 <= less <= more <= half_turn
+  claim cosine(more) <= cosine(less)
+
+  if less < more {
+    cosine_falls(less, more - 1)
+    is_tried(more - 1)
+    is_tried(more)
+    prove are_falling
+    prove are_all_falling(tried)
+    prove tried[more].x <= tried[more - 1].x
+  }
+}
+
+expect [2.0, 1.0, 0.5, 0.0, -1.0, -2.0].map(arccosine) == [0, 0, 6000, 9000, 18_000, 18_000]
 
 test "a heading points the way of its angle, over two turns either way" {
   for angle in -2 * full_turn..=2 * full_turn {

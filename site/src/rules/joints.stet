@@ -72,15 +72,66 @@ pub fn link_end(from: Point, heading: Point, turn: Point, length: F64) -> Point 
   end
 }
 
+// The law of cosines, for the gap from a link's end to a point that's `base` along its heading.
+pub proof fn gap_follows_cosine(
+  from: Point,
+  to: Point,
+  heading: Point,
+  base: F64,
+  turn: Point,
+  length: F64,
+) {
+  require is_within(from, 5100.0), is_within(to, 5100.0), is_heading(heading), is_heading(turn)
+  require 10.0 <= length <= 2000.0, 10.0 <= base <= 2000.0, is_ahead(from, to, heading, base)
+
+  spec end = link_end(from, heading, turn, length)
+  claim (squared_distance(end, to) - side_squared(base, length, turn.x)).abs() <= 1e-4
+
+  (ahead, left) = (turn.x * length, turn.y * length)
+  prove ahead.abs() <= 2003.0 and left.abs() <= 2003.0
+  proof stepping_from_either_end(from, to, heading, base, ahead, left)
+  proof turning_keeps_squares(to, end, heading, ahead - base, left)
+  prove (ahead * ahead + left * left - length * length).abs() <= 1e-6
+  prove (2.0 * base * length * turn.x - 2.0 * base * ahead).abs() <= 1e-7
+  proof expanding_square(ahead, left, base, length)
+  prove (
+    side_squared(base, length, turn.x) - (base * base + length * length - 2.0 * base * ahead)
+  ).abs() <= 1e-6
+  prove (squared_distance(end, to) - squared_distance(to, end)).abs() <= 1e-6
+}
+
+proof fn expanding_square(ahead: F64, left: F64, base: F64, length: F64) {
+  require ahead.abs() <= 2003.0, left.abs() <= 2003.0, base.abs() <= 2000.0, length.abs() <= 2000.0
+  require (ahead * ahead + left * left - length * length).abs() <= 1e-6
+  claim (
+    (ahead - base) * (ahead - base)
+      + left * left
+      - (base * base + length * length - 2.0 * base * ahead)
+  ).abs() <= 5e-6
+}
+
+// The square of a triangle's third side, given two and the cosine of the corner between them.
+pub fn side_squared(side: F64, other_side: F64, cosine: F64) -> F64 {
+  side * side + other_side * other_side - 2.0 * side * other_side * cosine
+}
+
 // How far a pin is to its bend's side of the line from `a` to `b`, times the length of that line.
 pub spec fn lean(a: Point, b: Point, pin: Point, bend: Bend) -> F64 {
   if bend == :left { (b - a).cross(pin - a) } else { -(b - a).cross(pin - a) }
 }
 
-// Whether two links can bridge the gap from `a` to `b`, and not quite lie in line.
-pub spec fn can_bridge(a: Point, a_length: F64, b: Point, b_length: F64) -> Bool {
+// Whether two links can bridge a gap with something to spare. The gap and the margin are squares.
+pub spec fn can_bridge(gap: F64, a_length: F64, b_length: F64, margin: F64) -> Bool {
   (shortest, longest) = (a_length - b_length, a_length + b_length)
-  shortest * shortest + 0.2 <= squared_distance(a, b) <= longest * longest - 0.2
+  shortest * shortest + margin <= gap <= longest * longest - margin
+}
+
+// A gap that's a little off uses up a little of the margin.
+pub proof fn bridging_allows_error(gap: F64, near_gap: F64, a_length: F64, b_length: F64) {
+  require 10.0 <= a_length <= 2000.0, 10.0 <= b_length <= 2000.0, (near_gap - gap).abs() <= 1e-4
+  claim if can_bridge(gap, a_length, b_length, 0.21) {
+    can_bridge(near_gap, a_length, b_length, 0.2)
+  }
 }
 
 // The pin that joins a link from `a` to a link from `b`. There's none if the links can't meet.
@@ -90,7 +141,7 @@ pub fn elbow(a: Point, a_length: F64, b: Point, b_length: F64, bend: Bend) -> Po
   claim if result is some(pin) { spans(a, pin, a_length) and spans(b, pin, b_length) }
   claim if result is some(pin) { is_within(pin, 2e4) }
   claim if result is some(pin) { lean(a, b, pin, bend) >= -1e-5 }
-  claim if can_bridge(a, a_length, b, b_length) {
+  claim if can_bridge(squared_distance(a, b), a_length, b_length, 0.2) {
     result is some(pin) and lean(a, b, pin, bend) > 0.0
   }
 
@@ -229,14 +280,14 @@ spec fn is_triangle(base: F64, near: F64, far: F64) -> Bool {
 proof fn bridging_makes_triangle(a: Point, a_length: F64, b: Point, b_length: F64) {
   require is_within(a, 1e4), is_within(b, 1e4)
   require 10.0 <= a_length <= 2000.0, 10.0 <= b_length <= 2000.0
-  claim if can_bridge(a, a_length, b, b_length) {
+  claim if can_bridge(squared_distance(a, b), a_length, b_length, 0.2) {
     is_triangle(a.distance_to(b), a_length, b_length)
   }
 
   spec base = a.distance_to(b)
   prove 0.0 <= base <= 3e4
   prove (base * base - squared_distance(a, b)).abs() <= 1e-5
-  if can_bridge(a, a_length, b, b_length) {
+  if can_bridge(squared_distance(a, b), a_length, b_length, 0.2) {
     proof squares_keep_order(base, a_length + b_length)
     proof squares_keep_order(a_length - b_length, base)
     proof squares_keep_order(b_length - a_length, base)
@@ -340,6 +391,16 @@ proof fn turning_keeps_length(
   require (to.y - from.y - (heading.y * ahead + heading.x * left)).abs() <= 1e-9
   require (ahead * ahead + left * left - length * length).abs() <= 1e-5
   claim spans(from, to, length)
+
+  turning_keeps_squares(from, to, heading, ahead, left)
+}
+
+proof fn turning_keeps_squares(from: Point, to: Point, heading: Point, ahead: F64, left: F64) {
+  require is_within(from, 1e4), is_within(to, 2e4), is_heading(heading)
+  require ahead.abs() <= 6004.0, left.abs() <= 2003.0
+  require (to.x - from.x - (heading.x * ahead - heading.y * left)).abs() <= 1e-9
+  require (to.y - from.y - (heading.y * ahead + heading.x * left)).abs() <= 1e-9
+  claim (squared_distance(from, to) - (ahead * ahead + left * left)).abs() <= 8e-5
 
   (dx, dy) = (heading.x * ahead - heading.y * left, heading.y * ahead + heading.x * left)
   prove (dx * dx + dy * dy - (ahead * ahead + left * left)).abs() <= 1e-5

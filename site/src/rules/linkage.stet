@@ -2,7 +2,7 @@
 // is given one can't use the exact lengths by mistake.
 import ./angles { half_turn, one_degree }
 import ./drilling { Spacing, Step, is_nearest, millimeters, round_to_step }
-import ./geometry { Placement, Point, is_heading, is_within }
+import ./geometry { Placement, Point, is_heading, is_within, squared_distance }
 import ./joints { Bend, spans }
 
 // One link of the exact construction. `hole` is its attachment point, in the footrest's own axes.
@@ -101,15 +101,58 @@ pub spec fn Linkage.holds(self, position: Position) -> Bool {
       position.driver_pin,
       position.follower_pin,
     )
-    and joints.lean(position.driver_pin, @follower_pivot, position.follower_pin, @bend) >= -1e-5
+    and @lean(position) >= -1e-5
+}
+
+// This is positive if the links have the bend that they were put together with.
+pub spec fn Linkage.lean(self, position: Position) -> F64 {
+  joints.lean(position.driver_pin, @follower_pivot, position.follower_pin, @bend)
+}
+
+// The square of the distance from the driver's pin to the follower's pivot.
+pub spec fn Linkage.diagonal_squared(self, angle: Int) -> F64 {
+  joints.side_squared(
+    millimeters(@frame),
+    millimeters(@driver),
+    angles.cosine(angles.off_zero(angle)),
+  )
 }
 
 // Where everything is when the driver is at an angle, or none if the links can't meet there.
 pub fn Linkage.position(self, angle: Int) -> Position? {
   claim if result is some(position) { @holds(position) and position.angle == angle }
+  claim if result is some(position) {
+    (squared_distance(position.driver_pin, @follower_pivot) - @diagonal_squared(angle)).abs()
+      <= 1e-4
+  }
+
+  claim if joints.can_bridge(
+    @diagonal_squared(angle),
+    millimeters(@bracket),
+    millimeters(@follower),
+    0.21,
+  ) {
+    result is some(position) and @lean(position) > 0.0
+  }
+
+  claim never panics
 
   driver_pin =
     joints.link_end(@driver_pivot, @frame_heading, angles.heading(angle), millimeters(@driver))
+  proof joints.gap_follows_cosine(
+    @driver_pivot,
+    @follower_pivot,
+    @frame_heading,
+    millimeters(@frame),
+    angles.heading(angle),
+    millimeters(@driver),
+  )
+  proof joints.bridging_allows_error(
+    @diagonal_squared(angle),
+    squared_distance(driver_pin, @follower_pivot),
+    millimeters(@bracket),
+    millimeters(@follower),
+  )
   follower_pin = try joints.elbow(
     driver_pin,
     millimeters(@bracket),

@@ -49,7 +49,7 @@ pub spec fn is_sound(design: Design, linkage: Linkage, route: Route) -> Bool {
     and is_in_pose(design, linkage, :midway, route.stops[1].angle)
     and is_in_pose(design, linkage, :open, route.end)
     and every angle in min(route.start, route.end)..=max(route.start, route.end) {
-      Travel.of_linkage(linkage).is_free(angle)
+      travel.moves_freely(linkage, angle)
     }
 }
 

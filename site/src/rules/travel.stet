@@ -4,12 +4,16 @@
 // distance from the driver's pin to the follower's pivot, which grows steadily as the driver turns
 // away from that pivot. So the locks come from the law of cosines, and none can hide between two
 // samples of the motion.
-import ./angles { full_turn, half_turn, one_degree }
-import ./linkage { Linkage }
+import ./angles { cosine, full_turn, half_turn, off_zero }
+import ./drilling { millimeters }
+import ./geometry { Point, is_within, squared_distance }
+import ./joints { side_squared, spans }
+import ./linkage { Linkage, Position }
 
 // Friction jams real links a little before they're exactly in line, so this many degrees of
 // leverage counts as none.
 pub const locking_leverage = 3.0
+const locking_cosine: F64 = locking_leverage.to_radians().cos()
 
 // The links fold up once the driver is within `folded` of pointing at the other pivot, and pull
 // straight once it's `straight` away. A lock that never comes is just outside the half turn.
@@ -19,29 +23,152 @@ pub data Travel { folded: Int, straight: Int }
 // All the angles that the driver can get to from some angle. `low` and `high` are the locks.
 pub type Range = endless | between(low: Int, high: Int)
 
-pub fn Travel.of_linkage(linkage: Linkage) -> Travel {
-  folded = cosine_at(linkage, locking_leverage)
-  straight = cosine_at(linkage, 180.0 - locking_leverage)
-  Travel {
-    folded: if folded > 1.0 { -1 } else { angle_of(folded) },
-    straight: if straight < -1.0 { half_turn + 1 } else { angle_of(straight) },
-  }
+// At this angle the links meet, with the bend that they were put together with, and have 3° of
+// leverage. The cosine of 3° is between 0.99862 and 0.99863.
+pub spec fn moves_freely(linkage: Linkage, angle: Int) -> Bool {
+  linkage.position(angle) is some(position)
+    and linkage.lean(position) > 0.0
+    and alignment(linkage, position).abs() <= 0.99863 * full_alignment(linkage) + 0.001
 }
 
-// The cosine of the driver's angle when the corner at the follower's pin is so many degrees. It's
-// outside -1 to 1 if the corner never gets there.
-fn cosine_at(linkage: Linkage, corner: F64) -> F64 {
-  (frame, driver) = (F64(linkage.frame), F64(linkage.driver))
-  (bracket, follower) = (F64(linkage.bracket), F64(linkage.follower))
-  diagonal_squared =
-    bracket * bracket + follower * follower - 2.0 * bracket * follower * corner.to_radians().cos()
+// At this angle the links don't meet, or have no more than 3° of leverage.
+pub spec fn is_jammed(linkage: Linkage, angle: Int) -> Bool {
+  position = linkage.position(angle) else return true
+  alignment(linkage, position).abs() >= 0.99862 * full_alignment(linkage) - 0.001
+}
 
+// The cosine of the corner at the follower's pin, times the lengths of the two bars that meet
+// there.
+spec fn alignment(linkage: Linkage, position: Position) -> F64 {
+  (position.follower_pin - position.driver_pin).dot(position.follower_pin - linkage.follower_pivot)
+}
+
+spec fn full_alignment(linkage: Linkage) -> F64 {
+  millimeters(linkage.bracket) * millimeters(linkage.follower)
+}
+
+pub fn Travel.of_linkage(linkage: Linkage) -> Travel {
+  claim every angle: Int {
+    if result.is_free(angle) { moves_freely(linkage, angle) }
+  }
+
+  // A lock's own angle is rounded, so it may fall on either side.
+  claim every angle: Int {
+    if not (result.folded <= off_zero(angle) <= result.straight) { is_jammed(linkage, angle) }
+  }
+
+  folded = cosine_at(linkage, locking_cosine)
+  straight = cosine_at(linkage, -locking_cosine)
+  travel = Travel {
+    folded: if folded > 1.0 { -1 } else { angles.arccosine(folded) },
+    straight: if straight < -1.0 { half_turn + 1 } else { angles.arccosine(straight) },
+  }
+
+  prove every angle: Int {
+    if travel.is_free(angle) { moves_freely(linkage, angle) }
+  } by {
+    cosines_decide(linkage, angle)
+  }
+
+  prove every angle: Int {
+    if not (travel.folded <= off_zero(angle) <= travel.straight) { is_jammed(linkage, angle) }
+  } by {
+    cosines_decide(linkage, angle)
+  }
+
+  travel
+}
+
+// The cosine of the driver's angle, given that of the corner at the follower's pin. It's outside -1
+// to 1 if the corner never gets there.
+fn cosine_at(linkage: Linkage, corner: F64) -> F64 {
+  proved require corner.abs() <= 1.0
+  claim result.abs() <= 1e6
+
+  (frame, driver) = (millimeters(linkage.frame), millimeters(linkage.driver))
+  diagonal_squared =
+    side_squared(millimeters(linkage.bracket), millimeters(linkage.follower), corner)
   (frame * frame + driver * driver - diagonal_squared) / (2.0 * frame * driver)
 }
 
-fn angle_of(cosine: F64) -> Int {
-  degrees = cosine.clamp(-1.0, 1.0).acos().to_degrees()
-  (degrees * F64(one_degree)).round().to_int_clamped(0, half_turn)
+// The links are free while the driver's cosine is between those of the two locks, and only then.
+proof fn cosines_decide(linkage: Linkage, angle: Int) {
+  spec turned = cosine(off_zero(angle))
+  spec folded = cosine_at(linkage, locking_cosine)
+  spec straight = cosine_at(linkage, -locking_cosine)
+  claim if straight <= turned <= folded { moves_freely(linkage, angle) }
+  claim if turned >= folded or turned <= straight { is_jammed(linkage, angle) }
+
+  spec bracket = millimeters(linkage.bracket)
+  spec follower = millimeters(linkage.follower)
+  spec diagonal = linkage.diagonal_squared(angle)
+  diagonal_grows(linkage, turned, locking_cosine)
+  diagonal_grows(linkage, turned, -locking_cosine)
+  leverage_leaves_margin(bracket, follower, diagonal)
+  if linkage.position(angle) is some(position) {
+    corner_follows_diagonal(
+      position.driver_pin, position.follower_pin, linkage.follower_pivot, bracket, follower,
+      diagonal,
+    )
+  }
+}
+
+// The diagonal gets longer as the driver's cosine falls.
+proof fn diagonal_grows(linkage: Linkage, turned: F64, corner: F64) {
+  require turned.abs() <= 1.0, corner.abs() <= 1.0
+
+  spec diagonal = side_squared(millimeters(linkage.frame), millimeters(linkage.driver), turned)
+  spec at_corner = side_squared(millimeters(linkage.bracket), millimeters(linkage.follower), corner)
+  claim if turned <= cosine_at(linkage, corner) { diagonal >= at_corner - 1e-5 }
+  claim if turned >= cosine_at(linkage, corner) { diagonal <= at_corner + 1e-5 }
+  claim diagonal.abs() <= 2e7
+
+  spec frame = millimeters(linkage.frame)
+  spec driver = millimeters(linkage.driver)
+  prove 10.0 <= frame <= 2000.0 and 10.0 <= driver <= 2000.0 and at_corner.abs() <= 2e7
+  quotient_keeps_order(frame * frame + driver * driver - at_corner, 2.0 * frame * driver, turned)
+}
+
+proof fn quotient_keeps_order(top: F64, bottom: F64, other: F64) {
+  require top.abs() <= 3e7, 199.0 <= bottom <= 1e7, other.abs() <= 1.0
+  claim if other <= top / bottom { bottom * other <= top + 1e-6 }
+  claim if other >= top / bottom { bottom * other >= top - 1e-6 }
+}
+
+// With 3° of leverage, even the shortest bars are clear of lying in line.
+proof fn leverage_leaves_margin(bracket: F64, follower: F64, diagonal: F64) {
+  require 10.0 <= bracket <= 2000.0, 10.0 <= follower <= 2000.0, diagonal.abs() <= 2e7
+  claim if side_squared(bracket, follower, locking_cosine) - 1e-5
+      <= diagonal
+      <= side_squared(bracket, follower, -locking_cosine) + 1e-5 {
+    joints.can_bridge(diagonal, bracket, follower, 0.21)
+  }
+}
+
+// The law of cosines again, for the corner at the follower's pin.
+proof fn corner_follows_diagonal(
+  from: Point,
+  pin: Point,
+  to: Point,
+  bracket: F64,
+  follower: F64,
+  diagonal: F64,
+) {
+  require is_within(from, 1e4), is_within(pin, 2e4), is_within(to, 1e4)
+  require 10.0 <= bracket <= 2000.0, 10.0 <= follower <= 2000.0, diagonal.abs() <= 2e7
+  require spans(from, pin, bracket), spans(to, pin, follower)
+  require (squared_distance(from, to) - diagonal).abs() <= 1e-4
+
+  spec corner = (pin - from).dot(pin - to)
+  spec full = bracket * follower
+  spec folded = side_squared(bracket, follower, locking_cosine)
+  spec straight = side_squared(bracket, follower, -locking_cosine)
+  claim if folded - 1e-5 <= diagonal <= straight + 1e-5 { corner.abs() <= 0.99863 * full + 0.001 }
+  claim if diagonal <= folded + 1e-5 or diagonal >= straight - 1e-5 {
+    corner.abs() >= 0.99862 * full - 0.001
+  }
+
+  prove (2.0 * corner - (bracket * bracket + follower * follower - diagonal)).abs() <= 5e-4
 }
 
 // How many tenths of a millimeter the bracket and the follower have to spare when the driver points
@@ -53,7 +180,7 @@ pub fn slack(linkage: Linkage) -> (Int, Int) {
   )
 }
 
-pub fn Travel.is_free(self, angle: Int) -> Bool { @folded < angles.off_zero(angle) < @straight }
+pub fn Travel.is_free(self, angle: Int) -> Bool { @folded < off_zero(angle) < @straight }
 
 pub fn Travel.range_around(self, start: Int) -> Range {
   require -half_turn <= start <= half_turn, @is_free(start)
