@@ -79,9 +79,18 @@ pub fn is_on_side_panel(design: Design, pivot: Point) -> Bool {
 
 pub fn gap(design: Design, linkage: Linkage, position: Position, pair: Pair) -> Gap {
   moving = shape_of(design, linkage, position, pair.moving) else panic("the floor doesn't move")
-  other = shape_of(design, linkage, position, pair.other) else return moving.gap_to_floor()
-  moving.gap_to(other)
+  found = if shape_of(design, linkage, position, pair.other) is some(other) {
+    moving.gap_to(other)
+  } else {
+    moving.gap_to_floor()
+  }
+
+  Gap { ..found, width: settled(found.width) }
 }
+
+// Spacings are round numbers, so a gap beside a joint is often exactly the finger gap. Rounding it
+// to a millionth keeps the floats' noise from making that a pinch at every other sample.
+fn settled(width: F64) -> F64 { (width * 1e6).round() / 1e6 }
 
 // No part of the footrest, which is 40 mm thick, or of a link, which is 20 mm wide, is in the
 // floor. This has its own sizes and shapes, so that a slip in those above can't change both.
@@ -113,8 +122,9 @@ pub proof fn floor_is_checked(design: Design, linkage: Linkage, position: Positi
 
 proof fn clears_floor(capsule: Capsule) {
   require is_within(capsule.from, 4e4), is_within(capsule.to, 4e4)
-  require 1.0 <= capsule.radius <= 100.0, not (capsule.gap_to_floor().width < 0.0)
-  claim capsule.from.y >= capsule.radius - 1e-9 and capsule.to.y >= capsule.radius - 1e-9
+  require 1.0 <= capsule.radius <= 100.0, not (settled(capsule.gap_to_floor().width) < 0.0)
+  claim has_room_below(capsule.from.y, capsule.radius)
+    and has_room_below(capsule.to.y, capsule.radius)
 }
 
 fn shape_of(design: Design, linkage: Linkage, position: Position, part: Part) -> Capsule? {

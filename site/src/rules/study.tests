@@ -1,5 +1,5 @@
 import ./design { Pose }
-import ./helpers { hole, is_at, parallelogram, random_design }
+import ./helpers { hole, is_at, parallelogram, pose, random_design }
 import ./shapes { Pair }
 
 fn study_of(design: Design) -> Study {
@@ -56,6 +56,24 @@ test "a link that comes within a finger of the floor pinches, both ways, and is 
   // The gap is under 25 mm while the link is within 15.9° of hanging straight down.
   expect (spot.from - 7406).abs() <= 100 and (spot.to - 10_594).abs() <= 100
   expect floor_hazards(Design { ..lowered(140), finger_gap: 19 }).is_empty()
+}
+
+fn link_pinches(design: Design) -> Int {
+  links = Pair { moving: :link(:a), other: :link(:b) }
+  study_of(design).hazards.count(it => it is :pinch(pair, _, _) and pair == links)
+}
+
+test "a gap of exactly the finger gap isn't a pinch, however the floats round" {
+  // The pins are 45 mm apart, which leaves 25 mm between the links at their nearest.
+  design = Design {
+    poses: [pose(-205, 284, -134), pose(73, 148, -100), pose(61, 362, -28)],
+    attachments: [hole(-49, 132), hole(-92, 145)],
+    driven: :b,
+  }
+
+  expect study_of(design).linkage.bracket == 450
+  expect link_pinches(design) == 0
+  expect link_pinches(Design { ..design, finger_gap: 26 }) == 1
 }
 
 test "a strike is judged by the rounded links" {
