@@ -84,6 +84,11 @@ pub fn Design.pin(self, link: Link, stage: Stage) -> Point {
 
 // The middle of the footrest's heel end and of its toe end.
 pub fn Design.board_ends(self, footrest: Placement) -> (Point, Point) {
+  claim if is_within(footrest.origin, 3e4) and is_within(footrest.heading, 1.001) {
+    is_within(result.0 + result.1 - footrest.origin * 2.0, 1e-6)
+      and is_within(result.1 - result.0 - footrest.heading * F64(@board_length), 1e-6)
+  }
+
   half = F64(@board_length) / 2.0
   (footrest.point(Point { x: -half }), footrest.point(Point { x: half }))
 }

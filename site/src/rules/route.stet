@@ -40,22 +40,36 @@ pub fn Route.stop(self, stage: Stage) -> Stop? {
 }
 
 // The rule that a design has to meet. With one linkage, and so one bend, the driver turns one way
-// through three angles, meets no lock, and has the footrest in each pose in turn.
+// through three angles, and has the footrest in each pose in turn. It turns at most once, or it
+// could pass the third pose on its way to the second, and it meets no lock, even just past the
+// ends.
 pub spec fn is_sound(design: Design, linkage: Linkage, route: Route) -> Bool {
   route.stops.size == 3
+    and route.stops[0].angle == route.start
+    and route.stops[2].angle == route.end
     and (route.start < route.stops[1].angle < route.end
       or route.start > route.stops[1].angle > route.end)
-    and is_in_pose(design, linkage, :tucked, route.start)
-    and is_in_pose(design, linkage, :midway, route.stops[1].angle)
-    and is_in_pose(design, linkage, :open, route.end)
-    and every angle in min(route.start, route.end)..=max(route.start, route.end) {
-      travel.moves_freely(linkage, angle)
+    and (route.end - route.start).abs() <= full_turn
+    and is_in_pose(design, linkage, :tucked, route.stops[0])
+    and is_in_pose(design, linkage, :midway, route.stops[1])
+    and is_in_pose(design, linkage, :open, route.stops[2])
+    and every angle: Int {
+      if min(route.start, route.end) - 1 <= angle <= max(route.start, route.end) + 1 {
+        travel.moves_freely(linkage, angle)
+      }
     }
 }
 
-spec fn is_in_pose(design: Design, linkage: Linkage, stage: Stage, angle: Int) -> Bool {
-  position = linkage.position(angle) else return false
-  approach.miss(design, stage, position.footrest) <= F64(design.tolerance)
+// Both ends of the footrest are within the stop's miss of the pose, and that's within the
+// tolerance.
+spec fn is_in_pose(design: Design, linkage: Linkage, stage: Stage, stop: Stop) -> Bool {
+  position = linkage.position(stop.angle) else return false
+  (heel, toe) = design.board_ends(position.footrest)
+  (wanted_heel, wanted_toe) = design.board_ends(design.poses[stage.number - 1].placement())
+  stop.stage == stage
+    and heel.distance_to(wanted_heel) <= stop.miss
+    and toe.distance_to(wanted_toe) <= stop.miss
+    and stop.miss <= F64(design.tolerance)
 }
 
 // There's no route if the rounded links can't even be put together near the first pose.
@@ -110,6 +124,9 @@ fn blocked(stage: Stage, is_apart: Bool = false) -> Defect {
 // Adds or takes off whole turns, to give the angles as the driver meets them after `start`. A range
 // leaves no choice, and a crank is turned whichever way comes to the second pose before the third.
 fn in_turning_order(range: Range, start: Int, second: Int, third: Int) -> (Int, Int) {
+  claim if range is :endless { (result.1 - start).abs() <= full_turn }
+  claim if range is :between(..) and range.has(second) { result == (second, third) }
+
   if range is :between(..) and range.has(second) { return (second, third) }
   ahead = ((second - start).floor_mod(full_turn), (third - start).floor_mod(full_turn))
   back = if ahead.0 < ahead.1 { start } else { start - full_turn }
@@ -128,12 +145,19 @@ fn stranded(range: Range, take stops: List<Stop>, middle: Int, end: Int, defect:
 }
 
 fn stop_at(design: Design, linkage: Linkage, stage: Stage, angle: Int) -> Stop {
+  claim result.stage == stage and result.angle == angle
+  claim if result.miss <= F64(design.tolerance) { is_in_pose(design, linkage, stage, result) }
+
   miss = approach.miss_at(design, linkage, stage, angle) else panic("links meet at a free angle")
   Stop { stage, angle, miss }
 }
 
 // A pose that's right up against a lock doesn't count, since the links would jam as they got there.
 fn first_shortfall(design: Design, range: Range, stops: [Stop]) -> Defect? {
+  claim (result is none) == every stop in stops {
+    not range.ends_at(stop.angle) and stop.miss <= F64(design.tolerance)
+  }
+
   for stop in stops {
     if range.ends_at(stop.angle) { return :locks_before(stop.stage) }
     if not (stop.miss <= F64(design.tolerance)) { return :misses(stop.stage, stop.miss) }

@@ -189,7 +189,7 @@ pub fn Travel.range_around(self, start: Int) -> Range {
   }
 
   claim if result is :between(low, high) {
-    low < start < high and not @is_free(low) and not @is_free(high)
+    low < start < high <= low + full_turn and not @is_free(low) and not @is_free(high)
   }
 
   claim if result is :between(low, high) {
