@@ -51,11 +51,16 @@ pub fn nearest_angle(
   stage: Stage,
   from: Int,
 ) -> Int {
+  proved require from.abs() <= full_turn
+  claim never panics
   claim if range.has(from) { range.has(result) }
+  claim (result - from).abs() <= search_width
 
   var best = from, stride = 128
   var least = miss_at(design, linkage, stage, from) else F64.infinity()
   while stride > 0 {
+    decreases (stride, least.ordered_bits())
+
     before = best
     for angle in [before - stride, before + stride] {
       if (angle - from).abs() > search_width or not range.has(angle) { continue }

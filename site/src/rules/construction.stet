@@ -25,6 +25,7 @@ pub spec fn is_made_for(design: Design, linkage: Linkage) -> Bool {
 
 pub fn construct(design: Design) -> Linkage fails Obstacle {
   claim if succeeds { is_made_for(design, result) }
+  claim never panics
 
   driver = exact_arm(design, design.driven) else fail Obstacle.no_pivot(design.driven)
   follower =
@@ -36,6 +37,7 @@ pub fn construct(design: Design) -> Linkage fails Obstacle {
 
 // A link as it's constructed, before any rounding.
 pub fn exact_arm(design: Design, link: Link) -> Arm? {
+  claim never panics
   claim if result is some(arm) {
     arm.hole.x == F64(design.attachment(link).along)
       and arm.hole.y == -F64(design.attachment(link).depth)
@@ -56,6 +58,7 @@ pub fn exact_arm(design: Design, link: Link) -> Arm? {
   pivot = try geometry.circle_center(first, design.pin(link, :midway), design.pin(link, :open))
   length = pivot.distance_to(first)
   if length > drilling.millimeters(drilling.greatest_spacing) { return none }
+  proof geometry.stays_within(first, pivot)
   Arm { pivot, length, hole: design.attachment(link).point() }
 }
 

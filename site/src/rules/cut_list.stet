@@ -19,6 +19,7 @@ pub fn rows(study: Study) -> List<Row> {
     == [study.length(:a), study.length(:b), study.linkage.bracket, study.linkage.frame]
   claim result[0].part == "Link A" and result[1].part == "Link B"
   claim result[2].part == "Footrest bracket" and result[3].part == "Side panel"
+  claim never panics
 
   a = construction.exact_arm(study.design, :a) else panic("a study has both links")
   b = construction.exact_arm(study.design, :b) else panic("a study has both links")

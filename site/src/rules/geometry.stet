@@ -56,6 +56,7 @@ pub fn Placement.own_point(self, point: Point) -> Point {
 pub fn circle_center(first: Point, second: Point, third: Point) -> Point? {
   require is_within(first, 1300.0), is_within(second, 1300.0), is_within(third, 1300.0)
   claim if not is_sliver(first, second, third) { result is not none }
+  claim if result is some(center) { is_within(center, 1e18) }
   claim if result is some(center)
       and is_within(center, 4000.0)
       and not is_sliver(first, second, third) {
@@ -99,6 +100,17 @@ proof fn on_bisector(from: Point, to: Point, offset: Point, scaled: Point, divis
   prove is_within(chord, 2601.0) and error.abs() <= 1e8
   prove (error * divisor).abs() <= 3.0
   prove error.abs() <= 0.0076
+}
+
+// A link of 2 m can't take its pivot far from its pin.
+pub proof fn stays_within(pin: Point, pivot: Point) {
+  require is_within(pin, 1300.0), is_within(pivot, 1e18), not (pivot.distance_to(pin) > 2000.0)
+  claim is_within(pivot, 4000.0) and 0.0 <= pivot.distance_to(pin) <= 2000.0
+
+  spec link = pin - pivot
+  prove link.dot(link) <= 4.1e6
+  prove link.x * link.x <= 4.2e6 and link.y * link.y <= 4.2e6
+  prove is_within(link, 2100.0)
 }
 
 // Whether a triangle has under 100 mm² of area. Rounding can then move its circle's center a long

@@ -72,12 +72,24 @@ spec fn is_in_pose(design: Design, linkage: Linkage, stage: Stage, stop: Stop) -
     and stop.miss <= F64(design.tolerance)
 }
 
+// With or without a defect, a route stays in its range, all through which the links move freely.
+pub spec fn is_drivable(linkage: Linkage, route: Route) -> Bool {
+  route.range.has(route.start)
+    and route.range.has(route.end)
+    and route.start.abs() <= 3 * full_turn
+    and route.end.abs() <= 3 * full_turn
+    and travel.is_free_range(linkage, route.range)
+}
+
 // There's no route if the rounded links can't even be put together near the first pose.
 pub fn plan(design: Design, linkage: Linkage) -> Route? {
   claim if result is some(route) and route.defect is none { is_sound(design, linkage, route) }
+  claim if result is some(route) { is_drivable(linkage, route) }
+  claim never panics
 
   assembled = try approach.free_angle(design, linkage, :tucked)
   range = Travel.of_linkage(linkage).range_around(assembled)
+  prove travel.is_free_range(linkage, range)
   start = approach.nearest_angle(design, linkage, range, :tucked, assembled)
   (second, second_defect) = aim(design, linkage, range, :midway)
   (third, third_defect) = aim(design, linkage, range, :open)
@@ -97,7 +109,10 @@ pub fn plan(design: Design, linkage: Linkage) -> Route? {
 
 // The driver's angle for a later pose, and what keeps the linkage from getting there, if anything.
 fn aim(design: Design, linkage: Linkage, range: Range, stage: Stage) -> (Int, Defect?) {
+  proved require travel.is_free_range(linkage, range)
   claim if result.1 is none { range.has(result.0) }
+  claim result.0.abs() <= 2 * full_turn
+  claim never panics
 
   constructed = approach.constructed_angle(design, linkage, stage)
   free = approach.free_angle(design, linkage, stage) else return (constructed, blocked(stage))
@@ -126,6 +141,9 @@ fn blocked(stage: Stage, is_apart: Bool = false) -> Defect {
 fn in_turning_order(range: Range, start: Int, second: Int, third: Int) -> (Int, Int) {
   claim if range is :endless { (result.1 - start).abs() <= full_turn }
   claim if range is :between(..) and range.has(second) { result == (second, third) }
+  claim if max(start.abs(), max(second.abs(), third.abs())) <= 2 * full_turn {
+    result.0.abs() <= 3 * full_turn and result.1.abs() <= 3 * full_turn
+  }
 
   if range is :between(..) and range.has(second) { return (second, third) }
   ahead = ((second - start).floor_mod(full_turn), (third - start).floor_mod(full_turn))
@@ -145,6 +163,8 @@ fn stranded(range: Range, take stops: List<Stop>, middle: Int, end: Int, defect:
 }
 
 fn stop_at(design: Design, linkage: Linkage, stage: Stage, angle: Int) -> Stop {
+  proved require travel.moves_freely(linkage, angle)
+  claim never panics
   claim result.stage == stage and result.angle == angle
   claim if result.miss <= F64(design.tolerance) { is_in_pose(design, linkage, stage, result) }
 

@@ -25,6 +25,7 @@ pub type Study {
   pub readonly hazards: List<Hazard>,
 }
   claim construction.is_made_for(@design, @linkage)
+  claim route.is_drivable(@linkage, @route)
   claim swing.covers(@design, @linkage, @route, @swing)
   claim every position in @swing { @linkage.holds(position) }
   claim if @route.defect is none { route.is_sound(@design, @linkage, @route) }
@@ -39,6 +40,8 @@ pub type Review = unbuilt(Obstacle) | built(Study)
 
 pub fn review(design: Design) -> Review {
   claim if result is :built(study) { study.design == design }
+  claim never panics
+  claim terminates
 
   linkage = construction.construct(design) catch obstacle { return :unbuilt(obstacle) }
   planned = route.plan(design, linkage) else return :unbuilt(:no_fit)
@@ -72,6 +75,8 @@ pub fn Study.is_accepted(self) -> Bool {
 }
 
 pub fn Study.cautions(self) -> List<Caution> {
+  claim never panics
+
   var found = List<Caution>()
   for link in Link.all {
     if not shapes.is_on_side_panel(@design, @pivot(link)) { found.push(:pivot_off_panel(link)) }
@@ -105,6 +110,7 @@ pub fn Study.length(self, link: Link) -> Spacing {
 // For an angle on the route, or one that's short of a lock.
 pub fn Study.position(self, angle: Int) -> Position {
   claim @linkage.holds(result)
+  claim if @route.range.has(angle) { @linkage.lean(result) > 0.0 }
 
   swing.position_at(@linkage, angle)
 }

@@ -2,7 +2,7 @@
 import ./angles { one_degree }
 import ./design { Design }
 import ./linkage { Linkage, Position }
-import ./route { Route }
+import ./route { Route, is_drivable }
 
 // The most that a pin or an end of the footrest moves from one position to the next, in mm.
 const longest_move = 4.0
@@ -37,12 +37,15 @@ spec fn is_next(design: Design, route: Route, from: Position, to: Position) -> B
 
 // Near a lock the footrest races while the driver hardly turns, so there the strides get shorter.
 pub fn sample(design: Design, linkage: Linkage, route: Route) -> List<Position> {
+  proved require is_drivable(linkage, route)
   claim every position in result { linkage.holds(position) }
   claim covers(design, linkage, route, result)
+  claim never panics
 
   var last = position_at(linkage, route.start)
   var positions: List<Position> = [last], stride = one_degree
   while last.angle != route.end {
+    decreases ((route.end - last.angle).abs(), stride)
     invariant 1 <= stride <= one_degree
     invariant min(route.start, route.end) <= last.angle <= max(route.start, route.end)
     invariant positions.size > 0 and positions[0].angle == route.start

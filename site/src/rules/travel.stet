@@ -204,6 +204,12 @@ pub fn Travel.range_around(self, start: Int) -> Range {
   if start > 0 { :between(@folded, far) } else { :between(-far, -@folded) }
 }
 
+pub spec fn is_free_range(linkage: Linkage, range: Range) -> Bool {
+  (if range is :between(low, high) { -full_turn <= low < high <= full_turn }) and every angle: Int {
+    if range.has(angle) { moves_freely(linkage, angle) }
+  }
+}
+
 pub fn Range.has(self, angle: Int) -> Bool {
   :between(low, high) = self else return true
   low < angle < high
