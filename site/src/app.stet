@@ -14,6 +14,9 @@ import ./state/editor
 
 const config = site.Config { base: "./" }
 
+// Every file for the shop goes through the one function that refuses a design that isn't accepted.
+claim never uses Files.download except [holes.download]
+
 view Page() {
   <div class="app" on.keydown={commands.press(event)}>
     <header>

@@ -33,11 +33,14 @@ pub view Holes(study: Study) {
     <div class="row">
       <button
         disabled={@is_refused}
-        on.click={download("footrest-template.svg", template.svg(study))}
+        on.click={download(study, "footrest-template.svg", template.svg(study))}
       >
         <Icon name={icons.download}/>"Drilling template"
       </button>
-      <button disabled={@is_refused} on.click={download("footrest-holes.csv", cut_list.csv(study))}>
+      <button
+        disabled={@is_refused}
+        on.click={download(study, "footrest-holes.csv", cut_list.csv(study))}
+      >
         <Icon name={icons.download}/>"CSV"
       </button>
     </div>
@@ -47,4 +50,8 @@ pub view Holes(study: Study) {
   </section>
 }
 
-fn download(name: Str, text: Str) { Files.download(File([text], name)) }
+pub fn download(study: Study, name: Str, text: Str) {
+  claim if not study.is_accepted() { Files.download never called }
+
+  if study.is_accepted() { Files.download(File([text], name)) }
+}
