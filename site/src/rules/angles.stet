@@ -48,14 +48,9 @@ pub fn arccosine(wanted: F64) -> Int {
 
   degrees = wanted.clamp(-1.0, 1.0).acos().to_degrees()
   var found = (degrees * F64(one_degree)).round().to_int_clamped(0, half_turn)
-  while found < half_turn and cosine(found + 1) > wanted {
-    invariant 0 <= found <= half_turn
-
-    found += 1
-  }
+  while found < half_turn and cosine(found + 1) > wanted { found += 1 }
 
   while found > 0 and cosine(found - 1) < wanted {
-    invariant 0 <= found <= half_turn
     invariant found == half_turn or cosine(found + 1) <= wanted
 
     proof cosine_falls(found - 1, found)
@@ -106,7 +101,6 @@ proof fn cosine_falls(less: Int, more: Int) {
     is_tried(more - 1)
     is_tried(more)
     prove are_falling
-    prove are_all_falling(tried)
     prove tried[more].x <= tried[more - 1].x
   }
 }

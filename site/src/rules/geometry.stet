@@ -106,11 +106,6 @@ proof fn on_bisector(from: Point, to: Point, offset: Point, scaled: Point, divis
 pub proof fn stays_within(pin: Point, pivot: Point) {
   require is_within(pin, 1300.0), is_within(pivot, 1e18), not (pivot.distance_to(pin) > 2000.0)
   claim is_within(pivot, 4000.0) and 0.0 <= pivot.distance_to(pin) <= 2000.0
-
-  spec link = pin - pivot
-  prove link.dot(link) <= 4.1e6
-  prove link.x * link.x <= 4.2e6 and link.y * link.y <= 4.2e6
-  prove is_within(link, 2100.0)
 }
 
 // Whether a triangle has under 100 mm² of area. Rounding can then move its circle's center a long

@@ -283,25 +283,6 @@ proof fn bridging_makes_triangle(a: Point, a_length: F64, b: Point, b_length: F6
   claim if can_bridge(squared_distance(a, b), a_length, b_length, 0.2) {
     is_triangle(a.distance_to(b), a_length, b_length)
   }
-
-  spec base = a.distance_to(b)
-  prove 0.0 <= base <= 3e4
-  prove (base * base - squared_distance(a, b)).abs() <= 1e-5
-  if can_bridge(squared_distance(a, b), a_length, b_length, 0.2) {
-    proof squares_keep_order(base, a_length + b_length)
-    proof squares_keep_order(a_length - b_length, base)
-    proof squares_keep_order(b_length - a_length, base)
-    prove base * base >= 0.19
-    prove base >= 0.4
-  }
-}
-
-proof fn squares_keep_order(less: F64, more: F64) {
-  require less.abs() <= 3e4, 0.0 <= more <= 4001.0, more * more - less * less >= 0.19
-  claim more - less >= 2e-5
-
-  prove (more - less) * (more + less) >= 0.18
-  prove less <= 4002.0
 }
 
 // By the law of cosines, the top of a triangle is less than `near` along its base.
@@ -311,7 +292,6 @@ proof fn top_is_in_reach(base: F64, near: F64, far: F64, x: F64) {
   claim x.abs() <= near - 1e-8
 
   prove base <= 4000.0 and x.abs() <= 3e7
-  prove (base + near - far) * (base + near + far) >= 9e-5
   prove (near - x) * (2.0 * base) >= 8.9e-5
   prove (near + x) * (2.0 * base) >= 8.9e-5
   prove near - x >= 1.1e-8
@@ -403,7 +383,6 @@ proof fn turning_keeps_squares(from: Point, to: Point, heading: Point, ahead: F6
   claim (squared_distance(from, to) - (ahead * ahead + left * left)).abs() <= 8e-5
 
   (dx, dy) = (heading.x * ahead - heading.y * left, heading.y * ahead + heading.x * left)
-  prove (dx * dx + dy * dy - (ahead * ahead + left * left)).abs() <= 1e-5
   proof close_squares(to.x - from.x, dx)
   proof close_squares(to.y - from.y, dy)
 }

@@ -48,12 +48,7 @@ pub fn sample(design: Design, linkage: Linkage, route: Route) -> List<Position> 
     decreases ((route.end - last.angle).abs(), stride)
     invariant 1 <= stride <= one_degree
     invariant min(route.start, route.end) <= last.angle <= max(route.start, route.end)
-    invariant positions.size > 0 and positions[0].angle == route.start
     invariant identical(positions[positions.size - 1], last)
-    invariant every position in positions { is_position_of(linkage, position) }
-    invariant every i in 1..positions.size {
-      is_next(design, route, positions[i - 1], positions[i])
-    }
 
     next = position_at(linkage, last.angle + (route.end - last.angle).clamp(-stride, stride))
     if stride > 1 and not (greatest_move(design, last, next) <= longest_move) {

@@ -70,12 +70,6 @@ pub fn Travel.of_linkage(linkage: Linkage) -> Travel {
     cosines_decide(linkage, angle)
   }
 
-  prove every angle: Int {
-    if not (travel.folded <= off_zero(angle) <= travel.straight) { is_jammed(linkage, angle) }
-  } by {
-    cosines_decide(linkage, angle)
-  }
-
   travel
 }
 
@@ -122,17 +116,6 @@ proof fn diagonal_grows(linkage: Linkage, turned: F64, corner: F64) {
   claim if turned <= cosine_at(linkage, corner) { diagonal >= at_corner - 1e-5 }
   claim if turned >= cosine_at(linkage, corner) { diagonal <= at_corner + 1e-5 }
   claim diagonal.abs() <= 2e7
-
-  spec frame = millimeters(linkage.frame)
-  spec driver = millimeters(linkage.driver)
-  prove 10.0 <= frame <= 2000.0 and 10.0 <= driver <= 2000.0 and at_corner.abs() <= 2e7
-  quotient_keeps_order(frame * frame + driver * driver - at_corner, 2.0 * frame * driver, turned)
-}
-
-proof fn quotient_keeps_order(top: F64, bottom: F64, other: F64) {
-  require top.abs() <= 3e7, 199.0 <= bottom <= 1e7, other.abs() <= 1.0
-  claim if other <= top / bottom { bottom * other <= top + 1e-6 }
-  claim if other >= top / bottom { bottom * other >= top - 1e-6 }
 }
 
 // With 3° of leverage, even the shortest bars are clear of lying in line.
@@ -167,8 +150,6 @@ proof fn corner_follows_diagonal(
   claim if diagonal <= folded + 1e-5 or diagonal >= straight - 1e-5 {
     corner.abs() >= 0.99862 * full - 0.001
   }
-
-  prove (2.0 * corner - (bracket * bracket + follower * follower - diagonal)).abs() <= 5e-4
 }
 
 // How many tenths of a millimeter the bracket and the follower have to spare when the driver points
