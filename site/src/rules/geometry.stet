@@ -70,7 +70,7 @@ pub fn circle_center(first: Point, second: Point, third: Point) -> Point? {
   scaled = Point { x: c.y * b.dot(b) - b.y * c.dot(c), y: b.x * c.dot(c) - c.x * b.dot(b) }
   offset = scaled / divisor
   center = first + offset
-  if is_within(center, 4000.0) and divisor.abs() >= 400.0 {
+  proof if is_within(center, 4000.0) and divisor.abs() >= 400.0 {
     prove is_within(b, 2601.0) and is_within(c, 2601.0)
     prove is_within(scaled, 8e10) and divisor.abs() <= 3e7
     prove is_within(offset, 1e9)
@@ -108,8 +108,7 @@ pub proof fn stays_within(pin: Point, pivot: Point) {
   claim is_within(pivot, 4000.0) and 0.0 <= pivot.distance_to(pin) <= 2000.0
 }
 
-// Whether a triangle has under 100 mm² of area. Rounding can then move its circle's center a long
-// way.
+// Whether a triangle has under 100 mm² of area. Rounding may then move its circle a long way.
 pub spec fn is_sliver(first: Point, second: Point, third: Point) -> Bool {
   (second - first).cross(third - first).abs() < 200.0
 }

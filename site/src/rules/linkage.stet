@@ -3,6 +3,7 @@
 import ./angles { half_turn, one_degree }
 import ./drilling { Spacing, Step, is_nearest, millimeters, round_to_step }
 import ./geometry { Placement, Point, is_heading, is_within, squared_distance }
+import ./joint_lemmas
 import ./joints { Bend, spans }
 
 // One link of the exact construction. `hole` is its attachment point, in the footrest's own axes.
@@ -73,8 +74,8 @@ pub fn Linkage.drilled(driver: Arm, follower: Arm, bend: Bend, step: Step) -> Li
   pivots = try joints.line_through(driver.pivot, follower.pivot)
   holes = try joints.line_through(driver.hole, follower.hole)
   (driver_pivot, follower_pivot) = joints.straddle(pivots, millimeters(frame))
-  proof joints.straddle_respaces(driver.pivot, follower.pivot, pivots, millimeters(frame))
-  proof joints.straddle_respaces(driver.hole, follower.hole, holes, millimeters(bracket))
+  proof joint_lemmas.straddle_respaces(driver.pivot, follower.pivot, pivots, millimeters(frame))
+  proof joint_lemmas.straddle_respaces(driver.hole, follower.hole, holes, millimeters(bracket))
   Linkage {
     step,
     frame,
@@ -139,7 +140,7 @@ pub fn Linkage.position(self, angle: Int) -> Position? {
 
   driver_pin =
     joints.link_end(@driver_pivot, @frame_heading, angles.heading(angle), millimeters(@driver))
-  proof joints.gap_follows_cosine(
+  proof joint_lemmas.gap_follows_cosine(
     @driver_pivot,
     @follower_pivot,
     @frame_heading,
@@ -147,7 +148,7 @@ pub fn Linkage.position(self, angle: Int) -> Position? {
     angles.heading(angle),
     millimeters(@driver),
   )
-  proof joints.bridging_allows_error(
+  proof joint_lemmas.bridging_allows_error(
     @diagonal_squared(angle),
     squared_distance(driver_pin, @follower_pivot),
     millimeters(@bracket),

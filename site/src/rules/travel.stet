@@ -37,8 +37,7 @@ pub spec fn is_jammed(linkage: Linkage, angle: Int) -> Bool {
   alignment(linkage, position).abs() >= 0.99862 * full_alignment(linkage) - 0.001
 }
 
-// The cosine of the corner at the follower's pin, times the lengths of the two bars that meet
-// there.
+// The cosine of the corner at the follower's pin, times the lengths of the two bars at that pin.
 spec fn alignment(linkage: Linkage, position: Position) -> F64 {
   (position.follower_pin - position.driver_pin).dot(position.follower_pin - linkage.follower_pivot)
 }
@@ -185,8 +184,10 @@ pub fn Travel.range_around(self, start: Int) -> Range {
   if start > 0 { :between(@folded, far) } else { :between(-far, -@folded) }
 }
 
+// The links move freely at every angle of the range.
 pub spec fn is_free_range(linkage: Linkage, range: Range) -> Bool {
-  (if range is :between(low, high) { -full_turn <= low < high <= full_turn }) and every angle: Int {
+  if range is :between(low, high) and not (-full_turn <= low < high <= full_turn) { return false }
+  every angle: Int {
     if range.has(angle) { moves_freely(linkage, angle) }
   }
 }
