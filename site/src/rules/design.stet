@@ -17,6 +17,8 @@ pub table Link | letter: Str {
 }
 
 pub fn Link.other(self) -> Link {
+  claim result != self
+
   if self == :a { :b } else { :a }
 }
 

@@ -9,7 +9,11 @@ pub const least_spacing = 100
 pub const greatest_spacing = 20_000
 pub type Spacing = Int where least_spacing <= it <= greatest_spacing
 
-pub fn millimeters(tenths: Int) -> F64 { F64(tenths) / 10.0 }
+pub fn millimeters(tenths: Int) -> F64 {
+  claim if 0 <= tenths <= greatest_spacing { (result * 10.0 - F64(tenths)).abs() <= 1e-9 }
+
+  F64(tenths) / 10.0
+}
 
 // Whether a spacing is the multiple of the step that's nearest to a length in millimeters.
 pub spec fn is_nearest(spacing: Int, length: F64, step: Step) -> Bool {
