@@ -20,7 +20,7 @@ pub spec fn is_ahead(from: Point, to: Point, heading: Point, distance: F64) -> B
 
 // The line through two holes, which starts halfway between them.
 pub fn line_through(from: Point, to: Point) -> Placement? {
-  require is_within(from, 4000.0), is_within(to, 4000.0)
+  proved require is_within(from, 4000.0), is_within(to, 4000.0)
   claim if result is some(line) { is_line_through(line, from, to) }
 
   (heading, _) = try bearing(from, to)
@@ -36,7 +36,7 @@ pub spec fn is_line_through(line: Placement, from: Point, to: Point) -> Bool {
 
 // Two holes on a line, on either side of its start.
 pub fn straddle(line: Placement, spacing: F64) -> (Point, Point) {
-  require is_within(line.origin, 4001.0), is_heading(line.heading), 10.0 <= spacing <= 2000.0
+  proved require is_within(line.origin, 4001.0), is_heading(line.heading), 10.0 <= spacing <= 2000.0
   claim is_within(result.0, 5100.0) and is_within(result.1, 5100.0)
   claim is_ahead(result.0, result.1, line.heading, spacing) and spans(result.0, result.1, spacing)
   claim is_within(result.0 + result.1 - line.origin * 2.0, 1e-10)
@@ -55,7 +55,10 @@ pub spec fn is_respaced(from: Point, to: Point, drilled: (Point, Point), spacing
 
 // The far end of a link that starts at `from`, and is turned from `heading` by the angle of `turn`.
 pub fn link_end(from: Point, heading: Point, turn: Point, length: F64) -> Point {
-  require is_within(from, 5100.0), is_heading(heading), is_heading(turn), 10.0 <= length <= 2000.0
+  proved require is_within(from, 5100.0),
+    is_heading(heading),
+    is_heading(turn),
+    10.0 <= length <= 2000.0
   claim spans(from, result, length) and is_within(result, 1e4)
 
   (ahead, left) = (turn.x * length, turn.y * length)
@@ -82,8 +85,8 @@ pub spec fn can_bridge(gap: F64, a_length: F64, b_length: F64, margin: F64) -> B
 
 // The pin that joins a link from `a` to a link from `b`. There's none if the links can't meet.
 pub fn elbow(a: Point, a_length: F64, b: Point, b_length: F64, bend: Bend) -> Point? {
-  require is_within(a, 1e4), is_within(b, 1e4)
-  require 10.0 <= a_length <= 2000.0, 10.0 <= b_length <= 2000.0
+  proved require is_within(a, 1e4), is_within(b, 1e4)
+  proved require 10.0 <= a_length <= 2000.0, 10.0 <= b_length <= 2000.0
   claim if result is some(pin) { spans(a, pin, a_length) and spans(b, pin, b_length) }
   claim if result is some(pin) { is_within(pin, 2e4) }
   claim if result is some(pin) { lean(a, b, pin, bend) >= -1e-5 }
@@ -104,8 +107,8 @@ pub fn elbow(a: Point, a_length: F64, b: Point, b_length: F64, bend: Bend) -> Po
 
 // Where a part is when its two holes are on two pins. The holes straddle `line`, in its own axes.
 pub fn hang(line: Placement, spacing: F64, first: Point, second: Point) -> Placement {
-  require is_within(line.origin, 4001.0), is_heading(line.heading), 10.0 <= spacing <= 2000.0
-  require is_within(first, 1e4), is_within(second, 2e4), spans(first, second, spacing)
+  proved require is_within(line.origin, 4001.0), is_heading(line.heading), 10.0 <= spacing <= 2000.0
+  proved require is_within(first, 1e4), is_within(second, 2e4), spans(first, second, spacing)
   claim is_hung(result, straddle(line, spacing), first, second)
 
   across = (second - first) / spacing
@@ -145,7 +148,7 @@ pub spec fn is_hung(part: Placement, holes: (Point, Point), first: Point, second
 
 // The heading and the distance from one point to another, unless they're too close to tell.
 fn bearing(from: Point, to: Point) -> (Point, F64)? {
-  require is_within(from, 1e4), is_within(to, 1e4)
+  proved require is_within(from, 1e4), is_within(to, 1e4)
   claim (result is none) == (from.distance_to(to) < 0.05)
   claim if result is some((heading, distance)) { is_heading(heading) and 0.05 <= distance <= 3e4 }
   claim if result is some((heading, distance)) {
@@ -160,7 +163,7 @@ fn bearing(from: Point, to: Point) -> (Point, F64)? {
 
 // The top of a triangle whose base runs from the origin along the x axis.
 fn apex(base: F64, near: F64, far: F64) -> (F64, F64)? {
-  require 0.05 <= base <= 3e4, 10.0 <= near <= 2000.0, 10.0 <= far <= 2000.0
+  proved require 0.05 <= base <= 3e4, 10.0 <= near <= 2000.0, 10.0 <= far <= 2000.0
   claim if result is some((x, y)) { x.abs() <= 2000.0 and 0.0 <= y <= 2001.0 }
   claim if result is some((x, y)) { (x * x + y * y - near * near).abs() <= 1e-6 }
   claim if result is some((x, y)) { ((x - base) * (x - base) + y * y - far * far).abs() <= 1e-6 }
