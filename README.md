@@ -32,10 +32,13 @@ The brief left these open, and they were decided so:
   the pose tolerance, which starts at 3 mm.
 - One link is driven, one way. The links lock at a transmission angle ("leverage") of 3°, and a pose
   that's right on a lock isn't reached. Under 15° is a warning.
+- The linkage is put together with the bend that the Tucked pose has. The other bend isn't tried,
+  even if a wide tolerance would let it through.
 - Striking the floor, or the footrest striking the seat, also refuses a design.
 - Any gap that's under the finger gap, which starts at 25 mm, is a pinch point. That's a warning,
   and so are a pivot off the side panel, a tuck that sticks out over 10 mm, and a finish that's over
-  3° from level.
+  3° from level. Gaps are measured to a millionth of a millimeter, and one of exactly the finger gap
+  isn't a pinch.
 - All four spacings are rounded: both links, the footrest's bracket and the side panel. A pair of
   holes keeps its midpoint and its line. A spacing has to be from 10 mm to 2 m, and a step from 0.1
   to 50 mm, in tenths.
@@ -47,36 +50,64 @@ substitute for testing to a furniture safety standard.
 
 ## What's proved
 
-The claims are in site/src/rules, and hold for every design whose review ends without a panic.
+These hold for every design that the page allows, floating-point rounding included. The claims are in
+site/src/rules, and `Study` in study.stet gathers most of them.
 
-- In every position that's worked out, each of the four bars has its drilled length to a thousandth
-  of a millimeter, floating-point rounding included.
-- Each spacing of a linkage is the multiple of the step that's nearest to the length it was made
-  from. A review has one such linkage, and the table's rows have its spacings.
-- In an accepted design, that linkage, put together one way, is within the tolerance of each pose at
-  three angles that come in order, and no angle between them is one that was found to lock. Finding
-  the locks, and measuring the distance to a pose, are only tested.
-- At each sampled position of an accepted design, no end of a link or of the footrest is below the
-  floor. No measured gap there is a strike, and if no strike or pinch is found, none is under the
-  finger gap. Measuring the gaps is only tested.
+- **The review ends, and never panics.**
+- **The spacings come from the design.** Each of a review's four is the multiple of the step that's
+  nearest to the length that's constructed from that design's poses and points. Both pairs of holes
+  keep their midpoint and their line, and each row of the table has its own part's spacing.
+- **The pivots are the right ones.** Before rounding, each link reaches its point in all three poses,
+  to a thousandth of a millimeter. That's only tested if the point's three places make a triangle of
+  under 100 mm².
+- **Link lengths never change.** In every position that's worked out, each of the four bars has its
+  drilled length and the footrest has its drilled holes on the pins, to a thousandth of a millimeter.
+- **The locks are where the links jam.** At each angle that's short of a lock, the links meet, have
+  the bend that they were put together with, and have 3° of leverage. At each angle that's taken to
+  be past a lock, they don't meet or have no more than that. Both are to within 0.03° of leverage.
+- **An accepted design reaches the poses in order, without being taken apart.** Its driver turns one
+  way, once round at most. Both ends of the footrest are within the tolerance of Tucked at the start,
+  of Midway on the way, and of Open at the end. All through, and a hundredth of a degree beyond each
+  end, the links meet, keep their bend and have that leverage.
+- **The samples cover the swing.** They're positions of the drilled linkage, in order, from the
+  route's start to its end. The next is at most 1° on, and unless it's just a hundredth of a degree
+  on, no pin or end of the footrest has moved over 4 mm.
+- **An accepted design clears the floor** at each sample, by the whole thickness of the footrest and
+  of each link. No measured gap there is a strike, and if no strike or pinch is found, none is under
+  the finger gap. Measuring the gaps, other than to the floor, is only tested.
+- **Only an accepted design is downloaded.** Every file goes through one function, which sends nothing
+  if it's given a refused design. What's in the file is only tested.
 - Setting one of a design's numbers changes no other, and is refused just when it's out of range.
+
+Where the proofs stop:
+
+- They're about the driver's angles in whole hundredths of a degree. The prover can't follow a sine,
+  so the build tries every such angle (angles.stet), and the browser is trusted to get the same floats.
+- They don't say that any design is accepted.
+- They share the code's idea of where a pose puts the footrest and its points, such as which way a
+  tilt goes.
 
 ## What's only tested
 
-- That the pivots are the right ones, that the footrest is placed rightly on its pins, and that the
-  links never flip to their other bend.
-- That the locks are where the links really jam, and that good designs are accepted. Both are
-  compared with a model that turns the driven link a little at a time, the verdict on 1,500 designs.
-- What happens between samples, which are at most 4 mm or a hundredth of a degree apart. A denser
-  sweep finds nothing over 0.2 mm that they miss.
+- That good designs are accepted, that poses and points are placed as the fields say, and that the
+  linkage is put together with Tucked's bend. model.tests builds and turns a linkage with none of the
+  program's code, and tries every starting angle. agreement.tests compares its spacings, positions,
+  misses, strikes and verdict with the review's, on 3,000 fixed designs and on generated ones.
+- Which reason is given for a refusal, the warnings, and the gaps between the moving parts and the
+  seat.
+- What happens between samples. A denser sweep finds nothing over 0.2 mm that they miss, but an
+  accepted design may graze the floor or the seat by less than that.
 - The advice, which may miss points that would work. What it proposes gets the usual review.
-- All that the page shows and does: figures, drawings, downloads, dragging, undo, saving and links.
+- All that the page shows and does: figures, drawings, files, dragging, undo, saving and links.
+
+No rule rests on a check at run time. Outside the review, the page's code keeps its guards, and it
+would panic if it asked for a position where the links don't meet.
 
 ## The code
 
 site/src/rules has the geometry and the checks, with no vars or views. `study.review` is the place to
-start. site/src/state has what the page remembers, site/src/drawing the SVG, and site/src/panels the
-rest.
+start, and joint_lemmas.stet is only proofs. site/src/state has what the page remembers,
+site/src/drawing the SVG, and site/src/panels the rest.
 
 It uses Stet's look, icons, data_table, gestures, undo, dialog, menus, shortcuts, toasts and
 tooltips. It leaves extra/zoomable, which keeps to a picture's edges, because a pivot can land far
