@@ -74,7 +74,7 @@ site/src/rules, and `Study` in study.stet gathers most of them.
   on, no pin or end of the footrest has moved over 4 mm.
 - **An accepted design clears the floor** at each sample, by the whole thickness of the footrest and
   of each link. No measured gap there is a strike, and if no strike or pinch is found, none is under
-  the finger gap. Measuring the gaps, other than to the floor, is only tested.
+  the finger gap. Measuring those gaps is only tested.
 - **Only an accepted design is downloaded.** Every file goes through one function, which sends nothing
   if it's given a refused design. What's in the file is only tested.
 - Setting one of a design's numbers changes no other, and is refused just when it's out of range.

@@ -100,7 +100,7 @@ test "and about 3,000 designs, which get every verdict" {
   for verdict in Verdict.all { expect verdicts.count(it => it == verdict) > 100 }
 }
 
-test "and about a new design on each run" (seed: Int) { _ = checked_verdict(wild_design(seed)) }
+test "and about generated ones" (seed: Int) { _ = checked_verdict(wild_design(seed)) }
 
 test "it reaches the poses of any accepted design that the page allows" (design: Design) {
   :built(found) = study.review(design) else return
