@@ -1,4 +1,4 @@
-import test_tabs { open_tab }
+import test_tabs { open_tab, role }
 import ../reading { enter, open_still }
 
 with test_tabs
@@ -30,4 +30,15 @@ test "a damaged link changes nothing, and says so" {
   tab = open_still("/?design=a_-30_140")
   expect tab.is_visible("That link doesn't hold a design that can be read.")
   expect tab.value("Midway forward") == "135" and tab.is_disabled("Undo")
+}
+
+test "the work that a link replaced can be had back after the link's tab is closed" {
+  tab = open_still()
+  enter(tab, "Seat height", "470")
+  open_tab("/?design=a_-30_140_-80_135_215_-35_190_420_0_-55_140_-205_200_10_3_25_500_220").close()
+  tab.reload()
+  expect tab.value("Seat height") == "500"
+  tab.click("Earlier designs")
+  tab.click(role(:menuitem))
+  expect tab.value("Seat height") == "470"
 }
