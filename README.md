@@ -18,7 +18,8 @@ It runs in the browser, with no server. It's written in Stet, whose pages are ex
 3. Read the checks. *Show* goes to the moment of a finding, and *Examples* has one of each fault.
 4. Set the drilling step, and download a full-size template or a CSV of an accepted design.
 
-The design is kept in the browser, and *Copy link* shares it.
+The design is kept in the browser, and *Copy link* shares it. Opening a link or an example puts the
+design that you had under *Earlier designs*, where it stays. Undo lasts only as long as the tab.
 
 ## The rules
 

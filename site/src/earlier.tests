@@ -64,3 +64,12 @@ test "every design that another took the place of can be had back" {
   offered = [seat(tab)].list() + seats_on_offer(tab)
   for height in replaced { expect offered.has(height) }
 }
+
+test "an example isn't put aside, and a design is put aside only once" {
+  tab = open_still(link_with_seat(500))
+  expect not tab.is_visible("Earlier designs")
+  tab.visit(link_with_seat(510))
+  expect tab.is_visible("The design that you had is under Earlier designs.")
+  for number in [1, 2, 1] { go_back_to(tab, number) }
+  expect seats_on_offer(tab) == ["500", "510"]
+}

@@ -1,5 +1,6 @@
 // The buttons along the top.
 import icons { Icon }
+import locale
 import widgets/menus
 import ../rules/examples { Example }
 import ../state/editor
@@ -9,10 +10,11 @@ import ./help { Help }
 pub view Toolbar() {
   var shows_help = false
 
+  if not editor.earlier.is_empty() { <EarlierDesigns/> }
   <menus.Menu class="ghost">
     view label() { "Examples" <Icon name={icons.chevron_down}/> }
     for example in Example.all {
-      <menus.MenuItem on.click={editor.change_to(example.design())}>{example.label}</menus.MenuItem>
+      <menus.MenuItem on.click={editor.open(example.design())}>{example.label}</menus.MenuItem>
     }
   </menus.Menu>
   <button
@@ -45,4 +47,15 @@ pub view Toolbar() {
     <Icon name={icons.circle_question_mark}/>
   </button>
   if @shows_help { <Help on.close={@shows_help = false}/> }
+}
+
+view EarlierDesigns() {
+  <menus.Menu class="ghost" aria-label="Earlier designs">
+    view label() { <Icon name={icons.history}/><span class="wide-only">"Earlier designs"</span> }
+    for i, entry in reverse editor.earlier key i {
+      <menus.MenuItem on.click={editor.open(entry.design)}>
+        "Design {i + 1}, put aside {locale.date_time(entry.put_aside)}"
+      </menus.MenuItem>
+    }
+  </menus.Menu>
 }

@@ -1,10 +1,12 @@
 // The design that's being worked on, its review, and its history.
 import storage
 import extra/undo
+import widgets/toasts
 import ../rules/design { Design, Stage }
-import ../rules/examples
+import ../rules/examples { Example }
 import ../rules/geometry { Point }
 import ../rules/handles { Handle }
+import ../rules/shelf { Shelf }
 import ../rules/study { Study }
 
 // A drag is always worked out from where it began, so that rounding doesn't build up along the way.
@@ -12,6 +14,8 @@ data Drag { handle: Handle, from: Point, before: Design }
 
 live saved =
   storage.slot("footrest-design", examples.starting_design(), on.outside_change: adopt_saved())
+
+live shelf = storage.slot("footrest-shelf", Shelf())
 
 // This runs ahead of what's saved only during a drag.
 pub var design = @saved.value
@@ -28,6 +32,7 @@ pub live is_accepted = @built?.is_accepted() else false
 pub live held: Handle? = @drag?.handle
 pub live can_undo = @history.can_undo()
 pub live can_redo = @history.can_redo()
+pub live earlier = @shelf.value.entries
 
 pub fn select(stage: Stage) { @selected = stage }
 
@@ -38,6 +43,18 @@ pub fn change_to(next: Design) {
   @history.record(@design)
   @design = next
   save()
+}
+
+// Opens a different design. Undo ends with the tab, so the one that it replaces goes on the shelf,
+// unless that's just an example.
+pub fn open(next: Design) {
+  (replaced, now) = (@design, Clock.now())
+  if replaced != next and not Example.all.any(example => example.design() == replaced) {
+    @shelf.change(it => it.put(replaced, now))
+    toasts.show("The design that you had is under Earlier designs.")
+  }
+
+  change_to(next)
 }
 
 pub fn grab(handle: Handle, at: Point) {

@@ -5,11 +5,10 @@ import widgets/toasts
 import ../rules/sharing
 import ./editor
 
-// A link's design is one more step of the history, so Undo brings back the work that it replaced.
 task open_link {
   code = router.query("design") else return
   if sharing.decode(code) is some(shared) {
-    editor.change_to(shared)
+    editor.open(shared)
   } else {
     toasts.show("That link doesn't hold a design that can be read.", kind: :error)
   }
