@@ -1,5 +1,5 @@
 import ./design { Design, Pose }
-import ./helpers { parallelogram, random_design }
+import ./helpers { hole, parallelogram, pose, random_design }
 
 fn check_agreement(design: Design) {
   review = study.review(design)
@@ -31,4 +31,18 @@ test "each caution has its words" {
 
 test "a figure that breaks a limit never seems to meet it" {
   expect rounded_up(3.004) == "3.1" and rounded_down(24.98) == "24.9"
+}
+
+test "a bracket that passes within a finger of the seat is a pinch point" {
+  // The footrest and both links stay over 25 mm from the seat, but the bracket's edge doesn't.
+  found = list(study.review(Design {
+    poses: [pose(27, 183, -55), pose(116, 280, -29), pose(132, 481, 0)],
+    attachments: [hole(-30, 203), hole(-236, 236)],
+  }))
+
+  expect not found.any(it => it.title == "No pinch points")
+  expect found.any(it => {
+    it.title == "Pinch between the bracket and the seat"
+      and it.detail.starts_with("The gap closes to 5.6 mm")
+  })
 }
