@@ -2,8 +2,9 @@
 import ./design { Design }
 import ./examples { Example }
 import ./geometry { Point }
-import ./helpers { parallelogram, random_design, wild_design }
+import ./helpers { parallelogram, random_design, recliner_design, wild_design }
 import ./model { Bars, Place }
+import ./shapes { Part }
 import ./study { Study }
 
 fn is_same(point: Point, place: Place) -> Bool {
@@ -105,4 +106,40 @@ test "and about generated ones" (seed: Int) { _ = checked_verdict(wild_design(se
 test "it reaches the poses of any accepted design that the page allows" (design: Design) {
   :built(found) = study.review(design) else return
   if found.is_accepted() { expect checked_verdict(design) == :accepted }
+}
+
+// The narrowest gap that's reported, for each of the model's four.
+fn reported_gaps(found: Study) -> List<F64> {
+  [Part.floor, :seat, :footrest, :link(:b)].map(part => {
+    found.hazards
+        .filter_map(hazard => match hazard {
+          :strike(pair, spot) | :pinch(pair, spot, _) if pair.other == part => some(spot.least)
+          else => none
+        })
+        .min()
+      else F64.infinity()
+  })
+}
+
+fn check_gaps(design: Design) {
+  :built(found) = study.review(design) else return
+  bars = model.build(design) else panic("the model should build it too")
+  measured = found.swing.map(
+    position => bars.gaps(bars.stance(position.angle) else panic("the model's links should meet"))
+  )
+
+  finger = F64(design.finger_gap)
+  for i, reported in reported_gaps(found) {
+    least = measured.map(gaps => gaps[i]).min() else panic("a swing has a start")
+    expect reported.clamp(0.0, finger).is_near(least.clamp(0.0, finger), 0.001)
+  }
+}
+
+test "each gap under a finger's width is reported, at the width that the model measures" {
+  set_time_limit(120s)
+  for seed in 0..300 {
+    check_gaps(random_design(seed))
+    check_gaps(wild_design(seed))
+    check_gaps(recliner_design(seed))
+  }
 }

@@ -54,3 +54,18 @@ pub fn wild_design(seed: Int) -> Design {
     board_length: 120 + rng.below(281),
   }
 }
+
+// Designs like a real recliner's, with deep brackets and pivots under the seat. Few of the others
+// keep their links away from it.
+pub fn recliner_design(seed: Int) -> Design {
+  var rng = random.new(seed)
+  Design {
+    poses: [
+      pose(rng.below(60) - 20, rng.below(60) + 140, rng.below(30) - 80),
+      pose(rng.below(40) + 100, rng.below(60) + 230, rng.below(20) - 40),
+      pose(rng.below(60) + 110, rng.below(80) + 420, 0),
+    ],
+    attachments: [hole(-rng.below(80), rng.below(130) + 110), hole(rng.below(50) - 240, rng.below(50) + 190)],
+    finger_gap: 50,
+  }
+}

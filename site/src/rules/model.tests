@@ -214,3 +214,57 @@ pub fn Bars.clearance(self, stance: Stance) -> F64 {
 
   least
 }
+
+// A part's edge or center line, and how far the part stands out from that.
+data Edge { from: Place, to: Place, radius: F64 }
+
+fn Edge.at(self, share: F64) -> Place {
+  Place { x: @from.x + (@to.x - @from.x) * share, y: @from.y + (@to.y - @from.y) * share }
+}
+
+fn Edge.distance_from(self, place: Place) -> F64 {
+  (dx, dy) = (@to.x - @from.x, @to.y - @from.y)
+  share = ((place.x - @from.x) * dx + (place.y - @from.y) * dy) / (dx * dx + dy * dy)
+  distance(place, @at(share.clamp(0.0, 1.0)))
+}
+
+// Along one edge, the distance from another falls and then rises, so this closes in on its least.
+fn Edge.gap_to(self, other: Edge) -> F64 {
+  var low = 0.0, high = 1.0
+  for _ in 0..25 {
+    (left, right) = (low * 0.501 + high * 0.499, low * 0.499 + high * 0.501)
+    if other.distance_from(@at(left)) < other.distance_from(@at(right)) {
+      high = right
+    } else {
+      low = left
+    }
+  }
+
+  other.distance_from(@at(low)) - @radius - other.radius
+}
+
+// The narrowest gap from anything that moves to the floor, and to the seat, then from a link to the
+// footrest, and between the links.
+pub fn Bars.gaps(self, stance: Stance) -> List<F64> {
+  Board { middle: center, tilt } = stance.board
+  (length, height) = (F64(@design.board_length), F64(@design.seat_height) - 50.0)
+  seat = Edge { from: Place { x: -430.0, y: height }, to: Place { x: -50.0, y: height }, radius: 50.0 }
+  reach = length / 2.0 - 20.0
+  board = Edge { from: walk(center, tilt, -reach), to: walk(center, tilt, reach), radius: 20.0 }
+  driver = Edge { from: @driver_pivot, to: stance.driver_pin, radius: 10.0 }
+  follower = Edge { from: @follower_pivot, to: stance.follower_pin, radius: 10.0 }
+
+  // The bracket goes from the pins up to the middle two fifths of the footrest.
+  pins = [stance.driver_pin, stance.follower_pin]
+    .sorted_by(pin => (distance(center, pin) * (direction(center, pin) - tilt).cos()).round_to(6))
+  corners = pins + [walk(center, tilt, length / 5.0), walk(center, tilt, -length / 5.0)]
+  moving = [board, driver, follower].list()
+    + List.filled_by(4, i => Edge { from: corners[i], to: corners[(i + 1) % 4], radius: 0.0 })
+
+  [
+    moving.map(it => min(it.from.y, it.to.y) - it.radius).min() else panic("seven edges"),
+    moving.map(it => it.gap_to(seat)).min() else panic("seven edges"),
+    min(driver.gap_to(board), follower.gap_to(board)),
+    driver.gap_to(follower),
+  ]
+}
