@@ -45,8 +45,9 @@ The brief left these open, and they were decided so:
   to 50 mm, in tenths.
 
 It's a flat model, with no loads or play in the pins. The links are 20 mm wide and the footrest is
-40 mm thick. The links run beside the other parts, so they shear past them and don't collide. The
-bracket's outline and the chair's arms, back and legs are drawn, but not checked for gaps. It's no
+40 mm thick. The links and the bracket run beside the other parts, so they shear past them and don't
+collide. The bracket, as it's drawn, is checked against the seat but not against the links. The
+chair's sides, arms, back and legs are drawn, but not checked for gaps. It's no
 substitute for testing to a furniture safety standard.
 
 ## What's proved

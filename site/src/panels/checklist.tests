@@ -12,7 +12,8 @@ test "the starting design passes every check" {
   expect details(tab) == [
     "As drilled, it's off by 0.6, 0.4 and 0.3 mm.",
     "It stays 31 mm above the floor, and off the seat.",
-    "No gap closes to under 25 mm.",
+    "No gap closes to under 25 mm. Parts that slide over the bracket or the chair's sides aren't"
+      + " checked for that.",
     "Link A could turn right round without the links locking.",
   ]
 }

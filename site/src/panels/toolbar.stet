@@ -51,7 +51,9 @@ pub view Toolbar() {
 
 view EarlierDesigns() {
   <menus.Menu class="ghost" aria-label="Earlier designs">
-    view label() { <Icon name={icons.history}/><span class="wide-only">"Earlier designs"</span> }
+    view label() {
+      <Icon name={icons.history}/><span class="wide-only">"Earlier designs"</span>
+    }
     for i, entry in reverse editor.earlier key i {
       <menus.MenuItem on.click={editor.open(entry.design)}>
         "Design {i + 1}, put aside {locale.date_time(entry.put_aside)}"

@@ -161,7 +161,9 @@ fn passed_checks(study: Study) -> List<Finding> {
   })
 
   if not study.hazards.any(it => it is :pinch(..)) {
-    detail = "No gap closes to under {study.design.finger_gap} mm."
+    detail =
+      "No gap closes to under {study.design.finger_gap} mm. Parts that slide over the bracket"
+        + " or the chair's sides aren't checked for that."
     passed.push(Finding { tone: :good, title: "No pinch points", detail })
   }
 

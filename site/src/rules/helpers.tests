@@ -65,7 +65,10 @@ pub fn recliner_design(seed: Int) -> Design {
       pose(rng.below(40) + 100, rng.below(60) + 230, rng.below(20) - 40),
       pose(rng.below(60) + 110, rng.below(80) + 420, 0),
     ],
-    attachments: [hole(-rng.below(80), rng.below(130) + 110), hole(rng.below(50) - 240, rng.below(50) + 190)],
+    attachments: [
+      hole(-rng.below(80), rng.below(130) + 110),
+      hole(rng.below(50) - 240, rng.below(50) + 190),
+    ],
     finger_gap: 50,
   }
 }

@@ -248,15 +248,25 @@ fn Edge.gap_to(self, other: Edge) -> F64 {
 pub fn Bars.gaps(self, stance: Stance) -> List<F64> {
   Board { middle: center, tilt } = stance.board
   (length, height) = (F64(@design.board_length), F64(@design.seat_height) - 50.0)
-  seat = Edge { from: Place { x: -430.0, y: height }, to: Place { x: -50.0, y: height }, radius: 50.0 }
+  seat = Edge {
+    from: Place { x: -430.0, y: height },
+    to: Place { x: -50.0, y: height },
+    radius: 50.0,
+  }
+
   reach = length / 2.0 - 20.0
   board = Edge { from: walk(center, tilt, -reach), to: walk(center, tilt, reach), radius: 20.0 }
   driver = Edge { from: @driver_pivot, to: stance.driver_pin, radius: 10.0 }
   follower = Edge { from: @follower_pivot, to: stance.follower_pin, radius: 10.0 }
 
   // The bracket goes from the pins up to the middle two fifths of the footrest.
-  pins = [stance.driver_pin, stance.follower_pin]
-    .sorted_by(pin => (distance(center, pin) * (direction(center, pin) - tilt).cos()).round_to(6))
+  (first, second) = holes_of(@design)
+  pins = if (first.along, -first.depth) < (second.along, -second.depth) {
+    [stance.driver_pin, stance.follower_pin].list()
+  } else {
+    [stance.follower_pin, stance.driver_pin].list()
+  }
+
   corners = pins + [walk(center, tilt, length / 5.0), walk(center, tilt, -length / 5.0)]
   moving = [board, driver, follower].list()
     + List.filled_by(4, i => Edge { from: corners[i], to: corners[(i + 1) % 4], radius: 0.0 })

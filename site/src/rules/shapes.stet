@@ -14,10 +14,11 @@ pub data Capsule { from: Point, to: Point, radius: F64 }
 // The narrowest place between two parts. The width is negative if they overlap.
 pub data Gap { width: F64, at: Point }
 
-pub type Part = floor | seat | footrest | link(Link)
+pub type Part = floor | seat | footrest | bracket | link(Link)
 
 // A moving part, and another that it might come close to.
-pub data Pair { moving: Part, other: Part } where moving != :floor
+pub data Pair { moving: Part, other: Part }
+  where moving != :floor and other != :bracket and (moving != :bracket or other == :seat)
 
 pub const pairs: List<Pair> = [
   Pair { moving: :footrest, other: :floor },
@@ -29,9 +30,10 @@ pub const pairs: List<Pair> = [
   Pair { moving: :link(:a), other: :footrest },
   Pair { moving: :link(:b), other: :footrest },
   Pair { moving: :link(:a), other: :link(:b) },
+  Pair { moving: :bracket, other: :seat },
 ]
 
-// The links run beside the seat, the footrest and each other, so they shear past and don't collide.
+// The links and the bracket run beside the other parts, so they shear past and don't collide.
 pub fn Pair.can_collide(self) -> Bool { @other == :floor or @moving == :footrest }
 
 pub fn seat(design: Design) -> Capsule {
@@ -48,11 +50,11 @@ pub fn board(design: Design, footrest: Placement) -> Capsule {
   Capsule { from: footrest.origin - reach, to: footrest.origin + reach, radius: board_radius }
 }
 
-// The corners of a plate from the two pins to the footrest's center line. It lies between parts
-// that are checked against the floor, and is otherwise only drawn.
+// The corners of a plate from the two pins to the footrest's center line. They're all inside parts
+// that are checked against the floor.
 pub fn bracket(design: Design, footrest: Placement, pin: Point, other_pin: Point) -> List<Point> {
   foot = F64(design.board_length) / 5.0
-  [pin, other_pin].sorted_by(it => footrest.own_point(it).x)
+  [pin, other_pin].sorted_by(it => (settled(footrest.own_point(it).x), footrest.own_point(it).y))
     + [footrest.point(Point { x: foot }), footrest.point(Point { x: -foot })]
 }
 
@@ -78,11 +80,28 @@ pub fn is_on_side_panel(design: Design, pivot: Point) -> Bool {
 }
 
 pub fn gap(design: Design, linkage: Linkage, position: Position, pair: Pair) -> Gap {
+  if pair.moving == :bracket { return bracket_gap(design, position) }
   moving = shape_of(design, linkage, position, pair.moving) else panic("the floor doesn't move")
   found = if shape_of(design, linkage, position, pair.other) is some(other) {
     moving.gap_to(other)
   } else {
     moving.gap_to_floor()
+  }
+
+  Gap { ..found, width: settled(found.width) }
+}
+
+// The narrowest place between the bracket's edge and the seat.
+fn bracket_gap(design: Design, position: Position) -> Gap {
+  corners = bracket(design, position.footrest, position.driver_pin, position.follower_pin)
+  var found = Gap { width: F64.infinity(), at: Point {} }
+  for i, from in corners {
+    to = corners[(i + 1) % corners.size]
+
+    // A pin may be right on another corner.
+    if from != to {
+      found = narrower(found, Capsule { from, to, radius: 0.0 }.gap_to(seat(design)))
+    }
   }
 
   Gap { ..found, width: settled(found.width) }
@@ -127,9 +146,10 @@ proof fn clears_floor(capsule: Capsule) {
     and has_room_below(capsule.to.y, capsule.radius)
 }
 
+// There's none for a part that isn't a capsule.
 fn shape_of(design: Design, linkage: Linkage, position: Position, part: Part) -> Capsule? {
   match part {
-    :floor => none
+    :floor | :bracket => none
     :seat => seat(design)
     :footrest => board(design, position.footrest)
     :link(link) => bar(design, linkage, position, link)

@@ -1,5 +1,5 @@
 import ./construction
-import ./helpers { is_at, parallelogram }
+import ./helpers { hole, is_at, parallelogram, pose }
 import ./swing
 
 fn capsule(x: F64, y: F64, to_x: F64, to_y: F64, radius: F64) -> Capsule {
@@ -40,6 +40,21 @@ test "every gap of the hanging parallelogram" {
   widths = pairs.map(pair => gap(design, made, hanging, pair).width.round_to(2))
 
   // The pins are 170 mm up, the footrest's middle 210 mm, the pivots 300 mm, and the seat's
-  // underside 500 mm. Link B passes 13 mm behind the center of the footrest's round heel.
-  expect widths == [190.0, 270.0, 160.0, 160.0, 190.0, 190.0, -30.0, -17.0, 83.0]
+  // underside 500 mm. Link B passes 13 mm behind the center of the footrest's round heel. The
+  // bracket's top is the footrest's center line.
+  expect widths == [190.0, 270.0, 160.0, 160.0, 190.0, 190.0, -30.0, -17.0, 83.0, 290.0]
+}
+
+test "the bracket keeps its outline, even with one pin right under the other or on a corner" {
+  attachments = each([hole(-90, 60), hole(-90, 170)], [hole(-44, 0), hole(44, 0)])
+  poses = [pose(-220, 290, 0), pose(-150, 220, -10), pose(20, 290, 0)]
+  design = Design { ..parallelogram(), poses, attachments, driven: each(Link.a, Link.b) }
+  made = construction.construct(design)
+  for angle in 0..36_000 by 100 {
+    position = made.position(angle) else continue
+    corners = bracket(design, position.footrest, position.driver_pin, position.follower_pin)
+    expect position.footrest.own_point(corners[0]).y
+      .is_near(-F64(max(attachments[0].depth, attachments[1].depth)), 1e-6)
+    expect bracket_gap(design, position).width.is_finite()
+  }
 }
