@@ -75,3 +75,14 @@ test "at any step, each hole moves along their line by half of the rounding" (se
     expect position.footrest.heading.length().is_near(1.0, 1e-9)
   }
 }
+
+test "equal spacings stay equal when they're halfway between two steps" {
+  // The footrest keeps its tilt, so the pivots are as far apart as the holes, which is 115 mm.
+  made = construct(Design {
+    poses: [pose(-210, 290, 3), pose(-150, 206, 3), pose(20, 290, 3)],
+    attachments: [hole(0, 40), hole(-115, 40)],
+    step: 20,
+  })
+
+  expect (made.bracket, made.frame) == (1160, 1160)
+}
