@@ -15,9 +15,11 @@ pub fn millimeters(tenths: Int) -> F64 {
   F64(tenths) / 10.0
 }
 
-// Whether a spacing is the multiple of the step that's nearest to a length in millimeters.
+// Whether a spacing is the multiple of the step that's nearest to a length in millimeters. A tie
+// goes to the longer spacing, even if the floats' noise has left the length a hair short of it.
 pub spec fn is_nearest(spacing: Int, length: F64, step: Step) -> Bool {
-  spacing % step == 0 and (F64(spacing) - length * 10.0).abs() <= F64(step) / 2.0 + 1e-6
+  added = F64(spacing) - length * 10.0
+  spacing % step == 0 and 1e-7 - F64(step) / 2.0 <= added <= F64(step) / 2.0 + 1e-6
 }
 
 pub fn round_to_step(length: F64, step: Step) -> Int {

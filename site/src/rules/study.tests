@@ -1,3 +1,4 @@
+import random
 import ./design { Pose }
 import ./helpers { hole, is_at, parallelogram, pose, random_design }
 import ./shapes { Pair }
@@ -129,4 +130,38 @@ fn check_pair(found: Study, dense: [Position], pair: Pair) {
   if pair.can_collide() and least < -0.2 { expect strikes }
   if least < 24.8 { expect strikes or pinches }
   if least > 25.2 { expect not strikes and not pinches }
+}
+
+test "a parallelogram that's exactly on the limits is judged the same, whatever the floats do" {
+  for seed in 0..400 {
+    // The footrest slopes by the most that's level, and an odd spacing is a tie on a 2 mm step.
+    var rng = random.new(seed)
+    (tilt, spacing) = ([-3, 3][rng.below(2)], 61 + 2 * rng.below(40))
+    sloped = study_of(Design {
+      ..parallelogram(),
+      poses: [
+        pose(rng.below(30) - 220, 290, tilt),
+        pose(-150, 200 + rng.below(30), tilt),
+        pose(rng.below(30), 290, tilt),
+      ],
+      attachments: [hole(0, 40), hole(-spacing, 40)],
+      step: 20,
+    })
+
+    made = sloped.linkage
+    expect made.frame == 10 * (spacing + 1) and made.bracket == made.frame
+    expect made.driver == made.follower
+    expect not sloped.cautions().any(it => it is :not_level(_))
+
+    // Pivot A is 10 mm behind the side panel's front, which leaves just enough room for it.
+    // Its holes are a whole number of millimeters apart, so rounding doesn't move it.
+    ((back, down), size) = ([(3, 4), (4, 3), (5, 12), (12, 5)][rng.below(4)], 5 + rng.below(12))
+    edge = study_of(Design {
+      ..parallelogram(),
+      poses: [pose(-130, 290, 0), pose(-60, 220, 0), pose(110, 290, 0)],
+      attachments: [hole(0, 40), hole(-back * size, 40 + down * size)],
+    })
+
+    expect is_at(edge.pivot(:a), -10.0, 300.0) and not edge.cautions().has(:pivot_off_panel(:a))
+  }
 }
