@@ -38,11 +38,10 @@ The brief left these open, and they were decided so:
 - Striking the floor, or the footrest striking the seat, also refuses a design.
 - Any gap that's under the finger gap, which starts at 25 mm, is a pinch point. That's a warning,
   and so are a pivot off the side panel, a tuck that sticks out over 10 mm, and a finish that's over
-  3° from level. Gaps are measured to a millionth of a millimeter, and one of exactly the finger gap
-  isn't a pinch.
-- All four spacings are rounded: both links, the footrest's bracket and the side panel. A pair of
-  holes keeps its midpoint and its line. A spacing has to be from 10 mm to 2 m, and a step from 0.1
-  to 50 mm, in tenths.
+  3° from level. These are measured to a millionth, and one that's exactly on its limit passes.
+- All four spacings are rounded: both links, the footrest's bracket and the side panel. A tie goes
+  to the longer spacing, and a pair of holes keeps its midpoint and its line. A spacing has to be
+  from 10 mm to 2 m, and a step from 0.1 to 50 mm, in tenths.
 
 It's a flat model, with no loads or play in the pins. The links are 20 mm wide and the footrest is
 40 mm thick. The links and the bracket run beside the other parts, so they shear past them and don't

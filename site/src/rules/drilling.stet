@@ -22,11 +22,14 @@ pub spec fn is_nearest(spacing: Int, length: F64, step: Step) -> Bool {
   spacing % step == 0 and 1e-7 - F64(step) / 2.0 <= added <= F64(step) / 2.0 + 1e-6
 }
 
+// Far more than the floats' noise, and far less than a shop could measure.
+const tie_break = 5e-7
+
 pub fn round_to_step(length: F64, step: Step) -> Int {
   require 0.0 <= length <= 1e5
   claim is_nearest(result, length, step)
 
-  (length * 10.0 / F64(step)).round().to_int_clamped(0, 2_000_000) * step
+  ((length * 10.0 + tie_break) / F64(step)).round().to_int_clamped(0, 2_000_000) * step
 }
 
 expect round_to_step(183.26, 1) == 1833

@@ -23,6 +23,10 @@ pub fn squared_distance(a: Point, b: Point) -> F64 {
   (b.x - a.x) * (b.x - a.x) + (b.y - a.y) * (b.y - a.y)
 }
 
+// A design's numbers are round, so a measure of it is often exactly on a limit. Rounding that to a
+// millionth keeps the floats' noise from choosing its side.
+pub fn settled(measure: F64) -> F64 { (measure * 1e6).round() / 1e6 }
+
 pub fn is_within(point: Point, limit: F64) -> Bool {
   point.x.abs() <= limit and point.y.abs() <= limit
 }

@@ -71,7 +71,7 @@ pub fn build(design: Design) -> Bars? {
   ]
 
   step = F64(design.step)
-  spacings = exact.map(length => (length * 10.0 / step).round() * step / 10.0)
+  spacings = exact.map(length => ((length + 1e-8) * 10.0 / step + 0.5).floor() * step / 10.0)
   if not (max(exact[1], exact[3]) <= 2000.0 and spacings.all(it => 10.0 <= it <= 2000.0)) {
     return none
   }

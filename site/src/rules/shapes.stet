@@ -1,6 +1,6 @@
 // The shape of each part, and the gaps between them. The page draws these same shapes.
 import ./design { Design, Link }
-import ./geometry { Placement, Point, is_within }
+import ./geometry { Placement, Point, is_within, settled }
 import ./linkage { Linkage, Position }
 
 pub const seat_depth = 480.0
@@ -75,8 +75,8 @@ pub fn side_panel(design: Design) -> (Point, Point) {
 
 pub fn is_on_side_panel(design: Design, pivot: Point) -> Bool {
   (low, high) = side_panel(design)
-  low.x + link_radius <= pivot.x <= high.x - link_radius
-    and low.y + link_radius <= pivot.y <= high.y - link_radius
+  low.x + link_radius <= settled(pivot.x) <= high.x - link_radius
+    and low.y + link_radius <= settled(pivot.y) <= high.y - link_radius
 }
 
 pub fn gap(design: Design, linkage: Linkage, position: Position, pair: Pair) -> Gap {
@@ -106,10 +106,6 @@ fn bracket_gap(design: Design, position: Position) -> Gap {
 
   Gap { ..found, width: settled(found.width) }
 }
-
-// Spacings are round numbers, so a gap beside a joint is often exactly the finger gap. Rounding it
-// to a millionth keeps the floats' noise from making that a pinch at every other sample.
-fn settled(width: F64) -> F64 { (width * 1e6).round() / 1e6 }
 
 // No part of the footrest, which is 40 mm thick, or of a link, which is 20 mm wide, is in the
 // floor. This has its own sizes and shapes, so that a slip in those above can't change both.

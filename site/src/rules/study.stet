@@ -2,7 +2,7 @@
 import ./construction { Obstacle }
 import ./design { Design, Link }
 import ./drilling { Spacing }
-import ./geometry { Point }
+import ./geometry { Point, settled }
 import ./hazards { Hazard }
 import ./linkage { Linkage, Position }
 import ./route { Route }
@@ -83,11 +83,11 @@ pub fn Study.cautions(self) -> List<Caution> {
   }
 
   tucked = shapes.board(@design, @position(@route.start).footrest)
-  overhang = max(tucked.from.x, tucked.to.x) + tucked.radius
+  overhang = settled(max(tucked.from.x, tucked.to.x) + tucked.radius)
   if overhang > tucked_overhang { found.push(:not_tucked(overhang)) }
 
   // A linkage with a defect never gets to its open pose.
-  tilt = @position(@route.end).footrest.heading.degrees()
+  tilt = settled(@position(@route.end).footrest.heading.degrees())
   if @route.defect is none and tilt.abs() > level_slope { found.push(:not_level(tilt)) }
   found
 }
