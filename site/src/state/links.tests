@@ -42,3 +42,13 @@ test "the work that a link replaced can be had back after the link's tab is clos
   tab.click(role(:menuitem))
   expect tab.value("Seat height") == "470"
 }
+
+test "opening a link leaves the page at its own address, so the next link works too" {
+  tab = open_still()
+  tab.click("Copy link")
+  (_, query) = (tab.copied() else "").cut('?')
+  friend = open_still("/index.html?{query else ""}")
+  friend.click("Copy link")
+  expect friend.address() == "/index.html"
+  expect (friend.copied() else "").contains("/index.html?design=")
+}
