@@ -13,8 +13,8 @@ task open_link {
     toasts.show("That link doesn't hold a design that can be read.", kind: :error)
   }
 
-  // Otherwise a reload would throw away any changes to it.
-  router.replace("/")
+  // With the code left in the address, a reload would open the link's design again.
+  router.replace(Href.on_this_site(window.location.pathname) else "./")
 }
 
 pub action copy_link() {
