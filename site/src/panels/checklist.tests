@@ -65,3 +65,11 @@ test "two points in one place build nothing, until they're parted again" {
   tab.press("escape")
   expect verdict(tab) == "Accepted" and is_near(place_of(tab, ".link-a .pin"), 135.0, 280.0)
 }
+
+test "a clearance that's just under the finger gap isn't shown as meeting it" {
+  tab = open_still("/?design=a_-37_186_-131_162_124_-18_223_431_5_-11_8_-109_127_1_3_25_450_220")
+  tab.click("Show: Pinch between link B and the floor")
+  expect details(tab).any(it => it.starts_with("The gap closes to 24.9 mm"))
+  expect details(tab).has("It stays 24 mm above the floor, and off the seat.")
+  expect tab.texts(css(".reading.floor")) == ["24 mm"]
+}
