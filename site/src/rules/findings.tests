@@ -46,3 +46,39 @@ test "a bracket that passes within a finger of the seat is a pinch point" {
       and it.detail.starts_with("The gap closes to 5.6 mm")
   })
 }
+
+// The first number in a sentence, without its sign.
+fn figure_in(text: Str) -> F64? {
+  text
+    .replace("°.", "")
+    .replace("°,", "")
+    .split(' ')
+    .list()
+    .filter_map(word => word.to_float())
+    .first()
+    .map(it => it.abs())
+}
+
+fn check_figure(found: Study, finding: Finding) {
+  figure = figure_in(finding.title + " " + finding.detail) else return
+  title = finding.title
+  if title.starts_with("Misses") { expect figure > F64(found.design.tolerance) }
+  if title.starts_with("Reaches") { expect figure <= F64(found.design.tolerance) }
+  if title.contains("strikes") { expect figure > 0.0 }
+  if title.starts_with("Pinch") and finding.detail.contains(" mm") {
+    expect figure < F64(found.design.finger_gap)
+  }
+
+  if title == "Close to locking" { expect figure < 15.0 }
+  if title == "Doesn't tuck away" { expect figure > 10.0 }
+  if title == "Doesn't finish level" { expect figure > 3.0 }
+  if title == "Swings clear" { expect figure <= Gauge.floor.least(found) < figure + 1.0 }
+}
+
+test "each finding's figure is on the side of its limit that the finding says" {
+  set_time_limit(120s)
+  for seed in 0..4000 {
+    :built(found) = study.review(random_design(seed)) else continue
+    for finding in list(:built(found)) { check_figure(found, finding) }
+  }
+}
