@@ -82,7 +82,7 @@ view Lane(study: Study, gauge: Gauge) {
     <path class="cursor" d="M {@x} 0 V {height}"/>
   </svg>
   <span class="reading {gauge.name}" class.is-low={@reading < @limit}>
-    "{@reading.to_fixed(0)}{gauge.unit}"
+    {gauge.text(study, @reading)}
   </span>
 }
 

@@ -142,8 +142,11 @@ fn of_caution(caution: Caution) -> Finding {
       "There's nothing there to bolt it to, so it would need a bracket.",
     )
     :not_tucked(overhang) =>
-      ("Doesn't tuck away", "The footrest sticks out {overhang.to_fixed(0)} mm beyond the seat.")
-    :not_level(tilt) => ("Doesn't finish level", "The open footrest is tilted {tilt.to_fixed(0)}°.")
+      ("Doesn't tuck away", "The footrest sticks out {rounded_up(overhang)} mm beyond the seat.")
+    :not_level(tilt) => (
+      "Doesn't finish level",
+      "The open footrest is tilted {if tilt < 0.0 { "-" } else { "" }}{rounded_up(tilt.abs())}°.",
+    )
   }
 
   Finding { tone: :caution, title, detail }
@@ -153,7 +156,7 @@ fn of_caution(caution: Caution) -> Finding {
 fn passed_checks(study: Study) -> List<Finding> {
   var passed = List<Finding>()
   if study.route.defect is not none or study.hazards.any(it => it is :strike(..)) { return passed }
-  floor = Gauge.floor.least(study).to_fixed(0)
+  floor = rounded_down(Gauge.floor.least(study))
   passed.push(Finding {
     tone: :good,
     title: "Swings clear",

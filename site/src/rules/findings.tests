@@ -25,8 +25,8 @@ test "each caution has its words" {
     else panic("there are three poses")
   found = list(study.review(Design { ..parallelogram(), poses: [first, second, third] }))
   expect found.any(it => it.title == "Pivot A is off the side panel")
-  expect found.any(it => it.detail == "The footrest sticks out 40 mm beyond the seat.")
-  expect found.any(it => it.detail == "The open footrest is tilted 4°.")
+  expect found.any(it => it.detail == "The footrest sticks out 39.8 mm beyond the seat.")
+  expect found.any(it => it.detail == "The open footrest is tilted 4.0°.")
 }
 
 test "a figure that breaks a limit never seems to meet it" {
@@ -72,7 +72,7 @@ fn check_figure(found: Study, finding: Finding) {
   if title == "Close to locking" { expect figure < 15.0 }
   if title == "Doesn't tuck away" { expect figure > 10.0 }
   if title == "Doesn't finish level" { expect figure > 3.0 }
-  if title == "Swings clear" { expect figure <= Gauge.floor.least(found) < figure + 1.0 }
+  if title == "Swings clear" { expect figure <= Gauge.floor.least(found) < figure + 0.1 }
 }
 
 test "each finding's figure is on the side of its limit that the finding says" {

@@ -32,3 +32,9 @@ pub fn Gauge.least(self, study: Study) -> F64 {
 pub fn Gauge.limit(self, study: Study) -> F64 {
   if self == :leverage { hazards.stiff_leverage } else { F64(study.design.finger_gap) }
 }
+
+// A reading that's too low is rounded down, so that it never seems to meet the limit.
+pub fn Gauge.text(self, study: Study, reading: F64) -> Text {
+  shown = if reading < @limit(study) { reading.floor() } else { reading }
+  "{shown.to_fixed(0)}{@unit}"
+}
