@@ -118,3 +118,14 @@ test "the wheel zooms, unless the window is so narrow that the page scrolls" {
   tab.scroll_by(css(sheet), 0.0, -100.0)
   expect (tab.attribute(css(".scene"), "transform") == "translate(0 0) scale(1)") == (width == 900)
 }
+
+test "the arrow keys pan the drawing while it has the focus, and move no pose" {
+  tab = open_still()
+  tab.press_in(css(sheet), "right")
+  tab.press_in(css(sheet), "shift+up")
+  expect is_near(place_of(tab, ".scene"), -20.0, -200.0) and tab.is_disabled("Undo")
+
+  // A handle keeps the keys for itself.
+  tab.press_in("Move Midway", "left")
+  expect is_near(place_of(tab, ".scene"), -20.0, -200.0) and tab.value("Midway forward") == "134"
+}

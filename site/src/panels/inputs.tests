@@ -1,4 +1,4 @@
-import test_tabs { css }
+import test_tabs { css, role, wait }
 import ../reading { enter, is_near, open_example, open_still, place_of, pull, verdict }
 
 with test_tabs
@@ -71,4 +71,11 @@ test "driving the other link changes where the linkage locks" {
   expect tab.is_checked("Drive link B") and verdict(tab).starts_with("Accepted")
   tab.click("Undo")
   expect tab.is_checked("Drive link A") and tab.count(css(".lock.met")) == 1
+}
+
+test "a field's tip shows when Tab gets to it" {
+  tab = open_still()
+  tab.press_in("Pose tolerance", "tab")
+  wait(1s)
+  expect tab.texts(role(:tooltip)) == ["A gap that closes to less than this is a pinch point"]
 }

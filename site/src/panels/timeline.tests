@@ -72,3 +72,9 @@ test "the chart follows the floor clearance, and shades only where a gap is too 
   tab.type("Swing", edge.to_fixed(0))
   expect tab.texts(css(".reading.gap")) is ["24 mm" | "25 mm"]
 }
+
+test "the arrow keys move the slider, even if the swing is only two degrees" {
+  tab = open_still("/?design=b_-30_140_-80_151_286_-54_190_420_0_-151_142_-62_124_10_3_25_450_220")
+  tab.press_in("Swing", "right")
+  expect tab.value("Swing") == "1"
+}
