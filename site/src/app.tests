@@ -48,3 +48,9 @@ test "clicking and typing at random breaks nothing" {
   tab.set_frame_rate(4)
   tab.run_random_steps(80)
 }
+
+test "each tip is on a control that can take the focus, or on that control's label too" {
+  tab = open_still()
+  expect tab.count(css("[data-tip]")) > 10
+  expect tab.count(css("[data-tip]:not(button, input, label:has(input[data-tip]))")) == 0
+}

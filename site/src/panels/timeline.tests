@@ -78,3 +78,19 @@ test "the arrow keys move the slider, even if the swing is only two degrees" {
   tab.press_in("Swing", "right")
   expect tab.value("Swing") == "1"
 }
+
+test "each arrow key moves the slider by one, on swings from 2° to over 100°" {
+  code = each(
+    "b_-30_140_-80_175_265_-21_190_420_0_-228_17_-151_209_10",
+    "b_-30_140_-80_107_238_-18_190_420_0_-164_1_-171_221_10",
+    "a_-122_220_-139_46_271_-16_98_266_5_7_46_-159_235_1",
+    "a_-119_213_-52_-86_223_-41_147_314_-13_177_54_141_51_1",
+    "a_-30_140_-80_135_215_-35_190_420_0_-55_140_-205_200_10",
+  )
+
+  tab = open_still("/?design={code}_3_25_450_220")
+  for presses in 1..=10 {
+    tab.press_in("Swing", "right")
+    expect tab.value("Swing") == "{presses}"
+  }
+}
