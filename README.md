@@ -12,7 +12,7 @@ It runs in the browser, with no server. It's written in Stet, whose pages are ex
 ## Using it
 
 1. Drag the poses **1**, **2** and **3**, and tilt each by its knob. The arrow keys and the fields
-   work too.
+   work too. Drag the background to pan, or give the drawing the focus and use the arrow keys.
 2. Drag the attachment points **A** and **B**. *Map good spots* shows where one would work, and
    *Suggest points* searches for both. *Construction* shows how the pivots are found.
 3. Read the checks. *Show* goes to the moment of a finding, and *Examples* has one of each fault.

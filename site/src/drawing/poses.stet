@@ -3,6 +3,7 @@ import ../rules/design { Design, Link, Stage }
 import ../rules/geometry { Point }
 import ../rules/handles { Handle }
 import ../rules/shapes
+import ../state/commands
 import ../state/editor
 import ../state/playback
 import ./paths
@@ -84,20 +85,11 @@ pub fn attend_to(stage: Stage) {
 }
 
 fn nudge(handle: Handle, event: KeyEvent) {
-  if event.ctrl or event.meta or event.alt or editor.held is not none { return }
-  direction = match event.key {
-    "ArrowLeft" => Point { x: -1.0 }
-    "ArrowRight" => Point { x: 1.0 }
-    "ArrowUp" => Point { y: 1.0 }
-    "ArrowDown" => Point { y: -1.0 }
-    "Enter" => return attend_to(handle.stage())
-    else => return
-  }
-
+  if editor.held is not none { return }
+  if event.key == "Enter" { return attend_to(handle.stage()) }
+  by = commands.arrow(event) else return
   event.prevent_default()
   event.stop_propagation()
   attend_to(handle.stage())
-  editor.change_to(
-    handles.nudged(editor.design, handle, direction * if event.shift { 10.0 } else { 1.0 })
-  )
+  editor.change_to(handles.nudged(editor.design, handle, by))
 }

@@ -1,5 +1,7 @@
 .sheet { position: relative; min-height: 0; background: var(--paper); }
 .drawing { position: absolute; inset: 0; width: 100%; height: 100%; user-select: none; touch-action: none; }
+.drawing:focus { outline: none; }
+.drawing:focus-visible { outline: 2px solid var(--ring); outline-offset: -2px; }
 
 .controls {
   position: absolute;

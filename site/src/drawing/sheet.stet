@@ -1,9 +1,10 @@
-// The drawing as a whole, and what the pointer does on it.
+// The drawing as a whole, and what the pointer and the arrow keys do on it.
 import icons { Icon }
 import extra/gestures
 import ../rules/design { Link }
 import ../rules/handles { Handle }
 import ../state/camera
+import ../state/commands
 import ../state/editor
 import ../state/playback
 import ./chair { Chair, Room }
@@ -14,6 +15,7 @@ import ./poses { Poses }
 import ./spots { Spots }
 
 const zoom_step = 1.5
+const pan_step = 20.0
 
 var shows_construction = false
 
@@ -36,6 +38,8 @@ pub view Sheet() {
       preserveAspectRatio="xMidYMax meet"
       role="group"
       aria-label="Side view of the chair"
+      tabindex="0"
+      on.keydown={pan_by_key(event)}
       on.pointerdown={press(event)}
       on.pointermove={move(event)}
       on.pointerup={lift(event)}
@@ -137,6 +141,13 @@ fn lift(event: PointerEvent) {
 fn cancel(event: PointerEvent) {
   if is_dragging(event) { editor.cancel_drag() }
   @panning.cancel(event)
+}
+
+fn pan_by_key(event: KeyEvent) {
+  if editor.held is not none { return }
+  by = commands.arrow(event) else return
+  event.prevent_default()
+  camera.pan(by * pan_step)
 }
 
 // Where the page itself scrolls, a plain turn of the wheel is left to do that.

@@ -12,7 +12,7 @@ pub view Help(on.close) {
       <li>
         <b>"Place the three poses."</b>
         " Drag one to move it, or its knob to tilt it. The arrow keys move the handle that has the"
-        " focus, and go further with Shift."
+        " focus, or else the drawing, and go further with Shift."
       </li>
       <li>
         <b>"Choose points A and B,"</b>

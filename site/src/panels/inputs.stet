@@ -7,6 +7,8 @@ import ../state/editor
 
 type Tenths = Decimal(1)
 
+const step_tip = "Every hole spacing is rounded to a multiple of this"
+
 pub view PoseInputs() {
   <section>
     <h2>"Poses"</h2>
@@ -60,11 +62,12 @@ pub view ShopInputs() {
   <section>
     <h2>"Shop and chair"</h2>
     <div class="grid shop">
-      <label data-tip="Every hole spacing is rounded to a multiple of this">
+      <label data-tip={step_tip}>
         "Drilling step"
         <input
           type="number"
           step="0.1"
+          data-tip={step_tip}
           value={Tenths.units(editor.design.step)}
           on.change={accept(:step, "Drilling step", value.units)}
         />
@@ -94,16 +97,20 @@ pub view ShopInputs() {
   </section>
 }
 
+// The label has the tip for a pointer, and the field has it for the focus.
 view ShopField(setting: Setting, label: Str, tip: Str) {
-  <label data-tip={tip}>{label} <NumberField setting={setting} label={label}/></label>
+  <label data-tip={tip}>
+    {label} <NumberField setting={setting} label={label} data-tip={tip}/>
+  </label>
 }
 
-view NumberField(setting: Setting, label: Str) {
+view NumberField(setting: Setting, label: Str, ...input) {
   <input
     type="number"
     aria-label={label}
     value={setting.read(editor.design)}
     on.change={accept(setting, label, value)}
+    ...
   />
 }
 

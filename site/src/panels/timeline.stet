@@ -7,7 +7,9 @@ import ../rules/study { Study }
 import ../state/editor
 import ../state/playback
 
-// The slider's positions, and the chart's size in its own units.
+const most_notches = 1000
+
+// The chart's size in its own units.
 const width = 1000
 const height = 30.0
 
@@ -26,6 +28,9 @@ view Transport(study: Study) {
   route = study.route
   angle = playback.angle_on(route)
   turned = (F64((angle - route.start).abs()) / F64(one_degree)).to_fixed(0)
+
+  // Each of the slider's notches needs an angle of its own, or a key's step would spring back.
+  notches = (route.end - route.start).abs().clamp(1, most_notches)
 
   <button class="play" on.click={playback.toggle()}>
     if playback.is_playing {
@@ -51,9 +56,9 @@ view Transport(study: Study) {
       aria-label="Swing"
       aria-valuetext="{turned} degrees"
       min="0"
-      max={width}
-      value={(route.share_at(angle) * F64(width)).round().to_int_clamped(0, width)}
-      on.input={playback.show_share(F64(value) / F64(width))}
+      max={notches}
+      value={(route.share_at(angle) * F64(notches)).round().to_int_clamped(0, notches)}
+      on.input={playback.show_share(F64(value) / F64(notches))}
     />
   </div>
   <span class="reading turned">"{turned}°"</span>

@@ -32,6 +32,9 @@ pub fn zoom(scale: F64) {
   move(Motion { x: left + width / 2.0, y: top + height * 0.6, scale })
 }
 
+// Looks further along a direction, by so many of the view box's units.
+pub fn pan(by: Point) { move(Motion { x: 0.0, y: 0.0, dx: -by.x, dy: by.y }) }
+
 pub fn reset() { @placement = Placement {} }
 
 fn move(motion: Motion) {

@@ -1,5 +1,6 @@
 // The keyboard's shortcuts.
 import widgets/shortcuts { Command }
+import ../rules/geometry { Point }
 import ./editor
 import ./playback
 
@@ -22,4 +23,18 @@ pub fn press(event: KeyEvent) {
     :redo => editor.step_forward()
     :cancel => editor.cancel_drag()
   }
+}
+
+// The way that an arrow key points. It goes 1, or 10 with Shift.
+pub fn arrow(event: KeyEvent) -> Point? {
+  if event.ctrl or event.meta or event.alt { return none }
+  direction = match event.key {
+    "ArrowLeft" => Point { x: -1.0 }
+    "ArrowRight" => Point { x: 1.0 }
+    "ArrowUp" => Point { y: 1.0 }
+    "ArrowDown" => Point { y: -1.0 }
+    else => return none
+  }
+
+  direction * if event.shift { 10.0 } else { 1.0 }
 }
