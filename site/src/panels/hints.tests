@@ -1,5 +1,8 @@
 import test_tabs { becomes_true, css, wait }
 import ../reading { enter, open_example, open_still, place_of, pull, verdict }
+import ../rules/design { Design }
+import ../rules/helpers { recliner_design }
+import ../rules/sharing
 
 with test_tabs
 
@@ -48,4 +51,15 @@ test "a point that's dragged to a green dot gives a clean design" {
 
   tab.click("Map point B")
   expect tab.count(css(".spots circle")) == 0
+}
+
+test "Suggest points says so just when it changes which link is driven" {
+  set_time_limit(120s)
+  (seed, changes) = each((1, false), (2, true))
+  design = Design { ..recliner_design(seed), finger_gap: 25, driven: :b }
+  tab = open_still("/?design={sharing.encode(design)}")
+  tab.click("Suggest points")
+  expect becomes_true(3s, () => tab.has_text(css("body"), "Moved the attachment points"))
+  expect tab.is_checked("Drive link A") == changes
+  expect tab.has_text(css("body"), "made link A the driven one") == changes
 }
