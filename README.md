@@ -14,7 +14,8 @@ It runs in the browser, with no server. It's written in Stet, whose pages are ex
 1. Drag the poses **1**, **2** and **3**, and tilt each by its knob. The arrow keys and the fields
    work too. Drag the background to pan, or give the drawing the focus and use the arrow keys.
 2. Drag the attachment points **A** and **B**. *Map good spots* shows where one would work, and
-   *Suggest points* searches for both. *Construction* shows how the pivots are found.
+   *Suggest points* searches for both, and for the link to drive. *Construction* shows how the
+   pivots are found.
 3. Read the checks. *Show* goes to the moment of a finding, and *Examples* has one of each fault.
 4. Set the drilling step, and download a full-size template or a CSV of an accepted design.
 

@@ -61,6 +61,8 @@ pub action suggest() {
     toasts.show("No better points were found.")
   } else {
     editor.change_to(search.best)
-    toasts.show("Moved the attachment points. Undo puts them back.", kind: :success)
+    driven = search.best.driven
+    also = if driven == from.driven { "" } else { ", and made link {driven.letter} the driven one" }
+    toasts.show("Moved the attachment points{also}. Undo puts them back.", kind: :success)
   }
 }
