@@ -55,7 +55,8 @@ fn hole_place(study: Study, link: Link) -> Text {
   pin = if link == study.design.driven { position.driver_pin } else { position.follower_pin }
   Point { x, y } = position.footrest.own_point(pin)
   end = if x > 0.0 { "toe" } else { "heel" }
-  "{x.abs().to_fixed(1)} from the footrest's middle toward its {end}, {(0.0 - y).to_fixed(1)} under"
+  side = if y.round_to(1) > 0.0 { "over" } else { "under" }
+  "{x.abs().to_fixed(1)} from the footrest's middle toward its {end}, {y.abs().to_fixed(1)} {side}"
 }
 
 // Each hole's name, and where it goes.
