@@ -11,8 +11,8 @@ pub view Help(on.close) {
     <ol>
       <li>
         <b>"Place the three poses."</b>
-        " Drag one to move it, or its knob to tilt it. The arrow keys move the handle that has the"
-        " focus, or else the drawing, and go further with Shift."
+        " Drag one to move it, or its knob to tilt it. The arrow keys move a handle or pan the"
+        " drawing, whichever has the focus, and go further with Shift."
       </li>
       <li>
         <b>"Choose points A and B,"</b>
