@@ -9,6 +9,23 @@ It runs in the browser, with no server. It's written in Stet, whose pages are ex
     stet prove          # proves the claims
     stet release        # writes the site to site/dist
 
+## Questions for the owner
+
+To see a case, add `?design=` and its code to the page's address.
+
+- **Should the chair's sides, arms, back and legs be checked?** They're only drawn, since the brief
+  gives no sizes for them. So a footrest that swings through the back is accepted, with "Swings
+  clear": `a_-521_630_29_-114_704_37_426_284_-5_-8_116_39_143_7_9_41_504_286`.
+- **Should a link that slides over the bracket be a pinch point?** It isn't, since each link is
+  pinned to the bracket, so every design would get the warning. They do close like scissors.
+- **Should a pinch, a poor tuck or a sloping finish refuse a design?** They only warn, and the shop's
+  files don't repeat the warnings. The brief says that a footrest has to tuck away and finish level.
+- **Is a graze between two samples too small to matter?** It's let through, where measuring every
+  hundredth of a degree would be many times slower. This is accepted, with a pinch warning, though
+  it goes 0.003 mm into the floor: `b_-119_184_-91_83_102_-61_289_234_-4_-75_172_-214_216_1_3_25_450_220`.
+- **Should the other bend be tried?** Under a wide tolerance, it very rarely reaches poses that
+  Tucked's own bend can't: `a_-45_178_-123_124_292_-63_348_280_-25_-67_98_-227_60_291_25_15_555_130`.
+
 ## Using it
 
 1. Drag the poses **1**, **2** and **3**, and tilt each by its knob. The arrow keys and the fields
@@ -47,8 +64,8 @@ The brief left these open, and they were decided so:
 It's a flat model, with no loads or play in the pins. The links are 20 mm wide and the footrest is
 40 mm thick. The links and the bracket run beside the other parts, so they shear past them and don't
 collide. The bracket, as it's drawn, is checked against the seat but not against the links. The
-chair's sides, arms, back and legs are drawn, but not checked for gaps. It's no
-substitute for testing to a furniture safety standard.
+chair's sides, arms, back and legs are drawn, but not checked for gaps. It's no substitute for
+testing to a furniture safety standard.
 
 ## What's proved
 
@@ -57,8 +74,9 @@ site/src/rules, and `Study` in study.stet gathers most of them.
 
 - **The review ends, and never panics.**
 - **The spacings come from the design.** Each of a review's four is the multiple of the step that's
-  nearest to the length that's constructed from that design's poses and points. Both pairs of holes
-  keep their midpoint and their line, and each row of the table has its own part's spacing.
+  nearest to the length that's constructed from that design's poses and points, or the longer one
+  in a tie. Both pairs of holes keep their midpoint and their line, and each row of the table has
+  its own part's spacing.
 - **The pivots are the right ones.** Before rounding, each link reaches its point in all three poses,
   to a thousandth of a millimeter. That's only tested if the point's three places make a triangle of
   under 100 mm².
@@ -67,6 +85,7 @@ site/src/rules, and `Study` in study.stet gathers most of them.
 - **The locks are where the links jam.** At each angle that's short of a lock, the links meet, have
   the bend that they were put together with, and have 3° of leverage. At each angle that's taken to
   be past a lock, they don't meet or have no more than that. Both are to within 0.03° of leverage.
+  That the two locks on the page are these, and aren't shown too early, is only tested.
 - **An accepted design reaches the poses in order, without being taken apart.** Its driver turns one
   way, once round at most. Both ends of the footrest are within the tolerance of Tucked at the start,
   of Midway on the way, and of Open at the end. All through, and a hundredth of a degree beyond each
@@ -76,9 +95,11 @@ site/src/rules, and `Study` in study.stet gathers most of them.
   on, no pin or end of the footrest has moved over 4 mm.
 - **An accepted design clears the floor** at each sample, by the whole thickness of the footrest and
   of each link. No measured gap there is a strike, and if no strike or pinch is found, none is under
-  the finger gap. Measuring those gaps is only tested.
+  the finger gap. Which gaps are measured, and their widths, are only tested.
 - **Only an accepted design is downloaded.** Every file goes through one function, which sends nothing
   if it's given a refused design. What's in the file is only tested.
+- Putting a design under *Earlier designs* keeps it and all the others. That a link or an example
+  puts it there, and that it's saved, are only tested.
 - Setting one of a design's numbers changes no other, and is refused just when it's out of range.
 
 Where the proofs stop:
@@ -95,8 +116,8 @@ Where the proofs stop:
   linkage is put together with Tucked's bend. model.tests builds and turns a linkage with none of the
   program's code, and tries every starting angle. agreement.tests compares its spacings, positions,
   misses, strikes and verdict with the review's, on 3,000 fixed designs and on generated ones.
-- Which reason is given for a refusal, the warnings, and the gaps between the moving parts and the
-  seat.
+- Which reason is given for a refusal, the warnings, and the gaps between the parts. The model
+  measures those gaps too, on 900 designs.
 - What happens between samples. A denser sweep finds nothing over 0.2 mm that they miss, but an
   accepted design may graze the floor or the seat by less than that.
 - The advice, which may miss points that would work. What it proposes gets the usual review.
