@@ -35,15 +35,27 @@ test "a figure that breaks a limit never seems to meet it" {
 
 test "a bracket that passes within a finger of the seat is a pinch point" {
   // The footrest and both links stay over 25 mm from the seat, but the bracket's edge doesn't.
-  found = list(study.review(Design {
-    poses: [pose(27, 183, -55), pose(116, 280, -29), pose(132, 481, 0)],
-    attachments: [hole(-30, 203), hole(-236, 236)],
-  }))
+  (design, detail) = each(
+    (
+      Design {
+        poses: [pose(27, 183, -55), pose(116, 280, -29), pose(132, 481, 0)],
+        attachments: [hole(-30, 203), hole(-236, 236)],
+      },
+      "They close like scissors",
+    ),
+    (
+      Design {
+        poses: [pose(10, 148, -75), pose(120, 250, -31), pose(126, 460, 0)],
+        attachments: [hole(-60, 110), hole(-224, 222)],
+      },
+      "The gap closes to 4.9 mm",
+    ),
+  )
 
+  found = list(study.review(design))
   expect not found.any(it => it.title == "No pinch points")
   expect found.any(it => {
-    it.title == "Pinch between the bracket and the seat"
-      and it.detail.starts_with("The gap closes to 5.6 mm")
+    it.title == "Pinch between the bracket and the seat" and it.detail.starts_with(detail)
   })
 }
 

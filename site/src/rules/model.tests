@@ -259,7 +259,7 @@ pub fn Bars.gaps(self, stance: Stance) -> List<F64> {
   driver = Edge { from: @driver_pivot, to: stance.driver_pin, radius: 10.0 }
   follower = Edge { from: @follower_pivot, to: stance.follower_pin, radius: 10.0 }
 
-  // The bracket goes from the pins up to the middle two fifths of the footrest.
+  // The bracket goes from the pins up to the middle two fifths of the footrest, with a rim.
   (first, second) = holes_of(@design)
   pins = if (first.along, -first.depth) < (second.along, -second.depth) {
     [stance.driver_pin, stance.follower_pin].list()
@@ -269,7 +269,7 @@ pub fn Bars.gaps(self, stance: Stance) -> List<F64> {
 
   corners = pins + [walk(center, tilt, length / 5.0), walk(center, tilt, -length / 5.0)]
   moving = [board, driver, follower].list()
-    + List.filled_by(4, i => Edge { from: corners[i], to: corners[(i + 1) % 4], radius: 0.0 })
+    + List.filled_by(4, i => Edge { from: corners[i], to: corners[(i + 1) % 4], radius: 10.0 })
 
   [
     moving.map(it => min(it.from.y, it.to.y) - it.radius).min() else panic("seven edges"),

@@ -7,6 +7,7 @@ pub const seat_depth = 480.0
 const seat_radius = 50.0
 const board_radius = 20.0
 const link_radius = 10.0
+pub const bracket_rim = 10.0
 
 // Everything that's within `radius` of a line, which makes a bar with round ends.
 pub data Capsule { from: Point, to: Point, radius: F64 }
@@ -50,8 +51,8 @@ pub fn board(design: Design, footrest: Placement) -> Capsule {
   Capsule { from: footrest.origin - reach, to: footrest.origin + reach, radius: board_radius }
 }
 
-// The corners of a plate from the two pins to the footrest's center line. They're all inside parts
-// that are checked against the floor.
+// The corners of a plate from the two pins to the footrest's center line. With the rim that goes
+// round them, they're all inside parts that are checked against the floor.
 pub fn bracket(design: Design, footrest: Placement, pin: Point, other_pin: Point) -> List<Point> {
   foot = F64(design.board_length) / 5.0
   [pin, other_pin].sorted_by(it => (settled(footrest.own_point(it).x), footrest.own_point(it).y))
@@ -100,7 +101,7 @@ fn bracket_gap(design: Design, position: Position) -> Gap {
 
     // A pin may be right on another corner.
     if from != to {
-      found = narrower(found, Capsule { from, to, radius: 0.0 }.gap_to(seat(design)))
+      found = narrower(found, Capsule { from, to, radius: bracket_rim }.gap_to(seat(design)))
     }
   }
 

@@ -41,8 +41,8 @@ test "every gap of the hanging parallelogram" {
 
   // The pins are 170 mm up, the footrest's middle 210 mm, the pivots 300 mm, and the seat's
   // underside 500 mm. Link B passes 13 mm behind the center of the footrest's round heel. The
-  // bracket's top is the footrest's center line.
-  expect widths == [190.0, 270.0, 160.0, 160.0, 190.0, 190.0, -30.0, -17.0, 83.0, 290.0]
+  // bracket's rim is 10 mm over the footrest's center line.
+  expect widths == [190.0, 270.0, 160.0, 160.0, 190.0, 190.0, -30.0, -17.0, 83.0, 280.0]
 }
 
 test "the bracket keeps its outline, even with one pin right under the other or on a corner" {
