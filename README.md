@@ -9,23 +9,6 @@ It runs in the browser, with no server. It's written in Stet, whose pages are ex
     stet prove          # proves the claims
     stet release        # writes the site to site/dist
 
-## Questions for the owner
-
-To see a case, add `?design=` and its code to the page's address.
-
-- **Should the chair's sides, arms, back and legs be checked?** They're only drawn, since the brief
-  gives no sizes for them. So a footrest that swings through the back is accepted, with "Swings
-  clear": `a_-521_630_29_-114_704_37_426_284_-5_-8_116_39_143_7_9_41_504_286`.
-- **Should a link that slides over the bracket be a pinch point?** It isn't, since each link is
-  pinned to the bracket, so every design would get the warning. They do close like scissors.
-- **Should a pinch, a poor tuck or a sloping finish refuse a design?** They only warn, and the shop's
-  files don't repeat the warnings. The brief says that a footrest has to tuck away and finish level.
-- **Is a graze between two samples too small to matter?** It's let through, where measuring every
-  hundredth of a degree would be many times slower. This is accepted, with a pinch warning, though
-  it goes 0.003 mm into the floor: `b_-119_184_-91_83_102_-61_289_234_-4_-75_172_-214_216_1_3_25_450_220`.
-- **Should the other bend be tried?** Under a wide tolerance, it very rarely reaches poses that
-  Tucked's own bend can't: `a_-45_178_-123_124_292_-63_348_280_-25_-67_98_-227_60_291_25_15_555_130`.
-
 ## Using it
 
 1. Drag the poses **1**, **2** and **3**, and tilt each by its knob. The arrow keys and the fields
@@ -37,15 +20,19 @@ To see a case, add `?design=` and its code to the page's address.
 4. Set the drilling step, and download a full-size template or a CSV of an accepted design.
 
 The design is kept in the browser, and *Copy link* shares it. Opening a link or an example puts the
-design that you had under *Earlier designs*, where it stays. Undo lasts only as long as the tab.
+design that you had under *Earlier designs*, where it stays until you remove it. Undo lasts only as
+long as the tab.
 
 ## The rules
 
 - **Link lengths never change during the motion.**
 - **A design is accepted only if it reaches the three poses in order, without being taken apart.**
 - **Hole spacings are rounded to the drilling step, and the checks use the rounded values.**
+- **A file for the shop has the spacings and all the warnings of the design on the page, and only an
+  accepted design gives one.**
+- **A design leaves *Earlier designs* only when you remove that very design.**
 
-The brief left these open, and they were decided so:
+In more detail:
 
 - Rounded links can't hit a pose exactly. One is reached if both ends of the footrest come within
   the pose tolerance, which starts at 3 mm.
@@ -54,18 +41,26 @@ The brief left these open, and they were decided so:
 - The linkage is put together with the bend that the Tucked pose has. The other bend isn't tried,
   even if a wide tolerance would let it through.
 - Striking the floor, or the footrest striking the seat, also refuses a design.
-- Any gap that's under the finger gap, which starts at 25 mm, is a pinch point. That's a warning,
-  and so are a pivot off the side panel, a tuck that sticks out over 10 mm, and a finish that's over
+- Any gap that's under the finger gap, which starts at 25 mm, is a pinch point. That only warns,
+  and so do a pivot off the side panel, a tuck that sticks out over 10 mm, and a finish that's over
   3° from level. These are measured to a millionth, and one that's exactly on its limit passes.
 - All four spacings are rounded: both links, the footrest's bracket and the side panel. A tie goes
   to the longer spacing, and a pair of holes keeps its midpoint and its line. A spacing has to be
   from 10 mm to 2 m, and a step from 0.1 to 50 mm, in tenths.
+- Both files list the warnings in the page's words and order. The CSV has a row for each after the
+  spacings, and then starts with a byte-order mark, so that a spreadsheet reads its degree signs.
+  The template lists them at the foot of its sheet, which gets longer to hold them.
+- *Remove* asks first. The other entries keep their numbers and dates, and no number is used again.
+
+## Its limits
 
 It's a flat model, with no loads or play in the pins. The links are 20 mm wide and the footrest is
 40 mm thick. The links and the bracket run beside the other parts, so they shear past them and don't
-collide. The bracket, as it's drawn, is checked against the seat but not against the links. The
-chair's sides, arms, back and legs are drawn, but not checked for gaps. It's no substitute for
-testing to a furniture safety standard.
+collide. It's no substitute for testing to a furniture safety standard.
+
+- A link that slides over the bracket isn't a pinch point.
+- The chair's sides, arms, back and legs are drawn, but not checked for gaps.
+- The swing is measured at samples, and a graze of under 0.2 mm between two of them may be missed.
 
 ## What's proved
 
