@@ -1,5 +1,5 @@
 import test_tabs { BrowserTab, css }
-import ../reading { is_near, open_example, open_still, place_of, pull, verdict }
+import ../reading { enter, is_near, open_example, open_still, place_of, pull, verdict }
 
 with test_tabs
 
@@ -72,4 +72,24 @@ test "a clearance that's just under the finger gap isn't shown as meeting it" {
   expect details(tab).any(it => it.starts_with("The gap closes to 24.9 mm"))
   expect details(tab).has("It stays 24.9 mm above the floor, and off the seat.")
   expect tab.texts(css(".reading.floor")) == ["24 mm"]
+}
+
+test "a footrest that swings through the back is refused" {
+  tab = open_still("/?design=a_-521_630_29_-114_704_37_426_284_-5_-8_116_39_143_7_9_41_504_286")
+  expect verdict(tab) == "Not accepted" and faults(tab) == ["The footrest strikes the back"]
+  expect not tab.is_visible("Swings clear")
+  expect tab.is_disabled("CSV") and tab.is_disabled("Drilling template")
+}
+
+test "one that goes a little way into the back only pinches once it's shorter" {
+  tab = open_still("/?design=a_-300_630_29_-114_704_37_426_284_-5_-8_116_39_143_7_9_41_504_286")
+  about_back = css(".findings :is(.tone-fault, .tone-caution) div", showing: "the back")
+  expect verdict(tab) == "Not accepted"
+  expect tab.texts(about_back) is [strike]
+    and strike.starts_with("The footrest strikes the back It goes 10.")
+
+  enter(tab, "Footrest length", "260")
+  expect verdict(tab).starts_with("Accepted, with")
+  expect tab.texts(about_back) is [pinch]
+    and pinch.starts_with("Pinch between the footrest and the back The gap closes to 2.8 mm")
 }
