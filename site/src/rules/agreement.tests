@@ -2,7 +2,7 @@
 import ./design { Design }
 import ./examples { Example }
 import ./geometry { Point }
-import ./helpers { parallelogram, random_design, recliner_design, wild_design }
+import ./helpers { parallelogram, raised_design, random_design, recliner_design, wild_design }
 import ./model { Bars, Place }
 import ./shapes { Part }
 import ./study { Study }
@@ -101,6 +101,12 @@ test "and about 3,000 designs, which get every verdict" {
   for verdict in Verdict.all { expect verdicts.count(it => it == verdict) > 100 }
 }
 
+test "and about 600 that swing near the chair's back" {
+  set_time_limit(120s)
+  verdicts = List.filled_by(600, seed => checked_verdict(raised_design(seed)))
+  for verdict in [Verdict.struck, :accepted] { expect verdicts.count(it => it == verdict) > 20 }
+}
+
 test "and about generated ones" (seed: Int) { _ = checked_verdict(wild_design(seed)) }
 
 test "it reaches the poses of any accepted design that the page allows" (design: Design) {
@@ -108,17 +114,21 @@ test "it reaches the poses of any accepted design that the page allows" (design:
   if found.is_accepted() { expect checked_verdict(design) == :accepted }
 }
 
-// The narrowest gap that's reported, for each of the model's four.
-fn reported_gaps(found: Study) -> List<F64> {
-  [Part.floor, :seat, :footrest, :link(:b)].map(part => {
-    found.hazards
-        .filter_map(hazard => match hazard {
-          :strike(pair, spot) | :pinch(pair, spot, _) if pair.other == part => some(spot.least)
-          else => none
-        })
-        .min()
-      else F64.infinity()
-  })
+fn name(part: Part) -> Text {
+  if part is :link(link) { "link {link.letter}" } else { part.name }
+}
+
+// The narrowest gap that's reported between two parts.
+fn reported_gap(found: Study, names: (Text, Text)) -> F64 {
+  var least = F64.infinity()
+  for hazard in found.hazards {
+    if hazard is :strike(pair, spot) | :pinch(pair, spot, _)
+        and (name(pair.moving), name(pair.other)) == names {
+      least = min(least, spot.least)
+    }
+  }
+
+  least
 }
 
 fn check_gaps(design: Design) {
@@ -129,9 +139,9 @@ fn check_gaps(design: Design) {
   )
 
   finger = F64(design.finger_gap)
-  for i, reported in reported_gaps(found) {
-    least = measured.map(gaps => gaps[i]).min() else panic("a swing has a start")
-    expect reported.clamp(0.0, finger).is_near(least.clamp(0.0, finger), 0.001)
+  for names, _ in measured[0] {
+    least = measured.map(gaps => gaps[names]).min() else panic("a swing has a start")
+    expect reported_gap(found, names).clamp(0.0, finger).is_near(least.clamp(0.0, finger), 0.001)
   }
 }
 
@@ -141,5 +151,6 @@ test "each gap under a finger's width is reported, at the width that the model m
     check_gaps(random_design(seed))
     check_gaps(wild_design(seed))
     check_gaps(recliner_design(seed))
+    check_gaps(raised_design(seed))
   }
 }

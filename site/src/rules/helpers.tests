@@ -72,3 +72,11 @@ pub fn recliner_design(seed: Int) -> Design {
     finger_gap: 50,
   }
 }
+
+// Designs that swing over the seat, in or near the chair's back.
+pub fn raised_design(seed: Int) -> Design {
+  var rng = random.new(seed +% 2_000_003), design = random_design(seed)
+  (back, up) = (150 + rng.below(201), 351 - rng.below(50))
+  for edit it in design.poses { it = pose(it.x - back, it.y + up, it.tilt) }
+  Design { ..design, seat_height: 350 + rng.below(60), finger_gap: 50 }
+}

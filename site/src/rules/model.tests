@@ -195,21 +195,34 @@ fn is_passing(marks: [Mark?], at: Int, pose: Int) -> Bool {
     and marks[at - 2..at + 3].all(it => it is some(mark) and mark.misses[pose] >= here.misses[pose])
 }
 
+// The seat is a bar that's 100 mm thick and 480 mm deep.
+fn Bars.seat(self) -> Edge {
+  y = F64(@design.seat_height) - 50.0
+  Edge { from: Place { x: -430.0, y }, to: Place { x: -50.0, y }, radius: 50.0 }
+}
+
+// The back is one that's 140 mm thick, and leans by 190 mm in 500.
+fn Bars.back(self) -> Edge {
+  y = F64(@design.seat_height) - 20.0
+  Edge { from: Place { x: -460.0, y }, to: Place { x: -650.0, y: y + 500.0 }, radius: 70.0 }
+}
+
 // How far the parts are from a strike, which is negative in one. The footrest is taken as a row of
-// discs, each 40 mm across, and the seat as a bar that's 100 mm thick and 480 mm deep.
+// discs, each 40 mm across.
 pub fn Bars.clearance(self, stance: Stance) -> F64 {
   ends = [@driver_pivot, @follower_pivot, stance.driver_pin, stance.follower_pin]
   var least = (ends.map(it => it.y).min() else panic("four ends")) - 10.0
   reach = F64(@design.board_length) / 2.0 - 20.0
   (along, up) = (stance.board.tilt.cos() * reach / 100.0, stance.board.tilt.sin() * reach / 100.0)
+  (seat, back) = (@seat(), @back())
   for i in -100..=100 {
     disc = Place {
       x: stance.board.middle.x + along * F64(i),
       y: stance.board.middle.y + up * F64(i),
     }
 
-    seat = Place { x: disc.x.clamp(-430.0, -50.0), y: F64(@design.seat_height) - 50.0 }
-    least = min(least, min(disc.y, distance(disc, seat) - 50.0) - 20.0)
+    chair = min(seat.distance_from(disc) - seat.radius, back.distance_from(disc) - back.radius)
+    least = min(least, min(disc.y, chair) - 20.0)
   }
 
   least
@@ -243,17 +256,10 @@ fn Edge.gap_to(self, other: Edge) -> F64 {
   other.distance_from(@at(low)) - @radius - other.radius
 }
 
-// The narrowest gap from anything that moves to the floor, and to the seat, then from a link to the
-// footrest, and between the links.
-pub fn Bars.gaps(self, stance: Stance) -> List<F64> {
+// Every gap that could pinch, by the names of the part that moves and of the one that it comes near.
+pub fn Bars.gaps(self, stance: Stance) -> Map<(Text, Text), F64> {
   Board { middle: center, tilt } = stance.board
-  (length, height) = (F64(@design.board_length), F64(@design.seat_height) - 50.0)
-  seat = Edge {
-    from: Place { x: -430.0, y: height },
-    to: Place { x: -50.0, y: height },
-    radius: 50.0,
-  }
-
+  length = F64(@design.board_length)
   reach = length / 2.0 - 20.0
   board = Edge { from: walk(center, tilt, -reach), to: walk(center, tilt, reach), radius: 20.0 }
   driver = Edge { from: @driver_pivot, to: stance.driver_pin, radius: 10.0 }
@@ -268,13 +274,24 @@ pub fn Bars.gaps(self, stance: Stance) -> List<F64> {
   }
 
   corners = pins + [walk(center, tilt, length / 5.0), walk(center, tilt, -length / 5.0)]
-  moving = [board, driver, follower].list()
-    + List.filled_by(4, i => Edge { from: corners[i], to: corners[(i + 1) % 4], radius: 10.0 })
+  rim = List.filled_by(4, i => Edge { from: corners[i], to: corners[(i + 1) % 4], radius: 10.0 })
+  (a, b) = if @design.driven == :a { (driver, follower) } else { (follower, driver) }
+  moving: List<(Text, Edge)> = [("footrest", board), ("link A", a), ("link B", b)]
+  cushions: List<(Text, Edge)> = [("seat", @seat()), ("back", @back())]
 
-  [
-    moving.map(it => min(it.from.y, it.to.y) - it.radius).min() else panic("seven edges"),
-    moving.map(it => it.gap_to(seat)).min() else panic("seven edges"),
-    min(driver.gap_to(board), follower.gap_to(board)),
-    driver.gap_to(follower),
-  ]
+  var gaps = Map<(Text, Text), F64>()
+  for (name, part) in moving { gaps[(name, "floor")] = min(part.from.y, part.to.y) - part.radius }
+  for (other, cushion) in cushions {
+    for (name, part) in moving { gaps[(name, other)] = part.gap_to(cushion) }
+    gaps[("bracket", other)] = rim.map(it => it.gap_to(cushion)).min() else panic("four edges")
+  }
+
+  gaps[("link A", "footrest")] = a.gap_to(board)
+  gaps[("link B", "footrest")] = b.gap_to(board)
+  gaps[("link A", "link B")] = a.gap_to(b)
+
+  // The bracket needs no gap to the floor, since some other part is always as low.
+  lowest = moving.map(it => gaps[(it.0, "floor")]).min() else panic("three parts")
+  expect corners.all(it => it.y - 10.0 >= lowest - 1e-9)
+  gaps
 }
