@@ -1,7 +1,7 @@
 # Footrest Linkage Designer
 
 Place a recliner's footrest in three poses, and get a four-bar linkage that passes through them. The
-page animates the swing, marks floor strikes, pinch points and locks, and lists the hole spacings.
+page animates the swing, marks strikes, pinch points and locks, and lists the hole spacings.
 It runs in the browser, with no server. It's written in Stet, whose pages are experimental.
 
     stet run --watch    # serves it at http://127.0.0.1:8080
@@ -28,6 +28,7 @@ long as the tab.
 - **Link lengths never change during the motion.**
 - **A design is accepted only if it reaches the three poses in order, without being taken apart.**
 - **Hole spacings are rounded to the drilling step, and the checks use the rounded values.**
+- **In an accepted design, the footrest strikes neither the floor, the seat nor the back.**
 - **A file for the shop has the spacings and all the warnings of the design on the page, and only an
   accepted design gives one.**
 - **A design leaves *Earlier designs* only when you remove that very design.**
@@ -40,7 +41,8 @@ In more detail:
   that's right on a lock isn't reached. Under 15° is a warning.
 - The linkage is put together with the bend that the Tucked pose has. The other bend isn't tried,
   even if a wide tolerance would let it through.
-- Striking the floor, or the footrest striking the seat, also refuses a design.
+- Striking the floor, or the footrest striking the seat or the back, also refuses a design. The
+  seat, the back and the bracket are checked as they're drawn.
 - Any gap that's under the finger gap, which starts at 25 mm, is a pinch point. That only warns,
   and so do a pivot off the side panel, a tuck that sticks out over 10 mm, and a finish that's over
   3° from level. These are measured to a millionth, and one that's exactly on its limit passes.
@@ -59,7 +61,7 @@ It's a flat model, with no loads or play in the pins. The links are 20 mm wide a
 collide. It's no substitute for testing to a furniture safety standard.
 
 - A link that slides over the bracket isn't a pinch point.
-- The chair's sides, arms, back and legs are drawn, but not checked for gaps.
+- The chair's sides, arms and legs stand beside the mechanism, and aren't checked for gaps.
 - The swing is measured at samples, and a graze of under 0.2 mm between two of them may be missed.
 
 ## What's proved
@@ -89,8 +91,9 @@ site/src/rules, and `Study` in study.stet gathers most of them.
   route's start to its end. The next is at most 1° on, and unless it's just a hundredth of a degree
   on, no pin or end of the footrest has moved over 4 mm.
 - **An accepted design clears the floor** at each sample, by the whole thickness of the footrest and
-  of each link. No measured gap there is a strike, and if no strike or pinch is found, none is under
-  the finger gap. Which gaps are measured, and their widths, are only tested.
+  of each link. The footrest's gaps to the seat and to the back are measured there too, and no
+  measured gap is a strike. If no strike or pinch is found, none is under the finger gap. Which other
+  gaps are measured, and the widths of all but the floor's, are only tested.
 - **Only an accepted design is downloaded.** Every file goes through one function, which sends nothing
   if it's given a refused design. What's in the file is only tested.
 - Putting a design under *Earlier designs* keeps it and all the others. That a link or an example
@@ -110,11 +113,11 @@ Where the proofs stop:
 - That good designs are accepted, that poses and points are placed as the fields say, and that the
   linkage is put together with Tucked's bend. model.tests builds and turns a linkage with none of the
   program's code, and tries every starting angle. agreement.tests compares its spacings, positions,
-  misses, strikes and verdict with the review's, on 3,000 fixed designs and on generated ones.
+  misses, strikes and verdict with the review's, on 3,600 fixed designs and on generated ones.
 - Which reason is given for a refusal, the warnings, and the gaps between the parts. The model
-  measures those gaps too, on 900 designs.
+  measures those gaps too, on 1,200 designs.
 - What happens between samples. A denser sweep finds nothing over 0.2 mm that they miss, but an
-  accepted design may graze the floor or the seat by less than that.
+  accepted design may graze the floor, the seat or the back by less than that.
 - The advice, which may miss points that would work. What it proposes gets the usual review.
 - All that the page shows and does: figures, drawings, files, dragging, undo, saving and links.
 

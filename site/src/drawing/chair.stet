@@ -1,5 +1,5 @@
-// The room and the chair, which stay still. Only the floor, the seat and the side panel count in
-// the checks, and the rest is scenery.
+// The room and the chair, which stay still. Only the floor, the seat, the back and the side panel
+// count in the checks, and the rest is scenery.
 import ../rules/design { Design }
 import ../rules/geometry { Point }
 import ../rules/shapes { Capsule }
@@ -23,12 +23,6 @@ pub view Room() {
 
 pub view Chair(design: Design) {
   (low, high) = shapes.side_panel(design)
-  back = Capsule {
-    from: Point { x: low.x + 20.0, y: high.y - 20.0 },
-    to: Point { x: low.x - 170.0, y: high.y + 480.0 },
-    radius: 70.0,
-  }
-
   arm = Capsule {
     from: Point { x: low.x, y: high.y + 130.0 },
     to: Point { x: -50.0, y: high.y + 130.0 },
@@ -40,7 +34,7 @@ pub view Chair(design: Design) {
   }
   <rect class="panel" x={low.x} y={-high.y - 130.0} width={-30.0 - low.x} height="170"/>
   <rect class="panel" x={low.x} y={-high.y} width={high.x - low.x} height={high.y - low.y} rx="10"/>
-  <path class="cushion" d={paths.outline(back)}/>
+  <path class="cushion" d={paths.outline(shapes.back(design))}/>
   <path class="cushion seat" d={paths.outline(shapes.seat(design))}/>
   <path class="cushion" d={paths.outline(arm)}/>
 }

@@ -11,7 +11,7 @@ test "the starting design passes every check" {
   expect verdict(tab) == "Accepted"
   expect details(tab) == [
     "As drilled, it's off by 0.6, 0.4 and 0.3 mm.",
-    "It stays 30.8 mm above the floor, and off the seat.",
+    "It stays 30.8 mm above the floor, and off the seat and the back.",
     "No gap closes to under 25 mm. Parts that slide over the bracket or the chair's sides aren't"
       + " checked for that.",
     "Link A could turn right round without the links locking.",
@@ -70,7 +70,7 @@ test "a clearance that's just under the finger gap isn't shown as meeting it" {
   tab = open_still("/?design=a_-37_186_-131_162_124_-18_223_431_5_-11_8_-109_127_1_3_25_450_220")
   tab.click("Show: Pinch between link B and the floor")
   expect details(tab).any(it => it.starts_with("The gap closes to 24.9 mm"))
-  expect details(tab).has("It stays 24.9 mm above the floor, and off the seat.")
+  expect details(tab).has("It stays 24.9 mm above the floor, and off the seat and the back.")
   expect tab.texts(css(".reading.floor")) == ["24 mm"]
 }
 

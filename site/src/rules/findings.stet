@@ -160,7 +160,7 @@ fn passed_checks(study: Study) -> List<Finding> {
   passed.push(Finding {
     tone: :good,
     title: "Swings clear",
-    detail: "It stays {floor} mm above the floor, and off the seat.",
+    detail: "It stays {floor} mm above the floor, and off the seat and the back.",
   })
 
   if not study.hazards.any(it => it is :pinch(..)) {

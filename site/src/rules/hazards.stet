@@ -40,7 +40,7 @@ pub fn find(design: Design, linkage: Linkage, swing: [Position]) -> List<Hazard>
   found
 }
 
-// Nothing goes into the floor, and the footrest doesn't go into the seat.
+// Nothing goes into the floor, and the footrest doesn't go into the seat or the back.
 pub spec fn is_clear(design: Design, linkage: Linkage, swing: [Position]) -> Bool {
   every pair in shapes.pairs { is_pair_clear(design, linkage, swing, pair) }
 }

@@ -256,7 +256,8 @@ fn Edge.gap_to(self, other: Edge) -> F64 {
   other.distance_from(@at(low)) - @radius - other.radius
 }
 
-// Every gap that could pinch, by the names of the part that moves and of the one that it comes near.
+// Every gap that could pinch, by the names of the part that moves and of the one that it comes
+// near.
 pub fn Bars.gaps(self, stance: Stance) -> Map<(Text, Text), F64> {
   Board { middle: center, tilt } = stance.board
   length = F64(@design.board_length)
@@ -280,7 +281,10 @@ pub fn Bars.gaps(self, stance: Stance) -> Map<(Text, Text), F64> {
   cushions: List<(Text, Edge)> = [("seat", @seat()), ("back", @back())]
 
   var gaps = Map<(Text, Text), F64>()
-  for (name, part) in moving { gaps[(name, "floor")] = min(part.from.y, part.to.y) - part.radius }
+  for (name, part) in moving {
+    gaps[(name, "floor")] = min(part.from.y, part.to.y) - part.radius
+  }
+
   for (other, cushion) in cushions {
     for (name, part) in moving { gaps[(name, other)] = part.gap_to(cushion) }
     gaps[("bracket", other)] = rim.map(it => it.gap_to(cushion)).min() else panic("four edges")

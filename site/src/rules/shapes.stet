@@ -5,6 +5,7 @@ import ./linkage { Linkage, Position }
 
 pub const seat_depth = 480.0
 const seat_radius = 50.0
+const back_radius = 70.0
 const board_radius = 20.0
 const link_radius = 10.0
 pub const bracket_rim = 10.0
@@ -15,11 +16,11 @@ pub data Capsule { from: Point, to: Point, radius: F64 }
 // The narrowest place between two parts. The width is negative if they overlap.
 pub data Gap { width: F64, at: Point }
 
-pub type Part = floor | seat | footrest | bracket | link(Link)
+pub type Part = floor | seat | back | footrest | bracket | link(Link)
 
 // A moving part, and another that it might come close to.
 pub data Pair { moving: Part, other: Part }
-  where moving != :floor and other != :bracket and (moving != :bracket or other == :seat)
+  where moving != :floor and other != :bracket and (moving != :bracket or other is :seat | :back)
 
 pub const pairs: List<Pair> = [
   Pair { moving: :footrest, other: :floor },
@@ -32,6 +33,10 @@ pub const pairs: List<Pair> = [
   Pair { moving: :link(:b), other: :footrest },
   Pair { moving: :link(:a), other: :link(:b) },
   Pair { moving: :bracket, other: :seat },
+  Pair { moving: :footrest, other: :back },
+  Pair { moving: :link(:a), other: :back },
+  Pair { moving: :link(:b), other: :back },
+  Pair { moving: :bracket, other: :back },
 ]
 
 // The links and the bracket run beside the other parts, so they shear past and don't collide.
@@ -43,6 +48,15 @@ pub fn seat(design: Design) -> Capsule {
     from: Point { x: seat_radius - seat_depth, y },
     to: Point { x: -seat_radius, y },
     radius: seat_radius,
+  }
+}
+
+pub fn back(design: Design) -> Capsule {
+  y = F64(design.seat_height)
+  Capsule {
+    from: Point { x: 20.0 - seat_depth, y: y - 20.0 },
+    to: Point { x: -170.0 - seat_depth, y: y + 480.0 },
+    radius: back_radius,
   }
 }
 
@@ -81,7 +95,12 @@ pub fn is_on_side_panel(design: Design, pivot: Point) -> Bool {
 }
 
 pub fn gap(design: Design, linkage: Linkage, position: Position, pair: Pair) -> Gap {
-  if pair.moving == :bracket { return bracket_gap(design, position) }
+  if pair.moving == :bracket {
+    cushion =
+      shape_of(design, linkage, position, pair.other) else panic("it's the seat or the back")
+    return bracket_gap(design, position, cushion)
+  }
+
   moving = shape_of(design, linkage, position, pair.moving) else panic("the floor doesn't move")
   found = if shape_of(design, linkage, position, pair.other) is some(other) {
     moving.gap_to(other)
@@ -92,8 +111,8 @@ pub fn gap(design: Design, linkage: Linkage, position: Position, pair: Pair) -> 
   Gap { ..found, width: settled(found.width) }
 }
 
-// The narrowest place between the bracket's edge and the seat.
-fn bracket_gap(design: Design, position: Position) -> Gap {
+// The narrowest place between the bracket's edge and the seat or the back.
+fn bracket_gap(design: Design, position: Position, cushion: Capsule) -> Gap {
   corners = bracket(design, position.footrest, position.driver_pin, position.follower_pin)
   var found = Gap { width: F64.infinity(), at: Point {} }
   for i, from in corners {
@@ -101,7 +120,7 @@ fn bracket_gap(design: Design, position: Position) -> Gap {
 
     // A pin may be right on another corner.
     if from != to {
-      found = narrower(found, Capsule { from, to, radius: bracket_rim }.gap_to(seat(design)))
+      found = narrower(found, Capsule { from, to, radius: bracket_rim }.gap_to(cushion))
     }
   }
 
@@ -143,11 +162,19 @@ proof fn clears_floor(capsule: Capsule) {
     and has_room_below(capsule.to.y, capsule.radius)
 }
 
+// The footrest is in neither the seat nor the back. This doesn't go by the list of pairs.
+pub spec fn is_off_chair(design: Design, position: Position) -> Bool {
+  footrest = board(design, position.footrest)
+  not (settled(footrest.gap_to(seat(design)).width) < 0.0)
+    and not (settled(footrest.gap_to(back(design)).width) < 0.0)
+}
+
 // There's none for a part that isn't a capsule.
 fn shape_of(design: Design, linkage: Linkage, position: Position, part: Part) -> Capsule? {
   match part {
     :floor | :bracket => none
     :seat => seat(design)
+    :back => back(design)
     :footrest => board(design, position.footrest)
     :link(link) => bar(design, linkage, position, link)
   }

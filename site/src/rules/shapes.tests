@@ -42,7 +42,11 @@ test "every gap of the hanging parallelogram" {
   // The pins are 170 mm up, the footrest's middle 210 mm, the pivots 300 mm, and the seat's
   // underside 500 mm. Link B passes 13 mm behind the center of the footrest's round heel. The
   // bracket's rim is 10 mm over the footrest's center line.
-  expect widths == [190.0, 270.0, 160.0, 160.0, 190.0, 190.0, -30.0, -17.0, 83.0, 280.0]
+  expect widths[..10] == [190.0, 270.0, 160.0, 160.0, 190.0, 190.0, -30.0, -17.0, 83.0, 280.0]
+
+  // The back's lower end is centered on (-460, 580). Nearest to it are the heel at (-190, 210), the
+  // pivots at (-100, 300) and (-203, 300), and the bracket's edge from (-203, 170) to (-144, 210).
+  expect widths[10..] == [368.04, 376.07, 300.06, 403.58]
 }
 
 test "the bracket keeps its outline, even with one pin right under the other or on a corner" {
@@ -55,6 +59,6 @@ test "the bracket keeps its outline, even with one pin right under the other or 
     corners = bracket(design, position.footrest, position.driver_pin, position.follower_pin)
     expect position.footrest.own_point(corners[0]).y
       .is_near(-F64(max(attachments[0].depth, attachments[1].depth)), 1e-6)
-    expect bracket_gap(design, position).width.is_finite()
+    expect bracket_gap(design, position, seat(design)).width.is_finite()
   }
 }
