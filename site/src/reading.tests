@@ -1,5 +1,5 @@
 // Helpers for the page tests, which read the drawing back in millimeters.
-import test_tabs { BrowserTab, css, open_tab }
+import test_tabs { BrowserTab, css, open_tab, wait }
 import ./rules/geometry { Point }
 
 // Opens the page, and stops the animation at the first pose.
@@ -55,4 +55,13 @@ pub fn verdict(tab: BrowserTab) -> Text { tab.texts(css(".verdict"))[0] }
 pub fn enter(tab: BrowserTab, label: Str, text: Str) {
   tab.type(label, text)
   tab.press("enter")
+}
+
+// Clicks as a hand does: the mouse stays where it is, and its button is down for a moment.
+pub fn click_by_hand(tab: BrowserTab, target: Str) {
+  box = tab.bounding_box(target)
+  tab.point_at(target, box.width / 2.0, box.height / 2.0)
+  tab.pointer_down()
+  wait(100ms)
+  tab.pointer_up()
 }

@@ -1,5 +1,5 @@
 import test_tabs { css }
-import ../reading { enter, open_example, open_still }
+import ../reading { click_by_hand, enter, open_example, open_still, verdict }
 
 with test_tabs
 
@@ -53,4 +53,21 @@ test "a refused design has its spacings listed, but can't be downloaded" {
   tab = open_example("Strikes the floor")
   expect tab.texts(css(".holes td strong")) == ["217.0 mm", "100.0 mm", "140.0 mm", "94.0 mm"]
   expect tab.is_disabled("CSV") and tab.is_disabled("Drilling template")
+}
+
+test "a click straight after typing a number gives one file" {
+  tab = open_still()
+  tab.resize(1440, 900)
+  tab.type("Finger gap", "30")
+  click_by_hand(tab, each("CSV", "Drilling template"))
+  expect verdict(tab) == "Accepted, with 3 warnings" and tab.downloads().size == 1
+}
+
+test "it gives none if that number gets the design refused" {
+  tab = open_still()
+  tab.resize(1440, 900)
+  tab.type("Drilling step", "16")
+  click_by_hand(tab, each("CSV", "Drilling template"))
+  expect verdict(tab) == "Not accepted" and tab.downloads().is_empty()
+  expect tab.is_visible("Misses Tucked by 10.7 mm")
 }
