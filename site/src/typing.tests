@@ -1,0 +1,54 @@
+import test_tabs { BrowserTab, open_tab }
+import ./reading { click_by_hand }
+
+with test_tabs
+
+// This is the example that pinches a finger. With a footrest of 300 mm, it strikes the floor.
+fn open_with(length: Int, width: Int, browser: Str) -> BrowserTab {
+  code = "a_-30_140_-80_110_190_-35_190_420_0_-55_140_-205_200_10_3_25_450_{length}"
+  tab = open_tab("/?design={code}", browser: browser)
+  tab.set_frame_rate(1)
+  tab.resize(width, 900)
+  tab.click("Go to Tucked")
+  tab
+}
+
+// Each number moves the controls. The second also makes a refused design an accepted one.
+fn check_click(control: Str, width: Int) {
+  (length, field, number) = each((220, "Finger gap", "40"), (300, "Footrest length", "200"))
+  compare_with_enter(length, field, number, control, width)
+}
+
+fn compare_with_enter(length: Int, field: Str, number: Str, control: Str, width: Int) {
+  careful = open_with(length, width, "careful")
+  careful.type(field, number)
+  careful.press("enter")
+  click_by_hand(careful, control)
+
+  hasty = open_with(length, width, "hasty")
+  hasty.type(field, number)
+  click_by_hand(hasty, control)
+  expect hasty.downloads() == careful.downloads() and hasty.screen() == careful.screen()
+  expect hasty.is_focused(control)
+}
+
+test "a click on a file's button does the same whether or not Enter came after the number" {
+  set_time_limit(120s)
+  check_click(each("CSV", "Drilling template"), each(1440, 390))
+}
+
+test "so does a click on any other control that the findings can move" {
+  set_time_limit(120s)
+  (control, width) = each(
+    ("Show: Pinch between link A and the footrest", 1440),
+    ("Where the holes go", 1440),
+    ("Drive link B", 390),
+    ("Select Midway", 390),
+  )
+
+  check_click(control, width)
+}
+
+test "and one on a pose's stop, which the number moves along the slider" {
+  compare_with_enter(220, "Midway height", "260", "Go to Midway", 1440)
+}
