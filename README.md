@@ -49,6 +49,9 @@ In more detail:
 - All four spacings are rounded: both links, the footrest's bracket and the side panel. A tie goes
   to the longer spacing, and a pair of holes keeps its midpoint and its line. A spacing has to be
   from 10 mm to 2 m, and a step from 0.1 to 50 mm, in tenths.
+- A click enters the number that's being typed, and then acts on the new design. If that's refused,
+  no file comes, and the page says why. A number that a field turns down changes nothing, so the
+  file is then of the design as it stands.
 - Both files list the warnings in the page's words and order. The CSV has a row for each after the
   spacings, and then starts with a byte-order mark, so that a spreadsheet reads its degree signs.
   The template lists them at the foot of its sheet, which gets longer to hold them.

@@ -11,6 +11,7 @@ import ./panels/timeline { Timeline }
 import ./panels/toolbar { Toolbar }
 import ./state/commands
 import ./state/editor
+import ./state/typing
 
 const config = site.Config { base: "./" }
 
@@ -18,7 +19,7 @@ const config = site.Config { base: "./" }
 claim never uses Files.download except [holes.download]
 
 view Page() {
-  <div class="app" on.keydown={commands.press(event)}>
+  <div class="app" on.keydown={commands.press(event)} on.mousedown={typing.press(event)} on.mouseup={typing.release()}>
     <header>
       <h1><Icon name={icons.armchair}/>"Footrest Linkage Designer"</h1>
       <Toolbar/>

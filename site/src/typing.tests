@@ -52,3 +52,21 @@ test "so does a click on any other control that the findings can move" {
 test "and one on a pose's stop, which the number moves along the slider" {
   compare_with_enter(220, "Midway height", "260", "Go to Midway", 1440)
 }
+
+test "a finger's tap enters the number first too" {
+  (careful, hasty) = (open_with(220, 390, "careful"), open_with(220, 390, "hasty"))
+  for tab in [careful, hasty] { tab.type("Finger gap", "40") }
+  careful.press("enter")
+  for tab in [careful, hasty] { tab.tap("CSV") }
+  expect hasty.downloads().size == 1 and hasty.downloads() == careful.downloads()
+}
+
+test "a menu that's opened straight after typing gets the keys" {
+  tab = open_with(220, 1440, "hasty")
+  tab.type("Finger gap", "40")
+  click_by_hand(tab, "Examples")
+  for key in ["end", "enter"] { tab.press(key) }
+  expect tab.value("Drilling step") == "16.0"
+  tab.click("Undo")
+  expect tab.value("Finger gap") == "40"
+}

@@ -2,7 +2,9 @@
 import browser
 import icons { Icon }
 import extra/data_table
+import widgets/toasts
 import ../rules/cut_list
+import ../rules/findings
 import ../rules/study { Study }
 import ../rules/template
 
@@ -30,15 +32,16 @@ pub view Holes(study: Study) {
       <summary>"Where the holes go"</summary>
       for (hole, place) in cut_list.places(study) key hole { <p><b>{hole}</b>" {place}"</p> }
     </details>
+    // A button that's `disabled` would miss a click that enters a number and so mends the design.
     <div class="row">
       <button
-        disabled={@is_refused}
+        aria-disabled={@is_refused}
         on.click={download(study, "footrest-template.svg", template.svg(study))}
       >
         <Icon name={icons.download}/>"Drilling template"
       </button>
       <button
-        disabled={@is_refused}
+        aria-disabled={@is_refused}
         on.click={download(study, "footrest-holes.csv", cut_list.csv(study))}
       >
         <Icon name={icons.download}/>"CSV"
@@ -53,5 +56,8 @@ pub view Holes(study: Study) {
 pub fn download(study: Study, name: Str, text: Str) {
   claim if not study.is_accepted() { Files.download never called }
 
-  if study.is_accepted() { Files.download(File([text], name)) }
+  if study.is_accepted() { return Files.download(File([text], name)) }
+
+  // The findings may be scrolled out of sight. The worst comes first.
+  toasts.show("No file was made. {findings.list(:built(study))[0].title}.", kind: :warning)
 }

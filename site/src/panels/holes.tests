@@ -53,6 +53,8 @@ test "a refused design has its spacings listed, but can't be downloaded" {
   tab = open_example("Strikes the floor")
   expect tab.texts(css(".holes td strong")) == ["217.0 mm", "100.0 mm", "140.0 mm", "94.0 mm"]
   expect tab.is_disabled("CSV") and tab.is_disabled("Drilling template")
+  for button in ["CSV", "Drilling template"] { tab.press_in(button, "enter") }
+  expect tab.downloads().is_empty()
 }
 
 test "a click straight after typing a number gives one file" {
@@ -69,5 +71,13 @@ test "it gives none if that number gets the design refused" {
   tab.type("Drilling step", "16")
   click_by_hand(tab, each("CSV", "Drilling template"))
   expect verdict(tab) == "Not accepted" and tab.downloads().is_empty()
-  expect tab.is_visible("Misses Tucked by 10.7 mm")
+  expect tab.is_visible("No file was made. Misses Tucked by 10.7 mm.")
+}
+
+test "or if it leaves no linkage to build" {
+  tab = open_still()
+  enter(tab, "Point A along", "-205")
+  tab.type("Point A under", "200")
+  click_by_hand(tab, "CSV")
+  expect tab.is_visible("Points A and B are too close") and tab.downloads().is_empty()
 }
