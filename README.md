@@ -122,6 +122,8 @@ Where the proofs stop:
 - What happens between samples. A denser sweep finds nothing over 0.2 mm that they miss, but an
   accepted design may graze the floor, the seat or the back by less than that.
 - The advice, which may miss points that would work. What it proposes gets the usual review.
+- That both files have every warning. shop_files.tests reads them back for the accepted ones of
+  3,000 designs.
 - All that the page shows and does: figures, drawings, files, dragging, undo, saving and links.
 
 No rule rests on a check at run time. Outside the review, the page's code keeps its guards, and it

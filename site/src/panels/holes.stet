@@ -42,7 +42,7 @@ pub view Holes(study: Study) {
       </button>
       <button
         aria-disabled={@is_refused}
-        on.click={download(study, "footrest-holes.csv", cut_list.csv(study))}
+        on.click={download(study, "footrest-holes.csv", cut_list.csv_file(study))}
       >
         <Icon name={icons.download}/>"CSV"
       </button>
@@ -59,5 +59,5 @@ pub fn download(study: Study, name: Str, text: Str) {
   if study.is_accepted() { return Files.download(File([text], name)) }
 
   // The findings may be scrolled out of sight. The worst comes first.
-  toasts.show("No file was made. {findings.list(:built(study))[0].title}.", kind: :warning)
+  toasts.show("No file was made. {findings.of_study(study)[0].title}.", kind: :warning)
 }

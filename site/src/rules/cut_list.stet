@@ -1,8 +1,10 @@
-// What the shop needs: the four hole spacings, and where the holes go on the chair.
+// What the shop needs: the four hole spacings, where the holes go on the chair, and the warnings.
+import csv
 import fields
 import ./construction
 import ./design { Link }
 import ./drilling { Spacing }
+import ./findings
 import ./geometry { Point }
 import ./study { Study }
 
@@ -65,11 +67,16 @@ pub fn places(study: Study) -> List<(Text, Text)> {
     + Link.all.map(link => ("Point {link.letter}", hole_place(study, link)))
 }
 
-pub fn csv(study: Study) -> Text {
-  var text = "Part,Drill at (mm),Exact (mm)\r\n"
+pub fn csv_file(study: Study) -> Text {
+  var sheet = csv.Writer.for_people(',')
+  sheet.write_row(["Part", "Drill at (mm)", "Exact (mm)"])
   for row in rows(study) {
-    text.add("{row.part},{spacing_text(row.drilled)},{row.exact.to_fixed(2)}\r\n")
+    sheet.write_row([row.part, spacing_text(row.drilled), row.exact.to_fixed(2)])
   }
 
-  text
+  warnings = findings.warnings(study)
+  for warning in warnings { sheet.write_row(["Warning", warning.title, warning.detail]) }
+
+  // Without a byte-order mark, Excel would garble a warning's degree sign.
+  if warnings.is_empty() { sheet.take_text() } else { "\u{feff}{sheet.take_text()}" }
 }

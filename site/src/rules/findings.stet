@@ -13,19 +13,26 @@ pub type Tone = fault | caution | good
 // `angle` is the driver's angle at the moment that the finding is about.
 pub data Finding { tone: Tone, title: Text, detail: Text, angle: Int? = none }
 
-// Every check has at least one finding, even if it passes. The worst come first.
 pub fn list(review: Review) -> List<Finding> {
-  study = match review {
-    :unbuilt(obstacle) => return [of_obstacle(obstacle)]
-    :built(study) => study
+  match review {
+    :unbuilt(obstacle) => [of_obstacle(obstacle)]
+    :built(study) => of_study(study)
   }
+}
 
+// Every check has at least one finding, even if it passes. The worst come first.
+pub fn of_study(study: Study) -> List<Finding> {
   var found: List<Finding> = [of_route(study)]
   found.append(study.hazards.map(hazard => of_hazard(study, hazard)))
   found.append(study.cautions().map(of_caution))
   found.append(passed_checks(study))
   found.push(of_locks(study))
   found.sorted_by(finding => Int(finding.tone))
+}
+
+// What the page shows as warnings, in its order.
+pub fn warnings(study: Study) -> List<Finding> {
+  of_study(study).filter(finding => finding.tone == :caution)
 }
 
 fn of_obstacle(obstacle: Obstacle) -> Finding {

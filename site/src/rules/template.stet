@@ -1,11 +1,16 @@
-// A drilling template: an SVG file that prints each spacing at full size.
+// A drilling template: an SVG file that prints each spacing at full size, over any warnings.
 import markup
 import ./cut_list { Row }
 import ./drilling
+import ./findings { Finding }
 import ./study { Study }
 
 const margin = 25.0
 const row_height = 36.0
+
+// The sheet is this high with no warnings, and gets longer to hold them.
+const plain_height = 225
+const warning_height = 10
 
 pub fn svg(study: Study) -> Text {
   rows = cut_list.rows(study)
@@ -17,8 +22,19 @@ pub fn svg(study: Study) -> Text {
     notes.push("<text x='{margin}' y='{176 + 6 * i}'>{hole}: {place}</text>")
   }
 
+  warnings = findings.warnings(study)
+  var height = plain_height
+  if not warnings.is_empty() {
+    notes.push("<text x='{margin}' y='{height}' font-size='5'>Warnings</text>")
+    height += 7
+    for warning in warnings {
+      notes.push(warning_lines(warning, height))
+      height += warning_height
+    }
+  }
+
   file: Html = """
-    <svg xmlns="http://www.w3.org/2000/svg" width="{width}mm" height="225mm" viewBox="0 0 {width} 225"
+    <svg xmlns="http://www.w3.org/2000/svg" width="{width}mm" height="{height}mm" viewBox="0 0 {width} {height}"
       font-family="sans-serif" font-size="3.5">
     <text x="{margin}" y="14" font-size="5">Footrest linkage, drilled to {cut_list.spacing_text(study.design.step)} mm</text>
     <text x="{margin}" y="20">Lengths are in millimeters. Link {study.design.driven.letter} is driven.</text>
@@ -30,6 +46,14 @@ pub fn svg(study: Study) -> Text {
     """
 
   file.text()
+}
+
+// On one line, a title and its detail could run off the narrowest sheet.
+fn warning_lines(warning: Finding, y: Int) -> Html {
+  """
+    <text x='{margin}' y='{y}' font-weight='bold'>{warning.title}</text>
+    <text x='{margin}' y='{F64(y) + 4.5}'>{warning.detail}</text>
+    """
 }
 
 fn strip(row: Row, y: F64) -> Html {

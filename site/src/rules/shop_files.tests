@@ -1,0 +1,70 @@
+// Reads both files back, and compares them with the findings that the page lists.
+import csv
+import ./cut_list
+import ./findings { Finding }
+import ./helpers { raised_design, wild_design }
+import ./study { Study }
+import ./template
+
+fn check_csv(found: Study, warnings: [Finding]) {
+  text = cut_list.csv_file(found)
+  rows = csv.rows(text, ',')
+  expect rows[1..5].map(row => row[1].to_float() else panic("a spacing is a number"))
+    == cut_list.rows(found).map(row => F64(row.drilled) / 10.0)
+
+  expect rows.size == 5 + warnings.size and text.starts_with("\u{feff}") != warnings.is_empty()
+  for i, warning in warnings {
+    expect rows[5 + i] == ["Warning", warning.title, warning.detail]
+  }
+}
+
+fn between(text: Str, start: Str, end: Str) -> Text {
+  (text.cut_text(start).1 else panic("there's no {start}")).cut_text(end).0
+}
+
+fn number_between(text: Str, start: Str, end: Str) -> F64 {
+  between(text, start, end).to_float() else panic("there's no number after {start}")
+}
+
+fn check_template(found: Study, warnings: [Finding]) {
+  svg = template.svg(found)
+  (width, height) = (number_between(svg, `width="`, "mm"), number_between(svg, `height="`, "mm"))
+  expect between(svg, `viewBox="`, `"`) == "0 0 {width} {height}"
+
+  var wanted: List<Text> = if warnings.is_empty() { [] } else { ["Warnings"] }
+  for warning in warnings { wanted.extend([warning.title, warning.detail]) }
+
+  // The four holes' places come first.
+  lines = svg.split_text("<text x='25'").list()[5..]
+  expect lines.map(line => between(line, ">", "<").replace("&#39;", "'")) == wanted
+
+  // All the rest of the sheet is above 215 mm. A line is 4 mm high, with under 2 mm to a letter.
+  var above = 215.0
+  for i, line in lines {
+    y = number_between(line, "y='", "'")
+    expect above + 4.0 <= y <= height - 5.0 and 25.0 + 2.0 * F64(wanted[i].size) <= width - 25.0
+    above = y
+  }
+}
+
+test "both files have every warning, in order, and the template has room for them" {
+  set_time_limit(120s)
+  var titles = Set<Text>(), most = 0
+  for seed in 0..1500 {
+    for design in [wild_design(seed), raised_design(seed)] {
+      :built(found) = study.review(design) else continue
+      if not found.is_accepted() { continue }
+      warnings = findings.list(:built(found)).filter(it => it.tone != :good)
+      expect warnings.size == found.hazards.size + found.cautions().size
+      check_csv(found, warnings)
+      check_template(found, warnings)
+      for warning in warnings { titles.add(warning.title) }
+      most = max(most, warnings.size)
+    }
+  }
+
+  expect most >= 15
+  for kind in ["Pinch", "Close to locking", "Pivot", "Doesn't tuck", "Doesn't finish"] {
+    expect titles.any(title => title.starts_with(kind))
+  }
+}
