@@ -99,8 +99,9 @@ site/src/rules, and `Study` in study.stet gathers most of them.
   gaps are measured, and the widths of all but the floor's, are only tested.
 - **Only an accepted design is downloaded.** Every file goes through one function, which sends nothing
   if it's given a refused design. What's in the file is only tested.
-- Putting a design under *Earlier designs* keeps it and all the others. That a link or an example
-  puts it there, and that it's saved, are only tested.
+- Putting a design under *Earlier designs* keeps it and all the others. Removing one takes just that
+  entry, and only after a yes. Neither changes another's number or date. That a link or an example
+  puts it there, that the question names the entry that goes, and that it's saved, are only tested.
 - Setting one of a design's numbers changes no other, and is refused just when it's out of range.
 
 Where the proofs stop:

@@ -1,5 +1,6 @@
 import icons { Icon }
 import site
+import widgets/dialog
 import widgets/toasts
 import widgets/tooltips
 import ./drawing/sheet { Sheet }
@@ -9,6 +10,7 @@ import ./panels/holes { Holes }
 import ./panels/inputs { PointInputs, PoseInputs, ShopInputs }
 import ./panels/timeline { Timeline }
 import ./panels/toolbar { Toolbar }
+import ./rules/shelf
 import ./state/commands
 import ./state/editor
 import ./state/typing
@@ -17,6 +19,9 @@ const config = site.Config { base: "./" }
 
 // Every file for the shop goes through the one function that refuses a design that isn't accepted.
 claim never uses Files.download except [holes.download]
+
+// An earlier design is removed only after a yes.
+claim before shelf.Shelf.remove(_, _) { dialog.confirm returned true }
 
 view Page() {
   <div class="app" on.keydown={commands.press(event)} on.mousedown={typing.press(event)} on.mouseup={typing.release()}>
@@ -39,6 +44,7 @@ view Page() {
       <Checklist/>
       if editor.built is some(study) { <Holes study={study}/> }
     </aside>
+    <dialog.ConfirmDialog/>
     <toasts.ToastList/>
     <tooltips.Tooltips/>
   </div>

@@ -1,5 +1,5 @@
 import random
-import test_tabs { BrowserTab, css, open_tab, role, wait }
+import test_tabs { BrowserTab, css, open_blank_tab, open_tab, role, wait }
 import ./reading { enter, open_still }
 
 with test_tabs
@@ -18,13 +18,17 @@ fn go_back_to(tab: BrowserTab, number: Int) {
   tab.click(css("[role=menuitem]", showing: "Design {number},"))
 }
 
-fn seats_on_offer(tab: BrowserTab) -> List<Text> {
+fn listed(tab: BrowserTab) -> List<Text> {
   if not tab.is_visible("Earlier designs") { return [] }
   tab.click("Earlier designs")
-  count = tab.count(role(:menuitem))
+  entries = tab.texts(css("[role=menuitem]", showing: "put aside"))
   tab.press("escape")
+  entries
+}
+
+fn seats_on_offer(tab: BrowserTab) -> List<Text> {
   var seats = List<Text>()
-  for number in 1..=count {
+  for number in 1..=listed(tab).size {
     go_back_to(tab, number)
     seats.push(seat(tab))
   }
@@ -72,4 +76,84 @@ test "an example isn't put aside, and a design is put aside only once" {
   expect tab.is_visible("The design that you had is under Earlier designs.")
   for number in [1, 2, 1] { go_back_to(tab, number) }
   expect seats_on_offer(tab) == ["500", "510"]
+}
+
+// This list is as it was saved before entries could be removed. Design 1 has a seat of 501 mm, and
+// was put aside on the 1st, and so on.
+fn open_with_three() -> BrowserTab {
+  start = `{"design":{"poses":[{"x":-30,"y":140,"tilt":-80},{"x":135,"y":215,"tilt":-35},`
+    + `{"x":190,"y":420,"tilt":0}],"attachments":[{"along":-55,"depth":140},`
+    + `{"along":-205,"depth":200}],"driven":"a","step":10,"tolerance":3,"finger_gap":25,`
+  entry = start + `"seat_height":50#,"board_length":220},"put_aside":"2027-01-0#T09:00:00Z"}`
+  entries = ["1", "2", "3"].map(number => entry.replace("#", number))
+  tab = open_blank_tab()
+  tab.store(:local, "footrest-shelf", `{"entries":[` + entries.join(",") + "]}")
+  tab.visit("/")
+  tab.click("Go to Tucked")
+  tab
+}
+
+fn choose_remove(tab: BrowserTab, number: Int) {
+  tab.click("Earlier designs")
+  tab.click("Remove Design {number}")
+}
+
+fn remove(tab: BrowserTab, number: Int) {
+  choose_remove(tab, number)
+  tab.click(role(:button, "Remove"))
+}
+
+test "removing a design leaves the others as they were, and the one on the page" {
+  tab = open_with_three()
+  [third, _, first] = listed(tab) else panic("there should be three")
+  expect third.starts_with("Design 3, put aside Jan 3")
+    and first.starts_with("Design 1, put aside Jan 1")
+  go_back_to(tab, 2)
+  remove(tab, 2)
+  tab.reload()
+  expect listed(tab) == [third, first] and seat(tab) == "502"
+  for number in [3, 1] {
+    go_back_to(tab, number)
+    expect seat(tab) == "50{number}"
+  }
+}
+
+test "cancelling removes nothing" {
+  tab = open_with_three()
+  before = listed(tab)
+  choose_remove(tab, 2)
+  expect tab.is_visible("Remove Design 2?")
+  if each(true, false) { tab.click("Cancel") } else { tab.press("escape") }
+  tab.reload()
+  expect listed(tab) == before
+}
+
+test "a design can be removed by keyboard" {
+  tab = open_with_three()
+  [third, _, first] = listed(tab) else panic("there should be three")
+  tab.press_in("Earlier designs", "enter")
+  for key in ["down", "down", "down", "enter"] { tab.press(key) }
+  expect tab.is_focused("Cancel")
+  for key in ["tab", "enter"] { tab.press(key) }
+  expect tab.is_focused("Earlier designs") and listed(tab) == [third, first]
+}
+
+test "a number isn't used again, even once the list is empty" {
+  tab = open_with_three()
+  for number in [3, 1, 2] { remove(tab, number) }
+  expect not tab.is_visible("Earlier designs")
+  for height in [510, 520] { tab.visit(link_with_seat(height)) }
+  expect listed(tab) is [only] and only.starts_with("Design 4,")
+}
+
+test "only the design that was asked about goes, whatever another tab does meanwhile" {
+  (tab, other) = (open_with_three(), open_still())
+  (elsewhere, left): (Int, List<Text>) =
+    each((1, ["Design 4", "Design 3"]), (2, ["Design 4", "Design 3", "Design 1"]))
+  choose_remove(tab, 2)
+  remove(other, elsewhere)
+  for height in [500 + elsewhere, 520] { other.visit(link_with_seat(height)) }
+  tab.click(role(:button, "Remove"))
+  tab.reload()
+  expect listed(tab).map(entry => Text(entry.cut(',').0)) == left
 }

@@ -1,8 +1,10 @@
 // The buttons along the top.
 import icons { Icon }
 import locale
+import widgets/dialog
 import widgets/menus
 import ../rules/examples { Example }
+import ../rules/shelf { Listing }
 import ../state/editor
 import ../state/links
 import ./help { Help }
@@ -54,10 +56,28 @@ view EarlierDesigns() {
     view label() {
       <Icon name={icons.history}/><span class="wide-only">"Earlier designs"</span>
     }
-    for i, entry in reverse editor.earlier key i {
-      <menus.MenuItem on.click={editor.open(entry.design)}>
-        "Design {i + 1}, put aside {locale.date_time(entry.put_aside)}"
-      </menus.MenuItem>
+    for entry in reverse editor.earlier {
+      <div class="earlier" role="group">
+        <menus.MenuItem on.click={editor.open(entry.design)}>
+          "Design {entry.number}, put aside {locale.date_time(entry.put_aside)}"
+        </menus.MenuItem>
+        <menus.MenuItem class="danger" aria-label="Remove Design {entry.number}" on.click={ask_to_remove(entry)}>
+          "Remove"
+        </menus.MenuItem>
+      </div>
     }
   </menus.Menu>
+}
+
+action ask_to_remove(entry: Listing) {
+  skip if running
+
+  is_sure = await dialog.confirm(
+    "Remove Design {entry.number}?",
+    detail: "It was put aside {locale.date_time(entry.put_aside)}. Removing it can't be undone.",
+    accept: "Remove",
+    is_destructive: true,
+  )
+
+  if is_sure { editor.remove_earlier(entry) }
 }

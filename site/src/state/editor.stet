@@ -6,7 +6,7 @@ import ../rules/design { Design, Stage }
 import ../rules/examples { Example }
 import ../rules/geometry { Point }
 import ../rules/handles { Handle }
-import ../rules/shelf { Shelf }
+import ../rules/shelf { Listing, Shelf }
 import ../rules/study { Study }
 
 // A drag is always worked out from where it began, so that rounding doesn't build up along the way.
@@ -32,7 +32,7 @@ pub live is_accepted = @built?.is_accepted() else false
 pub live held: Handle? = @drag?.handle
 pub live can_undo = @history.can_undo()
 pub live can_redo = @history.can_redo()
-pub live earlier = @shelf.value.entries
+pub live earlier = @shelf.value.listings()
 
 pub fn select(stage: Stage) { @selected = stage }
 
@@ -56,6 +56,8 @@ pub fn open(next: Design) {
 
   change_to(next)
 }
+
+pub fn remove_earlier(unwanted: Listing) { @shelf.change(it => it.remove(unwanted)) }
 
 pub fn grab(handle: Handle, at: Point) {
   release()

@@ -1,4 +1,4 @@
-import test_tabs { open_tab, role }
+import test_tabs { css, open_tab }
 import ../reading { enter, open_still }
 
 with test_tabs
@@ -39,7 +39,7 @@ test "the work that a link replaced can be had back after the link's tab is clos
   tab.reload()
   expect tab.value("Seat height") == "500"
   tab.click("Earlier designs")
-  tab.click(role(:menuitem))
+  tab.click(css("[role=menuitem]", showing: "Design 1,"))
   expect tab.value("Seat height") == "470"
 }
 
