@@ -1,5 +1,8 @@
 import test_tabs { css }
 import ../reading { is_near, open_example, open_still, path_of, place_of }
+import ../rules/model
+import ../rules/sharing
+import ../rules/study
 
 with test_tabs
 
@@ -16,6 +19,19 @@ test "both locks are drawn, and the one that's in the way stands out" {
   expect is_near(place_of(tab, ".lock.met .padlock"), 75.7, 425.4)
   expect is_near(place_of(tab, ".lock:not(.met) .padlock"), -298.8, 458.0)
   expect is_near(path_of(tab, ".lock.met .skeleton")[2], -35.4, 287.7)
+}
+
+test "they're drawn where the model jams when the driven link turns clockwise too" {
+  code = "a_-30_140_-80_120_250_-50_190_420_0_-200_90_-210_0_10_3_25_450_220"
+  design = sharing.decode(code) else panic("that's a design")
+  :built(found) = study.review(design) else panic("it should be buildable")
+  bars = model.build(design) else panic("the model should build it too")
+  tab = open_still("/?design={code}")
+  for (way, lock) in [(1, ".lock:has(+ .lock)"), (-1, ".lock + .lock")] {
+    angle = bars.turn_until_jammed(found.route.start, way) else panic("it should jam")
+    pin = bars.stance(angle)?.driver_pin else panic("the model's links should meet")
+    expect is_near(place_of(tab, "{lock} .padlock"), pin.x, pin.y, within: 0.1)
+  }
 }
 
 test "a clean design has no marks" { expect open_still().count(css(".mark, .lock")) == 0 }

@@ -93,3 +93,8 @@ test "one that goes a little way into the back only pinches once it's shorter" {
   expect tab.texts(about_back) is [pinch]
     and pinch.starts_with("Pinch between the footrest and the back The gap closes to 2.8 mm")
 }
+
+test "each lock is on its own side when the driven link turns clockwise" {
+  tab = open_still("/?design=a_-30_140_-80_120_250_-50_190_420_0_-200_90_-210_0_10_3_25_450_220")
+  expect tab.is_visible("The locks are 7° before Tucked, and 25° past Open.")
+}

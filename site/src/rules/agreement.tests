@@ -1,6 +1,7 @@
 // Compares the whole review with the model in model.tests, which shares no code with it.
 import ./design { Design }
 import ./examples { Example }
+import ./findings
 import ./geometry { Point }
 import ./helpers { parallelogram, raised_design, random_design, recliner_design, wild_design }
 import ./model { Bars, Place }
@@ -153,4 +154,43 @@ test "each gap under a finger's width is reported, at the width that the model m
     check_gaps(recliner_design(seed))
     check_gaps(raised_design(seed))
   }
+}
+
+// A lock's angle is rounded, so the review may stop a hundredth of a degree short of the model.
+fn check_locks(found: Study) {
+  bars = model.build(found.design) else panic("the model should build it too")
+  (start, end) = (found.route.start, found.route.end)
+  way = if end < start { -1 } else { 1 }
+  details = findings.of_study(found).map(it => it.detail)
+  ahead = bars.turn_until_jammed(start, way) else {
+    expect found.lock_angles() is none and details.any(it => it.contains("could turn right round"))
+    return
+  }
+
+  behind = bars.turn_until_jammed(start, -way) else panic("it jams both ways, or neither")
+  (before, after) = found.lock_angles() else panic("the review should find the locks")
+  expect (before - behind) * way is 0 | 1 and (ahead - after) * way is 0 | 1
+
+  words = if found.route.defect is none {
+    "are {degrees((start - before) * way)} before Tucked, and {degrees((after - end) * way)} past"
+  } else {
+    "turns {degrees((after - start) * way)} one way, and {degrees((start - before) * way)} the"
+  }
+
+  expect details.any(it => it.contains(words))
+}
+
+fn degrees(hundredths: Int) -> Text { "{(F64(hundredths) / 100.0).to_fixed(0)}°" }
+
+test "each lock is reported where the model jams, on its own side, whichever way the driver turns" {
+  set_time_limit(120s)
+  var kinds = Set<(Bool, Bool, Bool)>()
+  for seed in 0..1000 {
+    :built(found) = study.review(wild_design(seed)) else continue
+    check_locks(found)
+    route = found.route
+    kinds.add((route.end < route.start, route.defect is none, route.range is :endless))
+  }
+
+  expect kinds.size == 8
 }

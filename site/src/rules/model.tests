@@ -114,6 +114,16 @@ pub fn Bars.stance(self, angle: Int) -> Stance? {
   }
 }
 
+// The last angle that the driver gets to, if it's turned from an angle by steps of 1 or of -1.
+pub fn Bars.turn_until_jammed(self, from: Int, way: Int) -> Int? {
+  for turned in 0..36_000 {
+    if @stance(from + way * (turned + 1)) is some(next) and next.leverage > 3.0 { continue }
+    return from + way * turned
+  }
+
+  none
+}
+
 // How far the footrest is from each of the three poses.
 pub fn Bars.misses(self, board: Board) -> List<F64> {
   half = F64(@design.board_length) / 2.0
