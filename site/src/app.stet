@@ -24,7 +24,12 @@ claim never uses Files.download except [holes.download]
 claim before shelf.Shelf.remove(_, _) { dialog.confirm returned true }
 
 view Page() {
-  <div class="app" on.keydown={commands.press(event)} on.mousedown={typing.press(event)} on.mouseup={typing.release()}>
+  <div
+    class="app"
+    on.keydown={commands.press(event)}
+    on.mousedown={typing.press(event)}
+    on.mouseup={typing.release()}
+  >
     <header>
       <h1><Icon name={icons.armchair}/>"Footrest Linkage Designer"</h1>
       <Toolbar/>

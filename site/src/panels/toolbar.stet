@@ -61,7 +61,11 @@ view EarlierDesigns() {
         <menus.MenuItem on.click={editor.open(entry.design)}>
           "Design {entry.number}, put aside {locale.date_time(entry.put_aside)}"
         </menus.MenuItem>
-        <menus.MenuItem class="danger" aria-label="Remove Design {entry.number}" on.click={ask_to_remove(entry)}>
+        <menus.MenuItem
+          class="danger"
+          aria-label="Remove Design {entry.number}"
+          on.click={ask_to_remove(entry)}
+        >
           "Remove"
         </menus.MenuItem>
       </div>
