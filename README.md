@@ -85,7 +85,10 @@ site/src/rules, and `Study` in study.stet gathers most of them.
 - **The locks are where the links jam.** At each angle that's short of a lock, the links meet, have
   the bend that they were put together with, and have 3° of leverage. At each angle that's taken to
   be past a lock, they don't meet or have no more than that. Both are to within 0.03° of leverage.
-  That the two locks on the page are these, and aren't shown too early, is only tested.
+- **A review reports those locks, each on its own side,** whichever way the driver turns. The links
+  move freely from one to the other, with the swing between them, and jam within 0.02° beyond each.
+  If it reports none, they move freely all the way round. How the page words and draws the two
+  angles is only tested.
 - **An accepted design reaches the poses in order, without being taken apart.** Its driver turns one
   way, once round at most. Both ends of the footrest are within the tolerance of Tucked at the start,
   of Midway on the way, and of Open at the end. All through, and a hundredth of a degree beyond each
@@ -117,7 +120,8 @@ Where the proofs stop:
 - That good designs are accepted, that poses and points are placed as the fields say, and that the
   linkage is put together with Tucked's bend. model.tests builds and turns a linkage with none of the
   program's code, and tries every starting angle. agreement.tests compares its spacings, positions,
-  misses, strikes and verdict with the review's, on 3,600 fixed designs and on generated ones.
+  misses, strikes and verdict with the review's, on 3,600 fixed designs and on generated ones, and
+  its locks on 1,000.
 - Which reason is given for a refusal, the warnings, and the gaps between the parts. The model
   measures those gaps too, on 1,200 designs.
 - What happens between samples. A denser sweep finds nothing over 0.2 mm that they miss, but an

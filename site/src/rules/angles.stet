@@ -71,6 +71,7 @@ fn upper_heading(angle: Int) -> Point { Point.at_degrees(F64(angle) / F64(one_de
 const tried: List<Point> = List.filled_by(half_turn + 1, angle => upper_heading(angle))
 const are_headings: Bool = are_all_headings(tried)
 const are_falling: Bool = are_all_falling(tried)
+const has_exact_ends: Bool = tried[0].x == 1.0 and tried[half_turn].x == -1.0
 
 fn are_all_falling(points: [Point]) -> Bool {
   every i in 1..points.size { points[i].x <= points[i - 1].x }
@@ -90,6 +91,14 @@ proof fn is_tried(angle: Int) {
   prove are_headings
   prove are_all_headings(tried)
   prove identical(tried[angle], upper_heading(angle))
+}
+
+pub proof fn cosine_ends() {
+  claim cosine(0) == 1.0 and cosine(half_turn) == -1.0
+
+  is_tried(0)
+  is_tried(half_turn)
+  prove has_exact_ends
 }
 
 proof fn cosine_falls(less: Int, more: Int) {

@@ -8,7 +8,7 @@ import ./approach
 import ./construction
 import ./design { Design, Stage }
 import ./linkage { Linkage }
-import ./travel { Range, Travel }
+import ./travel { Range }
 
 pub type Defect =
   | locks_before(Stage)
@@ -85,11 +85,11 @@ pub spec fn is_drivable(linkage: Linkage, route: Route) -> Bool {
 pub fn plan(design: Design, linkage: Linkage) -> Route? {
   claim if result is some(route) and route.defect is none { is_sound(design, linkage, route) }
   claim if result is some(route) { is_drivable(linkage, route) }
+  claim if result is some(route) { travel.is_whole_range(linkage, route.range) }
   claim never panics
 
   assembled = try approach.free_angle(design, linkage, :tucked)
-  range = Travel.of_linkage(linkage).range_around(assembled)
-  prove travel.is_free_range(linkage, range)
+  range = travel.range_of(linkage, assembled)
   start = approach.nearest_angle(design, linkage, range, :tucked, assembled)
   (second, second_defect) = aim(design, linkage, range, :midway)
   (third, third_defect) = aim(design, linkage, range, :open)

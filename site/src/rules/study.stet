@@ -8,6 +8,7 @@ import ./linkage { Linkage, Position }
 import ./route { Route }
 import ./shapes
 import ./swing
+import ./travel
 
 // How many degrees an open footrest may slope, and how many millimeters a tucked one may stick out.
 const level_slope = 3.0
@@ -26,6 +27,7 @@ pub type Study {
 }
   claim construction.is_made_for(@design, @linkage)
   claim route.is_drivable(@linkage, @route)
+  claim travel.is_whole_range(@linkage, @route.range)
   claim swing.covers(@design, @linkage, @route, @swing)
   claim every position in @swing { @linkage.holds(position) }
   claim if @route.defect is none { route.is_sound(@design, @linkage, @route) }
@@ -99,8 +101,24 @@ pub fn Study.cautions(self) -> List<Caution> {
 // The last angles that the driver can get to before the links lock, first on the side where the
 // route starts and then on the side where it ends. A crank has none.
 pub fn Study.lock_angles(self) -> (Int, Int)? {
+  claim match result {
+    none => every angle: Int { travel.moves_freely(@linkage, angle) }
+    some((before, after)) => are_locks(@linkage, min(before, after), max(before, after))
+      and (before <= @route.start <= @route.end <= after
+        or before >= @route.start >= @route.end >= after)
+  }
+
   :between(low, high) = @route.range else return none
   if @route.end >= @route.start { (low + 1, high - 1) } else { (high - 1, low + 1) }
+}
+
+// The links move freely from one angle to the other, and jam within 0.02° beyond each.
+spec fn are_locks(linkage: Linkage, least: Int, most: Int) -> Bool {
+  travel.jams_within(linkage, least - 2, least - 1)
+    and travel.jams_within(linkage, most + 1, most + 2)
+    and every angle: Int {
+      if least <= angle <= most { travel.moves_freely(linkage, angle) }
+    }
 }
 
 pub fn Study.pivot(self, link: Link) -> Point {

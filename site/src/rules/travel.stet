@@ -56,6 +56,14 @@ pub fn Travel.of_linkage(linkage: Linkage) -> Travel {
     if not (result.folded <= off_zero(angle) <= result.straight) { is_jammed(linkage, angle) }
   }
 
+  // But one at either end of the half turn has no far side, so the links jam right there.
+  claim every angle: Int {
+    if off_zero(angle) == result.folded == 0 or off_zero(angle) == result.straight == half_turn {
+      is_jammed(linkage, angle)
+    }
+  }
+
+  proof angles.cosine_ends()
   folded = cosine_at(linkage, locking_cosine)
   straight = cosine_at(linkage, -locking_cosine)
   travel = Travel {
@@ -190,6 +198,31 @@ pub spec fn is_free_range(linkage: Linkage, range: Range) -> Bool {
   every angle: Int {
     if range.has(angle) { moves_freely(linkage, angle) }
   }
+}
+
+// The range isn't cut short: the links jam at each of its locks, or a hundredth of a degree on.
+pub spec fn is_whole_range(linkage: Linkage, range: Range) -> Bool {
+  :between(low, high) = range else return true
+  jams_within(linkage, low - 1, low) and jams_within(linkage, high, high + 1)
+}
+
+pub spec fn jams_within(linkage: Linkage, from: Int, to: Int) -> Bool {
+  any angle: Int { from <= angle <= to and is_jammed(linkage, angle) }
+}
+
+// All the angles that a linkage's driver can get to from a free one.
+pub fn range_of(linkage: Linkage, start: Int) -> Range {
+  proved require -half_turn <= start <= half_turn, Travel.of_linkage(linkage).is_free(start)
+  claim result.has(start) and is_free_range(linkage, result)
+  claim is_whole_range(linkage, result)
+
+  range = Travel.of_linkage(linkage).range_around(start)
+  proof if range is :between(low, high) {
+    prove is_jammed(linkage, low) or is_jammed(linkage, low - 1)
+    prove is_jammed(linkage, high) or is_jammed(linkage, high + 1)
+  }
+
+  range
 }
 
 pub fn Range.has(self, angle: Int) -> Bool {
