@@ -96,8 +96,6 @@ proof fn is_tried(angle: Int) {
 pub proof fn cosine_ends() {
   claim cosine(0) == 1.0 and cosine(half_turn) == -1.0
 
-  is_tried(0)
-  is_tried(half_turn)
   prove has_exact_ends
 }
 
