@@ -16,8 +16,10 @@ It runs in the browser, with no server. It's written in Stet, whose pages are ex
 2. Drag the attachment points **A** and **B**. *Map good spots* shows where one would work, and
    *Suggest points* searches for both, and for the link to drive. *Construction* shows how the
    pivots are found.
-3. Read the checks. *Show* goes to the moment of a finding, and *Examples* has one of each fault.
-4. Set the drilling step, and download a full-size template or a CSV of an accepted design.
+3. Add the chair's frame: its rails and tubes as *Obstacles*, and the *Mounting area* where a pivot
+   may be bolted. Drag them, or use the arrow keys or the fields.
+4. Read the checks. *Show* goes to the moment of a finding, and *Examples* has some common faults.
+5. Set the drilling step, and download a full-size template or a CSV of an accepted design.
 
 The design is kept in the browser, and *Copy link* shares it. Opening a link or an example puts the
 design that you had under *Earlier designs*, where it stays until you remove it. Undo lasts only as
@@ -29,6 +31,11 @@ long as the tab.
 - **A design is accepted only if it reaches the three poses in order, without being taken apart.**
 - **Hole spacings are rounded to the drilling step, and the checks use the rounded values.**
 - **In an accepted design, the footrest strikes neither the floor, the seat nor the back.**
+- **In an accepted design, no moving part goes into an obstacle, and both pivots are inside any
+  mounting area.**
+- **A design that's shared, put aside or reloaded comes back with its whole frame.**
+- **A design with no obstacles and no area has the findings, link and files that it had before there
+  were frames.**
 - **A file for the shop has the spacings and all the warnings of the design on the page, and only an
   accepted design gives one.**
 - **A design leaves *Earlier designs* only when you remove that very design.**
@@ -56,6 +63,30 @@ In more detail:
   spacings, and then starts with a byte-order mark, so that a spreadsheet reads its degree signs.
   The template lists them at the foot of its sheet, which gets longer to hold them.
 - *Remove* asks first. The other entries keep their numbers and dates, and no number is used again.
+- An earlier design is listed with its four spacings, if it has any, and its number of obstacles.
+
+The frame:
+
+- There are up to eight obstacles. A rail is an upright rectangle, and a tube is a circle. The middle
+  has a pose's limits, and a size is a whole number from 5 to 500 mm. They may overlap each other and
+  the chair, and the seat's height doesn't move them.
+- A name has 1 to 20 characters, and a letter with its accents counts as one. Spaces at its ends are
+  dropped, and it can't have a control character. No two names are the same, or differ only in case.
+- An obstacle runs right across the chair. If the footrest, a link or any of the bracket's plate
+  overlaps it, that's a strike, and a gap under the finger gap is a pinch point. A strike's depth is
+  how far the part would have to move to come clear.
+- The mounting area's edges have a pose's limits, and are at least 20 mm apart. Each pivot's center,
+  as drilled, has to be at least 10 mm inside every edge, or the design is refused. While the area is
+  set, there's no warning about the side panel. Moving parts pass over it freely.
+- A link whose frame is damaged is turned down whole.
+- *Suggest points* and *Map good spots* offer only what's accepted in the frame, and never alter it.
+  *Suggest points* proposes no spacing under 20 mm.
+
+The drawing:
+
+- *Reset the view*, opening a design and *Suggest points* bring the poses and their knobs, the swing,
+  the pivots and the frame into sight. The view never refits during a drag.
+- No mark's caption covers another, an obstacle's name or a pivot. One that has no room is left out.
 
 ## Its limits
 
