@@ -7,7 +7,7 @@ import ./joints { Bend }
 import ./linkage { Arm, Linkage }
 
 // Why no linkage can be made.
-pub type Obstacle =
+pub type Snag =
   | no_pivot(Link)  // The point's three places are in a line, or nearly, or two are the same.
   | short_link(Link)
   | close_holes
@@ -23,16 +23,15 @@ pub spec fn is_made_for(design: Design, linkage: Linkage) -> Bool {
     and linkage.is_drilled_from(driver, follower)
 }
 
-pub fn construct(design: Design) -> Linkage fails Obstacle {
+pub fn construct(design: Design) -> Linkage fails Snag {
   claim if succeeds { is_made_for(design, result) }
   claim never panics
 
-  driver = exact_arm(design, design.driven) else fail Obstacle.no_pivot(design.driven)
-  follower =
-    exact_arm(design, design.driven.other()) else fail Obstacle.no_pivot(design.driven.other())
+  driver = exact_arm(design, design.driven) else fail Snag.no_pivot(design.driven)
+  follower = exact_arm(design, design.driven.other()) else fail Snag.no_pivot(design.driven.other())
 
   bend = bend_in(design, :tucked, follower.pivot)
-  Linkage.drilled(driver, follower, bend, design.step) else fail obstacle(design, driver, follower)
+  Linkage.drilled(driver, follower, bend, design.step) else fail snag(design, driver, follower)
 }
 
 // A link as it's constructed, before any rounding.
@@ -75,7 +74,7 @@ pub fn bend_in(design: Design, stage: Stage, follower_pivot: Point) -> Bend {
 }
 
 // Finds which spacing couldn't be drilled.
-fn obstacle(design: Design, driver: Arm, follower: Arm) -> Obstacle {
+fn snag(design: Design, driver: Arm, follower: Arm) -> Snag {
   if rounded(design, driver.hole.distance_to(follower.hole)) < drilling.least_spacing {
     return :close_holes
   }

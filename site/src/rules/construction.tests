@@ -30,14 +30,14 @@ test "each design that can't be built says why" {
   repeated = [pose(0, 100, -90), pose(0, 100, -90), pose(200, 300, 0)]
   hinged = [pose(0, 300, -90), pose(0, 300, -45), pose(0, 300, 0)]
   tiny = [pose(0, 300, 0), pose(5, 295, 0), pose(10, 300, 0)]
-  expect construct(Design { ..level, poses: in_line }) fails Obstacle.no_pivot(:a)
-  expect construct(Design { ..level, poses: repeated, driven: :b }) fails Obstacle.no_pivot(:b)
-  expect construct(Design { ..level, poses: hinged }) fails Obstacle.close_pivots
-  expect construct(Design { ..level, poses: tiny }) fails Obstacle.short_link(:a)
+  expect construct(Design { ..level, poses: in_line }) fails Snag.no_pivot(:a)
+  expect construct(Design { ..level, poses: repeated, driven: :b }) fails Snag.no_pivot(:b)
+  expect construct(Design { ..level, poses: hinged }) fails Snag.close_pivots
+  expect construct(Design { ..level, poses: tiny }) fails Snag.short_link(:a)
   expect construct(Design {
     ..level,
     attachments: [hole(0, 40), hole(9, 40)],
-  }) fails Obstacle.close_holes
+  }) fails Snag.close_holes
 }
 
 test "an exact link reaches its attachment point in all three poses" (seed: Int, link: Link) {

@@ -1,6 +1,6 @@
 // A review, put into the designer's words.
 import ./angles { one_degree }
-import ./construction { Obstacle }
+import ./construction { Snag }
 import ./gauges { Gauge }
 import ./hazards { Closing, Hazard, Spot }
 import ./route { Defect }
@@ -15,7 +15,7 @@ pub data Finding { tone: Tone, title: Text, detail: Text, angle: Int? = none }
 
 pub fn list(review: Review) -> List<Finding> {
   match review {
-    :unbuilt(obstacle) => [of_obstacle(obstacle)]
+    :unbuilt(snag) => [of_snag(snag)]
     :built(study) => of_study(study)
   }
 }
@@ -35,8 +35,8 @@ pub fn warnings(study: Study) -> List<Finding> {
   of_study(study).filter(finding => finding.tone == :caution)
 }
 
-fn of_obstacle(obstacle: Obstacle) -> Finding {
-  (title, detail): (Text, Text) = match obstacle {
+fn of_snag(snag: Snag) -> Finding {
+  (title, detail): (Text, Text) = match snag {
     :no_pivot(link) => (
       "Point {link.letter} has no pivot",
       "No circle of a useful size goes through its three places. Move the point, or a pose.",

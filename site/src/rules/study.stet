@@ -1,5 +1,5 @@
 // The whole review of a design: its drilled linkage, how that moves, and whether it's accepted.
-import ./construction { Obstacle }
+import ./construction { Snag }
 import ./design { Design, Link }
 import ./drilling { Spacing }
 import ./geometry { Point, settled }
@@ -38,14 +38,14 @@ pub type Study {
     hazards.is_finger_safe(@design, @linkage, @swing)
   }
 
-pub type Review = unbuilt(Obstacle) | built(Study)
+pub type Review = unbuilt(Snag) | built(Study)
 
 pub fn review(design: Design) -> Review {
   claim if result is :built(study) { study.design == design }
   claim never panics
   claim terminates
 
-  linkage = construction.construct(design) catch obstacle { return :unbuilt(obstacle) }
+  linkage = construction.construct(design) catch snag { return :unbuilt(snag) }
   planned = route.plan(design, linkage) else return :unbuilt(:no_fit)
   positions = swing.sample(design, linkage, planned)
   :built(Study {
