@@ -3,6 +3,7 @@
 import json { Json }
 import ./angles { one_degree }
 import ./drilling { Step }
+import ./frame { Frame }
 import ./geometry { Placement, Point, is_within }
 
 pub table Stage | number: Int | label: Str {
@@ -70,6 +71,7 @@ pub data Design {
   finger_gap: Int where finger_limits.has(it) = 25,  // A gap that closes to less than this pinches.
   seat_height: Int where seat_limits.has(it) = 450,
   board_length: Int where board_limits.has(it) = 220,
+  frame: Frame = Frame {},
 }
 
 pub Design is Json

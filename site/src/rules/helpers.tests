@@ -1,5 +1,7 @@
 import random
 import ./design { Attachment, Design, Pose }
+import ./examples
+import ./frame { Area, Frame, Obstacle }
 import ./geometry { Point }
 
 pub fn pose(x: Int, y: Int, tilt: Int) -> Pose { Pose { x, y, tilt } }
@@ -79,4 +81,49 @@ pub fn raised_design(seed: Int) -> Design {
   (back, up) = (150 + rng.below(201), 351 - rng.below(50))
   for edit it in design.poses { it = pose(it.x - back, it.y + up, it.tilt) }
   Design { ..design, seat_height: 350 + rng.below(60), finger_gap: 50 }
+}
+
+pub fn rail(name: Str, wide: Int, high: Int, x: Int, y: Int) -> Obstacle {
+  Obstacle { name, x, y, shape: :rail(wide, high) }
+}
+
+pub fn tube(name: Str, across: Int, x: Int, y: Int) -> Obstacle {
+  Obstacle { name, x, y, shape: :tube(across) }
+}
+
+pub fn area(rear: Int, front: Int, bottom: Int, top: Int) -> Area {
+  Area { rear, front, bottom, top }
+}
+
+pub fn motor() -> Obstacle { rail("Motor", 100, 60, -170, 100) }
+
+// The starting design, in a frame.
+pub fn framed(obstacles: List<Obstacle>, area: Area? = none) -> Design {
+  Design { ..examples.starting_design(), frame: Frame { obstacles, area } }
+}
+
+const odd_names: List<Text> = [
+  `Côté "A", 2_x&<b>`, "WWWWWWWWWWWWWWWWWWWW", "a.b_c%20+d#e?", "i", "モーター 🙂", "x,=1,-y  z",
+  "e\u{301}", "It's </text>",
+]
+
+// One to eight obstacles, mostly small ones around the swing, and often an area too.
+pub fn random_frame(seed: Int) -> Frame {
+  var rng = random.new(seed +% 3_000_017), obstacles = List<Obstacle>()
+  first = rng.below(8)
+  for i in 0..=rng.below([2, 8][rng.below(2)]) {
+    (name, most) = (odd_names[(first + i) % 8], [10, 60, 60, 496][rng.below(4)])
+    (x, y, size) = (rng.below(900) - 500, rng.below(600), 5 + rng.below(most))
+    obstacles.push(
+      if rng.below(2) == 0 { tube(name, size, x, y) } else { rail(name, size, 5 + rng.below(most), x, y) }
+    )
+  }
+
+  if rng.below(2) == 0 { return Frame { obstacles } }
+  (rear, bottom) = (rng.below(450) - 600, rng.below(300))
+  Frame { obstacles, area: area(rear, rear + 20 + rng.below(900), bottom, bottom + 20 + rng.below(480)) }
+}
+
+pub fn in_random_frame(design: Design, seed: Int) -> Design {
+  Design { ..design, frame: random_frame(seed) }
 }

@@ -1,0 +1,69 @@
+// The chair's frame: the obstacles that are in the linkage's way, and the area where its pivots may
+// be bolted. Lengths are in whole millimeters, and a place is measured as a pose's is.
+import unicode
+import ./design { Limits, x_limits, y_limits }
+
+pub const most_obstacles = 8
+pub const longest_name = 20
+pub const size_limits = Limits { least: 5, most: 500 }
+
+// How near the mounting area's opposite edges may be.
+pub const least_span = 20
+
+pub type Length = Int where size_limits.has(it)
+pub type Shape = rail(wide: Length, high: Length) | tube(across: Length)
+
+// Its middle is at `x` and `y`.
+pub data Obstacle {
+  name: Text where is_name(it),
+  x: Int where x_limits.has(it),
+  y: Int where y_limits.has(it),
+  shape: Shape,
+}
+
+pub data Area {
+  rear: Int where x_limits.has(it),
+  front: Int where x_limits.has(it),
+  bottom: Int where y_limits.has(it),
+  top: Int where y_limits.has(it),
+} where front - rear >= least_span and top - bottom >= least_span
+
+pub data Frame {
+  obstacles: List<Obstacle> where it.size <= most_obstacles and has_own_names(it) = [],
+  area: Area? = none,
+}
+
+// A letter with its accents is one character, however it was typed.
+pub fn is_name(text: Str) -> Bool {
+  for c in text.chars {
+    // The template is an SVG file, which can't hold these.
+    if c is '\u{0}'..='\u{1f}' | '\u{7f}'..='\u{9f}' | '\u{fffe}' | '\u{ffff}' { return false }
+  }
+
+  unicode.trim(text) == text and 1 <= unicode.grapheme_count(text) <= longest_name
+}
+
+fn has_own_names(obstacles: [Obstacle]) -> Bool {
+  keys = obstacles.map(it => unicode.name_key(it.name))
+  keys.all(key => keys.count(it => it == key) == 1)
+}
+
+// There's none if the edges are outside a pose's limits, or too close together.
+pub fn Area.between(rear: Int, front: Int, bottom: Int, top: Int) -> Area? {
+  if x_limits.has(rear) and x_limits.has(front) and y_limits.has(bottom) and y_limits.has(top) {
+    if front - rear >= least_span and top - bottom >= least_span {
+      return Area { rear, front, bottom, top }
+    }
+  }
+
+  none
+}
+
+// There's none if that makes too many, or two with one name.
+pub fn Frame.with_obstacles(self, take obstacles: List<Obstacle>) -> Frame? {
+  if obstacles.size > most_obstacles or not has_own_names(obstacles) { return none }
+  Frame { ..self, obstacles }
+}
+
+expect is_name(`Côté "A", 2_x&<b>`) and is_name("é".repeat(20)) and is_name("e\u{301}".repeat(20))
+expect ["", " ", " a", "a\tb", "a\u{ffff}", "a".repeat(21)].all(it => not is_name(it))
