@@ -195,17 +195,21 @@ fn Capsule.gap_to(self, other: Capsule) -> Gap {
   )
 }
 
-fn narrower(a: Gap, b: Gap) -> Gap {
+pub fn narrower(a: Gap, b: Gap) -> Gap {
   if b.width < a.width { b } else { a }
 }
 
-fn Capsule.gap_to_disc(self, center: Point, radius: F64) -> Gap {
+pub fn Capsule.gap_to_disc(self, center: Point, radius: F64) -> Gap {
   line = @to - @from
   nearest = @from + line * ((center - @from).dot(line) / line.dot(line)).clamp(0.0, 1.0)
-  distance = nearest.distance_to(center)
-  width = distance - @radius - radius
-  share = if distance > 0.0 { ((@radius + width / 2.0) / distance).clamp(0.0, 1.0) } else { 0.0 }
-  Gap { width, at: nearest + (center - nearest) * share }
+  gap_between_discs(nearest, @radius, center, radius)
+}
+
+pub fn gap_between_discs(center: Point, radius: F64, other: Point, other_radius: F64) -> Gap {
+  distance = center.distance_to(other)
+  width = distance - radius - other_radius
+  share = if distance > 0.0 { ((radius + width / 2.0) / distance).clamp(0.0, 1.0) } else { 0.0 }
+  Gap { width, at: center + (other - center) * share }
 }
 
 fn Capsule.crossing(self, other: Capsule) -> Point? {

@@ -1,0 +1,77 @@
+import random
+import ./helpers { is_at, rail, tube }
+
+fn point(x: F64, y: F64) -> Point { Point { x, y } }
+
+fn bar(x: F64, y: F64, to_x: F64, to_y: F64) -> Capsule {
+  Capsule { from: point(x, y), to: point(to_x, to_y), radius: 10.0 }
+}
+
+test "a rail's corners are square, and a gap is marked halfway across" {
+  block = Block.of(rail("Rail", 100, 60, 0, 100))
+  found = block.gap_to_bar(bar(80, 170, 300, 170))
+  expect found.width == 40.0 and is_at(found.at, 62.0, 146.0)
+  expect block.gap_to_bar(bar(-300, 145, 300, 145)).width == 5.0
+}
+
+test "an overlap is as deep as the part would have to move" {
+  block = Block.of(rail("Rail", 100, 60, 0, 100))
+  expect block.gap_to_bar(bar(-300, 135, 300, 135)).width == -5.0
+  expect block.gap_to_bar(bar(-300, 110, 300, 110)).width == -30.0
+  expect block.gap_to_bar(bar(-5, 100, 5, 100)).width == -40.0
+  expect Block.of(tube("Tube", 200, 0, 100)).gap_to_bar(bar(-5, 130, 5, 130)).width == -80.0
+}
+
+test "a tube that's in line with a bar, and beyond its end, is clear of it" {
+  expect Block.of(tube("Tube", 20, 60, 80)).gap_to_bar(bar(0, 0, 30, 40)).width == 30.0
+}
+
+test "an obstacle that's wholly inside a plate overlaps it" {
+  plate = [point(0, 0), point(200, 0), point(200, 100), point(0, 100)]
+  obstacle = each(tube("Tube", 10, 100, 40), rail("Rail", 20, 10, 100, 40))
+  expect Block.of(obstacle).gap_to_plate(plate, 10.0).width == -55.0
+}
+
+// A ray from a point that's inside crosses the outline an odd number of times.
+fn is_inside(at: Point, corners: [Point]) -> Bool {
+  var crossings = 0
+  for i, from in corners {
+    to = corners[(i + 1) % 4]
+    if (from.y > at.y) != (to.y > at.y)
+        and at.x < from.x + (to.x - from.x) * (at.y - from.y) / (to.y - from.y) {
+      crossings += 1
+    }
+  }
+
+  crossings % 2 == 1
+}
+
+// On so small a grid, many of the corners are in line or in one place.
+test "a plate is just what's inside its edge, even if that's dented, crossed or flat" {
+  set_time_limit(120s)
+  var rng = random.new(1)
+  for _ in 0..3000 {
+    (turn, origin) = (Point.at_degrees(F64(rng.below(360))), point(100, 200))
+    corners = [0, 1, 2, 3].map(
+      _ => origin.moved(turn, F64(rng.below(4) * 60 - 90), F64(rng.below(4) * 60 - 90))
+    )
+
+    [a, b, c, d] = corners else panic("four corners")
+    for _ in 0..10 {
+      block = Block.of(tube("Tube", 6, rng.below(260) - 30, rng.below(260) + 70))
+      width = block.gap_to_plate([a, b, c, d], 10.0).width
+      edges = [0, 1, 2, 3].map(i => block.gap_to_bar(Capsule {
+        from: corners[i],
+        to: corners[(i + 1) % 4],
+        radius: 10.0,
+      }))
+
+      nearest = edges.map(it => it.width).min() else panic("four edges")
+      if is_inside(block.middle, corners) {
+        expect width <= -13.0 + 1e-6
+      } else {
+        expect width.is_near(nearest, 1e-6)
+      }
+    }
+  }
+}
