@@ -1,9 +1,12 @@
 // Compares the whole review with the model in model.tests, which shares no code with it.
 import ./design { Design }
-import ./examples { Example }
+import ./examples { Example, starting_design }
 import ./findings
+import ./frame { Frame }
 import ./geometry { Point }
-import ./helpers { parallelogram, raised_design, random_design, recliner_design, wild_design }
+import ./helpers {
+  in_random_frame, parallelogram, raised_design, random_design, recliner_design, wild_design,
+}
 import ./model { Bars, Place }
 import ./shapes { Part }
 import ./study { Study }
@@ -108,15 +111,34 @@ test "and about 600 that swing near the chair's back" {
   for verdict in [Verdict.struck, :accepted] { expect verdicts.count(it => it == verdict) > 20 }
 }
 
+test "and about 400 in a frame" {
+  set_time_limit(120s)
+  verdicts = List.filled_by(400, seed => {
+    design = if seed % 2 == 0 { starting_design() } else { recliner_design(seed) }
+    checked_verdict(in_random_frame(design, seed))
+  })
+
+  for verdict in [Verdict.struck, :accepted] { expect verdicts.count(it => it == verdict) > 40 }
+}
+
 test "and about generated ones" (seed: Int) { _ = checked_verdict(wild_design(seed)) }
 
 test "it reaches the poses of any accepted design that the page allows" (design: Design) {
-  :built(found) = study.review(design) else return
-  if found.is_accepted() { expect checked_verdict(design) == :accepted }
+  // Generated numbers are mostly small, so nearly every design is in the floor or in its frame.
+  var eased = Design { ..design, frame: Frame {}, tolerance: 25 }
+  for edit it in eased.poses { it.y = 800 - it.y }
+  for tried in [design, Design { ..design, frame: Frame {} }, eased] {
+    :built(found) = study.review(tried) else continue
+    if found.is_accepted() { expect checked_verdict(tried) == :accepted }
+  }
 }
 
-fn name(part: Part) -> Text {
-  if part is :link(link) { "link {link.letter}" } else { part.name }
+fn name(design: Design, part: Part) -> Text {
+  match part {
+    :link(link) => "link {link.letter}"
+    :obstacle(at) => design.frame.obstacles[at].name
+    else => part.name
+  }
 }
 
 // The narrowest gap that's reported between two parts.
@@ -124,7 +146,7 @@ fn reported_gap(found: Study, names: (Text, Text)) -> F64 {
   var least = F64.infinity()
   for hazard in found.hazards {
     if hazard is :strike(pair, spot) | :pinch(pair, spot, _)
-        and (name(pair.moving), name(pair.other)) == names {
+        and (name(found.design, pair.moving), name(found.design, pair.other)) == names {
       least = min(least, spot.least)
     }
   }
@@ -143,6 +165,11 @@ fn check_gaps(design: Design) {
   for names, _ in measured[0] {
     least = measured.map(gaps => gaps[names]).min() else panic("a swing has a start")
     expect reported_gap(found, names).clamp(0.0, finger).is_near(least.clamp(0.0, finger), 0.001)
+
+    // The model measures a strike on an obstacle only as far as 10 mm deep.
+    if least < 0.0 and design.frame.obstacles.any(it => it.name == names.1) {
+      expect max(reported_gap(found, names), -10.0).is_near(max(least, -10.0), 0.001)
+    }
   }
 }
 
@@ -153,6 +180,14 @@ test "each gap under a finger's width is reported, at the width that the model m
     check_gaps(wild_design(seed))
     check_gaps(recliner_design(seed))
     check_gaps(raised_design(seed))
+  }
+}
+
+test "so is each gap to an obstacle, and each strike on one" {
+  set_time_limit(120s)
+  for seed in 0..150 {
+    check_gaps(in_random_frame(wild_design(seed), seed))
+    check_gaps(in_random_frame(recliner_design(seed), seed + 1000))
   }
 }
 

@@ -1,10 +1,11 @@
 // A review, put into the designer's words.
 import ./angles { one_degree }
 import ./construction { Snag }
+import ./design { Design }
 import ./gauges { Gauge }
 import ./hazards { Closing, Hazard, Spot }
 import ./route { Defect }
-import ./shapes { Part }
+import ./shapes { Pair, Part }
 import ./study { Caution, Review, Study }
 
 // A fault refuses the design, and a caution doesn't.
@@ -103,16 +104,16 @@ fn of_defect(study: Study, defect: Defect) -> Finding {
 }
 
 fn of_hazard(study: Study, hazard: Hazard) -> Finding {
-  spot = hazard.spot()
+  (design, spot) = (study.design, hazard.spot())
   moment = moment_at(study, spot.angle)
   (title, detail): (Text, Text) = match hazard {
     :strike(pair, _) => (
-      "{subject(pair.moving)} strikes {name(pair.other)}",
+      "{subject(pair.moving)} strikes {name(design, pair.other)}",
       "It goes {rounded_up(-spot.least)} mm deep, {moment}.",
     )
     :pinch(pair, _, closing) => (
-      "Pinch between {name(pair.moving)} and {name(pair.other)}",
-      pinch_detail(spot, closing, moment),
+      "Pinch between {name(design, pair.moving)} and {name(design, pair.other)}",
+      pinch_detail(pair, spot, closing, moment),
     )
     :stiff(_) => ("Close to locking", "Leverage falls to {rounded_down(spot.least)}°, {moment}.")
   }
@@ -125,17 +126,19 @@ fn of_hazard(study: Study, hazard: Hazard) -> Finding {
   }
 }
 
-fn pinch_detail(spot: Spot, closing: Closing, moment: Str) -> Text {
+fn pinch_detail(pair: Pair, spot: Spot, closing: Closing, moment: Str) -> Text {
+  // A part may just touch an obstacle, but never slides past one.
+  is_shearing = spot.least <= 0.0 and pair.other is not :obstacle(_)
   way = match closing {
     :opening => "as it opens"
     :tucking => "as it tucks"
     :both => "both ways"
-    :steady if spot.least <= 0.0 => return "They overlap throughout, and slide like scissors."
+    :steady if is_shearing => return "They overlap throughout, and slide like scissors."
     :steady =>
       return "They stay {rounded_down(spot.least)} mm apart, at the tip of a closing wedge."
   }
 
-  if spot.least <= 0.0 {
+  if is_shearing {
     "They close like scissors {way}, {moment}."
   } else {
     "The gap closes to {rounded_down(spot.least)} mm {way}, {moment}."
@@ -164,10 +167,16 @@ fn passed_checks(study: Study) -> List<Finding> {
   var passed = List<Finding>()
   if study.route.defect is not none or study.hazards.any(it => it is :strike(..)) { return passed }
   floor = rounded_down(Gauge.floor.least(study))
+  avoided = match study.design.frame.obstacles.size {
+    0 => "the seat and the back"
+    1 => "the seat, the back and the obstacle"
+    else => "the seat, the back and the obstacles"
+  }
+
   passed.push(Finding {
     tone: :good,
     title: "Swings clear",
-    detail: "It stays {floor} mm above the floor, and off the seat and the back.",
+    detail: "It stays {floor} mm above the floor, and off {avoided}.",
   })
 
   if not study.hazards.any(it => it is :pinch(..)) {
@@ -221,8 +230,12 @@ fn degrees_between(from: Int, to: Int) -> Text {
   "{(F64((to - from).abs()) / F64(one_degree)).to_fixed(0)}°"
 }
 
-fn name(part: Part) -> Text {
-  if part is :link(link) { "link {link.letter}" } else { "the {part.name}" }
+fn name(design: Design, part: Part) -> Text {
+  match part {
+    :link(link) => "link {link.letter}"
+    :obstacle(at) => design.frame.obstacles[at].name
+    else => "the {part.name}"
+  }
 }
 
 fn subject(part: Part) -> Text {

@@ -1,5 +1,6 @@
 import ./design { Design, Pose }
-import ./helpers { hole, parallelogram, pose, random_design }
+import ./helpers { framed, hole, in_random_frame, parallelogram, pose, random_design, tube }
+import ./frame { Frame }
 
 fn check_agreement(design: Design) {
   review = study.review(design)
@@ -16,6 +17,7 @@ fn check_agreement(design: Design) {
 
 test "a design is refused just when a fault is listed, and each finding can be shown" (seed: Int) {
   check_agreement(random_design(seed))
+  check_agreement(in_random_frame(random_design(seed), seed))
 }
 
 test "and so is any design at all that the page allows" (design: Design) { check_agreement(design) }
@@ -93,4 +95,20 @@ test "each finding's figure is on the side of its limit that the finding says" {
     :built(found) = study.review(random_design(seed)) else continue
     for finding in list(:built(found)) { check_figure(found, finding) }
   }
+}
+
+test "an obstacle that's far from the swing changes only the words of Swings clear" {
+  (plain, found) =
+    (list(study.review(framed([]))), list(study.review(framed([tube("Far", 20, 700, 700)]))))
+  expect found[1].detail
+    == "It stays 30.8 mm above the floor, and off the seat, the back and the obstacle."
+  expect found.filter(it => it.title != "Swings clear")
+    == plain.filter(it => it.title != "Swings clear")
+}
+
+test "a link that just touches an obstacle pinches, and isn't said to slide past it" {
+  frame = Frame { obstacles: [tube("Stop", 20, -100, 320)] }
+  found = list(study.review(Design { ..parallelogram(), frame }))
+  expect found.first_where(it => it.title == "Pinch between link A and Stop")?.detail
+    == "They stay 0.0 mm apart, at the tip of a closing wedge."
 }

@@ -14,7 +14,7 @@ pub table Gauge | label: Str        | unit: Str | full: F64 {
 pub fn Gauge.read(self, study: Study, position: Position) -> F64 {
   if self == :leverage { return study.linkage.leverage(position) }
   var least = F64.infinity()
-  for pair in shapes.pairs {
+  for pair in shapes.pairs(study.design) {
     if (pair.other == :floor) == (self == :floor) {
       least = min(least, shapes.gap(study.design, study.linkage, position, pair).width)
     }

@@ -31,7 +31,7 @@ pub fn find(design: Design, linkage: Linkage, swing: [Position]) -> List<Hazard>
   claim if result.all(hazard => hazard is :stiff(..)) { is_finger_safe(design, linkage, swing) }
 
   var found = List<Hazard>()
-  for pair in shapes.pairs { found.append(of_pair(design, linkage, swing, pair)) }
+  for pair in shapes.pairs(design) { found.append(of_pair(design, linkage, swing, pair)) }
   leverages = swing.map(position => linkage.leverage(position))
   for dip in dips(leverages, stiff_leverage) {
     found.push(:stiff(spot(swing, leverages, dip, swing[dip.lowest].follower_pin)))
@@ -40,9 +40,9 @@ pub fn find(design: Design, linkage: Linkage, swing: [Position]) -> List<Hazard>
   found
 }
 
-// Nothing goes into the floor, and the footrest doesn't go into the seat or the back.
+// Nothing goes into the floor or an obstacle, and the footrest doesn't go into the seat or the back.
 pub spec fn is_clear(design: Design, linkage: Linkage, swing: [Position]) -> Bool {
-  every pair in shapes.pairs { is_pair_clear(design, linkage, swing, pair) }
+  every pair in shapes.pairs(design) { is_pair_clear(design, linkage, swing, pair) }
 }
 
 spec fn is_pair_clear(design: Design, linkage: Linkage, swing: [Position], pair: Pair) -> Bool {
@@ -53,7 +53,7 @@ spec fn is_pair_clear(design: Design, linkage: Linkage, swing: [Position], pair:
 
 // No gap is narrower than a finger.
 pub spec fn is_finger_safe(design: Design, linkage: Linkage, swing: [Position]) -> Bool {
-  every pair in shapes.pairs { is_pair_finger_safe(design, linkage, swing, pair) }
+  every pair in shapes.pairs(design) { is_pair_finger_safe(design, linkage, swing, pair) }
 }
 
 spec fn is_pair_finger_safe(

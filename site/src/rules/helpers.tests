@@ -115,13 +115,20 @@ pub fn random_frame(seed: Int) -> Frame {
     (name, most) = (odd_names[(first + i) % 8], [10, 60, 60, 496][rng.below(4)])
     (x, y, size) = (rng.below(900) - 500, rng.below(600), 5 + rng.below(most))
     obstacles.push(
-      if rng.below(2) == 0 { tube(name, size, x, y) } else { rail(name, size, 5 + rng.below(most), x, y) }
+      if rng.below(2) == 0 {
+        tube(name, size, x, y)
+      } else {
+        rail(name, size, 5 + rng.below(most), x, y)
+      }
     )
   }
 
   if rng.below(2) == 0 { return Frame { obstacles } }
   (rear, bottom) = (rng.below(450) - 600, rng.below(300))
-  Frame { obstacles, area: area(rear, rear + 20 + rng.below(900), bottom, bottom + 20 + rng.below(480)) }
+  Frame {
+    obstacles,
+    area: area(rear, rear + 20 + rng.below(900), bottom, bottom + 20 + rng.below(480)),
+  }
 }
 
 pub fn in_random_frame(design: Design, seed: Int) -> Design {

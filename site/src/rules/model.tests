@@ -3,6 +3,7 @@
 // program has vectors and formulas for the locks, this has angles, and tries them in turn.
 import math { pi, tau }
 import ./design { Attachment, Design, Pose }
+import ./frame { Obstacle }
 
 pub data Place { x: F64, y: F64 }
 
@@ -235,6 +236,11 @@ pub fn Bars.clearance(self, stance: Stance) -> F64 {
     least = min(least, min(disc.y, chair) - 20.0)
   }
 
+  if @design.frame.obstacles.is_empty() { return least }
+  for (_, other), gap in @gaps(stance) {
+    if @design.frame.obstacles.any(it => it.name == other) { least = min(least, gap) }
+  }
+
   least
 }
 
@@ -264,6 +270,38 @@ fn Edge.gap_to(self, other: Edge) -> F64 {
   }
 
   other.distance_from(@at(low)) - @radius - other.radius
+}
+
+// How far a place is from an obstacle, which is 0 inside it.
+fn distance_from(obstacle: Obstacle, place: Place) -> F64 {
+  (dx, dy) = ((place.x - F64(obstacle.x)).abs(), (place.y - F64(obstacle.y)).abs())
+  match obstacle.shape {
+    :rail(wide, high) => max(dx - F64(wide) / 2.0, 0.0).hypot(max(dy - F64(high) / 2.0, 0.0))
+    :tube(across) => max(dx.hypot(dy) - F64(across) / 2.0, 0.0)
+  }
+}
+
+// An overlap is measured only as far as the edge's radius.
+fn Edge.gap_to_obstacle(self, obstacle: Obstacle) -> F64 {
+  var low = 0.0, high = 1.0
+  for _ in 0..25 {
+    (left, right) = (low * 0.501 + high * 0.499, low * 0.499 + high * 0.501)
+    if distance_from(obstacle, @at(left)) < distance_from(obstacle, @at(right)) {
+      high = right
+    } else {
+      low = left
+    }
+  }
+
+  distance_from(obstacle, @at(low)) - @radius
+}
+
+// Seen from a place that's inside, the edges go right round.
+fn surrounds(edges: [Edge], place: Place) -> Bool {
+  turned =
+    edges.sum(it => (direction(place, it.to) - direction(place, it.from) + pi).floor_mod(tau) - pi)
+
+  turned.abs() > pi
 }
 
 // Every gap that could pinch, by the names of the part that moves and of the one that it comes
@@ -298,6 +336,18 @@ pub fn Bars.gaps(self, stance: Stance) -> Map<(Text, Text), F64> {
   for (other, cushion) in cushions {
     for (name, part) in moving { gaps[(name, other)] = part.gap_to(cushion) }
     gaps[("bracket", other)] = rim.map(it => it.gap_to(cushion)).min() else panic("four edges")
+  }
+
+  for obstacle in @design.frame.obstacles {
+    for (name, part) in moving { gaps[(name, obstacle.name)] = part.gap_to_obstacle(obstacle) }
+    gaps[("bracket", obstacle.name)] = if surrounds(rim, Place {
+      x: F64(obstacle.x),
+      y: F64(obstacle.y),
+    }) {
+      -10.0
+    } else {
+      rim.map(it => it.gap_to_obstacle(obstacle)).min() else panic("four edges")
+    }
   }
 
   gaps[("link A", "footrest")] = a.gap_to(board)

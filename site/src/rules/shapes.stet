@@ -1,4 +1,5 @@
 // The shape of each part, and the gaps between them. The page draws these same shapes.
+import ./blocks { Block }
 import ./design { Design, Link }
 import ./geometry { Placement, Point, is_within, settled }
 import ./linkage { Linkage, Position }
@@ -16,13 +17,16 @@ pub data Capsule { from: Point, to: Point, radius: F64 }
 // The narrowest place between two parts. The width is negative if they overlap.
 pub data Gap { width: F64, at: Point }
 
-pub type Part = floor | seat | back | footrest | bracket | link(Link)
+// An obstacle is known by its place in the design's list.
+pub type Part = floor | seat | back | footrest | bracket | link(Link) | obstacle(Size)
 
 // A moving part, and another that it might come close to.
 pub data Pair { moving: Part, other: Part }
-  where moving != :floor and other != :bracket and (moving != :bracket or other is :seat | :back)
+  where moving is :footrest | :bracket | :link(_)
+    and other != :bracket
+    and (moving != :bracket or other is :seat | :back | :obstacle(_))
 
-pub const pairs: List<Pair> = [
+const chair_pairs: List<Pair> = [
   Pair { moving: :footrest, other: :floor },
   Pair { moving: :footrest, other: :seat },
   Pair { moving: :link(:a), other: :floor },
@@ -39,8 +43,25 @@ pub const pairs: List<Pair> = [
   Pair { moving: :bracket, other: :back },
 ]
 
-// The links and the bracket run beside the other parts, so they shear past and don't collide.
-pub fn Pair.can_collide(self) -> Bool { @other == :floor or @moving == :footrest }
+pub fn pairs(design: Design) -> List<Pair> { chair_pairs + obstacle_pairs(design) }
+
+pub fn obstacle_pairs(design: Design) -> List<Pair> {
+  var found = List<Pair>()
+  for at in 0..design.frame.obstacles.size {
+    found.extend([
+      Pair { moving: :footrest, other: :obstacle(at) },
+      Pair { moving: :link(:a), other: :obstacle(at) },
+      Pair { moving: :link(:b), other: :obstacle(at) },
+      Pair { moving: :bracket, other: :obstacle(at) },
+    ])
+  }
+
+  found
+}
+
+// The links and the bracket run beside the chair's other parts, so they shear past and don't
+// collide. An obstacle runs right across the chair.
+pub fn Pair.can_collide(self) -> Bool { @other is :floor | :obstacle(_) or @moving == :footrest }
 
 pub fn seat(design: Design) -> Capsule {
   y = F64(design.seat_height) - seat_radius
@@ -95,6 +116,11 @@ pub fn is_on_side_panel(design: Design, pivot: Point) -> Bool {
 }
 
 pub fn gap(design: Design, linkage: Linkage, position: Position, pair: Pair) -> Gap {
+  if pair.other is :obstacle(at) {
+    found = block_gap(design, linkage, position, pair.moving, Block.of(design.frame.obstacles[at]))
+    return Gap { ..found, width: settled(found.width) }
+  }
+
   if pair.moving == :bracket {
     cushion =
       shape_of(design, linkage, position, pair.other) else panic("it's the seat or the back")
@@ -109,6 +135,22 @@ pub fn gap(design: Design, linkage: Linkage, position: Position, pair: Pair) -> 
   }
 
   Gap { ..found, width: settled(found.width) }
+}
+
+fn block_gap(
+  design: Design,
+  linkage: Linkage,
+  position: Position,
+  moving: Part,
+  block: Block,
+) -> Gap {
+  if shape_of(design, linkage, position, moving) is some(capsule) {
+    return block.gap_to_bar(capsule)
+  }
+
+  [a, b, c, d] = bracket(design, position.footrest, position.driver_pin, position.follower_pin)
+    else panic("the bracket has four corners")
+  block.gap_to_plate([a, b, c, d], bracket_rim)
 }
 
 // The narrowest place between the bracket's edge and the seat or the back.
@@ -144,7 +186,7 @@ spec fn has_room_below(height: F64, radius: F64) -> Bool { height >= radius - 1e
 // The list of pairs leaves out nothing that could go under the floor.
 pub proof fn floor_is_checked(design: Design, linkage: Linkage, position: Position) {
   require linkage.holds(position)
-  require every pair in pairs {
+  require every pair in pairs(design) {
     not (pair.can_collide() and gap(design, linkage, position, pair).width < 0.0)
   }
 
@@ -169,10 +211,21 @@ pub spec fn is_off_chair(design: Design, position: Position) -> Bool {
     and not (settled(footrest.gap_to(back(design)).width) < 0.0)
 }
 
+// No moving part is in any obstacle. This doesn't go by the list of pairs either.
+pub spec fn is_off_obstacles(design: Design, linkage: Linkage, position: Position) -> Bool {
+  every obstacle in design.frame.obstacles {
+    every moving: Part {
+      if moving is :footrest | :bracket | :link(_) {
+        not (settled(block_gap(design, linkage, position, moving, Block.of(obstacle)).width) < 0.0)
+      }
+    }
+  }
+}
+
 // There's none for a part that isn't a capsule.
 fn shape_of(design: Design, linkage: Linkage, position: Position, part: Part) -> Capsule? {
   match part {
-    :floor | :bracket => none
+    :floor | :bracket | :obstacle(_) => none
     :seat => seat(design)
     :back => back(design)
     :footrest => board(design, position.footrest)

@@ -37,7 +37,7 @@ test "every gap of the hanging parallelogram" {
   design = Design { ..parallelogram(), driven: each(Link.a, Link.b) }
   made = construction.construct(design)
   hanging = swing.position_at(made, made.angle_toward(made.driver_pivot - Point { y: 1.0 }))
-  widths = pairs.map(pair => gap(design, made, hanging, pair).width.round_to(2))
+  widths = pairs(design).map(pair => gap(design, made, hanging, pair).width.round_to(2))
 
   // The pins are 170 mm up, the footrest's middle 210 mm, the pivots 300 mm, and the seat's
   // underside 500 mm. Link B passes 13 mm behind the center of the footrest's round heel. The

@@ -70,6 +70,10 @@ pub fn Study.is_accepted(self) -> Bool {
     every position in @swing { shapes.is_off_chair(@design, position) }
   }
 
+  claim if result {
+    every position in @swing { shapes.is_off_obstacles(@design, @linkage, position) }
+  }
+
   accepted = @route.defect is none and not @hazards.any(hazard => hazard is :strike(..))
   if accepted {
     prove every position in @swing { shapes.is_above_floor(@design, @linkage, position) } by {

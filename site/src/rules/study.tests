@@ -1,6 +1,7 @@
 import random
 import ./design { Pose }
-import ./helpers { hole, is_at, parallelogram, pose, random_design }
+import ./frame { Frame }
+import ./helpers { hole, in_random_frame, is_at, parallelogram, pose, rail, random_design }
 import ./shapes { Pair }
 
 fn study_of(design: Design) -> Study {
@@ -114,12 +115,39 @@ test "any design that the page allows can be reviewed" (design: Design) {
 test "looking twenty times a degree finds no strike or pinch that the review missed" {
   set_time_limit(120s)
   for seed in 0..150 {
-    :built(found) = review(random_design(seed)) else continue
-    (start, end) = (found.route.start, found.route.end)
-    var dense = List<Position>()
-    for angle in min(start, end)..=max(start, end) by 5 { dense.push(found.position(angle)) }
-    for pair in shapes.pairs { check_pair(found, dense, pair) }
+    check_densely(random_design(seed))
+    if seed < 50 { check_densely(in_random_frame(random_design(seed), seed)) }
   }
+}
+
+fn check_densely(design: Design) {
+  :built(found) = review(design) else return
+  (start, end) = (found.route.start, found.route.end)
+  var dense = List<Position>()
+  for angle in min(start, end)..=max(start, end) by 5 { dense.push(found.position(angle)) }
+  for pair in shapes.pairs(design) { check_pair(found, dense, pair) }
+}
+
+test "a rail's corner that a link's end just brushes is a strike, wherever the samples fall" {
+  set_time_limit(120s)
+
+  // Link A's end sweeps a circle of 140 mm about (-100, 300). The rail's top left corner is on it.
+  var tried = 0
+  for right in 20..120 {
+    for down in 60..140 {
+      depth = 140.0 - F64(right).hypot(F64(down))
+      if not (0.03 < depth < 0.3) { continue }
+      frame = Frame { obstacles: [rail("Rail", 6, 6, right - 97, 297 - down)] }
+      found = study_of(Design { ..parallelogram(), frame })
+      expect found.hazards.any(it => {
+        it is :strike(pair, spot) and pair.moving == :link(:a) and spot.least.is_near(-depth, 0.02)
+      })
+
+      tried += 1
+    }
+  }
+
+  expect tried > 20
 }
 
 fn check_pair(found: Study, dense: [Position], pair: Pair) {

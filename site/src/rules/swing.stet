@@ -3,9 +3,14 @@ import ./angles { one_degree }
 import ./design { Design }
 import ./linkage { Linkage, Position }
 import ./route { Route, is_drivable }
+import ./shapes
 
 // The most that a pin or an end of the footrest moves from one position to the next, in mm.
 const longest_move = 4.0
+
+// A rail's corner could get over 0.2 mm into a part between two positions that far apart. So the
+// moves are shorter while a part is that near to touching an obstacle.
+const grazing_move = 1.0
 
 // The positions are the linkage's own, and go one way from the route's start to its end, with no
 // long move between two of them.
@@ -44,6 +49,7 @@ pub fn sample(design: Design, linkage: Linkage, route: Route) -> List<Position> 
 
   var last = position_at(linkage, route.start)
   var positions: List<Position> = [last], stride = one_degree
+  var allowed = move_allowed(design, linkage, last)
   while last.angle != route.end {
     decreases ((route.end - last.angle).abs(), stride)
     invariant 1 <= stride <= one_degree
@@ -51,16 +57,25 @@ pub fn sample(design: Design, linkage: Linkage, route: Route) -> List<Position> 
     invariant identical(positions[positions.size - 1], last)
 
     next = position_at(linkage, last.angle + (route.end - last.angle).clamp(-stride, stride))
-    if stride > 1 and not (greatest_move(design, last, next) <= longest_move) {
+    if stride > 1 and not (greatest_move(design, last, next) <= allowed) {
       stride /= 2
     } else {
       positions.push(next)
       last = next
+      allowed = move_allowed(design, linkage, last)
       stride = min(stride + stride / 4 + 1, one_degree)
     }
   }
 
   positions
+}
+
+fn move_allowed(design: Design, linkage: Linkage, from: Position) -> F64 {
+  claim result <= longest_move
+
+  is_grazing = shapes.obstacle_pairs(design)
+    .any(pair => shapes.gap(design, linkage, from, pair).width.abs() < longest_move)
+  if is_grazing { grazing_move } else { longest_move }
 }
 
 // For an angle on a route, where the links always meet.
