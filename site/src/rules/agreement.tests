@@ -50,7 +50,7 @@ fn least_clearance(found: Study, bars: Bars) -> F64 {
   least
 }
 
-type Verdict = unbuilt | unreached | struck | accepted
+type Verdict = unbuilt | unreached | unbolted | struck | accepted
 
 // The model's marks are up to 0.2 mm apart, so it gets half of that as slack either way.
 fn checked_verdict(design: Design) -> Verdict {
@@ -73,6 +73,11 @@ fn checked_verdict(design: Design) -> Verdict {
   }
 
   expect needed.near <= tolerance + 0.1
+  if not bars.can_be_bolted() {
+    expect not found.is_accepted()
+    return :unbolted
+  }
+
   if found.is_accepted() {
     expect least_clearance(found, bars) > -0.1
     :accepted
@@ -95,14 +100,16 @@ test "the model agrees about the examples" {
     == [Verdict.accepted, :accepted, :struck, :unreached, :unreached, :unreached, :unreached]
 }
 
-test "and about 3,000 designs, which get every verdict" {
+test "and about 3,000 designs, which get every verdict that needs no frame" {
   set_time_limit(120s)
   var verdicts = List<Verdict>()
   for seed in 0..1500 {
     verdicts.extend([checked_verdict(random_design(seed)), checked_verdict(wild_design(seed))])
   }
 
-  for verdict in Verdict.all { expect verdicts.count(it => it == verdict) > 100 }
+  for verdict in [Verdict.unbuilt, :unreached, :struck, :accepted] {
+    expect verdicts.count(it => it == verdict) > 100
+  }
 }
 
 test "and about 600 that swing near the chair's back" {
@@ -118,7 +125,9 @@ test "and about 400 in a frame" {
     checked_verdict(in_random_frame(design, seed))
   })
 
-  for verdict in [Verdict.struck, :accepted] { expect verdicts.count(it => it == verdict) > 40 }
+  for verdict in [Verdict.unbolted, :struck, :accepted] {
+    expect verdicts.count(it => it == verdict) > 40
+  }
 }
 
 test "and about generated ones" (seed: Int) { _ = checked_verdict(wild_design(seed)) }

@@ -1,7 +1,8 @@
 // A review, put into the designer's words.
 import ./angles { one_degree }
 import ./construction { Snag }
-import ./design { Design }
+import ./design { Design, Link }
+import ./frame
 import ./gauges { Gauge }
 import ./hazards { Closing, Hazard, Spot }
 import ./route { Defect }
@@ -25,6 +26,7 @@ pub fn list(review: Review) -> List<Finding> {
 pub fn of_study(study: Study) -> List<Finding> {
   var found: List<Finding> = [of_route(study)]
   found.append(study.hazards.map(hazard => of_hazard(study, hazard)))
+  found.append(Link.all.filter_map(link => of_pivot(study, link)))
   found.append(study.cautions().map(of_caution))
   found.append(passed_checks(study))
   found.push(of_locks(study))
@@ -142,6 +144,15 @@ fn pinch_detail(pair: Pair, spot: Spot, closing: Closing, moment: Str) -> Text {
     "They close like scissors {way}, {moment}."
   } else {
     "The gap closes to {rounded_down(spot.least)} mm {way}, {moment}."
+  }
+}
+
+fn of_pivot(study: Study, link: Link) -> Finding? {
+  shortfall = try study.pivot_shortfall(link)
+  Finding {
+    tone: :fault,
+    title: "Pivot {link.letter} is outside the mounting area",
+    detail: "It's {rounded_up(shortfall)} mm short of being {frame.pivot_margin} mm inside every edge.",
   }
 }
 

@@ -2,6 +2,7 @@
 // be bolted. Lengths are in whole millimeters, and a place is measured as a pose's is.
 import unicode
 import ./design { Limits, x_limits, y_limits }
+import ./geometry { Point, settled }
 
 pub const most_obstacles = 8
 pub const longest_name = 20
@@ -9,6 +10,9 @@ pub const size_limits = Limits { least: 5, most: 500 }
 
 // How near the mounting area's opposite edges may be.
 pub const least_span = 20
+
+// How far inside each of its edges a pivot's center has to be.
+pub const pivot_margin = 10
 
 pub type Length = Int where size_limits.has(it)
 pub type Shape = rail(wide: Length, high: Length) | tube(across: Length)
@@ -57,6 +61,17 @@ pub fn Area.between(rear: Int, front: Int, bottom: Int, top: Int) -> Area? {
   }
 
   none
+}
+
+// How much further in a pivot would have to be, from the edge that it's worst off by. It can be
+// bolted where it is if that's 0 or less.
+pub fn Area.shortfall(self, pivot: Point) -> F64 {
+  outside = max(
+    max(F64(@rear) - pivot.x, pivot.x - F64(@front)),
+    max(F64(@bottom) - pivot.y, pivot.y - F64(@top)),
+  )
+
+  settled(outside + F64(pivot_margin))
 }
 
 // There's none if that makes too many, or two with one name.

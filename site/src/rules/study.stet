@@ -2,6 +2,7 @@
 import ./construction { Snag }
 import ./design { Design, Link }
 import ./drilling { Spacing }
+import ./frame { Area }
 import ./geometry { Point, settled }
 import ./hazards { Hazard }
 import ./linkage { Linkage, Position }
@@ -74,7 +75,14 @@ pub fn Study.is_accepted(self) -> Bool {
     every position in @swing { shapes.is_off_obstacles(@design, @linkage, position) }
   }
 
-  accepted = @route.defect is none and not @hazards.any(hazard => hazard is :strike(..))
+  claim if result and @design.frame.area is some(area) {
+    is_well_inside(area, @linkage.driver_pivot) and is_well_inside(area, @linkage.follower_pivot)
+  }
+
+  accepted = @route.defect is none
+    and not @hazards.any(hazard => hazard is :strike(..))
+    and @pivot_shortfall(:a) is none
+    and @pivot_shortfall(:b) is none
   if accepted {
     prove every position in @swing { shapes.is_above_floor(@design, @linkage, position) } by {
       shapes.floor_is_checked(@design, @linkage, position)
@@ -84,12 +92,27 @@ pub fn Study.is_accepted(self) -> Bool {
   accepted
 }
 
+// The center is 10 mm inside every edge, to a millionth. This shares no code with the check.
+spec fn is_well_inside(area: Area, pivot: Point) -> Bool {
+  margin = 10.0 - 1e-6
+  F64(area.rear) + margin <= pivot.x <= F64(area.front) - margin
+    and F64(area.bottom) + margin <= pivot.y <= F64(area.top) - margin
+}
+
+// How much further into the mounting area a pivot would have to be, if it can't be bolted there.
+pub fn Study.pivot_shortfall(self, link: Link) -> F64? {
+  shortfall = (try @design.frame.area).shortfall(@pivot(link))
+  if shortfall > 0.0 { shortfall } else { none }
+}
+
 pub fn Study.cautions(self) -> List<Caution> {
   claim never panics
 
   var found = List<Caution>()
   for link in Link.all {
-    if not shapes.is_on_side_panel(@design, @pivot(link)) { found.push(:pivot_off_panel(link)) }
+    if @design.frame.area is none and not shapes.is_on_side_panel(@design, @pivot(link)) {
+      found.push(:pivot_off_panel(link))
+    }
   }
 
   tucked = shapes.board(@design, @position(@route.start).footrest)

@@ -1,7 +1,7 @@
 import random
 import ./design { Pose }
 import ./frame { Frame }
-import ./helpers { hole, in_random_frame, is_at, parallelogram, pose, rail, random_design }
+import ./helpers { area, hole, in_random_frame, is_at, parallelogram, pose, rail, random_design }
 import ./shapes { Pair }
 
 fn study_of(design: Design) -> Study {
@@ -106,6 +106,26 @@ test "the cautions are about the pivots, the tuck and the finish" {
   sloped = [Pose { ..first, tilt: 5 }, Pose { ..second, tilt: 5 }, Pose { ..third, tilt: 5 }]
   expect study_of(Design { ..parallelogram(), poses: sloped }).cautions() is [:not_level(tilt)]
     and tilt.is_near(5.0, 0.01)
+}
+
+// The parallelogram's pivots are at (-100, 300) and (-203, 300).
+test "a pivot may be exactly 10 mm inside an edge of the mounting area, and no less" {
+  (edges, outside): (Area, List<Link>) = each(
+    (area(-213, -90, 290, 310), []),
+    (area(-212, -90, 290, 310), [:b]),
+    (area(-213, -91, 290, 310), [:a]),
+    (area(-213, -90, 291, 320), [:a, :b]),
+    (area(-213, -90, 280, 309), [:a, :b]),
+  )
+
+  found = study_of(Design {
+    ..parallelogram(),
+    driven: each(Link.a, Link.b),
+    frame: Frame { area: edges },
+  })
+
+  expect Link.all.filter(link => found.pivot_shortfall(link) is not none) == outside
+  expect found.is_accepted() == outside.is_empty()
 }
 
 test "any design that the page allows can be reviewed" (design: Design) {
