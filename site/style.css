@@ -56,6 +56,15 @@ aside h2 {
   text-transform: uppercase;
 }
 
+.inputs input:is([type="number"], [type="text"]) { width: 100%; min-width: 0; min-height: 1.9rem; padding: 0 0.4rem; }
+.inputs input[type="number"] { font-variant-numeric: tabular-nums; text-align: right; appearance: textfield; }
+.inputs input::-webkit-inner-spin-button { display: none; }
+
+/* A row of the frame's numbers, each under its word. */
+.fields { display: grid; grid-template-columns: repeat(4, minmax(0, 1fr)); gap: 0.2rem 0.3rem; font-size: 0.85rem; }
+.fields label { gap: 0.1rem; font-size: inherit; font-weight: 400; }
+.fields small { color: var(--muted-foreground); font-size: 0.72rem; text-align: center; }
+
 .tone-good { --tone: var(--good); }
 .tone-caution { --tone: var(--caution); }
 .tone-fault { --tone: var(--fault); }

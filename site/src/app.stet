@@ -8,6 +8,8 @@ import ./panels/checklist { Checklist, Verdict }
 import ./panels/hints { Hints }
 import ./panels/holes { Holes }
 import ./panels/inputs { PointInputs, PoseInputs, ShopInputs }
+import ./panels/mounting { MountingInputs }
+import ./panels/obstacles { ObstacleInputs }
 import ./panels/timeline { Timeline }
 import ./panels/toolbar { Toolbar }
 import ./rules/shelf
@@ -43,6 +45,8 @@ view Page() {
       <PointInputs/>
       <Hints/>
       <ShopInputs/>
+      <ObstacleInputs/>
+      <MountingInputs/>
     </aside>
     <aside class="report" aria-label="Report">
       <Verdict/>

@@ -1,6 +1,8 @@
 // Helpers for the page tests, which read the drawing back in millimeters.
 import test_tabs { BrowserTab, css, open_tab, wait }
+import ./rules/design { Design }
 import ./rules/geometry { Point }
+import ./rules/sharing
 
 // Opens the page, and stops the animation at the first pose.
 pub fn open_still(address: Str = "/") -> BrowserTab {
@@ -8,6 +10,8 @@ pub fn open_still(address: Str = "/") -> BrowserTab {
   tab.click("Go to Tucked")
   tab
 }
+
+pub fn open_design(design: Design) -> BrowserTab { open_still("/?design={sharing.encode(design)}") }
 
 // Where an element has been translated to.
 pub fn place_of(tab: BrowserTab, selector: Str) -> Point {
@@ -65,3 +69,27 @@ pub fn click_by_hand(tab: BrowserTab, target: Str) {
   wait(100ms)
   tab.pointer_up()
 }
+
+// The title and the detail of each fault and warning.
+pub fn problems(tab: BrowserTab) -> List<Text> {
+  tab.texts(css(".findings :is(.tone-fault, .tone-caution) div"))
+}
+
+// Adds the first obstacle. It's a tube if it has one size, and a rail if it has two.
+pub fn add_obstacle(tab: BrowserTab, name: Str, sizes: [Int], x: Int, y: Int) {
+  tab.click(if sizes.size == 1 { "Add a tube" } else { "Add a rail" })
+  enter(tab, "Name of obstacle 1", name)
+  words: List<Text> = if sizes.size == 1 { ["across"] } else { ["wide", "high"] }
+  for i, word in words { enter(tab, "{name} {word}", "{sizes[i]}") }
+  enter(tab, "{name} forward", "{x}")
+  enter(tab, "{name} height", "{y}")
+}
+
+const area_fields: List<Text> = ["Area rear", "Area front", "Area bottom", "Area top"]
+
+pub fn set_area(tab: BrowserTab, edges: [Int]) {
+  for i, field in area_fields { enter(tab, field, "{edges[i]}") }
+  if tab.is_visible("Set the area") { tab.click("Set the area") }
+}
+
+pub fn area_edges(tab: BrowserTab) -> Text { area_fields.map(field => tab.value(field)).join(" ") }

@@ -14,7 +14,7 @@
 .findings { display: grid; gap: 0.7rem; margin: 0; padding: 0; list-style: none; }
 .findings li { display: flex; align-items: start; gap: 0.6rem; margin: 0; }
 .findings div { flex: 1; }
-.findings strong { font-weight: 600; }
+.findings strong { font-weight: 600; white-space: pre-wrap; overflow-wrap: anywhere; }
 .findings p { margin: 0; color: var(--muted-foreground); font-size: 0.8rem; line-height: 1.4; }
 
 .tone-icon { display: flex; color: var(--tone); }

@@ -3,17 +3,6 @@
 .grid > small { text-align: center; }
 small { color: var(--muted-foreground); font-size: 0.72rem; }
 
-input[type="number"] {
-  width: 100%;
-  min-width: 0;
-  min-height: 1.9rem;
-  padding: 0 0.4rem;
-  font-variant-numeric: tabular-nums;
-  text-align: right;
-  appearance: textfield;
-}
-
-input::-webkit-inner-spin-button { display: none; }
 input[type="radio"] { justify-self: center; }
 
 .name { display: flex; justify-content: start; align-items: center; gap: 0.35rem; padding: 0; }
@@ -31,5 +20,5 @@ input[type="radio"] { justify-self: center; }
 
 .name[aria-pressed="true"] b, .points b { background: var(--link, var(--ink)); color: var(--paper); }
 
-.shop label input { flex: none; width: 4.5rem; }
+.shop label input[type="number"] { flex: none; width: 4.5rem; }
 .shop label { display: flex; flex-flow: row; justify-content: space-between; align-items: center; font-size: inherit; font-weight: 400; }

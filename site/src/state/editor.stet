@@ -4,6 +4,7 @@ import extra/undo
 import widgets/toasts
 import ../rules/design { Design, Stage }
 import ../rules/examples { Example }
+import ../rules/frame { Frame }
 import ../rules/geometry { Point }
 import ../rules/handles { Handle }
 import ../rules/shelf { Listing, Shelf }
@@ -44,6 +45,8 @@ pub fn change_to(next: Design) {
   @design = next
   save()
 }
+
+pub fn change_frame(frame: Frame) { change_to(Design { ..@design, frame }) }
 
 // Opens a different design. Undo ends with the tab, so the one that it replaces goes on the shelf,
 // unless that's just an example.

@@ -1,14 +1,16 @@
-// A click on a control while a number is being typed.
+// Typed entries, and a click on a control while a number or a name is being typed.
 //
 // A field enters its number when it loses the focus, and the new findings move the controls. If the
 // press took the focus, the control could be gone from under the mouse before it was let go. So the
 // focus moves on the release, when the click's target is settled but its handler hasn't yet run.
 import browser
+import widgets/toasts
+import ../rules/design { Limits }
 
 var pressed: HTMLElement? = none
 
 pub fn press(event: PointerEvent) {
-  is_typing = document.active_element?.matches("input[type=number]") else false
+  is_typing = document.active_element?.matches("input:is([type=number], [type=text])") else false
   @pressed = if is_typing and event.button == 0 { control_under(event) } else { none }
   if @pressed is not none { event.prevent_default() }
 }
@@ -20,4 +22,18 @@ pub fn release() {
 fn control_under(event: PointerEvent) -> HTMLElement? {
   target = try browser.event_of(event.handle)?.target?.as<Element>()
   target.closest("button, summary, input[type=radio]")?.as<HTMLElement>()
+}
+
+// A field drops an entry that doesn't fit its value's type without a word. So the frame's fields
+// all hold plain text, and a number is read here.
+pub fn whole_number(typed: Str) -> Int? {
+  number = try typed.to_float()
+  if number == number.round() { number.to_int() } else { none }
+}
+
+pub fn turn_down(subject: Str, limits: Limits) {
+  toasts.show(
+    "{subject} has to be a whole number from {limits.least} to {limits.most}.",
+    kind: :warning,
+  )
 }

@@ -1,0 +1,1 @@
+button { width: 100%; margin-top: 0.4rem; }

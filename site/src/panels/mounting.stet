@@ -1,0 +1,84 @@
+// The mounting area's edges.
+import widgets/toasts
+import ../rules/design { x_limits, y_limits }
+import ../rules/frame { Area, Frame, least_span }
+import ../rules/frame_edits { Edge }
+import ../rules/shapes
+import ../state/editor
+import ../state/typing
+
+pub view MountingInputs() {
+  // Until the area is set, its edges are only typed here, so they can come in any order.
+  var drafts: List<Text> = ["", "", "", ""]
+  live area = editor.design.frame.area
+
+  fn set_or_clear() {
+    if @area is not none { return put(none) }
+    put(drafted(@drafts) else return turn_down_drafts())
+    @drafts.fill("")
+  }
+
+  <section class="mounting">
+    <h2>"Mounting area"</h2>
+    <div class="fields">
+      for edge in Edge.all {
+        <label>
+          <small>{edge.label}</small>
+          if @area is some(area) {
+            <input
+              type="number"
+              aria-label="Area {edge.name}"
+              value="{edge.read(area)}"
+              on.change={set_edge(edge, value)}
+            />
+          } else {
+            <input
+              type="number"
+              aria-label="Area {edge.name}"
+              placeholder={panel_edge(edge)}
+              value={edit @drafts[Int(edge)]}
+            />
+          }
+        </label>
+      }
+    </div>
+    <button class="small" on.click={set_or_clear()}>
+      if @area is none { "Set the area" } else { "Clear the area" }
+    </button>
+  </section>
+}
+
+// An edge that's left blank is the side panel's.
+fn panel_edge(edge: Edge) -> Text {
+  (low, high) = shapes.side_panel(editor.design)
+  [low.x, high.x, low.y, high.y][Int(edge)].to_fixed(0)
+}
+
+fn drafted(drafts: [Text]) -> Area? {
+  [rear, front, bottom, top] = Edge.all.filter_map(edge => {
+    typed = drafts[Int(edge)]
+    typing.whole_number(if typed.is_empty() { panel_edge(edge) } else { typed })
+  }) else return none
+
+  Area.between(rear, front, bottom, top)
+}
+
+fn turn_down_drafts() {
+  toasts.show(
+    "The edges have to be whole numbers, with the front at least {least_span} past the rear, from"
+      + " {x_limits.least} to {x_limits.most}, and the top as far over the bottom, from"
+      + " {y_limits.least} to {y_limits.most}.",
+    kind: :warning,
+  )
+}
+
+fn set_edge(edge: Edge, typed: Str) {
+  before = editor.design.frame.area else return
+  if typing.whole_number(typed) is some(number) and edge.changed(before, number) is some(after) {
+    return put(after)
+  }
+
+  typing.turn_down("With the edges {least_span} mm apart, the {edge.name}", edge.limits(before))
+}
+
+fn put(area: Area?) { editor.change_frame(Frame { ..editor.design.frame, area }) }
