@@ -72,6 +72,11 @@ test "a name with accents and punctuation reads as it was typed, here and by a l
       == ["-310", "250", "40", "60"]
   }
 
+  for button in ["CSV", "Drilling template"] { tab.click(button) }
+  [csv, svg] = tab.downloads().map(file => file.text()) else panic("there should be two files")
+  expect csv.contains(`"Pinch between link B and Côté ""A"", 2_x&<b>"`)
+  expect svg.contains(">Pinch between the bracket and Côté &quot;A&quot;, 2_x&amp;&lt;b&gt;</text>")
+
   tab.click("Add a tube")
   enter(tab, "Name of obstacle 2", name)
   expect tab.is_visible("Another obstacle is already called {name}.")

@@ -68,7 +68,15 @@ pub fn places(study: Study) -> List<(Text, Text)> {
 }
 
 pub fn csv_file(study: Study) -> Text {
-  var sheet = csv.Writer.for_people(',')
+  // The writer for people would put a ' into a name such as "A,-B", to stop a formula. No cell
+  // begins with a name, so that's only needed for a semicolon, where a spreadsheet may start one.
+  names = study.design.frame.obstacles.map(it => it.name).join("")
+  var sheet = if names.has(',') and not names.has(';') {
+    csv.Writer.for_programs(',')
+  } else {
+    csv.Writer.for_people(',')
+  }
+
   sheet.write_row(["Part", "Drill at (mm)", "Exact (mm)"])
   for row in rows(study) {
     sheet.write_row([row.part, spacing_text(row.drilled), row.exact.to_fixed(2)])

@@ -2,7 +2,7 @@
 import csv
 import ./cut_list
 import ./findings { Finding }
-import ./helpers { raised_design, wild_design }
+import ./helpers { framed, in_random_frame, rail, raised_design, recliner_design, wild_design }
 import ./study { Study }
 import ./template
 
@@ -26,6 +26,17 @@ fn number_between(text: Str, start: Str, end: Str) -> F64 {
   between(text, start, end).to_float() else panic("there's no number after {start}")
 }
 
+fn unescaped(markup: Str) -> Text {
+  text = markup.replace("<tspan xml:space='preserve'>", "").replace("</tspan>", "")
+  expect not text.has('<') and text.contains("  ") == markup.contains("preserve")
+  text
+    .replace("&#39;", "'")
+    .replace("&quot;", `"`)
+    .replace("&lt;", "<")
+    .replace("&gt;", ">")
+    .replace("&amp;", "&")
+}
+
 fn check_template(found: Study, warnings: [Finding]) {
   svg = template.svg(found)
   (width, height) = (number_between(svg, `width="`, "mm"), number_between(svg, `height="`, "mm"))
@@ -36,7 +47,7 @@ fn check_template(found: Study, warnings: [Finding]) {
 
   // The four holes' places come first.
   lines = svg.split_text("<text x='25'").list()[5..]
-  expect lines.map(line => between(line, ">", "<").replace("&#39;", "'")) == wanted
+  expect lines.map(line => unescaped(between(line, ">", "</text>"))) == wanted
 
   // All the rest of the sheet is above 215 mm. A line is 4 mm high, with under 2 mm to a letter.
   var above = 215.0
@@ -67,4 +78,28 @@ test "both files have every warning, in order, and the template has room for the
   for kind in ["Pinch", "Close to locking", "Pivot", "Doesn't tuck", "Doesn't finish"] {
     expect titles.any(title => title.starts_with(kind))
   }
+}
+
+test "they name each obstacle just as it was typed" {
+  set_time_limit(120s)
+  var named = Set<Text>()
+  for seed in 0..600 {
+    design = in_random_frame(if seed % 2 == 0 { framed([]) } else { recliner_design(seed) }, seed)
+    :built(found) = study.review(design) else continue
+    if not found.is_accepted() { continue }
+    warnings = findings.warnings(found)
+    check_csv(found, warnings)
+    check_template(found, warnings)
+    for it in design.frame.obstacles {
+      if warnings.any(warning => warning.title.ends_with(" and {it.name}")) { named.add(it.name) }
+    }
+  }
+
+  expect named.size == 8
+}
+
+test "but no name starts a formula in a spreadsheet that splits at semicolons" {
+  (name, written) = each(("a; b", "a; b"), ("a;=1+1;", "a;'=1+1;"))
+  :built(found) = study.review(framed([rail(name, 40, 60, -310, 250)])) else panic("it's buildable")
+  expect csv.rows(cut_list.csv_file(found), ',')[5][1] == "Pinch between link B and {written}"
 }

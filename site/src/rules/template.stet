@@ -50,8 +50,15 @@ pub fn svg(study: Study) -> Text {
 
 // On one line, a title and its detail could run off the narrowest sheet.
 fn warning_lines(warning: Finding, y: Int) -> Html {
+  // SVG would close up the spaces in an obstacle's name.
+  title: Html = if warning.title.contains("  ") {
+    "<tspan xml:space='preserve'>{warning.title}</tspan>"
+  } else {
+    "{warning.title}"
+  }
+
   """
-    <text x='{margin}' y='{y}' font-weight='bold'>{warning.title}</text>
+    <text x='{margin}' y='{y}' font-weight='bold'>{title}</text>
     <text x='{margin}' y='{F64(y) + 4.5}'>{warning.detail}</text>
     """
 }
