@@ -1,8 +1,5 @@
-.grip { cursor: grab; outline: none; }
-.grip:active { cursor: grabbing; }
-
 .ghost { fill: var(--paper); fill-opacity: 0.12; stroke: var(--ink); stroke-width: 1.5; stroke-dasharray: 7 5; }
-.selected .ghost, .grip:hover .ghost { stroke-width: 2.5; stroke-dasharray: none; }
+.selected .ghost, :global(.grip:hover) .ghost { stroke-width: 2.5; stroke-dasharray: none; }
 .stalk, .plate { fill: none; stroke: var(--ink); stroke-width: 1.2; opacity: 0.4; pointer-events: none; }
 
 circle { fill: var(--paper); stroke: var(--ink); stroke-width: 1.5; }
@@ -14,9 +11,9 @@ text { fill: var(--ink); font-size: 17px; font-weight: 700; text-anchor: middle;
 .letter text { fill: var(--paper); }
 
 /* A handle can be caught from a little outside its edge. */
-.grip circle.reach { fill: var(--link, var(--ink)); fill-opacity: 0; stroke: none; }
-.grip:hover circle.reach { fill-opacity: 0.16; }
-.grip:focus-visible :is(circle.reach, .ghost) { stroke: var(--ring); stroke-width: 4; }
+:global(.grip) circle.reach { fill: var(--link, var(--ink)); fill-opacity: 0; stroke: none; }
+:global(.grip:hover) circle.reach { fill-opacity: 0.16; }
+:global(.grip:focus-visible) :is(circle.reach, .ghost) { stroke: var(--ring); stroke-width: 4; }
 
 /* The drawing is small on a phone, and a finger isn't. */
 @media (width < 40rem) {

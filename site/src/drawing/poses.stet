@@ -3,9 +3,8 @@ import ../rules/design { Design, Link, Stage }
 import ../rules/geometry { Point }
 import ../rules/handles { Handle }
 import ../rules/shapes
-import ../state/commands
 import ../state/editor
-import ../state/playback
+import ./grip { Grip }
 import ./paths
 
 // How far the knob that tilts a pose is from its toe end.
@@ -62,34 +61,4 @@ view Hole(design: Design, link: Link, on.press: Handle) {
       </g>
     </Grip>
   </g>
-}
-
-view Grip(handle: Handle, label: Str, children: view(), on.press: Handle) {
-  <g
-    class="grip"
-    role="button"
-    tabindex="0"
-    aria-label={label}
-    on.pointerdown={on.press(handle)}
-    on.pointermove={}
-    on.keydown={nudge(handle, event)}
-  >
-    children()
-  </g>
-}
-
-// Picks a pose, and brings the linkage to it.
-pub fn attend_to(stage: Stage) {
-  editor.select(stage)
-  playback.show_pose(stage)
-}
-
-fn nudge(handle: Handle, event: KeyEvent) {
-  if editor.held is not none { return }
-  if event.key == "Enter" { return attend_to(handle.stage()) }
-  by = commands.arrow(event) else return
-  event.prevent_default()
-  event.stop_propagation()
-  attend_to(handle.stage())
-  editor.change_to(handles.nudged(editor.design, handle, by))
 }

@@ -9,6 +9,8 @@ import ../state/editor
 import ../state/playback
 import ./chair { Chair, Room }
 import ./compass { Compass }
+import ./framework { Framework }
+import ./grip
 import ./marks { Locks, Marks }
 import ./mechanism { Mechanism, Swing }
 import ./poses { Poses }
@@ -60,6 +62,7 @@ pub view Sheet() {
 view Scene() {
   <Room/>
   <Chair design={editor.design}/>
+  <Framework frame={editor.design.frame} on.press={@pressed = value}/>
   if @shows_construction {
     for link in Link.all { <Compass design={editor.design} link={link}/> }
   }
@@ -121,7 +124,7 @@ fn press(event: PointerEvent) {
   // The second finger of a pinch may land on a handle.
   if under is some(handle) and @panning.count() == 0 {
     @dragging_pointer = event.id
-    poses.attend_to(handle.stage())
+    grip.pick_up(handle)
     editor.grab(handle, camera.point_under(event))
   } else {
     @panning.press(event)

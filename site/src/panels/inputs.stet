@@ -1,6 +1,6 @@
 // The design as numbers, for when dragging isn't exact enough.
 import widgets/toasts
-import ../drawing/poses
+import ../drawing/grip
 import ../rules/design { Design, Link, Stage }
 import ../rules/settings { Setting }
 import ../state/editor
@@ -22,7 +22,7 @@ pub view PoseInputs() {
           class="plain name"
           aria-label="Select {stage.label}"
           aria-pressed={stage == editor.selected}
-          on.click={poses.attend_to(stage)}
+          on.click={grip.attend_to(stage)}
         >
           <b>"{stage.number}"</b>{stage.label}
         </button>

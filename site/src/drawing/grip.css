@@ -1,0 +1,2 @@
+.grip { cursor: grab; outline: none; }
+.grip:active { cursor: grabbing; }
