@@ -1,7 +1,9 @@
 import test_tabs { becomes_true, css, wait }
-import ../reading { enter, open_example, open_still, place_of, pull, verdict }
+import ../reading {
+  area_edges, enter, open_design, open_example, open_still, place_of, pull, set_area, verdict,
+}
 import ../rules/design { Design }
-import ../rules/helpers { recliner_design }
+import ../rules/helpers { area, framed, motor, recliner_design }
 import ../rules/sharing
 
 with test_tabs
@@ -62,4 +64,29 @@ test "Suggest points says so just when it changes which link is driven" {
   expect becomes_true(3s, () => tab.has_text(css("body"), "Moved the attachment points"))
   expect tab.is_checked("Drive link A") == changes
   expect tab.has_text(css("body"), "made link A the driven one") == changes
+}
+
+test "Suggest points and the map keep to the frame, and leave it alone" {
+  set_time_limit(120s)
+  tab = open_design(framed([motor()], area: area(-200, -20, 250, 350)))
+  tab.click("Suggest points")
+  expect becomes_true(3s, () => verdict(tab).starts_with("Accepted"))
+  expect area_edges(tab) == "-200 -20 250 350"
+  expect ["Motor forward", "Motor height", "Motor wide", "Motor high", "Midway forward"].map(
+    it => tab.value(it)
+  ) == ["-170", "100", "100", "60", "135"]
+
+  tab.click("Map point A")
+  wait(1s)
+  expect tab.count(css(".spots circle")) > 0
+
+  set_area(tab, [-500, -300, 20, 200])
+  before = tab.stored(:local, "footrest-design")
+  tab.click("Suggest points")
+  wait(2s)
+  expect tab.is_visible("No points were found that work. Try moving a pose.")
+  expect tab.stored(:local, "footrest-design") == before and tab.count(css(".spots circle")) == 0
+  tab.click("Map point B")
+  wait(1s)
+  expect tab.is_visible("No spot works for B. Move point A, or a pose.")
 }

@@ -4,6 +4,8 @@ import random
 import ./construction
 import ./design { Attachment, Design, Link }
 import ./gauges { Gauge }
+import ./geometry { Point }
+import ./linkage { Linkage }
 import ./route
 import ./shapes
 import ./study { Study }
@@ -45,10 +47,18 @@ fn accepted_study(design: Design) -> Study? {
 
 fn warning_count(found: Study) -> Int { found.hazards.size + found.cautions().size }
 
+// A link is 20 mm wide, so no closer holes than that are proposed. This is in tenths.
+const least_proposed_spacing = 200
+
+fn has_room_for_links(made: Linkage) -> Bool {
+  min(min(made.driver, made.follower), min(made.bracket, made.frame)) >= least_proposed_spacing
+}
+
 // Fewer warnings always win. After that, wider gaps, more leverage and a smaller bracket are
 // better.
 fn merit(design: Design) -> F64? {
   found = try accepted_study(design)
+  if not has_room_for_links(found.linkage) { return none }
   gap = min(Gauge.gap.least(found), F64(design.finger_gap) + 10.0)
   leverage = min(Gauge.leverage.least(found), 40.0)
   bracket = design.attachments.sum(it => it.point().length())
@@ -70,16 +80,32 @@ pub type Search {
 }
 
 pub fn Search.new(from: Design) -> Search {
-  on_panel = places(10).filter(place => has_pivot_on_panel(with_attachment(from, :a, place)))
-  Search {
-    best: from,
-    best_merit: merit(from),
-    promising: if on_panel.size > 8 { on_panel } else { places(10) },
-  }
+  Search { best: from, best_merit: merit(from), promising: promising_places(from) }
 }
 
-fn has_pivot_on_panel(design: Design) -> Bool {
-  construction.exact_arm(design, :a) is some(arm) and shapes.is_on_side_panel(design, arm.pivot)
+// The places whose pivots could be bolted on.
+fn promising_places(from: Design) -> List<Attachment> {
+  area = from.frame.area else {
+    on_panel = places_where(from, 10, pivot => shapes.is_on_side_panel(from, pivot))
+    return if on_panel.size > 8 { on_panel } else { places(10) }
+  }
+
+  // No other place is any use, and a small area may have very few, so this looks more closely.
+  var inside = List<Attachment>()
+  for interval in [10, 5, 2, 1] {
+    inside = places_where(from, interval, pivot => area.shortfall(pivot) <= 0.0)
+    if inside.size >= 50 { break }
+  }
+
+  if inside.size > 1 { inside } else { places(10) }
+}
+
+fn places_where(from: Design, interval: Int, suits: fn(Point) -> Bool) -> List<Attachment> {
+  var tried = from
+  places(interval).filter(place => {
+    tried.attachments[0] = place
+    construction.exact_arm(tried, :a) is some(arm) and suits(arm.pivot)
+  })
 }
 
 pub fn Search.is_done(self) -> Bool { @tries >= all_tries }

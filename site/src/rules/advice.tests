@@ -1,5 +1,6 @@
 import ./examples { Example }
-import ./helpers { pose }
+import ./helpers { area, framed, in_random_frame, motor, pose, recliner_design }
+import ./sharing
 
 fn finished(from: Design) -> Search {
   var search = Search(from)
@@ -29,4 +30,52 @@ test "it finds nothing for a pose that's in the floor" {
   var sunk = examples.starting_design()
   sunk.poses[0] = pose(-30, 50, -80)
   expect not finished(sunk).has_found()
+}
+
+fn spacings(design: Design) -> List<Int> {
+  made = construction.construct(design)
+  [made.driver, made.follower, made.bracket, made.frame]
+}
+
+fn check_proposal(from: Design, best: Design) {
+  expect grade(best) != :refused and spacings(best).all(it => it >= 200)
+  expect Design { ..best, attachments: from.attachments, driven: from.driven } == from
+}
+
+test "it finds points that miss a motor and have their pivots in the area" {
+  set_time_limit(120s)
+  from = framed([motor()], area: area(-200, -20, 250, 350))
+  expect grade(from) == :refused
+  check_proposal(from, finished(from).best)
+}
+
+test "and some for an area that has only just room for two pivots" {
+  set_time_limit(120s)
+  var from = framed([], area: area(-135, -41, 295, 321))
+  from.attachments[0].along = 100
+  expect grade(from) == :refused
+  check_proposal(from, finished(from).best)
+}
+
+test "whatever it proposes is accepted in the same frame, with no spacing under 20 mm" {
+  set_time_limit(120s)
+  var proposals = 0
+  for seed in 0..12 {
+    from = if seed % 2 == 0 { recliner_design(seed) } else { in_random_frame(framed([]), seed) }
+    search = finished(from)
+    if search.has_found() {
+      check_proposal(from, search.best)
+      proposals += 1
+    }
+  }
+
+  expect proposals >= 6
+}
+
+test "it doesn't settle for a design whose pivots are 10 mm apart" {
+  set_time_limit(120s)
+  from = sharing.decode("a_-30_140_-80_220_215_-35_380_420_0_-54_96_-80_109_10_3_25_450_220")
+    else panic("that's a design")
+  expect grade(from) == :warned and spacings(from)[3] == 100
+  check_proposal(from, finished(from).best)
 }
