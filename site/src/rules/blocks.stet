@@ -59,32 +59,49 @@ fn meeting(from: Point, to: Point, other_from: Point, other_to: Point) -> Point 
 
 // The gap to everything that's within `radius` of a convex outline.
 fn Block.gap_to_convex(self, corners: [Point], radius: F64) -> Gap {
+  (near, own) = @nearest_points(corners)
+  found = shapes.gap_between_discs(near, radius, own, @radius)
+
   // Two convex shapes are apart just if there's room between them across a side of one of them.
   var room = max(@room_along(Point { x: 1.0 }, corners), @room_along(Point { y: 1.0 }, corners))
-
-  // They're then nearest at a corner of one of them.
-  var nearest = Gap { width: F64.infinity(), at: @middle }
   for i, from in corners {
-    own = Point {
-      x: min(max(from.x, @middle.x - @half.x), @middle.x + @half.x),
-      y: min(max(from.y, @middle.y - @half.y), @middle.y + @half.y),
-    }
-
-    nearest = shapes.narrower(nearest, shapes.gap_between_discs(from, radius, own, @radius))
+    if room > 0.0 { break }
     to = corners[(i + 1) % corners.size]
     length = from.distance_to(to)
 
     // A pin may be right on another corner.
     if length < 1e-6 { continue }
     room = max(room, @room_along(Point { x: from.y - to.y, y: to.x - from.x } / length, corners))
-    side = Capsule { from, to, radius }
-    flipped = Point { x: @half.x, y: -@half.y }
-    for corner in [@middle + @half, @middle - @half, @middle + flipped, @middle - flipped] {
-      nearest = shapes.narrower(nearest, side.gap_to_disc(corner, @radius))
+  }
+
+  if room > 0.0 { found } else { Gap { ..found, width: room - radius - @radius } }
+}
+
+// The point of an outline and the point of the rectangle that are nearest, if the two are apart.
+fn Block.nearest_points(self, corners: [Point]) -> (Point, Point) {
+  var best = (@middle, @middle), least = F64.infinity()
+  for i, from in corners {
+    // One of the two is a corner. If it's the rectangle's, it's the one that faces this side.
+    line = corners[(i + 1) % corners.size] - from
+    side = if line.cross(from - @middle) > 0.0 { 1.0 } else { -1.0 }
+    facing = Point {
+      x: @middle.x + if line.y * side > 0.0 { -@half.x } else { @half.x },
+      y: @middle.y + if line.x * side > 0.0 { @half.y } else { -@half.y },
+    }
+
+    share = (facing - from).dot(line) / line.dot(line)
+    for near in [from, if 0.0 < share < 1.0 { from + line * share } else { from }] {
+      own = Point {
+        x: min(max(near.x, @middle.x - @half.x), @middle.x + @half.x),
+        y: min(max(near.y, @middle.y - @half.y), @middle.y + @half.y),
+      }
+
+      distance = geometry.squared_distance(near, own)
+      if distance < least { (best, least) = ((near, own), distance) }
     }
   }
 
-  if room > 0.0 { nearest } else { Gap { ..nearest, width: room - radius - @radius } }
+  best
 }
 
 // How far an outline is from the rectangle, along a direction of length 1. If they overlap that

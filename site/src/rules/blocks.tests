@@ -26,6 +26,11 @@ test "a tube that's in line with a bar, and beyond its end, is clear of it" {
   expect Block.of(tube("Tube", 20, 60, 80)).gap_to_bar(bar(0, 0, 30, 40)).width == 30.0
 }
 
+test "a bar that points at a thin rail, just short of its corner, is nearest at its end" {
+  block = Block.of(rail("Strip", 100, 6, 0, 100))
+  expect block.gap_to_bar(each(bar(40, 104, 340, 204), bar(340, 204, 40, 104))).width == -9.0
+}
+
 test "an obstacle that's wholly inside a plate overlaps it" {
   plate = [point(0, 0), point(200, 0), point(200, 100), point(0, 100)]
   obstacle = each(tube("Tube", 10, 100, 40), rail("Rail", 20, 10, 100, 40))
@@ -73,5 +78,32 @@ test "a plate is just what's inside its edge, even if that's dented, crossed or 
         expect width.is_near(nearest, 1e-6)
       }
     }
+  }
+}
+
+test "a gap to a rail agrees with trying many points along the edges, even upright and level ones" {
+  set_time_limit(120s)
+  var rng = random.new(2)
+  for _ in 0..3000 {
+    corners = [0, 1, 2, 3].map(_ => point(F64(rng.below(5) * 50), F64(rng.below(5) * 50 + 100)))
+    [a, b, c, d] = corners else panic("four corners")
+    (wide, high) = (5 + rng.below(100), 5 + rng.below(100))
+    block = Block.of(rail("Rail", wide, high, rng.below(400) - 100, rng.below(400)))
+    var distances = [1e9; 4]
+    for i, from in corners {
+      for share in 0..=200 {
+        off = from + (corners[(i + 1) % 4] - from) * (F64(share) / 200.0) - block.middle
+        outside = point(max(off.x.abs() - block.half.x, 0.0), max(off.y.abs() - block.half.y, 0.0))
+        distances[i] = min(distances[i], outside.length())
+      }
+    }
+
+    least = if is_inside(block.middle, corners) { 0.0 } else { distances.min() else panic("four") }
+    expect least - 0.71
+      <= max(block.gap_to_plate([a, b, c, d], 10.0).width + 10.0, 0.0)
+      <= least + 1e-9
+    expect distances[0] - 0.71
+      <= max(block.gap_to_bar(bar(a.x, a.y, b.x, b.y)).width + 10.0, 0.0)
+      <= distances[0] + 1e-9
   }
 }

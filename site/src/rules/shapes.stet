@@ -252,7 +252,7 @@ pub fn narrower(a: Gap, b: Gap) -> Gap {
   if b.width < a.width { b } else { a }
 }
 
-pub fn Capsule.gap_to_disc(self, center: Point, radius: F64) -> Gap {
+fn Capsule.gap_to_disc(self, center: Point, radius: F64) -> Gap {
   line = @to - @from
   nearest = @from + line * ((center - @from).dot(line) / line.dot(line)).clamp(0.0, 1.0)
   gap_between_discs(nearest, @radius, center, radius)
