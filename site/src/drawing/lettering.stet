@@ -17,6 +17,11 @@ pub fn Patch.of_block(block: Block) -> Patch {
   Patch { middle: block.middle, half: block.half + Point { x: block.radius, y: block.radius } }
 }
 
+pub fn Patch.overlaps(self, other: Patch) -> Bool {
+  (apart, reach) = (other.middle - @middle, other.half + @half)
+  apart.x.abs() < reach.x and apart.y.abs() < reach.y
+}
+
 // The font is the reader's own, so this allows for a wide one.
 pub fn Patch.of_text(text: Str, middle: Point) -> Patch {
   var ems = 0.0

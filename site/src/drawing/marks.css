@@ -15,6 +15,7 @@ text {
   font-size: 17px;
   font-weight: 700;
   text-anchor: middle;
+  dominant-baseline: central;
 }
 
 .lock { color: var(--muted-foreground); opacity: 0.7; }

@@ -1,7 +1,7 @@
 // Marks on the drawing for the strikes, the pinch points and the locks.
-import ../rules/findings
-import ../rules/hazards { Hazard, Spot }
+import ../rules/hazards { Spot }
 import ../rules/study { Study }
+import ./captions
 import ./paths
 
 const burst = "M 0 -17 L 4 -8 L 14 -11 L 9 -2 L 17 4 L 7 6 L 7 16 L 0 9 L -8 15 L -7 5 L -17 3 L -9 -3 L -13 -12 L -4 -8 Z"
@@ -40,6 +40,8 @@ view Lock(study: Study, angle: Int) {
 
 // A mark lights up while the driver's angle is in its stretch of the swing.
 pub view Marks(study: Study, angle: Int) {
+  live placed = captions.place(study)
+
   for i, hazard in study.hazards key i {
     spot = hazard.spot()
     <g
@@ -48,35 +50,13 @@ pub view Marks(study: Study, angle: Int) {
       transform={paths.translation(spot.at)}
     >
       if hazard is :strike(..) { <path d={burst}/> } else { <circle r="23"/> }
-      if not is_crowded(hazard, study.hazards[..i]) {
-        <text y={if hazard is :pinch(..) { -30 } else { 42 }}>
-          {caption(hazard)}
-        </text>
+      if @placed[i] is some(caption) {
+        <text transform={paths.translation(caption.offset)}>{caption.text}</text>
       }
     </g>
   }
 }
 
-// Whether a mark's caption would run into that of an earlier one.
-fn is_crowded(hazard: Hazard, earlier: [Hazard]) -> Bool {
-  earlier.any(other => {
-    apart = other.spot().at - hazard.spot().at
-    other.name == hazard.name and apart.x.abs() < 85.0 and apart.y.abs() < 22.0
-  })
-}
-
 fn is_during(spot: Spot, angle: Int) -> Bool {
   min(spot.from, spot.to) <= angle <= max(spot.from, spot.to)
-}
-
-fn caption(hazard: Hazard) -> Text {
-  match hazard {
-    :strike(..) => "strike"
-    :pinch(_, spot, _) => if spot.least > 0.0 {
-      "pinch {findings.rounded_down(spot.least)}"
-    } else {
-      "pinch"
-    }
-    :stiff(_) => "stiff"
-  }
 }

@@ -1,5 +1,7 @@
-import test_tabs { css }
-import ../reading { is_near, open_example, open_still, path_of, place_of }
+import test_tabs { BrowserTab, css }
+import ../reading { enter, is_near, open_example, open_still, path_of, place_of }
+import ../rules/design { Design }
+import ../rules/helpers { framed, in_random_frame, rail, wild_design }
 import ../rules/model
 import ../rules/sharing
 import ../rules/study
@@ -49,4 +51,43 @@ test "a pinch is marked in its gap, with its width" {
   tab = open_example("Pinches a finger")
   expect is_near(place_of(tab, ".mark.pinch"), -53.9, 245.7, within: 2.0)
   expect tab.texts(css(".mark")) == ["pinch 3.4"]
+}
+
+// This goes by what the browser has drawn, and returns how many captions there are.
+fn check_captions(tab: BrowserTab) -> Int {
+  if tab.count(css(".mark text")) == 0 { return 0 }
+  shown = tab.bounding_boxes(css(".mark text"))
+  kept_clear = tab.bounding_boxes(css(".pivot, .obstacle-name"))
+  for i, caption in shown {
+    expect not (kept_clear + shown[..i]).any(other => other.overlaps(caption))
+  }
+
+  shown.size
+}
+
+test "of three pinch marks beside a pivot, no caption covers another or a pivot" {
+  tab = open_still()
+  tab.resize(each(1440, 390), 900)
+  enter(tab, "Finger gap", "30")
+  expect tab.count(css(".mark.pinch")) == 3 and check_captions(tab) >= 2
+}
+
+test "nor does one cover those, or an obstacle's name, in a crowded frame" {
+  set_time_limit(120s)
+  tab = open_still()
+  tab.set_frame_rate(1)
+  var designs: List<Design> = [framed([rail("WWWWWWWWWWWWWWWWWWWW", 40, 60, -310, 250)])]
+  for seed in 0..8 {
+    designs.push(Design { ..in_random_frame(framed([]), seed), finger_gap: 50 })
+    designs.push(in_random_frame(wild_design(seed), seed + 8))
+  }
+
+  var shown = 0, marks = 0
+  for design in designs {
+    tab.visit("/?design={sharing.encode(design)}")
+    shown += check_captions(tab)
+    marks += tab.count(css(".mark"))
+  }
+
+  expect marks / 2 < shown < marks
 }
