@@ -4,17 +4,15 @@ import ../rules/geometry { Point }
 import ../rules/handles { Handle }
 import ../rules/shapes
 import ../state/editor
+import ./extent
 import ./grip { Grip }
 import ./paths
-
-// How far the knob that tilts a pose is from its toe end.
-const knob_reach = 42.0
 
 pub view Poses(design: Design, on.press: Handle) {
   for stage in Stage.all {
     footrest = design.pose(stage).placement()
     (_, toe) = design.board_ends(footrest)
-    knob = toe + footrest.heading * knob_reach
+    knob = extent.knob(design, stage)
     <g class="pose {stage.name}" class.selected={stage == editor.selected}>
       <Grip handle={:body(stage)} label="Move {stage.label}" on.press={on.press(value)}>
         <path class="ghost" d={paths.outline(shapes.board(design, footrest))}/>

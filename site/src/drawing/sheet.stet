@@ -27,9 +27,6 @@ var pressed: Handle? = none
 // Only the pointer that began a drag can go on with it.
 var dragging_pointer = 0
 
-// The pointers that went down on the background, which pan and zoom.
-var panning = gestures.Pointers.new()
-
 pub view Sheet() {
   live placement = camera.placement
 
@@ -122,28 +119,28 @@ fn press(event: PointerEvent) {
   if event.button != 0 or editor.held is not none { return }
 
   // The second finger of a pinch may land on a handle.
-  if under is some(handle) and @panning.count() == 0 {
+  if under is some(handle) and not camera.is_panning {
     @dragging_pointer = event.id
     grip.pick_up(handle)
     editor.grab(handle, camera.point_under(event))
   } else {
-    @panning.press(event)
+    camera.press(event)
   }
 }
 
 fn move(event: PointerEvent) {
   if is_dragging(event) { editor.drag_to(camera.point_under(event)) }
-  if @panning.move(event) is some(motion) { camera.follow(event, motion) }
+  camera.drag(event)
 }
 
 fn lift(event: PointerEvent) {
   if is_dragging(event) { editor.release() }
-  @panning.lift(event)
+  camera.lift(event)
 }
 
 fn cancel(event: PointerEvent) {
   if is_dragging(event) { editor.cancel_drag() }
-  @panning.cancel(event)
+  camera.cancel(event)
 }
 
 fn pan_by_key(event: KeyEvent) {
@@ -165,6 +162,6 @@ task release_on_blur {
   loop {
     await Window.wait_for(["blur"])
     editor.release()
-    @panning = gestures.Pointers.new()
+    camera.let_go()
   }
 }

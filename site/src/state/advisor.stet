@@ -2,6 +2,7 @@
 import widgets/toasts
 import ../rules/advice { Grade, Search }
 import ../rules/design { Attachment, Link }
+import ./camera
 import ./editor
 
 const reviews_per_frame = 24
@@ -56,8 +57,10 @@ pub action suggest() {
   }
 
   if not search.has_found() {
-    toasts.show("No points were found that work. Try moving a pose.", kind: :warning)
-  } else if search.best == from {
+    return toasts.show("No points were found that work. Try moving a pose.", kind: :warning)
+  }
+
+  if search.best == from {
     toasts.show("No better points were found.")
   } else {
     editor.change_to(search.best)
@@ -65,4 +68,6 @@ pub action suggest() {
     also = if driven == from.driven { "" } else { ", and made link {driven.letter} the driven one" }
     toasts.show("Moved the attachment points{also}. Undo puts them back.", kind: :success)
   }
+
+  camera.reset()
 }

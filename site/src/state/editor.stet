@@ -9,6 +9,7 @@ import ../rules/geometry { Point }
 import ../rules/handles { Handle }
 import ../rules/shelf { Listing, Shelf }
 import ../rules/study { Study }
+import ./camera
 
 // A drag is always worked out from where it began, so that rounding doesn't build up along the way.
 data Drag { handle: Handle, from: Point, before: Design }
@@ -58,6 +59,7 @@ pub fn open(next: Design) {
   }
 
   change_to(next)
+  camera.reset()
 }
 
 pub fn remove_earlier(unwanted: Listing) { @shelf.change(it => it.remove(unwanted)) }
