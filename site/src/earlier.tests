@@ -1,6 +1,6 @@
 import random
 import test_tabs { BrowserTab, css, open_blank_tab, open_tab, role, wait }
-import ./reading { enter, open_still }
+import ./reading { add_obstacle, area_edges, enter, open_still, set_area, verdict }
 
 with test_tabs
 
@@ -156,4 +156,39 @@ test "only the design that was asked about goes, whatever another tab does meanw
   tab.click(role(:button, "Remove"))
   tab.reload()
   expect listed(tab).map(entry => Text(entry.cut(',').0)) == left
+}
+
+fn open_pinch_example(tab: BrowserTab) {
+  tab.click("Examples")
+  tab.click("Pinches a finger")
+}
+
+test "a design is put aside with its whole frame, and the example that replaces it has none" {
+  tab = open_still()
+  add_obstacle(tab, "Motor", [100, 60], -170, 100)
+  set_area(tab, [-200, -20, 250, 350])
+  open_pinch_example(tab)
+  expect tab.count(css(".solid, .mounting-area")) == 0
+    and verdict(tab) == "Accepted, with 1 warning"
+
+  tab.reload()
+  expect listed(tab) is [only] and only.ends_with(" 189, 138, 162 and 73 mm · 1 obstacle")
+  go_back_to(tab, 1)
+  expect ["forward", "height", "wide", "high"].map(word => tab.value("Motor {word}"))
+    == ["-170", "100", "100", "60"]
+  expect area_edges(tab) == "-200 -20 250 350" and tab.count(css(".solid, .mounting-area")) == 2
+}
+
+test "an entry shows its drilled spacings, if it has any" {
+  tab = open_still()
+  tab.click("Drive link B")
+  enter(tab, "Drilling step", "2.5")
+  open_pinch_example(tab)
+  enter(tab, "Point A along", "-205")
+  enter(tab, "Point A under", "200")
+  for _ in 0..2 { tab.click("Add a tube") }
+  open_pinch_example(tab)
+  [unbuilt, coarse] = listed(tab) else panic("there should be two")
+  expect coarse.ends_with(" 190, 137.5, 162.5 and 72.5 mm · No obstacles")
+  expect unbuilt.ends_with(" 2 obstacles") and not unbuilt.contains("mm")
 }

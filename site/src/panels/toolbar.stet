@@ -3,6 +3,8 @@ import icons { Icon }
 import locale
 import widgets/dialog
 import widgets/menus
+import ../rules/cut_list
+import ../rules/design { Design }
 import ../rules/examples { Example }
 import ../rules/shelf { Listing }
 import ../state/editor
@@ -59,7 +61,10 @@ view EarlierDesigns() {
     for entry in reverse editor.earlier {
       <div class="earlier" role="group">
         <menus.MenuItem on.click={editor.open(entry.design)}>
-          "Design {entry.number}, put aside {locale.date_time(entry.put_aside)}"
+          <span>
+            "Design {entry.number}, put aside {locale.date_time(entry.put_aside)}"
+            <Summary design={entry.design}/>
+          </span>
         </menus.MenuItem>
         <menus.MenuItem
           class="danger"
@@ -71,6 +76,18 @@ view EarlierDesigns() {
       </div>
     }
   </menus.Menu>
+}
+
+view Summary(design: Design) {
+  count = design.frame.obstacles.size
+
+  <small class="muted">
+    if cut_list.spacings(design) is some(spacings) {
+      words = spacings.map(it => cut_list.spacing_text(it).replace(".0", ""))
+      "{words[..3].join(", ")} and {words[3]} mm · "
+    }
+    if count == 0 { "No obstacles" } else { {count.with_noun("obstacle", "obstacles")} }
+  </small>
 }
 
 action ask_to_remove(entry: Listing) {

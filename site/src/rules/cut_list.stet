@@ -2,10 +2,11 @@
 import csv
 import fields
 import ./construction
-import ./design { Link }
+import ./design { Design, Link }
 import ./drilling { Spacing }
 import ./findings
 import ./geometry { Point }
+import ./route
 import ./study { Study }
 
 // `exact` is the constructed spacing in millimeters, and `drilled` is the one that was checked.
@@ -40,6 +41,19 @@ pub fn rows(study: Study) -> List<Row> {
       drilled: study.linkage.frame,
     },
   ]
+}
+
+// The spacings that a design's rows would have, without the work of a whole review.
+pub fn spacings(design: Design) -> List<Spacing>? {
+  made = construction.construct(design) catch _ { return none }
+  if route.plan(design, made) is none { return none }
+  (a, b) = if design.driven == :a {
+    (made.driver, made.follower)
+  } else {
+    (made.follower, made.driver)
+  }
+
+  [a, b, made.bracket, made.frame]
 }
 
 pub fn spacing_text(tenths: Int) -> Text { "{tenths / 10}.{tenths % 10}" }

@@ -23,3 +23,16 @@ test "a hole on the footrest's center line, or over it, isn't a negative way und
       "63.0 from the footrest's middle toward its heel, 84.0 under",
     ]
 }
+
+test "a design's spacings are those of its rows, and it has none if it has no rows" {
+  for seed in 0..500 {
+    design = helpers.wild_design(seed)
+    listed = if study.review(design) is :built(found) {
+      some(rows(found).map(it => it.drilled))
+    } else {
+      none
+    }
+
+    expect spacings(design) == listed
+  }
+}
