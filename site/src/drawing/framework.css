@@ -9,9 +9,14 @@
 
 .obstacle-name {
   fill: var(--ink);
+  stroke: var(--paper);
+  stroke-width: 4;
+  stroke-linejoin: round;
+  paint-order: stroke;
   font-size: 17px;
   font-weight: 600;
   text-anchor: middle;
   dominant-baseline: central;
   white-space: pre;
+  pointer-events: none;
 }

@@ -46,7 +46,13 @@ view Section(obstacle: Obstacle) {
       <rect class="solid" x={-half.x} y={-half.y} width={2.0 * half.x} height={2.0 * half.y}/>
     }
   </g>
-  <text class="obstacle-name" transform={paths.translation(Patch.of_name(obstacle).middle)}>
-    {obstacle.name}
-  </text>
+}
+
+// These are drawn over the linkage and the marks, which would hide them.
+pub view Names(frame: Frame) {
+  for obstacle in frame.obstacles key obstacle.name {
+    <text class="obstacle-name" transform={paths.translation(Patch.of_name(obstacle).middle)}>
+      {obstacle.name}
+    </text>
+  }
 }

@@ -7,7 +7,7 @@ with test_tabs
 test "each obstacle is drawn at its size with its name, and so is the area" {
   name = `Côté "A", 2_x&<b>`
   tab = open_design(framed([tube(name, 25, -300, 320), motor()], area: area(-200, -20, 250, 350)))
-  expect tab.texts(css(".obstacle-name")) == ["Motor", name]
+  expect tab.texts(css(".obstacle-name")) == [name, "Motor"]
   expect is_near(place_of(tab, ".section:has(rect)"), -170.0, 100.0, within: 0.0)
   expect tab.attribute(css("circle.solid"), "r") == "12.5"
   for (shape, wanted) in [

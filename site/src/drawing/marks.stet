@@ -1,6 +1,7 @@
 // Marks on the drawing for the strikes, the pinch points and the locks.
 import ../rules/hazards { Spot }
 import ../rules/study { Study }
+import ../state/editor
 import ./captions
 import ./paths
 
@@ -40,7 +41,7 @@ view Lock(study: Study, angle: Int) {
 
 // A mark lights up while the driver's angle is in its stretch of the swing.
 pub view Marks(study: Study, angle: Int) {
-  live placed = captions.place(study)
+  live placed = captions.place(study, editor.selected)
 
   for i, hazard in study.hazards key i {
     spot = hazard.spot()

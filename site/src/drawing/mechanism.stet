@@ -4,6 +4,7 @@ import ../rules/geometry { Point }
 import ../rules/linkage { Position }
 import ../rules/shapes
 import ../rules/study { Study }
+import ../rules/swing as sampling
 import ./paths
 
 // Every so many positions of the swing, the footrest leaves a faint outline.
@@ -13,7 +14,7 @@ pub view Swing(study: Study) {
   (design, swing) = (study.design, study.swing)
 
   <g class="swing">
-    for i in 0..swing.size by echo_spacing {
+    for i in echoed(study) {
       <path class="echo" d={paths.outline(shapes.board(design, swing[i].footrest))}/>
     }
     <path class="trace heel" d={paths.line(swing.map(it => design.board_ends(it.footrest).0))}/>
@@ -22,6 +23,21 @@ pub view Swing(study: Study) {
       <path class="arc link-{link.name}" d={paths.line(swing.map(it => pin(study, it, link)))}/>
     }
   </g>
+}
+
+// The positions are up to four times as close beside an obstacle, where the outlines would pile up.
+fn echoed(study: Study) -> List<Int> {
+  var found = List<Int>(), ahead = 0.0
+  for i, position in study.swing {
+    if ahead <= 0.0 {
+      found.push(i)
+      ahead = F64(echo_spacing)
+    }
+
+    ahead -= sampling.move_allowed(study.design, study.linkage, position) / sampling.longest_move
+  }
+
+  found
 }
 
 pub view Mechanism(study: Study, position: Position) {

@@ -9,7 +9,7 @@ import ../state/editor
 import ../state/playback
 import ./chair { Chair, Room }
 import ./compass { Compass }
-import ./framework { Framework }
+import ./framework { Framework, Names }
 import ./grip
 import ./marks { Locks, Marks }
 import ./mechanism { Mechanism, Swing }
@@ -70,6 +70,7 @@ view Scene() {
     <Locks study={study}/>
     <Marks study={study} angle={angle}/>
   }
+  <Names frame={editor.design.frame}/>
   <Spots/>
   <Poses design={editor.design} on.press={@pressed = value}/>
 }

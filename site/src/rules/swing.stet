@@ -6,7 +6,7 @@ import ./route { Route, is_drivable }
 import ./shapes
 
 // The most that a pin or an end of the footrest moves from one position to the next, in mm.
-const longest_move = 4.0
+pub const longest_move = 4.0
 
 // A rail's corner could get over 0.2 mm into a part between two positions that far apart. So the
 // moves are shorter while a part is that near to touching an obstacle.
@@ -70,7 +70,7 @@ pub fn sample(design: Design, linkage: Linkage, route: Route) -> List<Position> 
   positions
 }
 
-fn move_allowed(design: Design, linkage: Linkage, from: Position) -> F64 {
+pub fn move_allowed(design: Design, linkage: Linkage, from: Position) -> F64 {
   claim result <= longest_move
 
   is_grazing = shapes.obstacle_pairs(design)
