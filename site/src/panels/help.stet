@@ -1,6 +1,7 @@
 // What the page does, and what its words mean.
 import widgets/dialog
 import widgets/shortcuts
+import ../rules/frame { pivot_margin }
 import ../rules/hazards { stiff_leverage }
 import ../rules/travel { locking_leverage }
 import ../state/commands
@@ -18,6 +19,11 @@ pub view Help(on.close) {
         <b>"Choose points A and B,"</b>
         " where the links join the footrest's bracket. Each is in three places, and the center of"
         " the circle through those is its fixed pivot."
+      </li>
+      <li>
+        <b>"Add the chair's frame."</b>
+        " Nothing that moves may go into an obstacle, and both pivots have to be {pivot_margin} mm"
+        " inside the mounting area, if one is set."
       </li>
       <li>
         <b>"Read the checks."</b>
