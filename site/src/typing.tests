@@ -1,5 +1,6 @@
-import test_tabs { BrowserTab, open_tab }
-import ./reading { click_by_hand }
+import test_tabs { BrowserTab, css, open_tab }
+import ./reading { click_by_hand, open_design }
+import ./rules/helpers { framed, rail }
 
 with test_tabs
 
@@ -69,4 +70,25 @@ test "a menu that's opened straight after typing gets the keys" {
   expect tab.value("Drilling step") == "16.0"
   tab.click("Undo")
   expect tab.value("Finger gap") == "40"
+}
+
+fn open_renaming() -> BrowserTab {
+  tab = open_design(framed([rail("Rail", 40, 60, -310, 250)]))
+  tab.reload()
+  tab.set_frame_rate(1)
+  tab.resize(1440, 900)
+  tab.type("Name of obstacle 1", "The rear cross rail")
+  tab
+}
+
+test "a click straight after typing a name gives a file that has that name" {
+  tab = open_renaming()
+  click_by_hand(tab, "CSV")
+  expect tab.downloads() is [file] and file.text().contains("link B and The rear cross rail")
+}
+
+test "and Show works, though the name changes its finding" {
+  tab = open_renaming()
+  click_by_hand(tab, "Show: Pinch between link B and Rail")
+  expect tab.texts(css(".turned")) == ["6°"] and tab.is_visible("Remove The rear cross rail")
 }

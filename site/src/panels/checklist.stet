@@ -30,7 +30,7 @@ pub view Checklist() {
   <ul class="findings" aria-label="Checks">
     // A row stays with its finding as others come and go, since its button may be in mid-click.
     for i, finding in @found
-        key (finding.title, @found[..i].count(it => it.title == finding.title)) {
+        key (finding.topic(), @found[..i].count(it => it.topic() == finding.topic())) {
       <li class="tone-{finding.tone.name}">
         <ToneIcon tone={finding.tone}/>
         <div>

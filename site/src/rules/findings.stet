@@ -12,8 +12,12 @@ import ./study { Caution, Review, Study }
 // A fault refuses the design, and a caution doesn't.
 pub type Tone = fault | caution | good
 
-// `angle` is the driver's angle at the moment that the finding is about.
-pub data Finding { tone: Tone, title: Text, detail: Text, angle: Int? = none }
+// `angle` is the driver's angle at the moment that the finding is about, and `pair` has the parts
+// that strike or pinch.
+pub data Finding { tone: Tone, title: Text, detail: Text, angle: Int? = none, pair: Pair? = none }
+
+// What a finding is about, which stays the same when an obstacle is renamed.
+pub fn Finding.topic(self) -> (Text, Pair?) { (if @pair is none { @title } else { @tone.name }, @pair) }
 
 pub fn list(review: Review) -> List<Finding> {
   match review {
@@ -125,6 +129,7 @@ fn of_hazard(study: Study, hazard: Hazard) -> Finding {
     title,
     detail,
     angle: spot.angle,
+    pair: if hazard is :strike(pair, _) | :pinch(pair, _, _) { pair } else { none },
   }
 }
 
