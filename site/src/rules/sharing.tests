@@ -10,6 +10,10 @@ test "a whole frame comes back from a link, and from what's saved" (seed: Int) {
   expect encode(design).bytes.all(it => it is 'a'..='z' | '0'..='9' | '_' | '-' | '.')
 }
 
+test "so does any that the page allows" (design: Design) {
+  expect json.try_decode<Design>(json.encode(design)) == design
+}
+
 // Links that people have kept depend on this form.
 const frame_words = "rail.100.60.-170.100.4d6f746f72_tube.20.-200.320.c3a9_area.-200.-20.250.350"
 

@@ -1,5 +1,8 @@
 import test_tabs { css, open_tab }
 import ../reading { enter, open_still }
+import ../rules/design { Design }
+import ../rules/helpers { area, framed, motor }
+import ../rules/sharing
 
 with test_tabs
 
@@ -30,6 +33,19 @@ test "a damaged link changes nothing, and says so" {
   tab = open_still("/?design=a_-30_140")
   expect tab.is_visible("That link doesn't hold a design that can be read.")
   expect tab.value("Midway forward") == "135" and tab.is_disabled("Undo")
+}
+
+test "so does one whose frame is cut short, or has a wrong figure" {
+  code = sharing.encode(Design {
+    ..framed([motor()], area: area(-200, -20, 250, 350)),
+    seat_height: 500,
+  })
+
+  tab = open_still(
+    "/?design={each(Text(code.cut_text("_area").0), code.replace(".-170.", ".-171."))}"
+  )
+  expect tab.is_visible("That link doesn't hold a design that can be read.")
+  expect tab.value("Seat height") == "450" and tab.is_disabled("Undo")
 }
 
 test "the work that a link replaced can be had back after the link's tab is closed" {
