@@ -33,8 +33,8 @@ pub fn place(study: Study, selected: Stage) -> List<Caption?> {
     up = (mark_reach + half.y) * if hazard is :pinch(..) { 1.0 } else { -1.0 }
     aside = mark_reach + half.x
     offset = [Point { y: up }, Point { y: -up }, Point { x: aside }, Point { x: -aside }]
-      .filter(it => not taken.any(other => other.overlaps(Patch { middle: at + it, half })))
-      .min_by(it => handles.count(other => other.overlaps(Patch { middle: at + it, half })))
+        .filter(it => not taken.any(other => other.overlaps(Patch { middle: at + it, half })))
+        .min_by(it => handles.count(other => other.overlaps(Patch { middle: at + it, half })))
       else continue
 
     taken.push(Patch { middle: at + offset, half })

@@ -80,6 +80,8 @@ pub type Search {
 }
 
 pub fn Search.new(from: Design) -> Search {
+  claim result.best == from
+
   Search { best: from, best_merit: merit(from), promising: promising_places(from) }
 }
 
@@ -112,6 +114,8 @@ pub fn Search.is_done(self) -> Bool { @tries >= all_tries }
 pub fn Search.has_found(self) -> Bool { @best_merit is not none }
 
 pub fn Search.try_next(edit self) {
+  claim @best.frame == old @best.frame and @best.poses == old @best.poses
+
   proposal = if @tries < scattered_tries or not @has_found() { @scattered() } else { @nearby() }
   @tries += 1
   proposed_merit = merit(proposal) else return

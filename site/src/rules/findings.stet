@@ -17,7 +17,9 @@ pub type Tone = fault | caution | good
 pub data Finding { tone: Tone, title: Text, detail: Text, angle: Int? = none, pair: Pair? = none }
 
 // What a finding is about, which stays the same when an obstacle is renamed.
-pub fn Finding.topic(self) -> (Text, Pair?) { (if @pair is none { @title } else { @tone.name }, @pair) }
+pub fn Finding.topic(self) -> (Text, Pair?) {
+  (if @pair is none { @title } else { @tone.name }, @pair)
+}
 
 pub fn list(review: Review) -> List<Finding> {
   match review {

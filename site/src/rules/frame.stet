@@ -2,7 +2,7 @@
 // be bolted. Lengths are in whole millimeters, and a place is measured as a pose's is.
 import unicode
 import ./design { Limits, x_limits, y_limits }
-import ./geometry { Point, settled }
+import ./geometry { Point, is_within, settled }
 
 pub const most_obstacles = 8
 pub const longest_name = 20
@@ -66,12 +66,27 @@ pub fn Area.between(rear: Int, front: Int, bottom: Int, top: Int) -> Area? {
 // How much further in a pivot would have to be, from the edge that it's worst off by. It can be
 // bolted where it is if that's 0 or less.
 pub fn Area.shortfall(self, pivot: Point) -> F64 {
+  claim if is_within(pivot, 6000.0) and not (result > 0.0) { @has_well_inside(pivot) }
+
   outside = max(
     max(F64(@rear) - pivot.x, pivot.x - F64(@front)),
     max(F64(@bottom) - pivot.y, pivot.y - F64(@top)),
   )
 
+  proof if is_within(pivot, 6000.0) { settles_nearby(outside + F64(pivot_margin)) }
   settled(outside + F64(pivot_margin))
+}
+
+proof fn settles_nearby(measure: F64) {
+  require measure.abs() <= 1e4
+  claim if not (settled(measure) > 0.0) { measure <= 6e-7 }
+}
+
+// A point is 10 mm inside every edge, to a millionth. This shares no code with the check.
+pub spec fn Area.has_well_inside(self, point: Point) -> Bool {
+  margin = 10.0 - 1e-6
+  F64(@rear) + margin <= point.x <= F64(@front) - margin
+    and F64(@bottom) + margin <= point.y <= F64(@top) - margin
 }
 
 // There's none if that makes too many, or two with one name.

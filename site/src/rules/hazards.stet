@@ -23,6 +23,8 @@ pub type Hazard = strike(Pair, Spot) | pinch(Pair, Spot, Closing) | stiff(Spot)
 
 // The width of one pair's gap at each position of a swing.
 pub fn widths(design: Design, linkage: Linkage, swing: [Position], pair: Pair) -> List<F64> {
+  require pair.is_in(design)
+
   swing.map(position => shapes.gap(design, linkage, position, pair).width)
 }
 
@@ -40,7 +42,8 @@ pub fn find(design: Design, linkage: Linkage, swing: [Position]) -> List<Hazard>
   found
 }
 
-// Nothing goes into the floor or an obstacle, and the footrest doesn't go into the seat or the back.
+// Nothing goes into the floor or an obstacle, and the footrest doesn't go into the seat or the
+// back.
 pub spec fn is_clear(design: Design, linkage: Linkage, swing: [Position]) -> Bool {
   every pair in shapes.pairs(design) { is_pair_clear(design, linkage, swing, pair) }
 }
@@ -68,6 +71,8 @@ spec fn is_pair_finger_safe(
 }
 
 fn of_pair(design: Design, linkage: Linkage, swing: [Position], pair: Pair) -> List<Hazard> {
+  require pair.is_in(design)
+  claim never panics
   claim if not result.any(hazard => hazard is :strike(..)) {
     is_pair_clear(design, linkage, swing, pair)
   }

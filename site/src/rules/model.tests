@@ -364,7 +364,11 @@ pub fn Bars.gaps(self, stance: Stance) -> Map<(Text, Text), F64> {
 pub fn Bars.can_be_bolted(self) -> Bool {
   area = @design.frame.area else return true
   [@driver_pivot, @follower_pivot].all(pivot => {
-    [pivot.x - F64(area.rear), F64(area.front) - pivot.x, pivot.y - F64(area.bottom), F64(area.top) - pivot.y]
-      .all(room => room > 10.0 - 5e-7)
+    [
+      pivot.x - F64(area.rear),
+      F64(area.front) - pivot.x,
+      pivot.y - F64(area.bottom),
+      F64(area.top) - pivot.y,
+    ].all(room => room > 10.0 - 5e-7)
   })
 }

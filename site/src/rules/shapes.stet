@@ -43,11 +43,35 @@ const chair_pairs: List<Pair> = [
   Pair { moving: :bracket, other: :back },
 ]
 
-pub fn pairs(design: Design) -> List<Pair> { chair_pairs + obstacle_pairs(design) }
+pub fn pairs(design: Design) -> List<Pair> {
+  claim every pair in result { pair.is_in(design) }
+  claim every pair in chair_pairs { result.has(pair) }
+  claim every at in 0..design.frame.obstacles.size { has_all_for(result, at) }
+
+  chair_pairs + obstacle_pairs(design)
+}
+
+// Whether the design has the obstacle that a pair names, if it names one.
+pub fn Pair.is_in(self, design: Design) -> Bool {
+  if @other is :obstacle(at) { at < design.frame.obstacles.size } else { true }
+}
+
+spec fn has_all_for(listed: [Pair], at: Size) -> Bool {
+  listed.has(Pair { moving: :footrest, other: :obstacle(at) })
+    and listed.has(Pair { moving: :link(:a), other: :obstacle(at) })
+    and listed.has(Pair { moving: :link(:b), other: :obstacle(at) })
+    and listed.has(Pair { moving: :bracket, other: :obstacle(at) })
+}
 
 pub fn obstacle_pairs(design: Design) -> List<Pair> {
+  claim every pair in result { pair.is_in(design) }
+  claim every at in 0..design.frame.obstacles.size { has_all_for(result, at) }
+
   var found = List<Pair>()
   for at in 0..design.frame.obstacles.size {
+    invariant every pair in found { pair.is_in(design) }
+    invariant every done in 0..at { has_all_for(found, done) }
+
     found.extend([
       Pair { moving: :footrest, other: :obstacle(at) },
       Pair { moving: :link(:a), other: :obstacle(at) },
@@ -116,6 +140,9 @@ pub fn is_on_side_panel(design: Design, pivot: Point) -> Bool {
 }
 
 pub fn gap(design: Design, linkage: Linkage, position: Position, pair: Pair) -> Gap {
+  require pair.is_in(design)
+  claim never panics
+
   if pair.other is :obstacle(at) {
     found = block_gap(design, linkage, position, pair.moving, Block.of(design.frame.obstacles[at]))
     return Gap { ..found, width: settled(found.width) }
@@ -220,6 +247,19 @@ pub spec fn is_off_obstacles(design: Design, linkage: Linkage, position: Positio
       }
     }
   }
+}
+
+// Nor does the list leave out the seat, the back or any obstacle.
+pub proof fn rest_is_checked(design: Design, linkage: Linkage, position: Position) {
+  require every pair in pairs(design) {
+    not (pair.can_collide() and gap(design, linkage, position, pair).width < 0.0)
+  }
+
+  claim is_off_chair(design, position)
+  claim is_off_obstacles(design, linkage, position)
+
+  prove pairs(design).has(Pair { moving: :footrest, other: :seat })
+  prove pairs(design).has(Pair { moving: :footrest, other: :back })
 }
 
 // There's none for a part that isn't a capsule.

@@ -2,7 +2,6 @@
 import ./construction { Snag }
 import ./design { Design, Link }
 import ./drilling { Spacing }
-import ./frame { Area }
 import ./geometry { Point, settled }
 import ./hazards { Hazard }
 import ./linkage { Linkage, Position }
@@ -76,7 +75,7 @@ pub fn Study.is_accepted(self) -> Bool {
   }
 
   claim if result and @design.frame.area is some(area) {
-    is_well_inside(area, @linkage.driver_pivot) and is_well_inside(area, @linkage.follower_pivot)
+    area.has_well_inside(@linkage.driver_pivot) and area.has_well_inside(@linkage.follower_pivot)
   }
 
   accepted = @route.defect is none
@@ -87,20 +86,24 @@ pub fn Study.is_accepted(self) -> Bool {
     prove every position in @swing { shapes.is_above_floor(@design, @linkage, position) } by {
       shapes.floor_is_checked(@design, @linkage, position)
     }
+
+    prove every position in @swing {
+      shapes.is_off_chair(@design, position)
+        and shapes.is_off_obstacles(@design, @linkage, position)
+    } by {
+      shapes.rest_is_checked(@design, @linkage, position)
+    }
   }
 
   accepted
 }
 
-// The center is 10 mm inside every edge, to a millionth. This shares no code with the check.
-spec fn is_well_inside(area: Area, pivot: Point) -> Bool {
-  margin = 10.0 - 1e-6
-  F64(area.rear) + margin <= pivot.x <= F64(area.front) - margin
-    and F64(area.bottom) + margin <= pivot.y <= F64(area.top) - margin
-}
-
 // How much further into the mounting area a pivot would have to be, if it can't be bolted there.
 pub fn Study.pivot_shortfall(self, link: Link) -> F64? {
+  claim if result is none and @design.frame.area is some(area) {
+    area.has_well_inside(@pivot(link))
+  }
+
   shortfall = (try @design.frame.area).shortfall(@pivot(link))
   if shortfall > 0.0 { shortfall } else { none }
 }

@@ -1,6 +1,6 @@
 import random
 import ./design { Pose }
-import ./frame { Frame }
+import ./frame { Area, Frame }
 import ./helpers { area, hole, in_random_frame, is_at, parallelogram, pose, rail, random_design }
 import ./shapes { Pair }
 

@@ -52,7 +52,7 @@ pub fn sample(design: Design, linkage: Linkage, route: Route) -> List<Position> 
   var allowed = move_allowed(design, linkage, last)
   while last.angle != route.end {
     decreases ((route.end - last.angle).abs(), stride)
-    invariant 1 <= stride <= one_degree
+    invariant 1 <= stride <= one_degree and grazing_move <= allowed <= longest_move
     invariant min(route.start, route.end) <= last.angle <= max(route.start, route.end)
     invariant identical(positions[positions.size - 1], last)
 
@@ -71,7 +71,8 @@ pub fn sample(design: Design, linkage: Linkage, route: Route) -> List<Position> 
 }
 
 pub fn move_allowed(design: Design, linkage: Linkage, from: Position) -> F64 {
-  claim result <= longest_move
+  claim grazing_move <= result <= longest_move
+  claim never panics
 
   is_grazing = shapes.obstacle_pairs(design)
     .any(pair => shapes.gap(design, linkage, from, pair).width.abs() < longest_move)
