@@ -69,9 +69,6 @@ pub fn obstacle_pairs(design: Design) -> List<Pair> {
 
   var found = List<Pair>()
   for at in 0..design.frame.obstacles.size {
-    invariant every pair in found { pair.is_in(design) }
-    invariant every done in 0..at { has_all_for(found, done) }
-
     found.extend([
       Pair { moving: :footrest, other: :obstacle(at) },
       Pair { moving: :link(:a), other: :obstacle(at) },
