@@ -42,6 +42,11 @@ pub view MountingInputs() {
         </label>
       }
     </div>
+    if @area is none {
+      <small class="muted">
+        "None is set. An edge that you leave blank will be the side panel's."
+      </small>
+    }
     <button class="small" on.click={set_or_clear()}>
       if @area is none { "Set the area" } else { "Clear the area" }
     </button>
