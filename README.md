@@ -56,9 +56,9 @@ In more detail:
 - All four spacings are rounded: both links, the footrest's bracket and the side panel. A tie goes
   to the longer spacing, and a pair of holes keeps its midpoint and its line. A spacing has to be
   from 10 mm to 2 m, and a step from 0.1 to 50 mm, in tenths.
-- A click enters the number that's being typed, and then acts on the new design. If that's refused,
-  no file comes, and the page says why. A number that a field turns down changes nothing, so the
-  file is then of the design as it stands.
+- A click enters the number or the name that's being typed, and then acts on the new design. If
+  that's refused, no file comes, and the page says why. An entry that a field turns down changes
+  nothing, so the file is then of the design as it stands.
 - Both files list the warnings in the page's words and order. The CSV has a row for each after the
   spacings, and then starts with a byte-order mark, so that a spreadsheet reads its degree signs.
   The template lists them at the foot of its sheet, which gets longer to hold them.
@@ -72,31 +72,43 @@ The frame:
   the chair, and the seat's height doesn't move them.
 - A name has 1 to 20 characters, and a letter with its accents counts as one. Spaces at its ends are
   dropped, and it can't have a control character. No two names are the same, or differ only in case.
+- Both files have a name as it was typed, with one exception. If any name has a semicolon, the CSV
+  may put a `'` between a semicolon or a comma and a following `=`, `+`, `-` or `@`, since some
+  spreadsheets would run that as a formula.
 - An obstacle runs right across the chair. If the footrest, a link or any of the bracket's plate
   overlaps it, that's a strike, and a gap under the finger gap is a pinch point. A strike's depth is
-  how far the part would have to move to come clear.
+  how far the part would have to move to come clear. A bracket that's dented or crosses itself is
+  taken as two triangles, and has the depth of the deeper one.
 - The mounting area's edges have a pose's limits, and are at least 20 mm apart. Each pivot's center,
   as drilled, has to be at least 10 mm inside every edge, or the design is refused. While the area is
   set, there's no warning about the side panel. Moving parts pass over it freely.
-- A link whose frame is damaged is turned down whole.
+- Edges that are typed before *Set the area* count only once it's pressed, and a blank one is the
+  side panel's. After that, each edge is entered by itself. A dragged area keeps its size.
+- A link with a frame has a checksum, and is turned down whole if it's cut short or altered.
 - *Suggest points* and *Map good spots* offer only what's accepted in the frame, and never alter it.
   *Suggest points* proposes no spacing under 20 mm.
 
 The drawing:
 
 - *Reset the view*, opening a design and *Suggest points* bring the poses and their knobs, the swing,
-  the pivots and the frame into sight. The view never refits during a drag.
-- No mark's caption covers another, an obstacle's name or a pivot. One that has no room is left out.
+  the pivots and the frame into sight, by moving the usual view as little as they can. The view never
+  refits during a drag or a pan, or if *Suggest points* finds nothing that works.
+- No caption covers another, a mark, an obstacle's name or a pivot. One that has no room is left out.
 
 ## Its limits
 
 It's a flat model, with no loads or play in the pins. The links are 20 mm wide and the footrest is
 40 mm thick. The links and the bracket run beside the other parts, so they shear past them and don't
-collide. It's no substitute for testing to a furniture safety standard.
+collide, unless that part is an obstacle. It's no substitute for testing to a furniture safety
+standard.
 
 - A link that slides over the bracket isn't a pinch point.
 - The chair's sides, arms and legs stand beside the mechanism, and aren't checked for gaps.
 - The swing is measured at samples, and a graze of under 0.2 mm between two of them may be missed.
+  The samples are closer where a part is within 4 mm of touching an obstacle. The depth of a strike
+  that goes right through an obstacle may read up to 2 mm short.
+- A version of the page from before there were frames turns down a link that has one. It drops the
+  frame from a saved design that it saves again, so reload any old tab.
 
 ## What's proved
 
@@ -131,12 +143,20 @@ site/src/rules, and `Study` in study.stet gathers most of them.
   of each link. The footrest's gaps to the seat and to the back are measured there too, and no
   measured gap is a strike. If no strike or pinch is found, none is under the finger gap. Which other
   gaps are measured, and the widths of all but the floor's, are only tested.
+- **An accepted design clears its obstacles** at each sample: the footrest, both links and the
+  bracket are each measured against every obstacle, and no measured gap is an overlap. That the
+  measuring is right is only tested.
+- **An accepted design has both pivots 10 mm inside every edge of any mounting area,** as they're
+  drilled, to a millionth of a millimeter.
 - **Only an accepted design is downloaded.** Every file goes through one function, which sends nothing
   if it's given a refused design. What's in the file is only tested.
 - Putting a design under *Earlier designs* keeps it and all the others. Removing one takes just that
   entry, and only after a yes. Neither changes another's number or date. That a link or an example
   puts it there, that the question names the entry that goes, and that it's saved, are only tested.
 - Setting one of a design's numbers changes no other, and is refused just when it's out of range.
+  That goes for an obstacle's numbers among themselves, and the area's edges too. That the change
+  lands on the right obstacle is only tested.
+- The search for points keeps the frame and the poses that it was given.
 
 Where the proofs stop:
 
@@ -151,19 +171,26 @@ Where the proofs stop:
 - That good designs are accepted, that poses and points are placed as the fields say, and that the
   linkage is put together with Tucked's bend. model.tests builds and turns a linkage with none of the
   program's code, and tries every starting angle. agreement.tests compares its spacings, positions,
-  misses, strikes and verdict with the review's, on 3,600 fixed designs and on generated ones, and
-  its locks on 1,000.
+  misses, strikes and verdict with the review's, on 4,000 fixed designs, 400 of them in a frame,
+  and on generated ones, and its locks on 1,000.
 - Which reason is given for a refusal, the warnings, and the gaps between the parts. The model
-  measures those gaps too, on 1,200 designs.
+  measures those gaps too, on 1,500 designs, 300 of them in a frame. A strike that's over 10 mm
+  into an obstacle has its depth checked only on a few shapes, by hand.
 - What happens between samples. A denser sweep finds nothing over 0.2 mm that they miss, but an
-  accepted design may graze the floor, the seat or the back by less than that.
+  accepted design may graze the floor, the seat, the back or an obstacle by less than that.
 - The advice, which may miss points that would work. What it proposes gets the usual review.
+- That a frame comes back whole from a link, a reload or *Earlier designs*, and that a damaged link
+  is turned down.
+- That a design with no frame is as it was. frameless.tests has checksums of the findings, links and
+  files that the earlier program gave for the examples and 2,000 other designs.
 - That both files have every warning. shop_files.tests reads them back for the accepted ones of
-  3,000 designs.
-- All that the page shows and does: figures, drawings, files, dragging, undo, saving and links.
+  3,000 designs, and of 600 more in a frame.
+- All that the page shows and does: figures, drawings, captions, the view, files, dragging, undo,
+  saving and links.
 
-No rule rests on a check at run time. Outside the review, the page's code keeps its guards, and it
-would panic if it asked for a position where the links don't meet.
+The limits on a frame's numbers, names and size are in its types, and are checked whenever one is
+made or read. No other rule rests on a check at run time. Outside the review, the page's code keeps
+its guards, and it would panic if it asked for a position where the links don't meet.
 
 ## The code
 
@@ -173,5 +200,5 @@ site/src/drawing the SVG, and site/src/panels the rest.
 
 It uses Stet's look, icons, data_table, gestures, undo, dialog, menus, shortcuts, toasts and
 tooltips. It leaves extra/zoomable, which keeps to a picture's edges, because a pivot can land far
-outside the chair, and extra/panes, because the columns stack on a narrow screen. The pose fields are
-a form and not a data_table, since they have no rows to sort or select.
+outside the chair, and extra/panes, because the columns stack on a narrow screen. The fields for the
+poses and the obstacles are forms and not data_tables, since they have no rows to sort or select.
