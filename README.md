@@ -19,7 +19,8 @@ It runs in the browser, with no server. It's written in Stet, whose pages are ex
 3. Add the chair's frame: its rails and tubes as *Obstacles*, and the *Mounting area* where a pivot
    may be bolted. Drag them, or use the arrow keys or the fields.
 4. Read the checks. *Show* goes to the moment of a finding, and *Examples* has some common faults.
-5. Set the drilling step, and download a full-size template or a CSV of an accepted design.
+5. Set the drilling step, or choose *Spacings in* Inches, and download a full-size template or a CSV
+   of an accepted design.
 
 The design is kept in the browser, and *Copy link* shares it. Opening a link or an example puts the
 design that you had under *Earlier designs*, where it stays until you remove it. Undo lasts only as
@@ -29,13 +30,16 @@ long as the tab.
 
 - **Link lengths never change during the motion.**
 - **A design is accepted only if it reaches the three poses in order, without being taken apart.**
-- **Hole spacings are rounded to the drilling step, and the checks use the rounded values.**
+- **Hole spacings are rounded to the drilling step, which is 1/16 in for a design in Inches, and the
+  checks use the rounded values.**
+- **The page, the CSV and the template give the same four spacings.**
 - **In an accepted design, the footrest strikes neither the floor, the seat nor the back.**
 - **In an accepted design, no moving part goes into an obstacle, and both pivots are inside any
   mounting area.**
-- **A design that's shared, put aside or reloaded comes back with its whole frame.**
-- **A design with no obstacles and no area has the findings, link and files that it had before there
-  were frames.**
+- **A design that's shared, put aside or reloaded comes back with its whole frame, in its own units.**
+- **A design in Millimeters has the findings, link and files that it had before there were inches,
+  even after a spell in Inches.** With no obstacles and no area, they're as they were before there
+  were frames.
 - **A file for the shop has the spacings and all the warnings of the design on the page, and only an
   accepted design gives one.**
 - **A design leaves *Earlier designs* only when you remove that very design.**
@@ -65,6 +69,19 @@ In more detail:
 - *Remove* asks first. The other entries keep their numbers and dates, and no number is used again.
 - An earlier design is listed with its four spacings, if it has any, and its number of obstacles.
 
+Inches:
+
+- The choice belongs to the design, and changing it is one step of Undo. The examples, old links and
+  designs that were saved before there were inches are in Millimeters.
+- Each spacing is the sixteenth that's nearest to its exact length, with 25.4 mm to the inch. The
+  linkage that's drawn, checked and advised on has those spacings, so a change of units can change
+  the findings, the verdict and *Where the holes go*.
+- The *Drilling step* field isn't used, and can't be changed. It keeps its number for Millimeters.
+- The table, the template and *Earlier designs* give a spacing as a fraction in lowest terms. The CSV
+  gives it to four decimals, since a spreadsheet reads a fraction as a date. An exact length has three.
+- The template's check line is 4 in long. Every other figure is in millimeters, and so are the limits
+  on a spacing. The template says which of its figures are which.
+
 The frame:
 
 - There are up to eight obstacles. A rail is an upright rectangle, and a tube is a circle. The middle
@@ -93,7 +110,8 @@ The drawing:
 - *Reset the view*, opening a design and *Suggest points* bring the poses and their knobs, the swing,
   the pivots and the frame into sight, by moving the usual view as little as they can. The view never
   refits during a drag or a pan, or if *Suggest points* finds nothing that works.
-- No caption covers another, a mark, an obstacle's name or a pivot. One that has no room is left out.
+- No caption covers another, a mark, an obstacle's name or a pivot, and no handle of a point or a pose
+  covers a caption. One that has no room is left out.
 
 ## Its limits
 
