@@ -10,7 +10,7 @@ import ./sharing
 import ./study
 import ./template
 
-fn checksum(designs: [Design]) -> u32 {
+pub fn checksum(designs: [Design]) -> u32 {
   var sum: u32 = 0
   for design in designs {
     review = study.review(design)
