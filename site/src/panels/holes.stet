@@ -18,7 +18,7 @@ pub view Holes(study: Study) {
   live is_refused = not study.is_accepted()
 
   <section class="holes">
-    <h2>"Hole spacings, to {cut_list.spacing_text(study.design.step)} mm"</h2>
+    <h2>"Hole spacings, to {cut_list.spacing_text(study.design.pitch())} mm"</h2>
     <data_table.Table table={@table} label="Hole spacings" cards={false}>
       view cell(row, field) {
         match field {

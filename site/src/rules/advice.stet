@@ -3,6 +3,7 @@
 import random
 import ./construction
 import ./design { Attachment, Design, Link }
+import ./drilling
 import ./gauges { Gauge }
 import ./geometry { Point }
 import ./linkage { Linkage }
@@ -47,8 +48,8 @@ fn accepted_study(design: Design) -> Study? {
 
 fn warning_count(found: Study) -> Int { found.hazards.size + found.cautions().size }
 
-// A link is 20 mm wide, so no closer holes than that are proposed. This is in tenths.
-const least_proposed_spacing = 200
+// A link is 20 mm wide, so no closer holes than that are proposed.
+const least_proposed_spacing = 20 * drilling.ticks_per_millimeter
 
 fn has_room_for_links(made: Linkage) -> Bool {
   min(min(made.driver, made.follower), min(made.bracket, made.frame)) >= least_proposed_spacing

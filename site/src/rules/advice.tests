@@ -32,13 +32,13 @@ test "it finds nothing for a pose that's in the floor" {
   expect not finished(sunk).has_found()
 }
 
-fn spacings(design: Design) -> List<Int> {
+fn spacings(design: Design) -> List<F64> {
   made = construction.construct(design)
-  [made.driver, made.follower, made.bracket, made.frame]
+  [made.driver, made.follower, made.bracket, made.frame].map(drilling.millimeters)
 }
 
 fn check_proposal(from: Design, best: Design) {
-  expect grade(best) != :refused and spacings(best).all(it => it >= 200)
+  expect grade(best) != :refused and spacings(best).all(it => it >= 20.0)
   expect Design { ..best, attachments: from.attachments, driven: from.driven } == from
 }
 
@@ -76,6 +76,6 @@ test "it doesn't settle for a design whose pivots are 10 mm apart" {
   set_time_limit(120s)
   from = sharing.decode("a_-30_140_-80_220_215_-35_380_420_0_-54_96_-80_109_10_3_25_450_220")
     else panic("that's a design")
-  expect grade(from) == :warned and spacings(from)[3] == 100
+  expect grade(from) == :warned and spacings(from)[3] == 10.0
   check_proposal(from, finished(from).best)
 }

@@ -17,7 +17,7 @@ fn is_same(point: Point, place: Place) -> Bool {
 
 fn check_motion(found: Study, bars: Bars) {
   made = found.linkage
-  expect [made.frame, made.driver, made.bracket, made.follower].map(it => F64(it) / 10.0)
+  expect [made.frame, made.driver, made.bracket, made.follower].map(it => F64(it) / 80.0)
     == [bars.frame, bars.driver, bars.bracket, bars.follower]
 
   expect is_same(made.driver_pivot, bars.driver_pivot)

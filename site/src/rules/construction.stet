@@ -19,7 +19,7 @@ pub type Snag =
 pub spec fn is_made_for(design: Design, linkage: Linkage) -> Bool {
   exact_arm(design, design.driven) is some(driver)
     and exact_arm(design, design.driven.other()) is some(follower)
-    and linkage.step == design.step
+    and linkage.pitch == design.pitch()
     and linkage.is_drilled_from(driver, follower)
 }
 
@@ -31,7 +31,7 @@ pub fn construct(design: Design) -> Linkage fails Snag {
   follower = exact_arm(design, design.driven.other()) else fail Snag.no_pivot(design.driven.other())
 
   bend = bend_in(design, :tucked, follower.pivot)
-  Linkage.drilled(driver, follower, bend, design.step) else fail snag(design, driver, follower)
+  Linkage.drilled(driver, follower, bend, design.pitch()) else fail snag(design, driver, follower)
 }
 
 // A link as it's constructed, before any rounding.
@@ -88,4 +88,4 @@ fn snag(design: Design, driver: Arm, follower: Arm) -> Snag {
   if frame < drilling.least_spacing { :close_pivots } else { :distant_pivots }
 }
 
-fn rounded(design: Design, length: F64) -> Int { drilling.round_to_step(length, design.step) }
+fn rounded(design: Design, length: F64) -> Int { drilling.round_to_step(length, design.pitch()) }

@@ -1,19 +1,22 @@
 import ./helpers { hole, is_at, parallelogram, pose, random_design, wild_design }
 
+fn spacings(made: Linkage) -> List<F64> {
+  [made.frame, made.driver, made.bracket, made.follower].map(drilling.millimeters)
+}
+
 test "the pivots are the centers of the circles through the attachment points" {
   made = construct(parallelogram())
   expect is_at(made.driver_pivot, -100.0, 300.0) and is_at(made.follower_pivot, -203.0, 300.0)
-  expect (made.frame, made.driver, made.bracket, made.follower) == (1030, 1300, 1030, 1300)
+  expect spacings(made) == [103.0, 130.0, 103.0, 130.0]
 }
 
 test "a coarse step rounds every spacing, and moves both pivots equally" {
   made = construct(Design { ..parallelogram(), step: 200 })
-  expect (made.frame, made.bracket) == (1000, 1000)
+  expect (made.frame, made.bracket) == (100 * 80, 100 * 80)
   expect is_at(made.driver_pivot, -101.5, 300.0) and is_at(made.follower_pivot, -201.5, 300.0)
 
   coarser = construct(Design { ..parallelogram(), step: 320 })
-  expect (coarser.frame, coarser.driver, coarser.bracket, coarser.follower)
-    == (960, 1280, 960, 1280)
+  expect spacings(coarser) == [96.0, 128.0, 96.0, 128.0]
 }
 
 test "the motion follows the rounded links, and not the exact ones" {
@@ -66,7 +69,7 @@ test "at any step, each hole moves along their line by half of the rounding" (se
   made = construct(design) catch _ { return }
   first = design.attachment(design.driven).point()
   second = design.attachment(design.driven.other()).point()
-  shift = (second - first) * (1.0 - F64(made.bracket) / 10.0 / first.distance_to(second)) / 2.0
+  shift = (second - first) * (1.0 - F64(made.bracket) / 80.0 / first.distance_to(second)) / 2.0
   expect shift.length() <= F64(design.step) / 40.0 + 1e-9
   for angle in -18_000..18_000 by 700 {
     position = made.position(angle) else continue
@@ -84,5 +87,5 @@ test "equal spacings stay equal when they're halfway between two steps" {
     step: 20,
   })
 
-  expect (made.bracket, made.frame) == (1160, 1160)
+  expect (made.bracket, made.frame) == (116 * 80, 116 * 80)
 }

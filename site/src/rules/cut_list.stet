@@ -15,7 +15,7 @@ pub Row is fields.Fields
 
 pub fn rows(study: Study) -> List<Row> {
   claim every row in result {
-    drilling.is_nearest(row.drilled, row.exact, study.design.step)
+    drilling.is_nearest(row.drilled, row.exact, study.design.pitch())
   }
 
   claim result.map(row => row.drilled)
@@ -56,7 +56,7 @@ pub fn spacings(design: Design) -> List<Spacing>? {
   [a, b, made.bracket, made.frame]
 }
 
-pub fn spacing_text(tenths: Int) -> Text { "{tenths / 10}.{tenths % 10}" }
+pub fn spacing_text(ticks: Int) -> Text { drilling.millimeters(ticks).to_fixed(1) }
 
 // Where a fixed pivot goes, measured from the front of the seat and from the floor.
 fn pivot_place(study: Study, link: Link) -> Text {

@@ -2,7 +2,7 @@
 // step, and angles are in whole degrees.
 import json { Json }
 import ./angles { one_degree }
-import ./drilling { Step }
+import ./drilling { Pitch, Step }
 import ./frame { Frame }
 import ./geometry { Placement, Point, is_within }
 
@@ -75,6 +75,9 @@ pub data Design {
 }
 
 pub Design is Json
+
+// What the hole spacings are rounded to.
+pub fn Design.pitch(self) -> Pitch { @step * drilling.ticks_per_tenth }
 
 pub fn Design.pose(self, stage: Stage) -> Pose { @poses[Int(stage)] }
 pub fn Design.attachment(self, link: Link) -> Attachment { @attachments[Int(link)] }

@@ -1,7 +1,7 @@
 // A four-bar linkage as the shop would make it. It keeps only the rounded spacings, so a check that
 // is given one can't use the exact lengths by mistake.
 import ./angles { half_turn, one_degree }
-import ./drilling { Spacing, Step, is_nearest, millimeters, round_to_step }
+import ./drilling { Pitch, Spacing, is_nearest, millimeters, round_to_step }
 import ./geometry { Placement, Point, is_heading, is_within, squared_distance }
 import ./joint_lemmas
 import ./joints { Bend, spans }
@@ -14,7 +14,7 @@ pub data Arm { pivot: Point, length: F64, hole: Point }
 // the spacing of the fixed pivots, and `bracket` is that of the footrest's holes. The bend at the
 // follower's pin is set as the linkage is put together, and only a lock can change it.
 pub type Linkage {
-  pub readonly step: Step,
+  pub readonly pitch: Pitch,
   pub readonly frame: Spacing,
   pub readonly driver: Spacing,
   pub readonly bracket: Spacing,
@@ -25,8 +25,8 @@ pub type Linkage {
   frame_heading: Point,  // From the driver's pivot toward the follower's.
   holes: Placement,  // From between the footrest's holes toward the follower's, in its own axes.
 }
-  claim @frame % @step == 0 and @driver % @step == 0
-  claim @bracket % @step == 0 and @follower % @step == 0
+  claim @frame % @pitch == 0 and @driver % @pitch == 0
+  claim @bracket % @pitch == 0 and @follower % @pitch == 0
   claim is_within(@driver_pivot, 5100.0) and is_within(@follower_pivot, 5100.0)
   claim spans(@driver_pivot, @follower_pivot, millimeters(@frame))
   claim joints.is_ahead(@driver_pivot, @follower_pivot, @frame_heading, millimeters(@frame))
@@ -40,10 +40,10 @@ pub data Position { angle: Int, driver_pin: Point, follower_pin: Point, footrest
 // Each of the four spacings is the multiple of the step that's nearest to its exact length, and
 // each pair of holes keeps its midpoint and its line.
 pub spec fn Linkage.is_drilled_from(self, driver: Arm, follower: Arm) -> Bool {
-  is_nearest(@driver, driver.length, @step)
-    and is_nearest(@follower, follower.length, @step)
-    and is_nearest(@frame, driver.pivot.distance_to(follower.pivot), @step)
-    and is_nearest(@bracket, driver.hole.distance_to(follower.hole), @step)
+  is_nearest(@driver, driver.length, @pitch)
+    and is_nearest(@follower, follower.length, @pitch)
+    and is_nearest(@frame, driver.pivot.distance_to(follower.pivot), @pitch)
+    and is_nearest(@bracket, driver.hole.distance_to(follower.hole), @pitch)
     and joints.is_respaced(
       driver.pivot,
       follower.pivot,
@@ -59,29 +59,29 @@ spec fn Linkage.drilled_holes(self) -> (Point, Point) {
 }
 
 // Rounds all four spacings. There's no linkage if one is too short or too long to make.
-pub fn Linkage.drilled(driver: Arm, follower: Arm, bend: Bend, step: Step) -> Linkage? {
+pub fn Linkage.drilled(driver: Arm, follower: Arm, bend: Bend, pitch: Pitch) -> Linkage? {
   claim if result is some(made) { made.bend == bend and made.is_drilled_from(driver, follower) }
   claim if result is some(made) {
-    made.step == step
-      and made.driver == round_to_step(driver.length, step)
-      and made.follower == round_to_step(follower.length, step)
-      and made.frame == round_to_step(driver.pivot.distance_to(follower.pivot), step)
-      and made.bracket == round_to_step(driver.hole.distance_to(follower.hole), step)
+    made.pitch == pitch
+      and made.driver == round_to_step(driver.length, pitch)
+      and made.follower == round_to_step(follower.length, pitch)
+      and made.frame == round_to_step(driver.pivot.distance_to(follower.pivot), pitch)
+      and made.bracket == round_to_step(driver.hole.distance_to(follower.hole), pitch)
   }
 
-  frame = try Spacing.of(round_to_step(driver.pivot.distance_to(follower.pivot), step))
-  bracket = try Spacing.of(round_to_step(driver.hole.distance_to(follower.hole), step))
+  frame = try Spacing.of(round_to_step(driver.pivot.distance_to(follower.pivot), pitch))
+  bracket = try Spacing.of(round_to_step(driver.hole.distance_to(follower.hole), pitch))
   pivots = try joints.line_through(driver.pivot, follower.pivot)
   holes = try joints.line_through(driver.hole, follower.hole)
   (driver_pivot, follower_pivot) = joints.straddle(pivots, millimeters(frame))
   proof joint_lemmas.straddle_respaces(driver.pivot, follower.pivot, pivots, millimeters(frame))
   proof joint_lemmas.straddle_respaces(driver.hole, follower.hole, holes, millimeters(bracket))
   Linkage {
-    step,
+    pitch,
     frame,
-    driver: try Spacing.of(round_to_step(driver.length, step)),
+    driver: try Spacing.of(round_to_step(driver.length, pitch)),
     bracket,
-    follower: try Spacing.of(round_to_step(follower.length, step)),
+    follower: try Spacing.of(round_to_step(follower.length, pitch)),
     driver_pivot,
     follower_pivot,
     bend,

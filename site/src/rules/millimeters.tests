@@ -1,6 +1,5 @@
 // A design in Millimeters has to come out as it did before there were inches. frameless.tests
 // covers those with no frame. The checksums here were taken from the program as it was then.
-import ./design { Design }
 import ./frameless { checksum }
 import ./helpers { framed, in_random_frame, recliner_design, wild_design }
 

@@ -2,6 +2,7 @@ import ./geometry { Point }
 import ./helpers { hole, parallelogram, pose, random_design }
 import ./joints { Bend }
 import ./linkage { Arm }
+import ./drilling
 
 fn route_of(design: Design) -> Route {
   plan(design, construction.construct(design)) else panic("the links should go together")
@@ -44,7 +45,7 @@ fn design_from(lengths: [F64; 4], places: [(Int, Bend); 3]) -> Design {
       Arm { pivot: Point { y: 400.0 }, length: driver, hole: Point {} },
       Arm { pivot: Point { x: frame, y: 400.0 }, length: follower, hole: Point { x: bracket } },
       bend,
-      1,
+      drilling.ticks_per_tenth,
     ) else panic("the spacings should be drillable")
 
     at = (made.position(degrees * 100) else panic("the links should meet")).footrest

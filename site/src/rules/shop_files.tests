@@ -10,7 +10,7 @@ fn check_csv(found: Study, warnings: [Finding]) {
   text = cut_list.csv_file(found)
   rows = csv.rows(text, ',')
   expect rows[1..5].map(row => row[1].to_float() else panic("a spacing is a number"))
-    == cut_list.rows(found).map(row => F64(row.drilled) / 10.0)
+    == cut_list.rows(found).map(row => F64(row.drilled) / 80.0)
 
   expect rows.size == 5 + warnings.size and text.starts_with("\u{feff}") != warnings.is_empty()
   for i, warning in warnings {

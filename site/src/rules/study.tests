@@ -73,7 +73,7 @@ test "a gap of exactly the finger gap isn't a pinch, however the floats round" {
     driven: :b,
   }
 
-  expect study_of(design).linkage.bracket == 450
+  expect study_of(design).linkage.bracket == 45 * 80
   expect link_pinches(design) == 0
   expect link_pinches(Design { ..design, finger_gap: 26 }) == 1
 }
@@ -197,7 +197,7 @@ test "a parallelogram that's exactly on the limits is judged the same, whatever 
     })
 
     made = sloped.linkage
-    expect made.frame == 10 * (spacing + 1) and made.bracket == made.frame
+    expect made.frame == 80 * (spacing + 1) and made.bracket == made.frame
     expect made.driver == made.follower
     expect not sloped.cautions().any(it => it is :not_level(_))
 

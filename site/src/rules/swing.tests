@@ -12,10 +12,10 @@ test "a swing goes one way, in short moves, and its links keep their drilled len
     turned = now.angle - before.angle
     expect turned * (planned.end - planned.start) > 0
     expect turned.abs() == 1 or greatest_move(design, before, now) <= 4.0
-    expect made.driver_pivot.distance_to(now.driver_pin).is_near(F64(made.driver) / 10.0, 1e-6)
-    expect now.driver_pin.distance_to(now.follower_pin).is_near(F64(made.bracket) / 10.0, 1e-6)
+    expect made.driver_pivot.distance_to(now.driver_pin).is_near(F64(made.driver) / 80.0, 1e-6)
+    expect now.driver_pin.distance_to(now.follower_pin).is_near(F64(made.bracket) / 80.0, 1e-6)
     expect made.follower_pivot.distance_to(now.follower_pin)
-      .is_near(F64(made.follower) / 10.0, 1e-6)
+      .is_near(F64(made.follower) / 80.0, 1e-6)
 
     // Had the bend flipped, the linkage would have come apart between two positions.
     side = (made.follower_pivot - now.driver_pin).cross(now.follower_pin - now.driver_pin)

@@ -36,7 +36,7 @@ pub fn svg(study: Study) -> Text {
   file: Html = """
     <svg xmlns="http://www.w3.org/2000/svg" width="{width}mm" height="{height}mm" viewBox="0 0 {width} {height}"
       font-family="sans-serif" font-size="3.5">
-    <text x="{margin}" y="14" font-size="5">Footrest linkage, drilled to {cut_list.spacing_text(study.design.step)} mm</text>
+    <text x="{margin}" y="14" font-size="5">Footrest linkage, drilled to {cut_list.spacing_text(study.design.pitch())} mm</text>
     <text x="{margin}" y="20">Lengths are in millimeters. Link {study.design.driven.letter} is driven.</text>
     {strips}
     {notes}

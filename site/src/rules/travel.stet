@@ -159,7 +159,7 @@ proof fn corner_follows_diagonal(
   }
 }
 
-// How many tenths of a millimeter the bracket and the follower have to spare when the driver points
+// How many ticks the bracket and the follower have to spare when the driver points
 // at the other pivot, and when it points away. Where that's negative, they can't meet at all.
 pub fn slack(linkage: Linkage) -> (Int, Int) {
   (

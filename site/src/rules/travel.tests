@@ -8,7 +8,7 @@ fn four_bar(frame: F64, driver: F64, bracket: F64, follower: F64) -> Linkage {
     Arm { pivot: Point {}, length: driver, hole: Point { x: -bracket / 2.0 } },
     Arm { pivot: Point { x: frame }, length: follower, hole: Point { x: bracket / 2.0 } },
     :left,
-    1,
+    drilling.ticks_per_tenth,
   ) else panic("the spacings should be drillable")
 }
 
