@@ -116,6 +116,7 @@ pub fn Search.has_found(self) -> Bool { @best_merit is not none }
 
 pub fn Search.try_next(edit self) {
   claim @best.frame == old @best.frame and @best.poses == old @best.poses
+  claim @best.units == old @best.units
 
   proposal = if @tries < scattered_tries or not @has_found() { @scattered() } else { @nearby() }
   @tries += 1

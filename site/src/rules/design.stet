@@ -2,7 +2,7 @@
 // step, and angles are in whole degrees.
 import json { Json }
 import ./angles { one_degree }
-import ./drilling { Pitch, Step }
+import ./drilling { Pitch, Step, Units }
 import ./frame { Frame }
 import ./geometry { Placement, Point, is_within }
 
@@ -72,6 +72,7 @@ pub data Design {
   seat_height: Int where seat_limits.has(it) = 450,
   board_length: Int where board_limits.has(it) = 220,
   frame: Frame = Frame {},
+  units: Units = :millimeters,  // Only the hole spacings are in these.
 }
 
 pub Design is Json

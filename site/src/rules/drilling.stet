@@ -5,6 +5,12 @@
 pub const ticks_per_millimeter = 80
 pub const ticks_per_tenth = 8
 
+// What the shop's rules and jigs are marked in.
+pub table Units | label: Str    | symbol: Str {
+  millimeters   | "Millimeters" | "mm"
+  inches        | "Inches"      | "in"
+}
+
 // The step as the designer types it, in tenths of a millimeter.
 pub const greatest_step = 500
 pub type Step = Int where 1 <= it <= greatest_step

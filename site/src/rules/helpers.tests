@@ -131,6 +131,8 @@ pub fn random_frame(seed: Int) -> Frame {
   }
 }
 
+pub fn in_inches(design: Design) -> Design { Design { ..design, units: :inches } }
+
 pub fn in_random_frame(design: Design, seed: Int) -> Design {
   Design { ..design, frame: random_frame(seed) }
 }

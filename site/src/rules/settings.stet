@@ -46,7 +46,7 @@ pub fn Setting.read(self, from: Design) -> Int {
 // The design with this one number changed, unless that's outside its limits.
 pub fn Setting.changed(self, before: Design, number: Int) -> Design? {
   claim (result is none) == not @limits().has(number)
-  claim if result is some(after) { after.frame == before.frame }
+  claim if result is some(after) { after.frame == before.frame and after.units == before.units }
   claim if result is some(after) {
     every setting: Setting {
       setting.read(after) == if setting == self { number } else { setting.read(before) }

@@ -1,4 +1,5 @@
 // A design as a short code for a link: the driven link's name, and then each of its numbers.
+// A design in inches has a word for that before them, where cutting the code short can't lose it.
 //
 // A design that has a frame goes on with a word for each obstacle, and one for the area. Its code
 // starts with a checksum, since one that was cut short could otherwise pass for a smaller frame.
@@ -8,6 +9,8 @@ import ./design { Design, Link, Stage, x_limits, y_limits }
 import ./examples
 import ./frame { Area, Frame, Length, Obstacle, Shape }
 import ./settings { Setting }
+
+const inches_word = "in"
 
 // Links that people have kept depend on this order.
 fn coded_settings() -> List<Setting> {
@@ -19,6 +22,7 @@ fn coded_settings() -> List<Setting> {
 
 pub fn encode(design: Design) -> Text {
   var code = "{design.driven.name}_" + coded_settings().map(it => "{it.read(design)}").join("_")
+  if design.units == :inches { code = "{inches_word}_{code}" }
   if design.frame == Frame {} { return code }
   for obstacle in design.frame.obstacles { code.add("_{obstacle_word(obstacle)}") }
   if design.frame.area is some(area) {
@@ -40,7 +44,7 @@ fn obstacle_word(obstacle: Obstacle) -> Text {
 pub fn decode(code: Str) -> Design? {
   words = code.split('_').list()
   if not code.starts_with("f") { return read_settings(words) }
-  frame_start = coded_settings().size + 2
+  frame_start = coded_settings().size + if words.get(1) == inches_word { 3 } else { 2 }
   if words.size <= frame_start { return none }
   plain = try read_settings(words[1..frame_start])
   design = Design { ..plain, frame: try read_frame(words[frame_start..]) }
@@ -50,6 +54,11 @@ pub fn decode(code: Str) -> Design? {
 }
 
 fn read_settings(words: [Str]) -> Design? {
+  if words.first() != inches_word { return read_numbers(words) }
+  Design { ..try read_numbers(words[1..]), units: :inches }
+}
+
+fn read_numbers(words: [Str]) -> Design? {
   wanted = coded_settings()
   if words.size != wanted.size + 1 { return none }
   var design = Design { ..examples.starting_design(), driven: try Link.from_name(words[0]) }

@@ -1,8 +1,12 @@
 import json
-import ./helpers { area, framed, in_random_frame, motor, tube, wild_design }
+import ./drilling { Units }
+import ./helpers { area, framed, in_inches, in_random_frame, motor, tube, wild_design }
 
-test "a whole frame comes back from a link, and from what's saved" (seed: Int) {
-  design = in_random_frame(wild_design(seed), seed)
+test "a whole frame comes back from a link, and from what's saved, in its units" (
+  seed: Int,
+  units: Units,
+) {
+  design = Design { ..in_random_frame(wild_design(seed), seed), units }
   expect decode(encode(design)) == design
   expect json.try_decode<Design>(json.encode(design)) == design
 
@@ -29,7 +33,7 @@ test "a frame's code has its obstacles, and then its area" {
 }
 
 test "a code with a frame is turned down if it's cut short, or any character is lost or changed" {
-  code = with_checksum(frame_words)
+  code = each(with_checksum(frame_words), encode(in_inches(framed([motor()]))))
   for at in 0..code.size {
     expect decode(code[..at]) is none and decode("{code[..at]}{code[at + 1..]}") is none
     for other in ["1", "2", "a", "_"] {
@@ -50,4 +54,17 @@ test "so is one whose checksum is right, if its frame breaks a rule" {
   ] {
     expect decode(with_checksum(words)) is none
   }
+}
+
+test "a code in inches starts with a word for that, and is turned down if it's cut short" {
+  (design, code) = (in_inches(framed([])), "in_{starting_code}")
+  expect encode(design) == code and decode(code) == design
+  for at in 0..code.size { expect decode(code[..at]) is none }
+  expect decode("in_{code}") is none and decode("mm_{starting_code}") is none
+}
+
+test "a frame's checksum covers the units" {
+  design = framed([motor()])
+  expect decode(encode(in_inches(design)).replace("_in_", "_")) is none
+  expect decode(encode(design).replace("_a_", "_in_a_")) is none
 }
