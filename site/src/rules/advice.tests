@@ -72,6 +72,13 @@ test "whatever it proposes is accepted in the same frame, with no spacing under 
   expect proposals >= 6
 }
 
+test "for a design in inches, it's accepted in inches" {
+  set_time_limit(120s)
+  from = helpers.in_inches(Design { ..framed([motor()]), tolerance: 1, step: 500 })
+  expect grade(from) == :refused
+  check_proposal(from, finished(from).best)
+}
+
 test "it doesn't settle for a design whose pivots are 10 mm apart" {
   set_time_limit(120s)
   from = sharing.decode("a_-30_140_-80_220_215_-35_380_420_0_-54_96_-80_109_10_3_25_450_220")

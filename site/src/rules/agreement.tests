@@ -1,11 +1,13 @@
 // Compares the whole review with the model in model.tests, which shares no code with it.
 import ./design { Design }
+import ./drilling { Units }
 import ./examples { Example, starting_design }
 import ./findings
 import ./frame { Frame }
 import ./geometry { Point }
 import ./helpers {
-  in_random_frame, parallelogram, raised_design, random_design, recliner_design, wild_design,
+  in_inches, in_random_frame, parallelogram, raised_design, random_design, recliner_design,
+  wild_design,
 }
 import ./model { Bars, Place }
 import ./shapes { Part }
@@ -130,7 +132,28 @@ test "and about 400 in a frame" {
   }
 }
 
-test "and about generated ones" (seed: Int) { _ = checked_verdict(wild_design(seed)) }
+test "and about 1,000 in inches, some of which are judged otherwise in millimeters" {
+  set_time_limit(120s)
+  var gained = 0, lost = 0
+  for seed in 0..1000 {
+    plain = if seed % 5 == 0 {
+      in_random_frame(recliner_design(seed), seed)
+    } else {
+      wild_design(seed)
+    }
+
+    was_accepted = study.review(plain) is :built(found) and found.is_accepted()
+    is_accepted = checked_verdict(in_inches(plain)) == :accepted
+    if is_accepted and not was_accepted { gained += 1 }
+    if was_accepted and not is_accepted { lost += 1 }
+  }
+
+  expect gained > 0 and lost > 0
+}
+
+test "and about generated ones" (seed: Int, units: Units) {
+  _ = checked_verdict(Design { ..wild_design(seed), units })
+}
 
 test "it reaches the poses of any accepted design that the page allows" (design: Design) {
   // Generated numbers are mostly small, so nearly every design is in the floor or in its frame.

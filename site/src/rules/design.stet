@@ -66,7 +66,7 @@ pub data Design {
   poses: [Pose; 3],
   attachments: [Attachment; 2],
   driven: Link = :a,  // The link that the handle or the motor turns.
-  step: Step = 10,
+  step: Step = 10,  // This is kept, but not used, while the design is in inches.
   tolerance: Int where tolerance_limits.has(it) = 3,  // How far the footrest may miss a pose.
   finger_gap: Int where finger_limits.has(it) = 25,  // A gap that closes to less than this pinches.
   seat_height: Int where seat_limits.has(it) = 450,
@@ -78,7 +78,12 @@ pub data Design {
 pub Design is Json
 
 // What the hole spacings are rounded to.
-pub fn Design.pitch(self) -> Pitch { @step * drilling.ticks_per_tenth }
+pub fn Design.pitch(self) -> Pitch {
+  match @units {
+    :millimeters => @step * drilling.ticks_per_tenth
+    :inches => drilling.ticks_per_sixteenth
+  }
+}
 
 pub fn Design.pose(self, stage: Stage) -> Pose { @poses[Int(stage)] }
 pub fn Design.attachment(self, link: Link) -> Attachment { @attachments[Int(link)] }

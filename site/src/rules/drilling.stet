@@ -4,6 +4,7 @@
 
 pub const ticks_per_millimeter = 80
 pub const ticks_per_tenth = 8
+pub const ticks_per_sixteenth = 127
 
 // What the shop's rules and jigs are marked in.
 pub table Units | label: Str    | symbol: Str {
@@ -57,3 +58,12 @@ expect drilled(183.26, 50) == 185.0
 expect drilled(182.4, 50) == 180.0
 expect drilled(175.9, 320) == 160.0
 expect drilled(182.5, 50) == 185.0  // A tie goes to the longer spacing.
+
+test "a length goes to the nearest sixteenth of an inch, and a tie to the longer" {
+  for sixteenths in 1..1300 {
+    tie = (F64(sixteenths) - 0.5) / 16.0 * 25.4
+    expect millimeters(round_to_step(tie, ticks_per_sixteenth)).is_near(tie + 25.4 / 32.0, 1e-9)
+    expect millimeters(round_to_step(tie - 1e-6, ticks_per_sixteenth))
+      .is_near(tie - 25.4 / 32.0, 1e-9)
+  }
+}

@@ -103,12 +103,19 @@ fn of_defect(study: Study, defect: Defect) -> Finding {
     )
     :misses(stage, distance) => (
       "Misses {stage.label} by {rounded_up(distance)} mm",
-      "The tolerance is {study.design.tolerance} mm. Try a finer drilling step, or other points.",
+      "The tolerance is {study.design.tolerance} mm. {advice_on_miss(study.design)}",
       route.stop(stage)?.angle else route.end,
     )
   }
 
   Finding { tone: :fault, title, detail, angle }
+}
+
+fn advice_on_miss(design: Design) -> Str {
+  match design.units {
+    :millimeters => "Try a finer drilling step, or other points."
+    :inches => "Try other points, or a fine drilling step in Millimeters."
+  }
 }
 
 fn of_hazard(study: Study, hazard: Hazard) -> Finding {

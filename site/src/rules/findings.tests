@@ -1,6 +1,7 @@
 import ./design { Design, Pose }
 import ./helpers { framed, hole, in_random_frame, parallelogram, pose, random_design, tube }
 import ./frame { Frame }
+import ./examples
 
 fn check_agreement(design: Design) {
   review = study.review(design)
@@ -111,4 +112,11 @@ test "a link that just touches an obstacle pinches, and isn't said to slide past
   found = list(study.review(Design { ..parallelogram(), frame }))
   expect found.first_where(it => it.title == "Pinch between link A and Stop")?.detail
     == "They stay 0.0 mm apart, at the tip of a closing wedge."
+}
+
+test "a miss in inches is given in millimeters, and isn't blamed on the unused drilling step" {
+  var design = Design { ..examples.starting_design(), tolerance: 1, units: :inches }
+  design.poses[1].x = 132
+  expect list(study.review(design))[0].detail
+    == "The tolerance is 1 mm. Try other points, or a fine drilling step in Millimeters."
 }

@@ -72,7 +72,11 @@ pub fn build(design: Design) -> Bars? {
   ]
 
   step = F64(design.step)
-  spacings = exact.map(length => ((length + 1e-8) * 10.0 / step + 0.5).floor() * step / 10.0)
+  spacings = exact.map(length => match design.units {
+    :millimeters => ((length + 1e-8) * 10.0 / step + 0.5).floor() * step / 10.0
+    :inches => ((length + 1e-8) / 25.4 * 16.0 + 0.5).floor() * 254.0 / 160.0
+  })
+
   if not (max(exact[1], exact[3]) <= 2000.0 and spacings.all(it => 10.0 <= it <= 2000.0)) {
     return none
   }

@@ -84,6 +84,14 @@ test "a strike is judged by the rounded links" {
   expect floor_hazards(Design { ..lowered(158), step: 135 }) is [:strike(..)]
 }
 
+test "in inches that's the link to a sixteenth, whatever the drilling step is" {
+  // The link of 130 mm just touches the floor, and 5 1/8 in is 0.175 mm longer.
+  expect study_of(lowered(160)).is_accepted()
+  design = Design { ..lowered(160), units: :inches, step: each(1, 10, 500) }
+  expect floor_hazards(design) is [:strike(_, spot)] and spot.least.is_near(-0.175, 0.01)
+  expect not study_of(design).is_accepted()
+}
+
 test "a footrest that rises into the seat refuses the design" {
   // The footrest's top is 310 mm up in its first pose, and the seat's underside is at 300 mm.
   low_seat = study_of(Design { ..parallelogram(), seat_height: 400 })
