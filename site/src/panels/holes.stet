@@ -4,6 +4,7 @@ import icons { Icon }
 import extra/data_table
 import widgets/toasts
 import ../rules/cut_list
+import ../rules/figures
 import ../rules/findings
 import ../rules/study { Study }
 import ../rules/template
@@ -15,15 +16,16 @@ pub view Holes(study: Study) {
     data_table.column("drilled", "Drill at", sortable: false),
   ]
   live table = data_table.table(cut_list.rows(study), row => row.part, @columns)
+  live units = study.design.units
   live is_refused = not study.is_accepted()
 
   <section class="holes">
-    <h2>"Hole spacings, to {cut_list.spacing_text(study.design.pitch())} mm"</h2>
+    <h2>"Hole spacings, to {figures.with_symbol(study.design.pitch(), @units)}"</h2>
     <data_table.Table table={@table} label="Hole spacings" cards={false}>
       view cell(row, field) {
         match field {
-          "exact" => <span class="muted">{row.exact.to_fixed(2)}</span>
-          "drilled" => <strong>"{cut_list.spacing_text(row.drilled)} mm"</strong>
+          "exact" => <span class="muted">{figures.exact(row.exact, @units)}</span>
+          "drilled" => <strong>{figures.with_symbol(row.drilled, @units)}</strong>
           else => "{row.part}"
         }
       }

@@ -6,6 +6,7 @@ import widgets/menus
 import ../rules/cut_list
 import ../rules/design { Design }
 import ../rules/examples { Example }
+import ../rules/figures
 import ../rules/shelf { Listing }
 import ../state/editor
 import ../state/links
@@ -83,8 +84,8 @@ view Summary(design: Design) {
 
   <small class="muted">
     if cut_list.spacings(design) is some(spacings) {
-      words = spacings.map(it => cut_list.spacing_text(it).replace(".0", ""))
-      "{words[..3].join(", ")} and {words[3]} mm · "
+      words = spacings.map(it => figures.on_rule(it, design.units).replace(".0", ""))
+      "{words[..3].join(", ")} and {words[3]} {design.units.symbol} · "
     }
     if count == 0 { "No obstacles" } else { {count.with_noun("obstacle", "obstacles")} }
   </small>

@@ -4,6 +4,7 @@ import fields
 import ./construction
 import ./design { Design, Link }
 import ./drilling { Spacing }
+import ./figures
 import ./findings
 import ./geometry { Point }
 import ./route
@@ -16,6 +17,13 @@ pub Row is fields.Fields
 pub fn rows(study: Study) -> List<Row> {
   claim every row in result {
     drilling.is_nearest(row.drilled, row.exact, study.design.pitch())
+  }
+
+  // In the shop's terms: it's a mark on an inch rule, and within 1/32 in of the exact length.
+  claim if study.design.units == :inches {
+    every row in result {
+      row.drilled % 127 == 0 and (F64(row.drilled) / 80.0 - row.exact).abs() <= 25.4 / 32.0 + 1e-6
+    }
   }
 
   claim result.map(row => row.drilled)
@@ -56,8 +64,6 @@ pub fn spacings(design: Design) -> List<Spacing>? {
   [a, b, made.bracket, made.frame]
 }
 
-pub fn spacing_text(ticks: Int) -> Text { drilling.millimeters(ticks).to_fixed(1) }
-
 // Where a fixed pivot goes, measured from the front of the seat and from the floor.
 fn pivot_place(study: Study, link: Link) -> Text {
   pivot = study.pivot(link)
@@ -91,9 +97,10 @@ pub fn csv_file(study: Study) -> Text {
     csv.Writer.for_people(',')
   }
 
-  sheet.write_row(["Part", "Drill at (mm)", "Exact (mm)"])
+  units = study.design.units
+  sheet.write_row(["Part", "Drill at ({units.symbol})", "Exact ({units.symbol})"])
   for row in rows(study) {
-    sheet.write_row([row.part, spacing_text(row.drilled), row.exact.to_fixed(2)])
+    sheet.write_row([row.part, figures.decimal(row.drilled, units), figures.exact(row.exact, units)])
   }
 
   warnings = findings.warnings(study)

@@ -2,15 +2,19 @@
 import csv
 import ./cut_list
 import ./findings { Finding }
-import ./helpers { framed, in_random_frame, rail, raised_design, recliner_design, wild_design }
+import ./helpers {
+  framed, in_inches, in_random_frame, rail, raised_design, recliner_design, wild_design,
+}
+import ./model
 import ./study { Study }
 import ./template
 
 fn check_csv(found: Study, warnings: [Finding]) {
   text = cut_list.csv_file(found)
   rows = csv.rows(text, ',')
+  ticks_per_unit = if found.design.units == :inches { 80.0 * 25.4 } else { 80.0 }
   expect rows[1..5].map(row => row[1].to_float() else panic("a spacing is a number"))
-    == cut_list.rows(found).map(row => F64(row.drilled) / 80.0)
+    == cut_list.rows(found).map(row => F64(row.drilled) / ticks_per_unit)
 
   expect rows.size == 5 + warnings.size and text.starts_with("\u{feff}") != warnings.is_empty()
   for i, warning in warnings {
@@ -78,6 +82,47 @@ test "both files have every warning, in order, and the template has room for the
   for kind in ["Pinch", "Close to locking", "Pivot", "Doesn't tuck", "Doesn't finish"] {
     expect titles.any(title => title.starts_with(kind))
   }
+}
+
+// Reads a label such as "7 7/16".
+fn inches_in(label: Str) -> F64 {
+  label.split(' ').list().sum(word => {
+    (over, under) = word.cut('/')
+    (over.to_float() else panic("a number")) / ((under else "1").to_float() else panic("a number"))
+  })
+}
+
+test "in inches, each strip's label and holes and the CSV have the model's spacing" {
+  set_time_limit(120s)
+  var accepted = 0
+  for seed in 0..1500 {
+    design = in_inches(if seed % 5 == 0 { recliner_design(seed) } else { wild_design(seed) })
+    :built(found) = study.review(design) else continue
+    if not found.is_accepted() { continue }
+    accepted += 1
+    check_csv(found, findings.warnings(found))
+    check_template(found, findings.warnings(found))
+
+    bars = model.build(design) else panic("the model should build it too")
+    (a, b) = if design.driven == :a {
+      (bars.driver, bars.follower)
+    } else {
+      (bars.follower, bars.driver)
+    }
+
+    (rows, svg) = (csv.rows(cut_list.csv_file(found), ','), template.svg(found))
+    strips = svg.split_text("<g transform").list()
+    for i, length in [a, b, bars.bracket, bars.frame] {
+      (row, strip) = (rows[i + 1], strips[i + 1])
+      inches = inches_in(between(strip, ">{row[0]}: ", " in<"))
+      expect row[1].to_float() == inches and (inches * 25.4).is_near(length, 1e-9)
+      expect number_between(strip, `<circle cx="0" r="3"/><circle cx="`, `"`) == length
+      expect number_between(strip, "V 6 M ", " ") == length
+      expect 25.0 + length + 10.0 < number_between(svg, `width="`, "mm")
+    }
+  }
+
+  expect accepted > 100
 }
 
 test "they name each obstacle just as it was typed" {

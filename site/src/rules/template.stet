@@ -1,7 +1,9 @@
 // A drilling template: an SVG file that prints each spacing at full size, over any warnings.
 import markup
 import ./cut_list { Row }
-import ./drilling
+import ./design { Design }
+import ./drilling { Units }
+import ./figures
 import ./findings { Finding }
 import ./study { Study }
 
@@ -13,11 +15,11 @@ const plain_height = 225
 const warning_height = 10
 
 pub fn svg(study: Study) -> Text {
-  rows = cut_list.rows(study)
+  (rows, units) = (cut_list.rows(study), study.design.units)
   longest = drilling.millimeters(rows.map(row => row.drilled).max() else 0)
   width = max(longest, 140.0) + 2.0 * margin
   var strips = List<Html>(), notes = List<Html>()
-  for i, row in rows { strips.push(strip(row, 44.0 + F64(i) * row_height)) }
+  for i, row in rows { strips.push(strip(row, units, 44.0 + F64(i) * row_height)) }
   for i, (hole, place) in cut_list.places(study) {
     notes.push("<text x='{margin}' y='{176 + 6 * i}'>{hole}: {place}</text>")
   }
@@ -33,19 +35,37 @@ pub fn svg(study: Study) -> Text {
     }
   }
 
+  (check_length, check_label) = match units {
+    :millimeters => (100.0, "100 mm")
+    :inches => (101.6, "4 in")
+  }
+
   file: Html = """
     <svg xmlns="http://www.w3.org/2000/svg" width="{width}mm" height="{height}mm" viewBox="0 0 {width} {height}"
       font-family="sans-serif" font-size="3.5">
-    <text x="{margin}" y="14" font-size="5">Footrest linkage, drilled to {cut_list.spacing_text(study.design.pitch())} mm</text>
-    <text x="{margin}" y="20">Lengths are in millimeters. Link {study.design.driven.letter} is driven.</text>
+    <text x="{margin}" y="14" font-size="5">Footrest linkage, drilled to {figures.with_symbol(study.design.pitch(), units)}</text>
+    {legend(study.design)}
     {strips}
     {notes}
-    <path d="M {margin} 205 v 3 h 100 v -3" fill="none" stroke="black" stroke-width="0.2"/>
-    <text x="{margin}" y="214">Print at full size, and check that this line is 100 mm.</text>
+    <path d="M {margin} 205 v 3 h {check_length} v -3" fill="none" stroke="black" stroke-width="0.2"/>
+    <text x="{margin}" y="214">Print at full size, and check that this line is {check_label}.</text>
     </svg>
     """
 
   file.text()
+}
+
+fn legend(design: Design) -> Html {
+  driven = "Link {design.driven.letter} is driven."
+  match design.units {
+    :millimeters => """
+      <text x="{margin}" y="20">Lengths are in millimeters. {driven}</text>
+      """
+    :inches => """
+      <text x="{margin}" y="20">The four spacings and the check line are in inches. {driven}</text>
+      <text x="{margin}" y="25">The places of the pivots and points, and lengths in warnings, are in millimeters.</text>
+      """
+  }
 }
 
 // On one line, a title and its detail could run off the narrowest sheet.
@@ -63,12 +83,14 @@ fn warning_lines(warning: Finding, y: Int) -> Html {
     """
 }
 
-fn strip(row: Row, y: F64) -> Html {
-  spacing = cut_list.spacing_text(row.drilled)
+fn strip(row: Row, units: Units, y: F64) -> Html {
   length = drilling.millimeters(row.drilled)
+
+  // The sheet is drawn in millimeters, of which a sixteenth of an inch has four decimals.
+  spacing = length.to_fixed(if units == :inches { 4 } else { 1 })
   """
     <g transform="translate({margin} {y})">
-    <text y="-12">{row.part}: {spacing} mm</text>
+    <text y="-12">{row.part}: {figures.with_symbol(row.drilled, units)}</text>
     <g fill="none" stroke="black" stroke-width="0.2">
     <rect x="-10" y="-10" width="{length + 20.0}" height="20" rx="10"/>
     <circle cx="0" r="3"/><circle cx="{spacing}" r="3"/>
