@@ -27,8 +27,8 @@ pub view Help(on.close) {
       </li>
       <li>
         <b>"Read the checks."</b>
-        " All four hole spacings are first rounded to the drilling step, so what's drawn and checked"
-        " is what the shop would make."
+        " All four hole spacings are first rounded to the drilling step, or to 1/16 in if they're in"
+        " inches, so what's drawn and checked is what the shop would make."
       </li>
     </ol>
     <p>

@@ -33,6 +33,7 @@ pub view Holes(study: Study) {
     <details>
       <summary>"Where the holes go"</summary>
       for (hole, place) in cut_list.places(study) key hole { <p><b>{hole}</b>" {place}"</p> }
+      if @units == :inches { <small class="muted">"These are in millimeters."</small> }
     </details>
     // A button that's `disabled` would miss a click that enters a number and so mends the design.
     <div class="row">

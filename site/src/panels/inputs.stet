@@ -2,6 +2,7 @@
 import widgets/toasts
 import ../drawing/grip
 import ../rules/design { Design, Link, Stage }
+import ../rules/drilling { Units }
 import ../rules/settings { Setting }
 import ../state/editor
 
@@ -59,15 +60,27 @@ pub view PointInputs() {
 }
 
 pub view ShopInputs() {
+  live is_in_inches = editor.design.units == :inches
+
   <section>
     <h2>"Shop and chair"</h2>
     <div class="grid shop">
+      <label>
+        "Spacings in"
+        <select
+          value={editor.design.units}
+          on.change={editor.change_to(Design { ..editor.design, units: value })}
+        >
+          for units in Units.all { <option value={units.name}>{units.label}</option> }
+        </select>
+      </label>
       <label data-tip={step_tip}>
         "Drilling step"
         <input
           type="number"
           step="0.1"
           data-tip={step_tip}
+          disabled={@is_in_inches}
           value={Tenths.units(editor.design.step)}
           on.change={accept(:step, "Drilling step", value.units)}
         />
@@ -93,7 +106,13 @@ pub view ShopInputs() {
         tip="From its heel end to its toe end"
       />
     </div>
-    <small>"Lengths are in millimeters."</small>
+    <small>
+      if @is_in_inches {
+        "Spacings go to 1/16 in, not to the drilling step. Other lengths are in millimeters."
+      } else {
+        "Lengths are in millimeters."
+      }
+    </small>
   </section>
 }
 
