@@ -4,22 +4,28 @@ import ../rules/findings
 import ../rules/geometry { Point }
 import ../rules/hazards { Hazard }
 import ../rules/study { Study }
+import ./extent
 import ./lettering { Patch }
 
-// How far a mark reaches from its middle, and how far a pivot or a handle does.
+// How far a mark reaches from its middle, and how far a pivot does.
 const mark_reach = 23.0
 const disc_reach = 16.0
+
+// A handle reaches this far with its focus ring, or as it's enlarged on a phone.
+const handle_reach = 26.0
 
 // The offset is from the mark to the middle of the words.
 pub data Caption { text: Text, offset: Point }
 
 // A caption for each hazard, unless it would cover another, a mark, an obstacle's name or a pivot.
-// If it can, it keeps off the handles too, of which the points' are on the selected pose.
+// It keeps off the handles too, of which the points' are on the selected pose.
 pub fn place(study: Study, selected: Stage) -> List<Caption?> {
   design = study.design
-  handles = Link.all.map(link => Patch.around(design.pin(link, selected), disc_reach))
-    + Stage.all.map(stage => Patch.around(design.pose(stage).placement().origin, disc_reach))
+  handles = Link.all.map(link => design.pin(link, selected))
+    + Stage.all.map(stage => design.pose(stage).placement().origin)
+    + Stage.all.map(stage => extent.knob(design, stage))
   var taken = design.frame.obstacles.map(Patch.of_name)
+    + handles.map(middle => Patch.around(middle, handle_reach))
     + Link.all.map(link => Patch.around(study.pivot(link), disc_reach))
     + study.hazards.map(hazard => Patch.around(hazard.spot().at, mark_reach - 5.0))
   var captions = List.filled<Caption?>(study.hazards.size, none)
@@ -32,9 +38,8 @@ pub fn place(study: Study, selected: Stage) -> List<Caption?> {
     half = Patch.of_text(text, at).half
     up = (mark_reach + half.y) * if hazard is :pinch(..) { 1.0 } else { -1.0 }
     aside = mark_reach + half.x
-    offset = [Point { y: up }, Point { y: -up }, Point { x: aside }, Point { x: -aside }]
-        .filter(it => not taken.any(other => other.overlaps(Patch { middle: at + it, half })))
-        .min_by(it => handles.count(other => other.overlaps(Patch { middle: at + it, half })))
+    offset = offsets(up, aside, half.x)
+        .first_where(it => not taken.any(other => other.overlaps(Patch { middle: at + it, half })))
       else continue
 
     taken.push(Patch { middle: at + offset, half })
@@ -42,6 +47,15 @@ pub fn place(study: Study, selected: Stage) -> List<Caption?> {
   }
 
   captions
+}
+
+// The places to try, with the best first: over or under the mark, beside it, and then off center.
+fn offsets(up: F64, aside: F64, slide: F64) -> List<Point> {
+  [
+    Point { y: up }, Point { y: -up }, Point { x: aside }, Point { x: -aside },
+    Point { x: slide, y: up }, Point { x: -slide, y: up },
+    Point { x: slide, y: -up }, Point { x: -slide, y: -up },
+  ]
 }
 
 fn words(hazard: Hazard) -> Text {

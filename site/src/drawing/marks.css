@@ -1,12 +1,12 @@
-.mark, .lock { pointer-events: none; }
+.mark, .caption, .lock { pointer-events: none; }
 
-.mark { color: var(--caution); }
-.mark.strike { color: var(--fault); }
+.mark, .caption { color: var(--caution); }
+.mark.strike, .caption.strike { color: var(--fault); }
 .mark :is(circle, path) { fill: currentColor; fill-opacity: 0.14; stroke: currentColor; stroke-width: 2.5; }
 .mark.stiff circle { stroke-dasharray: 5 4; }
 .mark.now :is(circle, path) { fill-opacity: 0.55; stroke-width: 4; }
 
-text {
+.caption {
   fill: currentColor;
   stroke: var(--paper);
   stroke-width: 5;

@@ -41,8 +41,6 @@ view Lock(study: Study, angle: Int) {
 
 // A mark lights up while the driver's angle is in its stretch of the swing.
 pub view Marks(study: Study, angle: Int) {
-  live placed = captions.place(study, editor.selected)
-
   for i, hazard in study.hazards key i {
     spot = hazard.spot()
     <g
@@ -51,10 +49,22 @@ pub view Marks(study: Study, angle: Int) {
       transform={paths.translation(spot.at)}
     >
       if hazard is :strike(..) { <path d={burst}/> } else { <circle r="23"/> }
-      if @placed[i] is some(caption) {
-        <text transform={paths.translation(caption.offset)}>{caption.text}</text>
-      }
     </g>
+  }
+}
+
+// These are drawn last, so that no pose's outline runs through the words.
+pub view Captions(study: Study) {
+  live placed = captions.place(study, editor.selected)
+
+  for i, hazard in study.hazards key i {
+    caption = @placed[i] else continue
+    <text
+      class="caption {hazard.name}"
+      transform={paths.translation(hazard.spot().at + caption.offset)}
+    >
+      {caption.text}
+    </text>
   }
 }
 

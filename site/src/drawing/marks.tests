@@ -1,4 +1,4 @@
-import test_tabs { BrowserTab, css }
+import test_tabs { BrowserTab, css, open_tab }
 import ../reading { enter, is_near, open_example, open_still, path_of, place_of }
 import ../rules/design { Design }
 import ../rules/helpers { framed, in_random_frame, rail, wild_design }
@@ -50,19 +50,42 @@ test "the construction's bisectors run from the middles of the chords to the piv
 test "a pinch is marked in its gap, with its width" {
   tab = open_example("Pinches a finger")
   expect is_near(place_of(tab, ".mark.pinch"), -53.9, 245.7, within: 2.0)
-  expect tab.texts(css(".mark")) == ["pinch 3.4"]
+  expect tab.texts(css(".caption")) == ["pinch 3.4"]
 }
 
 // This goes by what the browser has drawn, and returns how many captions there are.
 fn check_captions(tab: BrowserTab) -> Int {
-  if tab.count(css(".mark text")) == 0 { return 0 }
-  shown = tab.bounding_boxes(css(".mark text"))
-  kept_clear = tab.bounding_boxes(css(".pivot, .obstacle-name"))
+  if tab.count(css(".caption")) == 0 { return 0 }
+  shown = tab.bounding_boxes(css(".caption"))
+  kept_clear =
+    tab.bounding_boxes(css(".pivot, .obstacle-name, :is(.pose, .hole) circle:not(.reach)"))
   for i, caption in shown {
     expect not (kept_clear + shown[..i]).any(other => other.overlaps(caption))
   }
 
   shown.size
+}
+
+test "no handle covers the pinch example's caption, whichever pose has the points" {
+  tab = open_tab("/")
+  tab.resize(each(1440, 390), 900)
+  tab.click("Examples")
+  tab.click("Pinches a finger")
+  for stage in ["Open", "Midway", "Tucked"] {
+    tab.click("Select {stage}")
+    expect tab.texts(css(".caption")) == ["pinch 3.4"] and check_captions(tab) == 1
+  }
+
+  // A pose's outline can be dragged too, and lies under the words.
+  expect tab.count(css(".caption ~ :is(.pose, .hole)")) == 0
+    and tab.count(css(".pose ~ .caption")) == 1
+}
+
+test "nor does a pose's knob, when it's just where the caption would go" {
+  // Tucked's knob is in the floor, right under the strike of its toe.
+  tab = open_still()
+  enter(tab, "Tucked height", "105")
+  expect tab.texts(css(".caption")).has("strike") and check_captions(tab) > 0
 }
 
 test "of three pinch marks beside a pivot, no caption covers another or a pivot" {

@@ -11,7 +11,7 @@ import ./chair { Chair, Room }
 import ./compass { Compass }
 import ./framework { Framework, Names }
 import ./grip
-import ./marks { Locks, Marks }
+import ./marks { Captions, Locks, Marks }
 import ./mechanism { Mechanism, Swing }
 import ./poses { Poses }
 import ./spots { Spots }
@@ -73,6 +73,7 @@ view Scene() {
   <Names frame={editor.design.frame}/>
   <Spots/>
   <Poses design={editor.design} on.press={@pressed = value}/>
+  if editor.built is some(study) { <Captions study={study}/> }
 }
 
 view Controls() {
