@@ -15,14 +15,12 @@ pub data Row { part: Text, exact: F64, drilled: Spacing }
 pub Row is fields.Fields
 
 pub fn rows(study: Study) -> List<Row> {
-  claim every row in result {
-    drilling.is_nearest(row.drilled, row.exact, study.design.pitch())
-  }
-
-  // In the shop's terms: it's a mark on an inch rule, and within 1/32 in of the exact length.
+  // This doesn't rely on `Design.pitch`. A tenth is 8/80 mm, and a sixteenth of 25.4 mm is 127/80.
   claim if study.design.units == :inches {
+    every row in result { drilling.is_nearest(row.drilled, row.exact, 127) }
+  } else {
     every row in result {
-      row.drilled % 127 == 0 and (F64(row.drilled) / 80.0 - row.exact).abs() <= 25.4 / 32.0 + 1e-6
+      drilling.is_nearest(row.drilled, row.exact, 8 * study.design.step)
     }
   }
 
@@ -100,7 +98,11 @@ pub fn csv_file(study: Study) -> Text {
   units = study.design.units
   sheet.write_row(["Part", "Drill at ({units.symbol})", "Exact ({units.symbol})"])
   for row in rows(study) {
-    sheet.write_row([row.part, figures.decimal(row.drilled, units), figures.exact(row.exact, units)])
+    sheet.write_row([
+      row.part,
+      figures.decimal(row.drilled, units),
+      figures.exact(row.exact, units),
+    ])
   }
 
   warnings = findings.warnings(study)
