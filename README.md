@@ -110,8 +110,8 @@ The drawing:
 - *Reset the view*, opening a design and *Suggest points* bring the poses and their knobs, the swing,
   the pivots and the frame into sight, by moving the usual view as little as they can. The view never
   refits during a drag or a pan, or if *Suggest points* finds nothing that works.
-- No caption covers another, a mark, an obstacle's name or a pivot, and no handle of a point or a pose
-  covers a caption. One that has no room is left out.
+- No caption covers another, a mark, an obstacle's name or a pivot. Each keeps off the handles of the
+  points and the poses, and is drawn over a pose's outline. One that has no room is left out.
 
 ## Its limits
 
@@ -127,6 +127,8 @@ standard.
   that goes right through an obstacle may read up to 2 mm short.
 - A version of the page from before there were frames turns down a link that has one. It drops the
   frame from a saved design that it saves again, so reload any old tab.
+- One from before there were inches turns down a link in Inches. It takes a saved design to be in
+  Millimeters, and saves it again as that.
 
 ## What's proved
 
@@ -134,10 +136,13 @@ These hold for every design that the page allows, floating-point rounding includ
 site/src/rules, and `Study` in study.stet gathers most of them.
 
 - **The review ends, and never panics.**
-- **The spacings come from the design.** Each of a review's four is the multiple of the step that's
-  nearest to the length that's constructed from that design's poses and points, or the longer one
-  in a tie. Both pairs of holes keep their midpoint and their line, and each row of the table has
-  its own part's spacing.
+- **The spacings come from the design.** Each of a review's four is the multiple of the step, or
+  in Inches of 1/16 in, that's nearest to the length that's constructed from that design's poses and
+  points, or the longer one in a tie. Both pairs of holes keep their midpoint and their line, and
+  each row of the table has its own part's spacing. All that follows is about that same linkage, in
+  either units.
+- A number of sixteenths is split into whole inches and a fraction in lowest terms, which add up to
+  it. How that's written on the page and in the files is only tested.
 - **The pivots are the right ones.** Before rounding, each link reaches its point in all three poses,
   to a thousandth of a millimeter. That's only tested if the point's three places make a triangle of
   under 100 mm².
@@ -174,7 +179,7 @@ site/src/rules, and `Study` in study.stet gathers most of them.
 - Setting one of a design's numbers changes no other, and is refused just when it's out of range.
   That goes for an obstacle's numbers among themselves, and the area's edges too. That the change
   lands on the right obstacle is only tested.
-- The search for points keeps the frame and the poses that it was given.
+- The search for points keeps the frame, the poses and the units that it was given.
 
 Where the proofs stop:
 
@@ -190,17 +195,21 @@ Where the proofs stop:
   linkage is put together with Tucked's bend. model.tests builds and turns a linkage with none of the
   program's code, and tries every starting angle. agreement.tests compares its spacings, positions,
   misses, strikes and verdict with the review's, on 4,000 fixed designs, 400 of them in a frame,
-  and on generated ones, and its locks on 1,000.
+  on 1,000 more in Inches and on generated ones, and its locks on 1,000.
 - Which reason is given for a refusal, the warnings, and the gaps between the parts. The model
   measures those gaps too, on 1,500 designs, 300 of them in a frame. A strike that's over 10 mm
   into an obstacle has its depth checked only on a few shapes, by hand.
 - What happens between samples. A denser sweep finds nothing over 0.2 mm that they miss, but an
   accepted design may graze the floor, the seat, the back or an obstacle by less than that.
 - The advice, which may miss points that would work. What it proposes gets the usual review.
-- That a frame comes back whole from a link, a reload or *Earlier designs*, and that a damaged link
-  is turned down.
-- That a design with no frame is as it was. frameless.tests has checksums of the findings, links and
-  files that the earlier program gave for the examples and 2,000 other designs.
+- That a frame and the units come back from a link, a reload or *Earlier designs*, and that a damaged
+  link is turned down.
+- That a design in Millimeters is as it was. frameless.tests has checksums of the findings, links and
+  files that the earlier program gave for the examples and 2,000 other designs, and millimeters.tests
+  for 900 in a frame.
+- That the page and both files give the same spacings. figures.tests tries the wording of every tenth
+  and every sixteenth up to 2 m. shop_files.tests compares the CSV, the template's labels and its
+  holes with the model, for the accepted ones of 1,500 designs in Inches.
 - That both files have every warning. shop_files.tests reads them back for the accepted ones of
   3,000 designs, and of 600 more in a frame.
 - All that the page shows and does: figures, drawings, captions, the view, files, dragging, undo,
@@ -213,7 +222,8 @@ its guards, and it would panic if it asked for a position where the links don't 
 ## The code
 
 site/src/rules has the geometry and the checks, with no vars or views. `study.review` is the place to
-start, and joint_lemmas.stet is only proofs. site/src/state has what the page remembers,
+start, and joint_lemmas.stet is only proofs. Spacings are counted in eightieths of a millimeter, in
+which both a tenth and 1/16 in are whole. site/src/state has what the page remembers,
 site/src/drawing the SVG, and site/src/panels the rest.
 
 It uses Stet's look, icons, data_table, gestures, undo, dialog, menus, shortcuts, toasts and
