@@ -132,59 +132,64 @@ standard.
 
 ## What's proved
 
-These hold for every design that the page allows, floating-point rounding included. The claims are in
-site/src/rules, and `Study` in study.stet gathers most of them.
+These hold for every design that the page allows, in either units, floating-point rounding included.
+The *review* is the part of the program that builds a design's linkage and judges it. The claims are
+in site/src/rules, and `Study` in study.stet gathers most of them.
+
+The linkage:
 
 - **The review ends, and never panics.**
-- **The spacings come from the design.** Each of a review's four is the multiple of the step, or
-  in Inches of 1/16 in, that's nearest to the length that's constructed from that design's poses and
-  points, or the longer one in a tie. Both pairs of holes keep their midpoint and their line, and
-  each row of the table has its own part's spacing. All that follows is about that same linkage, in
-  either units.
-- A number of sixteenths is split into whole inches and a fraction in lowest terms, which add up to
-  it. How that's written on the page and in the files is only tested.
 - **The pivots are the right ones.** Before rounding, each link reaches its point in all three poses,
   to a thousandth of a millimeter. That's only tested if the point's three places make a triangle of
   under 100 mm².
+- **Each spacing is its exact length, rounded to the nearest step,** or in Inches to the nearest
+  1/16 in. A tie goes to the longer. The bracket's holes and the pivots keep their midpoint and their
+  line, and each row of the table has its own part's spacing. The checks use that rounded linkage.
+- **A fraction of an inch is in lowest terms,** and with the whole inches it adds up to the spacing.
 - **Link lengths never change.** In every position that's worked out, each of the four bars has its
-  drilled length and the footrest has its drilled holes on the pins, to a thousandth of a millimeter.
-- **The locks are where the links jam.** At each angle that's short of a lock, the links meet, have
-  the bend that they were put together with, and have 3° of leverage. At each angle that's taken to
-  be past a lock, they don't meet or have no more than that. Both are to within 0.03° of leverage.
-- **A review reports those locks, each on its own side,** whichever way the driver turns. The links
-  move freely from one to the other, with the swing between them, and jam within 0.02° beyond each.
-  If it reports none, they move freely all the way round. How the page words and draws the two
-  angles is only tested.
-- **An accepted design reaches the poses in order, without being taken apart.** Its driver turns one
-  way, once round at most. Both ends of the footrest are within the tolerance of Tucked at the start,
-  of Midway on the way, and of Open at the end. All through, and a hundredth of a degree beyond each
-  end, the links meet, keep their bend and have that leverage.
-- **The samples cover the swing.** They're positions of the drilled linkage, in order, from the
-  route's start to its end. The next is at most 1° on, and unless it's just a hundredth of a degree
-  on, no pin or end of the footrest has moved over 4 mm.
-- **An accepted design clears the floor** at each sample, by the whole thickness of the footrest and
-  of each link. The footrest's gaps to the seat and to the back are measured there too, and no
-  measured gap is a strike. If no strike or pinch is found, none is under the finger gap. Which other
-  gaps are measured, and the widths of all but the floor's, are only tested.
-- **An accepted design clears its obstacles** at each sample: the footrest, both links and the
-  bracket are each measured against every obstacle, and no measured gap is an overlap. That the
-  measuring is right is only tested.
-- **An accepted design has both pivots 10 mm inside every edge of any mounting area,** as they're
-  drilled, to a millionth of a millimeter.
-- **Only an accepted design is downloaded.** Every file goes through one function, which sends nothing
-  if it's given a refused design. What's in the file is only tested.
-- Putting a design under *Earlier designs* keeps it and all the others. Removing one takes just that
-  entry, and only after a yes. Neither changes another's number or date. That a link or an example
-  puts it there, that the question names the entry that goes, and that it's saved, are only tested.
-- Setting one of a design's numbers changes no other, and is refused just when it's out of range.
-  That goes for an obstacle's numbers among themselves, and the area's edges too. That the change
-  lands on the right obstacle is only tested.
-- The search for points keeps the frame, the poses and the units that it was given.
+  drilled length, and the footrest's holes are on the pins, to a thousandth of a millimeter.
+- **The locks are where the links jam.** Between the two locks, the links meet, keep their bend and
+  have at least 3° of leverage, give or take 0.03°. They jam within 0.02° beyond each. The swing lies
+  between the two, and each is reported on its own side. If none is reported, the driven link turns
+  freely all the way round.
+
+An accepted design:
+
+- **It reaches the poses in order, without being taken apart.** The driven link turns one way, once
+  round at most, and meets no lock. Both ends of the footrest are within the tolerance of Tucked at
+  the start, of Midway on the way, and of Open at the end.
+- **No part of its footrest or its links is under the floor,** at any sample of the swing.
+- **Its footrest is out of the seat and the back, and its footrest, links and bracket are out of
+  every obstacle,** as they're measured at each sample. That the measuring is right is only tested.
+- **If the review finds no pinch, no gap that it measures is under the finger gap,** at any sample.
+  Which gaps it measures, and that it lists every pinch when there are several, are only tested.
+- **Both its pivots are at least 10 mm inside every edge of any mounting area,** as they're drilled.
+
+Files, saved designs and edits:
+
+- **A refused design gives no file.** Every file goes through one function, which sends nothing if
+  it's given a refused design. That it's given the design on the page is only tested.
+- **Putting a design under *Earlier designs* keeps it and all the others.** Removing one takes just
+  that entry, and only after a yes. Neither changes another's number or date. That a link or an
+  example puts it there, that the question names the right entry, and that the list is saved, are
+  only tested.
+- **Setting one of a design's numbers changes no other,** and is refused only if it's out of range.
+  The same goes for one obstacle's numbers, and for the area's edges. Reading the number from its
+  field, and changing the right obstacle, are only tested. REVIEWS.md has cases where a field loses
+  a good number.
+- ***Suggest points* keeps the frame, the poses and the units** in its search. That it keeps the
+  other settings isn't proved.
 
 Where the proofs stop:
 
-- They're about the driver's angles in whole hundredths of a degree. The prover can't follow a sine,
-  so the build tries every such angle (angles.stet), and the browser is trusted to get the same floats.
+- Strikes and pinches are proved only at the samples. Those are positions of the drilled linkage, in
+  order from the start of the swing to its end. From one to the next, the driven link turns 1° at
+  most, and no pin or end of the footrest moves over 4 mm. But samples are never closer than 0.01°,
+  and then a part can move further.
+- How a figure or a finding is worded or drawn, on the page or in a file, is only tested.
+- They're about the driven link's angles in whole hundredths of a degree. The prover can't follow a
+  sine, so the build tries every such angle (angles.stet), and the browser is trusted to get the same
+  floats.
 - They don't say that any design is accepted.
 - They share the code's idea of where a pose puts the footrest and its points, such as which way a
   tilt goes.
@@ -199,8 +204,9 @@ Where the proofs stop:
 - Which reason is given for a refusal, the warnings, and the gaps between the parts. The model
   measures those gaps too, on 1,500 designs, 300 of them in a frame. A strike that's over 10 mm
   into an obstacle has its depth checked only on a few shapes, by hand.
-- What happens between samples. A denser sweep finds nothing over 0.2 mm that they miss, but an
-  accepted design may graze the floor, the seat, the back or an obstacle by less than that.
+- What happens between samples, where an accepted design may graze the floor, the seat, the back or
+  an obstacle. On the designs that are tested, a denser sweep finds no graze over 0.2 mm. REVIEWS.md
+  has a design with a very long link that grazes by 0.9 mm.
 - The advice, which may miss points that would work. What it proposes gets the usual review.
 - That a frame and the units come back from a link, a reload or *Earlier designs*, and that a damaged
   link is turned down.
