@@ -67,3 +67,52 @@ bugs, the worst first.
 - **Should every turned-down entry say why?** A number that's out of range does. A fraction, such as
   a *Seat height* of 457.2 (18 in) or a *Drilling step* of 0.25, gets no message, and a click on
   *CSV* then gives the file of the unchanged design.
+
+## 2027-01-09, a second review, at 66ffe79
+
+The program is as it was for the review above, so its four bugs are still open. I looked elsewhere,
+with the released page in Chromium:
+
+- **The frame's fields, and other ways in.** Mistyped and repeated entries, removing an obstacle
+  while typing, 22 odd names through a link and a reload, Ctrl+Z in a field, touch, a slow load,
+  plain HTTP, 500 earlier designs, and a rollback to the build from before inches.
+- **The checks.** On 4,000 designs, in both units and with up to two obstacles, I compared the
+  verdict with a model of my own. On the 1,470 that were accepted, I also compared the parts that
+  pinch, their gaps, the leverage warning, *Where the holes go*, and the warnings in both files.
+  They differed only on 23 designs with a pose right by a lock, which the page refuses, as README.md
+  says.
+- **Extremes and advice.** 3,200 extreme or degenerate designs, some of them dragged, gave no panic.
+  In 95 searches, *Suggest points* kept the other settings and proposed nothing that was refused. It
+  took up to 33 s, with eight obstacles on a busy machine.
+
+No claim failed. There's one new bug.
+
+### 5. A mistyped edge is taken as blank, and a design that can't be bolted on is accepted
+
+- **Input.** In the starting design, under *Mounting area*, type `--100` or `-100-` into *Front*.
+  Click *Set the area*, and then *Drilling template*.
+- **Right answer.** The entry is turned down with a message, and no area is set, as happens for
+  `-100.5`. README.md gives the side panel's edge only to a field that's blank. With the `-100` that
+  was meant, the design is refused, since pivot A is 58.7 mm short of its place in the area.
+- **What it did.** It set the area with its front at 0, the side panel's, and gave no message. It
+  said "Accepted", and gave the template. The only signs are the 0 in the field and the drawing.
+- **Also.** *Rear* does the same. Once the area is set, `--100` is turned down with a message.
+
+### For the owner to decide
+
+- **Should a tab say when another has replaced its design?** Set *Midway forward* to 131, and open
+  someone's link in a second tab. The first tab takes the link's design without a word, loses its
+  Undo, and its *CSV* is now the link's. The old design is under *Earlier designs*, but two designs
+  can't be compared side by side, and README.md doesn't say so.
+- **Should a link or the bracket that sticks out when tucked be a warning?** Only the footrest is
+  measured. In `?design=b_-69_182_-53_60_189_-19_180_420_0_200_13_-191_175_10_3_25_450_220`, link A
+  and the bracket stand 51 mm ahead of the seat, at floor level. None of its four warnings says so.
+- **Should the files say which pinches aren't checked?** In the starting design, link A slides over
+  the bracket, and the footrest tucks in past the chair's side. The page says that those aren't
+  checked, but the template and the CSV go to the shop with no such note.
+- **Should a rollback cost every earlier design its units?** Put a design in Inches aside, load the
+  build from before inches, and open an example there, which puts another aside. Back in today's
+  build, both are in Millimeters, though the first was never opened. README.md warns of this for
+  "a saved design", and not for the whole list.
+- **Should a double click on an obstacle's bin remove two?** With three tubes, one on Tube 1's
+  removes Tube 2 as well, which has moved up under the pointer. Undo brings them back.
