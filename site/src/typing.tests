@@ -1,5 +1,5 @@
 import test_tabs { BrowserTab, css, open_tab }
-import ./reading { click_by_hand, open_design }
+import ./reading { click_by_hand, enter, open_design, open_still, problems, verdict }
 import ./rules/helpers { framed, rail }
 
 with test_tabs
@@ -91,4 +91,57 @@ test "and Show works, though the name changes its finding" {
   tab = open_renaming()
   click_by_hand(tab, "Show: Pinch between link B and Rail")
   expect tab.texts(css(".turned")) == ["6°"] and tab.is_visible("Remove The rear cross rail")
+}
+
+fn open_wide() -> BrowserTab {
+  tab = open_still()
+  tab.set_frame_rate(1)
+  tab.resize(1440, 900)
+  tab
+}
+
+fn type_and_click(tab: BrowserTab, field: Str, typed: Str, control: Str) {
+  tab.type(field, typed)
+  click_by_hand(tab, control)
+}
+
+test "a fraction is turned down, and the whole number that's typed next decides the file" {
+  tab = open_wide()
+  click_by_hand(tab, "Drilling template")
+  type_and_click(tab, "Footrest length", "304.8", "Drilling template")
+  expect tab.is_visible("Footrest length has to be a whole number from 120 to 400.")
+  expect tab.value("Footrest length") == "220"
+  expect tab.downloads() is [untouched, file] and file.text() == untouched.text()
+
+  type_and_click(tab, "Footrest length", "305", "Drilling template")
+  expect tab.value("Footrest length") == "305" and verdict(tab) == "Not accepted"
+  expect problems(tab)[0].starts_with("The footrest strikes the floor It goes 11.1 mm deep")
+  expect tab.downloads().size == 2
+}
+
+test "a file has the warnings of a finger gap that was typed after a bad one" {
+  tab = open_wide()
+  type_and_click(tab, "Finger gap", each("38.1", ""), "CSV")
+  type_and_click(tab, "Finger gap", "38", "CSV")
+  expect verdict(tab) == "Accepted, with 7 warnings"
+  expect tab.downloads().map(file => file.text().lines().count(it => it.starts_with("Warning")))
+    == [0, 7]
+}
+
+test "a number may have zeros to spare" {
+  tab = open_wide()
+  type_and_click(tab, "Drilling step", "0.50", "CSV")
+  spacings: List<Text> = ["189.0", "138.5", "161.5", "73.0"]
+  expect tab.texts(css(".holes td strong")) == spacings.map(it => "{it} mm")
+  expect tab.downloads() is [file]
+    and file.text().lines()[1..].map(row => Text(row.split(',').list()[1])) == spacings
+
+  type_and_click(tab, "Drilling step", "0.25", "CSV")
+  expect tab.is_visible("Drilling step has to be from 0.1 to 50.0, in tenths.")
+  expect tab.value("Drilling step") == "0.5"
+
+  enter(tab, "Finger gap", "50.0")
+  enter(tab, "Midway forward", "130.0")
+  tab.reload()
+  expect (tab.value("Finger gap"), tab.value("Midway forward")) == ("50", "130")
 }
