@@ -43,6 +43,7 @@ long as the tab.
 - **A file for the shop has the spacings and all the warnings of the design on the page, and only an
   accepted design gives one.**
 - **A design leaves *Earlier designs* only when you remove that very design.**
+- **Once you leave a field, its number is in the design, or you're told why not.**
 
 In more detail:
 
@@ -60,6 +61,8 @@ In more detail:
 - All four spacings are rounded: both links, the footrest's bracket and the side panel. A tie goes
   to the longer spacing, and a pair of holes keeps its midpoint and its line. A spacing has to be
   from 10 mm to 2 m, and a step from 0.1 to 50 mm, in tenths.
+- A field takes any allowed number, with or without zeros to spare, on Enter, Tab or a click. Any
+  other entry gets a message that says what the field allows, and the design's number comes back.
 - A click enters the number or the name that's being typed, and then acts on the new design. If
   that's refused, no file comes, and the page says why. An entry that a field turns down changes
   nothing, so the file is then of the design as it stands.
@@ -175,8 +178,7 @@ Files, saved designs and edits:
   only tested.
 - **Setting one of a design's numbers changes no other,** and is refused only if it's out of range.
   The same goes for one obstacle's numbers, and for the area's edges. Reading the number from its
-  field, and changing the right obstacle, are only tested. REVIEWS.md has cases where a field loses
-  a good number.
+  field, and changing the right obstacle, are only tested.
 - ***Suggest points* keeps the frame, the poses and the units** in its search. That it keeps the
   other settings isn't proved.
 
@@ -218,6 +220,8 @@ Where the proofs stop:
   holes with the model, for the accepted ones of 1,500 designs in Inches.
 - That both files have every warning. shop_files.tests reads them back for the accepted ones of
   3,000 designs, and of 600 more in a frame.
+- That a typed number gets into the design, or gets a message. fields.tests gives every number field
+  a run of good and bad entries.
 - All that the page shows and does: figures, drawings, captions, the view, files, dragging, undo,
   saving and links.
 

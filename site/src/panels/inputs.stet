@@ -1,10 +1,11 @@
 // The design as numbers, for when dragging isn't exact enough.
 import widgets/toasts
 import ../drawing/grip
-import ../rules/design { Design, Link, Stage }
+import ../rules/design { Design, Link, Stage, step_limits }
 import ../rules/drilling { Units }
 import ../rules/settings { Setting }
 import ../state/editor
+import ../state/typing
 
 type Tenths = Decimal(1)
 
@@ -81,8 +82,8 @@ pub view ShopInputs() {
           step="0.1"
           data-tip={step_tip}
           disabled={@is_in_inches}
-          value={Tenths.units(editor.design.step)}
-          on.change={accept(:step, "Drilling step", value.units)}
+          value="{Tenths.units(editor.design.step)}"
+          on.change={set_step(value)}
         />
       </label>
       <ShopField
@@ -127,20 +128,25 @@ view NumberField(setting: Setting, label: Str, ...input) {
   <input
     type="number"
     aria-label={label}
-    value={setting.read(editor.design)}
-    on.change={accept(setting, label, value)}
+    value="{setting.read(editor.design)}"
+    on.change={set_number(setting, label, value)}
     ...
   />
 }
 
-fn accept(setting: Setting, label: Str, number: Int) {
-  if setting.changed(editor.design, number) is some(changed) { return editor.change_to(changed) }
-  limits = setting.limits()
-  range = if setting == :step {
-    "{Tenths.units(limits.least)} to {Tenths.units(limits.most)}"
-  } else {
-    "{limits.least} to {limits.most}"
-  }
+fn set_number(setting: Setting, label: Str, typed: Str) {
+  if not accept(setting, typing.whole_number(typed)) { typing.turn_down(label, setting.limits()) }
+}
 
-  toasts.show("{label} has to be from {range}.", kind: :warning)
+fn set_step(typed: Str) {
+  if accept(:step, typing.tenths(typed)) { return }
+  (least, most) = (Tenths.units(step_limits.least), Tenths.units(step_limits.most))
+  toasts.show("Drilling step has to be from {least} to {most}, in tenths.", kind: :warning)
+}
+
+// Returns false if there's no number, or the setting doesn't allow it.
+fn accept(setting: Setting, number: Int?) -> Bool {
+  changed = setting.changed(editor.design, number else return false) else return false
+  editor.change_to(changed)
+  true
 }

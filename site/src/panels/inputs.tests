@@ -29,9 +29,10 @@ test "a number that's out of range is turned down, with the range" {
   tab = open_still()
   enter(tab, "Midway height", "-5")
   expect tab.value("Midway height") == "215"
-  expect tab.is_visible("Midway height has to be from 0 to 800.")
+  expect tab.is_visible("Midway height has to be a whole number from 0 to 800.")
   enter(tab, "Drilling step", "0")
-  expect tab.is_visible("Drilling step has to be from 0.1 to 50.0.") and tab.is_disabled("Undo")
+  expect tab.is_visible("Drilling step has to be from 0.1 to 50.0, in tenths.")
+    and tab.is_disabled("Undo")
 }
 
 test "a blank or a fraction changes nothing" {

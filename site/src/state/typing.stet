@@ -24,11 +24,17 @@ fn control_under(event: PointerEvent) -> HTMLElement? {
   target.closest("button, summary, input[type=radio]")?.as<HTMLElement>()
 }
 
-// A field drops an entry that doesn't fit its value's type without a word. So the frame's fields
-// all hold plain text, and a number is read here.
-pub fn whole_number(typed: Str) -> Int? {
+// A field drops an entry that doesn't fit its value's type without a word. So every field holds
+// plain text, and a number is read here.
+pub fn whole_number(typed: Str) -> Int? { count_of(typed, 1.0) }
+
+pub fn tenths(typed: Str) -> Int? { count_of(typed, 10.0) }
+
+// How many parts a number has, at so many to the unit, if it has a whole number of them.
+fn count_of(typed: Str, parts: F64) -> Int? {
   number = try typed.to_float()
-  if number == number.round() { number.to_int() } else { none }
+  count = (number * parts).round()
+  if count / parts == number { count.to_int() } else { none }
 }
 
 pub fn turn_down(subject: Str, limits: Limits) {
@@ -37,3 +43,8 @@ pub fn turn_down(subject: Str, limits: Limits) {
     kind: :warning,
   )
 }
+
+expect ["50", "050", "50.00", "5e1"].all(it => whole_number(it) == 50)
+expect ["", "50.5", "1e30", "1e999"].all(it => whole_number(it) is none)
+expect [".5", "0.50", "5", "0.25"].map(tenths) == [some(5), some(5), some(50), none]
+expect every count in 1..=500 { tenths("{count / 10}.{count % 10}") == count }
