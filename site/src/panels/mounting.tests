@@ -1,5 +1,5 @@
 import test_tabs { css }
-import ../reading { area_edges, enter, open_still, problems, set_area, verdict }
+import ../reading { area_edges, click_by_hand, enter, open_still, problems, set_area, verdict }
 
 with test_tabs
 
@@ -62,4 +62,23 @@ test "edges that are out of range, or under 20 mm apart, are turned down" {
   expect tab.is_visible(
     "With the edges 20 mm apart, the top has to be a whole number from 20 to 800."
   )
+}
+
+test "a mistyped edge isn't taken as blank" {
+  set_time_limit(120s)
+  tab = open_still()
+  tab.set_frame_rate(1)
+  typed = each("-100-", "--100")
+  for field in ["Area rear", "Area bottom", "Area top", "Area front"] {
+    tab.type(field, typed)
+    click_by_hand(tab, "Set the area")
+    expect tab.is_visible("Set the area") and tab.is_disabled("Undo")
+    expect tab.has_text(css("[data-kind]"), "{field} has to be a whole number")
+  }
+
+  tab.type("Area front", "-100")
+  click_by_hand(tab, "Set the area")
+  expect area_edges(tab) == "-480 -100 40 450" and verdict(tab) == "Not accepted"
+  expect problems(tab)
+    == ["Pivot A is outside the mounting area It's 58.7 mm short of being 10 mm inside every edge."]
 }
