@@ -1,8 +1,8 @@
 // Every number field gets a run of good and bad entries, and is left in each of the ways there are.
 import json
 import random
-import test_tabs { BrowserTab, css }
-import ./reading { click_by_hand, open_design }
+import test_tabs { BrowserTab, css, wait }
+import ./reading { area_edges, click_by_hand, open_design, open_still }
 import ./rules/design { Design }
 import ./rules/helpers { area, framed, rail, tube }
 import ./rules/sharing
@@ -127,4 +127,36 @@ test "the same goes for leaving each kind of field by a click, whatever was type
   label = each("Seat height", "Drilling step", "Pole forward", "Area rear")
   field = all_fields().first_where(it => it.label == label) else panic("it's listed")
   check_entries(field, Entry.all[..] + Entry.all, tab => click_by_hand(tab, "Select Open"))
+}
+
+// What's typed before the area is set has no number in the design to go back to.
+test "the area gets each edge as it was typed, or the side panel's for an empty one, or isn't set" {
+  set_time_limit(120s)
+  edge = each(0..4)
+  (label, least, most, number): (Text, Int, Int, Int) = [
+    ("Area rear", -600, 800, -300),
+    ("Area front", -600, 800, -100),
+    ("Area bottom", 0, 800, 100),
+    ("Area top", 0, 800, 400),
+  ][edge]
+
+  tab = open_still()
+  tab.set_frame_rate(1)
+  for i, entry in Entry.all {
+    tab.type(label, entry.spelling(field(label, edge, least, most), number))
+    if (edge + i) % 3 > 0 { tab.press(["enter", "tab"][(edge + i) % 3 - 1]) }
+    click_by_hand(tab, "Set the area")
+    if entry.is_allowed() or entry == :blank {
+      var edges = [-480, 0, 40, 450]
+      if entry != :blank { edges[edge] = number }
+      expect area_edges(tab) == edges.map(it => "{it}").join(" ")
+      tab.click("Clear the area")
+    } else {
+      expect tab.is_visible("Set the area")
+      expect tab.is_visible("{label} has to be a whole number from {least} to {most}.")
+      wait(6s)
+    }
+
+    expect tab.count(css("[data-kind]")) == 0
+  }
 }
