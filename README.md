@@ -102,8 +102,10 @@ The frame:
 - The mounting area's edges have a pose's limits, and are at least 20 mm apart. Each pivot's center,
   as drilled, has to be at least 10 mm inside every edge, or the design is refused. While the area is
   set, there's no warning about the side panel. Moving parts pass over it freely.
-- Edges that are typed before *Set the area* count only once it's pressed, and a blank one is the
-  side panel's. After that, each edge is entered by itself. A dragged area keeps its size.
+- Edges that are typed before *Set the area* count only once it's pressed, and only a blank one is
+  the side panel's. A bad one gets its message at once, but stays in its field until that press,
+  which empties it and sets no area.
+- Once the area is set, each edge is entered by itself. A dragged area keeps its size.
 - A link with a frame has a checksum, and is turned down whole if it's cut short or altered.
 - *Suggest points* and *Map good spots* offer only what's accepted in the frame, and never alter it.
   *Suggest points* proposes no spacing under 20 mm.

@@ -1,6 +1,6 @@
 // The mounting area's edges.
 import widgets/toasts
-import ../rules/design { x_limits, y_limits }
+import ../rules/design { Limits, x_limits, y_limits }
 import ../rules/frame { Area, Frame, least_span }
 import ../rules/frame_edits { Edge }
 import ../rules/shapes
@@ -14,8 +14,17 @@ pub view MountingInputs() {
 
   fn set_or_clear() {
     if @area is not none { return put(none) }
-    put(drafted(@drafts) else return turn_down_drafts())
-    @drafts.fill("")
+    if Edge.all.filter_map(edge => drafted(edge, @drafts)) is [rear, front, bottom, top]
+        and Area.between(rear, front, bottom, top) is some(typed) {
+      @drafts.fill("")
+      return put(typed)
+    }
+
+    // A bad entry stays until now, or this press would have taken its field to be blank.
+    turn_down_drafts()
+    for edge in Edge.all {
+      if drafted(edge, @drafts) is none { @drafts[Int(edge)] = "" }
+    }
   }
 
   <section class="mounting">
@@ -32,11 +41,13 @@ pub view MountingInputs() {
               on.change={set_edge(edge, value)}
             />
           } else {
+            // A number field would give text that it can't read as no text at all.
             <input
-              type="number"
+              type="text"
               aria-label="Area {edge.name}"
               placeholder={panel_edge(edge)}
               value={edit @drafts[Int(edge)]}
+              on.change={check_draft(edge, @drafts)}
             />
           }
         </label>
@@ -45,6 +56,7 @@ pub view MountingInputs() {
     if @area is none {
       <small class="muted">
         "None is set. An edge that you leave blank will be the side panel's."
+        " The edges count once you set the area."
       </small>
     }
     <button class="small" on.click={set_or_clear()}>
@@ -59,13 +71,18 @@ fn panel_edge(edge: Edge) -> Text {
   [low.x, high.x, low.y, high.y][Int(edge)].to_fixed(0)
 }
 
-fn drafted(drafts: [Text]) -> Area? {
-  [rear, front, bottom, top] = Edge.all.filter_map(edge => {
-    typed = drafts[Int(edge)]
-    typing.whole_number(if typed.is_empty() { panel_edge(edge) } else { typed })
-  }) else return none
+fn drafted(edge: Edge, drafts: [Text]) -> Int? {
+  typed = drafts[Int(edge)].trim()
+  number = try typing.whole_number(if typed.is_empty() { panel_edge(edge) } else { typed })
+  if draft_limits(edge).has(number) { number } else { none }
+}
 
-  Area.between(rear, front, bottom, top)
+fn draft_limits(edge: Edge) -> Limits {
+  if edge is :rear | :front { x_limits } else { y_limits }
+}
+
+fn check_draft(edge: Edge, drafts: [Text]) {
+  if drafted(edge, drafts) is none { typing.turn_down("Area {edge.name}", draft_limits(edge)) }
 }
 
 fn turn_down_drafts() {
