@@ -43,6 +43,7 @@ long as the tab.
 - **A file for the shop has the spacings and all the warnings of the design on the page, and only an
   accepted design gives one.**
 - **A design leaves *Earlier designs* only when you remove that very design.**
+- **Opening a link or an example never costs you a saved design.**
 - **Once you leave a field, its number is in the design, or you're told why not.**
 
 In more detail:
@@ -69,6 +70,9 @@ In more detail:
 - Both files list the warnings in the page's words and order. The CSV has a row for each after the
   spacings, and then starts with a byte-order mark, so that a spreadsheet reads its degree signs.
   The template lists them at the foot of its sheet, which gets longer to hold them.
+- If the browser has no room to put your design aside, a link, an example or an earlier design isn't
+  opened, and the page says why. If the saved design isn't the one on the page, as after a save that
+  failed, both are put aside.
 - *Remove* asks first. The other entries keep their numbers and dates, and no number is used again.
 - An earlier design is listed with its four spacings, if it has any, and its number of obstacles.
 
@@ -224,6 +228,8 @@ Where the proofs stop:
   3,000 designs, and of 600 more in a frame.
 - That a typed number gets into the design, or gets a message. fields.tests gives every number field
   a run of good and bad entries.
+- That opening a design costs no saved one. full_storage.tests tries that in Chromium, with more or
+  less room. The page also checks it each time, by reading the saved list back before it goes on.
 - All that the page shows and does: figures, drawings, captions, the view, files, dragging, undo,
   saving and links.
 

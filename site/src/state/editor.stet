@@ -1,4 +1,5 @@
 // The design that's being worked on, its review, and its history.
+import json { Json }
 import storage
 import extra/undo
 import widgets/toasts
@@ -14,10 +15,12 @@ import ./camera
 // A drag is always worked out from where it began, so that rounding doesn't build up along the way.
 data Drag { handle: Handle, from: Point, before: Design }
 
-live saved =
-  storage.slot("footrest-design", examples.starting_design(), on.outside_change: adopt_saved())
+const design_key = "footrest-design"
+const shelf_key = "footrest-shelf"
 
-live shelf = storage.slot("footrest-shelf", Shelf())
+live saved = storage.slot(design_key, examples.starting_design(), on.outside_change: adopt_saved())
+
+live shelf = storage.slot(shelf_key, Shelf())
 
 // This runs ahead of what's saved only during a drag.
 pub var design = @saved.value
@@ -49,18 +52,47 @@ pub fn change_to(next: Design) {
 
 pub fn change_frame(frame: Frame) { change_to(Design { ..@design, frame }) }
 
-// Opens a different design. Undo ends with the tab, so the one that it replaces goes on the shelf,
-// unless that's just an example.
+// Opens a different design, but only once those that it replaces are safe on the shelf. Undo ends
+// with the tab. The saved design is the one on the page, unless a save failed or wasn't heard of.
 pub fn open(next: Design) {
-  (replaced, now) = (@design, Clock.now())
-  if replaced != next and not Example.all.any(example => example.design() == replaced) {
-    @shelf.change(it => it.put(replaced, now))
-    toasts.show("The design that you had is under Earlier designs.")
+  replaced = [stored<Design>(design_key) else @design, @design].filter(
+    it => it != next and not is_example(it)
+  )
+  if not replaced.is_empty() {
+    if not put_aside(replaced) {
+      return toasts.show(
+        "That design wasn't opened, since this browser has no room to keep the one that you have.",
+        kind: :error,
+      )
+    }
+
+    if replaced.has(@design) {
+      toasts.show("The design that you had is under Earlier designs.")
+    }
   }
 
   change_to(next)
   camera.reset()
 }
+
+fn is_example(design: Design) -> Bool { Example.all.any(example => example.design() == design) }
+
+// Returns false if they couldn't be saved there, and then the shelf is as it was.
+fn put_aside(designs: [Design]) -> Bool {
+  now = Clock.now()
+  before = @shelf.change(it => {
+    unchanged = copy it
+    for design in designs { it.put(design, now) }
+    unchanged
+  })
+
+  is_kept = stored<Shelf>(shelf_key) is some(after) and designs.all(design => after.has(design))
+  if not is_kept { @shelf.set(before) }
+  is_kept
+}
+
+// What a reload would find. A slot goes on showing a value that it failed to save.
+fn stored<T: Json + Owned>(key: Str) -> T? { json.try_decode<T>(try Storage.get(:local, key)) }
 
 pub fn remove_earlier(unwanted: Listing) { @shelf.change(it => it.remove(unwanted)) }
 
