@@ -1,5 +1,5 @@
 import test_tabs { BrowserTab, css }
-import ../reading { enter, is_near, open_example, open_still, place_of, pull, verdict }
+import ../reading { enter, is_near, open_example, open_still, place_of, problems, pull, verdict }
 
 with test_tabs
 
@@ -97,4 +97,20 @@ test "one that goes a little way into the back only pinches once it's shorter" {
 test "each lock is on its own side when the driven link turns clockwise" {
   tab = open_still("/?design=a_-30_140_-80_120_250_-50_190_420_0_-200_90_-210_0_10_3_25_450_220")
   expect tab.is_visible("The locks are 7° before Tucked, and 25° past Open.")
+}
+
+// With link B of 1.8 m, the toe moves 14 mm in the last hundredth of a degree.
+test "a tube that's struck between two hundredths of a degree refuses the design" {
+  (height, depth) = each((459, "0.9"), (460, "0.5"))
+  tab = open_still(
+    "/?design=fb9d83499_b_-4_189_-65_51_169_-70_112_450_3_-217_137_-202_124_10_3_25_450_220"
+      + "_tube.5.224.459.54756265"
+  )
+
+  enter(tab, "Tube height", "{height}")
+  expect verdict(tab) == "Not accepted" and not tab.is_visible("Swings clear")
+  expect problems(tab)[0] == "The footrest strikes Tube It goes {depth} mm deep, at Open."
+  expect not tab.is_visible("Pinch between the footrest and Tube")
+  for button in ["CSV", "Drilling template"] { tab.press_in(button, "enter") }
+  expect tab.downloads().is_empty()
 }
