@@ -136,3 +136,23 @@ pub fn in_inches(design: Design) -> Design { Design { ..design, units: :inches }
 pub fn in_random_frame(design: Design, seed: Int) -> Design {
   Design { ..design, frame: random_frame(seed) }
 }
+
+// Designs with a very long driven link and a very short bracket, whose footrest can move a long way
+// in a hundredth of a degree.
+pub fn abrupt_design(seed: Int) -> Design {
+  var rng = random.new(seed)
+  Design {
+    poses: [
+      pose(rng.below(9) - 8, rng.below(9) + 185, -65),
+      pose(rng.below(9) + 47, rng.below(9) + 165, -70),
+      pose(rng.below(9) + 108, rng.below(9) + 446, rng.below(7)),
+    ],
+    attachments: [
+      hole(rng.below(9) - 221, rng.below(9) + 133),
+      hole(rng.below(9) - 206, rng.below(9) + 120),
+    ],
+    driven: :b,
+    step: 1,
+    tolerance: 10,
+  }
+}

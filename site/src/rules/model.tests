@@ -9,9 +9,9 @@ pub data Place { x: F64, y: F64 }
 
 pub fn distance(a: Place, b: Place) -> F64 { (a.x - b.x).hypot(a.y - b.y) }
 
-fn direction(from: Place, to: Place) -> F64 { (to.y - from.y).atan2(to.x - from.x) }
+pub fn direction(from: Place, to: Place) -> F64 { (to.y - from.y).atan2(to.x - from.x) }
 
-fn walk(from: Place, radians: F64, length: F64) -> Place {
+pub fn walk(from: Place, radians: F64, length: F64) -> Place {
   Place { x: from.x + length * radians.cos(), y: from.y + length * radians.sin() }
 }
 
@@ -99,8 +99,10 @@ pub fn build(design: Design) -> Bars? {
 pub data Stance { driver_pin: Place, follower_pin: Place, board: Board, leverage: F64 }
 
 // The driver's angle is in hundredths of a degree from the other pivot.
-pub fn Bars.stance(self, angle: Int) -> Stance? {
-  radians = direction(@driver_pivot, @follower_pivot) + F64(angle) * tau / 36_000.0
+pub fn Bars.stance(self, angle: Int) -> Stance? { @stance_at(F64(angle)) }
+
+pub fn Bars.stance_at(self, angle: F64) -> Stance? {
+  radians = direction(@driver_pivot, @follower_pivot) + angle * tau / 36_000.0
   driver_pin = walk(@driver_pivot, radians, @driver)
   diagonal = distance(driver_pin, @follower_pivot)
   across = direction(driver_pin, @follower_pivot) + @side * corner(diagonal, @bracket, @follower)
