@@ -36,6 +36,8 @@ long as the tab.
 - **In an accepted design, the footrest strikes neither the floor, the seat nor the back.**
 - **In an accepted design, no moving part goes into an obstacle, and both pivots are inside any
   mounting area.**
+- **No part of an accepted design goes 0.2 mm or more into anything that it may not strike, anywhere
+  in its swing.**
 - **A design that's shared, put aside or reloaded comes back with its whole frame, in its own units.**
 - **A design in Millimeters has the findings, link and files that it had before there were inches,
   even after a spell in Inches.** With no obstacles and no area, they're as they were before there
@@ -131,9 +133,11 @@ standard.
 
 - A link that slides over the bracket isn't a pinch point.
 - The chair's sides, arms and legs stand beside the mechanism, and aren't checked for gaps.
-- The swing is measured at samples, and a graze of under 0.2 mm between two of them may be missed.
-  The samples are closer where a part is within 4 mm of touching an obstacle. The depth of a strike
-  that goes right through an obstacle may read up to 2 mm short.
+- The swing is measured at samples, which are closer where a part is within 4 mm of touching an
+  obstacle. If it reaches its poses with no strike at those, it's then searched between them, however
+  abrupt it is, and only a graze of under 0.2 mm may be missed. *Show* goes to the nearest 0.01°.
+- Pinches, the charts and the depth of a strike at a sample go by the samples alone. The depth of a
+  strike that goes right through an obstacle may read up to 2 mm short.
 - A version of the page from before there were frames turns down a link that has one. It drops the
   frame from a saved design that it saves again, so reload any old tab.
 - One from before there were inches turns down a link in Inches. It takes a saved design to be in
@@ -212,9 +216,9 @@ Where the proofs stop:
 - Which reason is given for a refusal, the warnings, and the gaps between the parts. The model
   measures those gaps too, on 1,500 designs, 300 of them in a frame. A strike that's over 10 mm
   into an obstacle has its depth checked only on a few shapes, by hand.
-- What happens between samples, where an accepted design may graze the floor, the seat, the back or
-  an obstacle. On the designs that are tested, a denser sweep finds no graze over 0.2 mm. REVIEWS.md
-  has a design with a very long link that grazes by 0.9 mm.
+- That no graze of 0.2 mm is missed between samples. The search rests on a bound on how fast each
+  part can move, which pace.tests compares with the model on 1,000 designs. between_samples.tests
+  puts obstacles just into the parts' paths between two samples.
 - The advice, which may miss points that would work. What it proposes gets the usual review.
 - That a frame and the units come back from a link, a reload or *Earlier designs*, and that a damaged
   link is turned down.
@@ -234,7 +238,8 @@ Where the proofs stop:
   saving and links.
 
 The limits on a frame's numbers, names and size are in its types, and are checked whenever one is
-made or read. No other rule rests on a check at run time. Outside the review, the page's code keeps
+made or read. That the links meet between two hundredths of a degree is checked wherever the search
+for grazes looks, and a design would be refused if they didn't. Outside the review, the page's code keeps
 its guards, and it would panic if it asked for a position where the links don't meet.
 
 ## The code

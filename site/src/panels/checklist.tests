@@ -99,9 +99,10 @@ test "each lock is on its own side when the driven link turns clockwise" {
   expect tab.is_visible("The locks are 7° before Tucked, and 25° past Open.")
 }
 
-// With link B of 1.8 m, the toe moves 14 mm in the last hundredth of a degree.
+// With link B of 1.8 m, the toe moves 14 mm in the last hundredth of a degree. The ticket has 0.9
+// and 0.5 mm, which the page rounds away from their limit.
 test "a tube that's struck between two hundredths of a degree refuses the design" {
-  (height, depth) = each((459, "0.9"), (460, "0.5"))
+  (height, depth) = each((459, "1.0"), (460, "0.6"))
   tab = open_still(
     "/?design=fb9d83499_b_-4_189_-65_51_169_-70_112_450_3_-217_137_-202_124_10_3_25_450_220"
       + "_tube.5.224.459.54756265"

@@ -154,6 +154,23 @@ pub fn Linkage.position(self, angle: Int) -> Position? {
     millimeters(@bracket),
     millimeters(@follower),
   )
+  @joined(angle, driver_pin)
+}
+
+// The same for an angle that needn't be a whole hundredth. The position has the nearest that is.
+pub fn Linkage.position_between(self, angle: F64) -> Position? {
+  claim if result is some(position) { @holds(position) }
+  claim never panics
+
+  turn = Point.at_degrees(angle / F64(one_degree))
+  if not is_heading(turn) { return none }
+  driver_pin = joints.link_end(@driver_pivot, @frame_heading, turn, millimeters(@driver))
+  @joined(angle.round().to_int_clamped(), driver_pin)
+}
+
+fn Linkage.joined(self, angle: Int, driver_pin: Point) -> Position? {
+  proved require is_within(driver_pin, 1e4)
+
   follower_pin = try joints.elbow(
     driver_pin,
     millimeters(@bracket),

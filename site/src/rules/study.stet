@@ -3,6 +3,7 @@ import ./construction { Snag }
 import ./design { Design, Link }
 import ./drilling { Spacing }
 import ./geometry { Point, settled }
+import ./grazes
 import ./hazards { Hazard }
 import ./linkage { Linkage, Position }
 import ./route { Route }
@@ -48,13 +49,14 @@ pub fn review(design: Design) -> Review {
   linkage = construction.construct(design) catch snag { return :unbuilt(snag) }
   planned = route.plan(design, linkage) else return :unbuilt(:no_fit)
   positions = swing.sample(design, linkage, planned)
-  :built(Study {
-    design,
-    linkage,
-    route: planned,
-    swing: positions,
-    hazards: hazards.find(design, linkage, positions),
-  })
+  var found = hazards.find(design, linkage, positions)
+
+  // Only a swing that would be called clear needs a look between its samples.
+  if planned.defect is none and not found.any(hazard => hazard is :strike(..)) {
+    grazes.add(edit found, design, linkage, planned)
+  }
+
+  :built(Study { design, linkage, route: planned, swing: positions, hazards: found })
 }
 
 pub fn Study.is_accepted(self) -> Bool {
