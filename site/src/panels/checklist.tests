@@ -115,3 +115,37 @@ test "a tube that's struck between two hundredths of a degree refuses the design
   for button in ["CSV", "Drilling template"] { tab.press_in(button, "enter") }
   expect tab.downloads().is_empty()
 }
+
+// In these three designs, the construction has Open on the far side of a lock.
+test "a pose that's reached shortly before a lock is reached" {
+  tab = open_still(
+    "/?design=b_-48_141_-68_110_208_-13_212_420_-11_-61_145_-228_212_320_25_5_450_220"
+  )
+  expect verdict(tab).starts_with("Accepted, with")
+  expect details(tab).has("As drilled, it's off by 5.6, 6.7 and 15.4 mm.")
+  expect details(tab).has("The locks are 128° before Tucked, and 7° past Open.")
+  tab.click("Go to Open")
+  expect tab.texts(css(".turned")) == ["218°"]
+  enter(tab, "Pose tolerance", "15")
+  expect verdict(tab) == "Not accepted"
+}
+
+test "and it's met in its turn" {
+  tab = open_still(
+    "/?design=b_-27_143_-93_124_209_-24_181_438_-4_-31_163_-185_217_20_10_25_450_220"
+  )
+  expect verdict(tab).starts_with("Accepted, with") and tab.is_visible("Close to locking")
+  expect details(tab).has("As drilled, it's off by 0.5, 2.3 and 7.5 mm.")
+  enter(tab, "Pose tolerance", "7")
+  expect faults(tab) == ["Misses Open by 7.6 mm"]
+}
+
+test "one that's still being neared at a lock is refused for the lock" {
+  tab = open_still("/?design=a_-6_159_-62_127_226_-10_171_402_-9_-70_127_-184_187_50_25_5_536_220")
+  enter(tab, "Pose tolerance", each("25", "5"))
+  expect verdict(tab) == "Not accepted" and faults(tab) == ["Locks short of Open"]
+  tab.click("Go to Midway")
+  expect tab.texts(css(".turned")) == ["94°"]
+  tab.click("Show: Locks short of Open")
+  expect tab.texts(css(".turned")) == ["169°"]
+}
