@@ -6,8 +6,8 @@ import ./findings
 import ./frame { Frame }
 import ./geometry { Point }
 import ./helpers {
-  in_inches, in_random_frame, parallelogram, raised_design, random_design, recliner_design,
-  wild_design,
+  borderline_design, in_inches, in_random_frame, parallelogram, raised_design, random_design,
+  recliner_design, wild_design,
 }
 import ./model { Bars, Place }
 import ./shapes { Part }
@@ -151,6 +151,12 @@ test "and about 1,000 in inches, some of which are judged otherwise in millimete
   expect gained > 0 and lost > 0
 }
 
+test "and about 600 with a pose right by a lock" {
+  set_time_limit(120s)
+  verdicts = List.filled_by(600, seed => checked_verdict(borderline_design(seed)))
+  for verdict in [Verdict.unreached, :accepted] { expect verdicts.count(it => it == verdict) > 20 }
+}
+
 test "and about generated ones" (seed: Int, units: Units) {
   _ = checked_verdict(Design { ..wild_design(seed), units })
 }
@@ -163,6 +169,31 @@ test "it reaches the poses of any accepted design that the page allows" (design:
     :built(found) = study.review(tried) else continue
     if found.is_accepted() { expect checked_verdict(tried) == :accepted }
   }
+}
+
+// Returns whether the design was refused for its order, or for a miss.
+fn check_reason(design: Design) -> Bool {
+  :built(found) = study.review(design) else return false
+  if found.route.defect is not some(:out_of_order | :misses(..)) { return false }
+  bars = model.build(design) else panic("the model should build it too")
+  start = found.route.start
+  low = bars.turn_until_jammed(start, -1) else return true
+  high = bars.turn_until_jammed(start, 1) else panic("it jams both ways, or neither")
+  nearest = bars.nearest_angles(low, high)
+  if found.route.defect is some(:misses(stage, _)) {
+    expect low < nearest[Int(stage)] < high
+  } else {
+    expect nearest.all(angle => low < angle < high)
+    expect not (nearest[0] < nearest[1] < nearest[2] or nearest[0] > nearest[1] > nearest[2])
+  }
+
+  true
+}
+
+test "a pose that's nearest at a lock isn't blamed on its order or a miss, nor is a good order" {
+  set_time_limit(120s)
+  designs = List.filled_by(300, borderline_design) + List.filled_by(1000, wild_design)
+  expect designs.count(check_reason) > 100
 }
 
 fn name(design: Design, part: Part) -> Text {

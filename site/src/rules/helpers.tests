@@ -156,3 +156,34 @@ pub fn abrupt_design(seed: Int) -> Design {
     tolerance: 10,
   }
 }
+
+// Designs whose links nearly line up at Open. Rounding may then put a short lock in the driver's
+// way, with the constructed angle on one side of it and the nearest approach on the other.
+pub fn borderline_design(seed: Int) -> Design {
+  var rng = random.new(seed)
+  var design = copy [
+    Design {
+      poses: [pose(-48, 141, -68), pose(110, 208, -13), pose(212, 420, -11)],
+      attachments: [hole(-61, 145), hole(-228, 212)],
+      driven: :b,
+      step: 320,
+    },
+    Design {
+      poses: [pose(-27, 143, -93), pose(124, 209, -24), pose(181, 438, -4)],
+      attachments: [hole(-31, 163), hole(-185, 217)],
+      driven: :b,
+      step: 20,
+    },
+    Design {
+      poses: [pose(-6, 159, -62), pose(127, 226, -10), pose(171, 402, -9)],
+      attachments: [hole(-70, 127), hole(-184, 187)],
+      step: 50,
+    },
+  ][rng.below(3)]
+
+  for edit it in design.poses { it = pose(it.x + rng.below(9) - 4, it.y + rng.below(9) - 4, it.tilt) }
+
+  // Any of the three poses may be the one by the lock.
+  rng.shuffle(edit design.poses)
+  Design { ..design, tolerance: 1 + rng.below(25) }
+}

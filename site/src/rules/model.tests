@@ -144,6 +144,18 @@ pub fn Bars.misses(self, board: Board) -> List<F64> {
   })
 }
 
+// The angle at which the footrest is nearest to each pose, of all those between two jams.
+pub fn Bars.nearest_angles(self, low: Int, high: Int) -> [Int; 3] {
+  var nearest = [low; 3], least = [F64.infinity(); 3]
+  for angle in low..=high {
+    for i, miss in @misses((@stance(angle) else panic("there's no jam here")).board) {
+      if miss < least[i] { (nearest[i], least[i]) = (angle, miss) }
+    }
+  }
+
+  nearest
+}
+
 // Where the footrest is at one angle, and how far that is from each pose.
 data Mark { board: Board, misses: List<F64> }
 
