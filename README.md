@@ -41,7 +41,7 @@ long as the tab.
 - **A design that's shared, put aside or reloaded comes back with its whole frame, in its own units.**
 - **A design in Millimeters has the findings, link and files that it had before there were inches,
   even after a spell in Inches.** With no obstacles and no area, they're as they were before there
-  were frames.
+  were frames. The only exceptions are verdicts and reasons that were wrong.
 - **A file for the shop has the spacings and all the warnings of the design on the page, and only an
   accepted design gives one.**
 - **A design leaves *Earlier designs* only when you remove that very design.**
@@ -51,9 +51,13 @@ long as the tab.
 In more detail:
 
 - Rounded links can't hit a pose exactly. One is reached if both ends of the footrest come within
-  the pose tolerance, which starts at 3 mm.
-- One link is driven, one way. The links lock at a transmission angle ("leverage") of 3°, and a pose
-  that's right on a lock isn't reached. Under 15° is a warning.
+  the pose tolerance, which starts at 3 mm. It's met where the footrest comes nearest to it, which
+  may be anywhere that the driven link can turn to, and the order is that of those moments.
+- One link is driven, one way. The links lock at a transmission angle ("leverage") of 3°, and under
+  15° is a warning.
+- A pose whose nearest approach is right on a lock isn't reached, and the reason that's given for it
+  is the lock, never the order or a miss. But one that fits only once the links are taken apart is
+  said to need that, unless it's within the tolerance at the lock.
 - The linkage is put together with the bend that the Tucked pose has. The other bend isn't tried,
   even if a wide tolerance would let it through.
 - Striking the floor, or the footrest striking the seat or the back, also refuses a design. The
@@ -212,9 +216,10 @@ Where the proofs stop:
   linkage is put together with Tucked's bend. model.tests builds and turns a linkage with none of the
   program's code, and tries every starting angle. agreement.tests compares its spacings, positions,
   misses, strikes and verdict with the review's, on 4,000 fixed designs, 400 of them in a frame,
-  on 1,000 more in Inches and on generated ones, and its locks on 1,000.
-- Which reason is given for a refusal, the warnings, and the gaps between the parts. The model
-  measures those gaps too, on 1,500 designs, 300 of them in a frame. A strike that's over 10 mm
+  on 1,000 more in Inches, on 600 with a pose by a lock and on generated ones, and its locks on 1,000.
+- Which reason is given for a refusal, the warnings, and the gaps between the parts. On 1,300
+  designs, the model checks that neither the order nor a miss is blamed in place of a lock. It
+  measures the gaps too, on 1,500 designs, 300 of them in a frame. A strike that's over 10 mm
   into an obstacle has its depth checked only on a few shapes, by hand.
 - That no graze of 0.2 mm is missed between samples. The search rests on a bound on how fast each
   part can move, which pace.tests compares with the model on 1,000 designs. between_samples.tests
@@ -224,7 +229,7 @@ Where the proofs stop:
   link is turned down.
 - That a design in Millimeters is as it was. frameless.tests has checksums of the findings, links and
   files that the earlier program gave for the examples and 2,000 other designs, and millimeters.tests
-  for 900 in a frame.
+  for 900 in a frame. Fifteen of those have today's reason for their refusal.
 - That the page and both files give the same spacings. figures.tests tries the wording of every tenth
   and every sixteenth up to 2 m. shop_files.tests compares the CSV, the template's labels and its
   holes with the model, for the accepted ones of 1,500 designs in Inches.

@@ -41,7 +41,7 @@ pub fn places(interval: Int) -> List<Attachment> {
 fn accepted_study(design: Design) -> Study? {
   // Most proposals have no sound route, which is far quicker to find out than their hazards are.
   linkage = construction.construct(design) catch _ { return none }
-  if (try route.plan(design, linkage)).defect is not none { return none }
+  if route.sound(design, linkage) is none { return none }
   :built(found) = study.review(design) else return none
   if found.is_accepted() { found } else { none }
 }

@@ -4,9 +4,11 @@ import ./angles { full_turn, half_turn, one_degree }
 import ./design { Design, Stage }
 import ./geometry { Placement }
 import ./linkage { Linkage }
+import ./pace
+import ./swing
 import ./travel { Range, Travel }
 
-// How far from the constructed angle a pose is looked for.
+// How far from the constructed angle a pose is looked for at first.
 const search_width = 15 * one_degree
 
 // How far the footrest is from a pose, at whichever of its two ends is further off.
@@ -72,4 +74,58 @@ pub fn nearest_angle(
   }
 
   best
+}
+
+// Every angle of a range at which the footrest stops getting nearer to a pose, if it's then within
+// `limit` of it. It may be an end of the range's span that stops it.
+pub fn closest_angles(
+  design: Design,
+  linkage: Linkage,
+  range: Range,
+  stage: Stage,
+  limit: F64,
+) -> List<Int> {
+  proved require travel.is_free_range(linkage, range)
+  claim never panics
+  claim every angle in result { range.has(angle) and angle.abs() <= full_turn }
+
+  (first, last) = range.span()
+  var found = List<Int>(), angle = first, before = F64.infinity()
+  while angle <= last {
+    position = swing.position_at(linkage, angle)
+    distance = miss(design, stage, position.footrest)
+    if distance > limit {
+      turn = pace.safe_turn(design, linkage, position, :footrest, distance - limit)
+      angle += turn.floor().to_int_clamped(1, full_turn)
+    } else {
+      if distance < before {
+        // It's still getting nearer, so the angle just before wasn't the closest.
+        if found.last() == angle - 1 { _ = found.pop() }
+        found.push(angle)
+      }
+
+      angle += 1
+    }
+
+    before = distance
+  }
+
+  found
+}
+
+// The angle of a whole range at which the footrest is nearest to a pose.
+pub fn nearest_in_range(design: Design, linkage: Linkage, range: Range, stage: Stage) -> Int? {
+  proved require travel.is_free_range(linkage, range)
+  claim never panics
+  claim if result is some(angle) { range.has(angle) and angle.abs() <= full_turn }
+
+  // A quick look first leaves little of the range to search.
+  (first, last) = range.span()
+  var limit = F64.infinity()
+  for angle in first..=last by one_degree {
+    limit = min(limit, miss_at(design, linkage, stage, angle) else continue)
+  }
+
+  closest_angles(design, linkage, range, stage, limit)
+    .min_by(angle => miss(design, stage, swing.position_at(linkage, angle).footrest))
 }

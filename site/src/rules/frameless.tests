@@ -1,5 +1,6 @@
 // A design with no obstacles and no mounting area has to come out as it did before there were
-// frames. The checksums here were taken from the program as it was then.
+// frames. The checksums here were taken from the program as it was then, but for a few refused
+// designs that it wrongly said were out of order.
 import crc
 import ./cut_list
 import ./design { Design }
@@ -40,5 +41,5 @@ test "and so do 2,000 other designs with no frame" {
     checksum(List.filled_by(500, wild_design)),
     checksum(List.filled_by(500, recliner_design)),
     checksum(List.filled_by(500, raised_design)),
-  ] == [485_098_046, 1_718_165_646, 4_119_122_648, 3_032_149_536]
+  ] == [2_796_469_786, 1_846_112_220, 306_275_212, 232_620_311]
 }

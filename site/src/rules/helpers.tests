@@ -181,7 +181,9 @@ pub fn borderline_design(seed: Int) -> Design {
     },
   ][rng.below(3)]
 
-  for edit it in design.poses { it = pose(it.x + rng.below(9) - 4, it.y + rng.below(9) - 4, it.tilt) }
+  for edit it in design.poses {
+    it = pose(it.x + rng.below(9) - 4, it.y + rng.below(9) - 4, it.tilt)
+  }
 
   // Any of the three poses may be the one by the lock.
   rng.shuffle(edit design.poses)

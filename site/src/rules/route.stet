@@ -81,24 +81,147 @@ pub spec fn is_drivable(linkage: Linkage, route: Route) -> Bool {
     and travel.is_free_range(linkage, route.range)
 }
 
+// What's true of every route that's planned.
+spec fn is_planned(design: Design, linkage: Linkage, route: Route) -> Bool {
+  is_drivable(linkage, route)
+    and travel.is_whole_range(linkage, route.range)
+    and (route.defect is not none or is_sound(design, linkage, route))
+}
+
 // There's no route if the rounded links can't even be put together near the first pose.
 pub fn plan(design: Design, linkage: Linkage) -> Route? {
-  claim if result is some(route) and route.defect is none { is_sound(design, linkage, route) }
-  claim if result is some(route) { is_drivable(linkage, route) }
-  claim if result is some(route) { travel.is_whole_range(linkage, route.range) }
+  claim if result is some(route) { is_planned(design, linkage, route) }
+  claim never panics
+
+  sound(design, linkage) else reconsidered(design, linkage, try as_constructed(design, linkage))
+}
+
+// A route with no defect, if there is one. It's nearly always where the construction has it. But
+// where the links almost line up, rounding can move a pose a long way, or put a lock in between.
+pub fn sound(design: Design, linkage: Linkage) -> Route? {
+  claim if result is some(route) { route.defect is none and is_planned(design, linkage, route) }
+  claim never panics
+
+  if as_constructed(design, linkage) is some(route) and route.defect is none { return route }
+  var found = List<Route>()
+  for range in travel.all_ranges(linkage) {
+    invariant every route in found { route.defect is none and is_planned(design, linkage, route) }
+
+    found.append(all_sound(design, linkage, range))
+  }
+
+  found.min_by(route => route.stops.sum(stop => stop.miss))
+}
+
+// Tries every approach to each pose that's within the tolerance.
+fn all_sound(design: Design, linkage: Linkage, range: Range) -> List<Route> {
+  proved require travel.is_free_range(linkage, range), travel.is_whole_range(linkage, range)
+  claim every route in result { route.defect is none and is_planned(design, linkage, route) }
+  claim never panics
+
+  tolerance = F64(design.tolerance)
+  thirds = approach.closest_angles(design, linkage, range, :open, tolerance)
+
+  // That's where most designs fail, and the advice tries over a thousand.
+  if thirds.is_empty() { return [] }
+  seconds = approach.closest_angles(design, linkage, range, :midway, tolerance)
+  var found = List<Route>()
+  for start in approach.closest_angles(design, linkage, range, :tucked, tolerance) {
+    for second in seconds {
+      for third in thirds {
+        route = through(design, linkage, range, start, (second, none), (third, none))
+        if route.defect is none { found.push(route) }
+      }
+    }
+  }
+
+  found
+}
+
+// Looks for each pose near the angle that the construction gives it.
+fn as_constructed(design: Design, linkage: Linkage) -> Route? {
+  claim if result is some(route) { is_planned(design, linkage, route) }
   claim never panics
 
   assembled = try approach.free_angle(design, linkage, :tucked)
   range = travel.range_of(linkage, assembled)
   start = approach.nearest_angle(design, linkage, range, :tucked, assembled)
-  (second, second_defect) = aim(design, linkage, range, :midway)
-  (third, third_defect) = aim(design, linkage, range, :open)
-  (middle, end) = in_turning_order(range, start, second, third)
+  through(
+    design,
+    linkage,
+    range,
+    start,
+    aim(design, linkage, range, :midway),
+    aim(design, linkage, range, :open),
+  )
+}
 
+// A route whose defect is put right, if the poses' nearest approaches show that it isn't the cause.
+fn reconsidered(design: Design, linkage: Linkage, route: Route) -> Route {
+  proved require is_planned(design, linkage, route)
+  claim is_planned(design, linkage, result)
+  claim never panics
+
+  range = route.range
+  if not is_in_doubt(design, linkage, route) { return route }
+  start = approach.nearest_in_range(design, linkage, range, :tucked) else return route
+  second = approach.nearest_in_range(design, linkage, range, :midway) else return route
+  third = approach.nearest_in_range(design, linkage, range, :open) else return route
+  again = through(
+    design,
+    linkage,
+    range,
+    start,
+    (second, lock_at(range, :midway, second)),
+    (third, lock_at(range, :open, third)),
+  )
+
+  if range.ends_at(start) {
+    return Route { ..again, defect: lock_at(range, :tucked, start) }
+  }
+
+  if again.defect == route.defect { route } else { again }
+}
+
+// An order is always in doubt, and a pose that isn't reached is if it's nearest right on a lock.
+fn is_in_doubt(design: Design, linkage: Linkage, route: Route) -> Bool {
+  proved require travel.is_free_range(linkage, route.range)
+  claim never panics
+
+  if route.defect == some(:out_of_order) { return true }
+  some(:misses(stage, _) | :needs_taking_apart(stage)) = route.defect else return false
+  nearest = approach.nearest_in_range(design, linkage, route.range, stage) else return false
+
+  // A pose in the other range is nearest at one of this range's locks however far off it is.
+  route.range.ends_at(nearest)
+    and (route.defect is some(:misses(..))
+      or stop_at(design, linkage, stage, nearest).miss <= F64(design.tolerance))
+}
+
+fn lock_at(range: Range, stage: Stage, angle: Int) -> Defect? {
+  if range.ends_at(angle) { :locks_before(stage) } else { none }
+}
+
+// The route from `start`, given each later pose's angle and whatever keeps the linkage from it.
+fn through(
+  design: Design,
+  linkage: Linkage,
+  range: Range,
+  start: Int,
+  second: (Int, Defect?),
+  third: (Int, Defect?),
+) -> Route {
+  proved require travel.is_free_range(linkage, range), travel.is_whole_range(linkage, range)
+  proved require range.has(start), start.abs() <= 2 * full_turn
+  proved require is_aim(range, second), is_aim(range, third)
+  claim is_planned(design, linkage, result)
+  claim never panics
+
+  (middle, end) = in_turning_order(range, start, second.0, third.0)
   var stops = [stop_at(design, linkage, :tucked, start)].list()
-  if second_defect is some(defect) { return stranded(range, stops, middle, end, defect) }
+  if second.1 is some(defect) { return stranded(range, stops, middle, end, defect) }
   stops.push(stop_at(design, linkage, :midway, middle))
-  if third_defect is some(defect) { return stranded(range, stops, middle, end, defect) }
+  if third.1 is some(defect) { return stranded(range, stops, middle, end, defect) }
   if not (start < middle < end or start > middle > end) {
     return Route { start, end: middle, range, stops, defect: some(:out_of_order) }
   }
@@ -107,11 +230,14 @@ pub fn plan(design: Design, linkage: Linkage) -> Route? {
   Route { start, end, range, stops, defect: first_shortfall(design, range, stops) }
 }
 
+spec fn is_aim(range: Range, aimed: (Int, Defect?)) -> Bool {
+  aimed.0.abs() <= 2 * full_turn and (aimed.1 is not none or range.has(aimed.0))
+}
+
 // The driver's angle for a later pose, and what keeps the linkage from getting there, if anything.
 fn aim(design: Design, linkage: Linkage, range: Range, stage: Stage) -> (Int, Defect?) {
   proved require travel.is_free_range(linkage, range)
-  claim if result.1 is none { range.has(result.0) }
-  claim result.0.abs() <= 2 * full_turn
+  claim is_aim(range, result)
   claim never panics
 
   constructed = approach.constructed_angle(design, linkage, stage)

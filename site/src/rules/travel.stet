@@ -192,9 +192,12 @@ pub fn Travel.range_around(self, start: Int) -> Range {
   if start > 0 { :between(@folded, far) } else { :between(-far, -@folded) }
 }
 
-// The links move freely at every angle of the range.
+// The links move freely at every angle of the range, whose locks are a turn apart at most.
 pub spec fn is_free_range(linkage: Linkage, range: Range) -> Bool {
-  if range is :between(low, high) and not (-full_turn <= low < high <= full_turn) { return false }
+  if range is :between(low, high) and not (-full_turn <= low < high <= min(low, 0) + full_turn) {
+    return false
+  }
+
   every angle: Int {
     if range.has(angle) { moves_freely(linkage, angle) }
   }
@@ -223,6 +226,25 @@ pub fn range_of(linkage: Linkage, start: Int) -> Range {
   }
 
   range
+}
+
+// Every range that the linkage can be put together in. A second is the mirror image of the first.
+pub fn all_ranges(linkage: Linkage) -> List<Range> {
+  claim every range in result {
+    is_free_range(linkage, range) and is_whole_range(linkage, range)
+  }
+
+  travel = Travel.of_linkage(linkage)
+  start = travel.folded + 1
+  if start > half_turn or not travel.is_free(start) { return [] }
+  range = range_of(linkage, start)
+  if range.find(-start) is none { [range, range_of(linkage, -start)] } else { [range] }
+}
+
+// The first angle and the last, which for a crank make one turn.
+pub fn Range.span(self) -> (Int, Int) {
+  :between(low, high) = self else return (-half_turn, half_turn - 1)
+  (low + 1, high - 1)
 }
 
 pub fn Range.has(self, angle: Int) -> Bool {
