@@ -135,6 +135,8 @@ It's a flat model, with no loads or play in the pins. The links are 20 mm wide a
 collide, unless that part is an obstacle. It's no substitute for testing to a furniture safety
 standard.
 
+- A link or the bracket that crosses the seat or the back only warns, and the swing is still "clear".
+- Only the footrest's tuck is measured, so a link or the bracket may stick out with no warning.
 - A link that slides over the bracket isn't a pinch point.
 - The chair's sides, arms and legs stand beside the mechanism, and aren't checked for gaps.
 - The swing is measured at samples, which are closer where a part is within 4 mm of touching an
@@ -142,10 +144,14 @@ standard.
   abrupt it is, and only a graze of under 0.2 mm may be missed. *Show* goes to the nearest 0.01°.
 - Pinches, the charts and the depth of a strike at a sample go by the samples alone. The depth of a
   strike that goes right through an obstacle may read up to 2 mm short.
+- All of a browser's tabs share one design, so an edit or a link in one changes it in the others.
+- A template has to be printed at 100%, and may need several sheets. Measure its check line.
+- A browser may ignore a key that can't be part of a number, so a field's entry is what it shows.
 - A version of the page from before there were frames turns down a link that has one. It drops the
   frame from a saved design that it saves again, so reload any old tab.
 - One from before there were inches turns down a link in Inches. It takes a saved design to be in
-  Millimeters, and saves it again as that.
+  Millimeters, and saves it again as that. If it saves *Earlier designs*, every one of them loses
+  its units.
 
 ## What's proved
 
