@@ -250,15 +250,16 @@ Where the proofs stop:
 
 The limits on a frame's numbers, names and size are in its types, and are checked whenever one is
 made or read. That the links meet between two hundredths of a degree is checked wherever the search
-for grazes looks, and a design would be refused if they didn't. Outside the review, the page's code keeps
-its guards, and it would panic if it asked for a position where the links don't meet.
+for grazes looks, and a design would be refused if they didn't. Outside the review, the page's code
+keeps its guards, and it would panic if it asked for a position where the links don't meet.
 
 ## The code
 
 site/src/rules has the geometry and the checks, with no vars or views. `study.review` is the place to
 start, and joint_lemmas.stet is only proofs. Spacings are counted in eightieths of a millimeter, in
 which both a tenth and 1/16 in are whole. site/src/state has what the page remembers,
-site/src/drawing the SVG, and site/src/panels the rest.
+site/src/drawing the SVG, and site/src/panels the rest. The searches for poses and for grazes both
+rest on pace.stet, which bounds how fast a part can move.
 
 It uses Stet's look, icons, data_table, gestures, undo, dialog, menus, shortcuts, toasts and
 tooltips. It leaves extra/zoomable, which keeps to a picture's edges, because a pivot can land far
