@@ -66,6 +66,23 @@ fn seats_saved(tab: BrowserTab) -> List<Int> {
   seats_put_aside(tab) + [json.decode<Design>(text).seat_height]
 }
 
+test "nor does going back to an earlier design cost the one on the page" {
+  tab = open_in_chromium()
+  enter(tab, "Seat height", "460")
+  tab.click("Examples")
+  tab.click("A clean swing")
+  enter(tab, "Seat height", "470")
+  leave_room(tab, 50)
+  tab.click("Earlier designs")
+  tab.click(css("[role=menuitem]", showing: "Design 1,"))
+  expect tab.has_text(css("body"), "That design wasn't opened") and seat(tab) == 470
+
+  tab.reload()
+  tab.click("Earlier designs")
+  expect seat(tab) == 470 and seats_put_aside(tab) == [460]
+  expect tab.texts(css(".earlier")) is [only] and only.starts_with("Design 1,")
+}
+
 fn check_opening(tab: BrowserTab, wanted: Int, has_room: Bool) {
   wait(10s)
   (saved, shown) = (seats_saved(tab), seat(tab))

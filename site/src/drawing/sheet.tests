@@ -1,5 +1,5 @@
 import test_tabs { BrowserTab, css }
-import ../reading { is_near, open_still, place_of, point_to, pull, sheet }
+import ../reading { enter, is_near, open_still, place_of, point_to, pull, sheet }
 
 with test_tabs
 
@@ -128,4 +128,14 @@ test "the arrow keys pan the drawing while it has the focus, and move no pose" {
   // A handle keeps the keys for itself.
   tab.press_in("Move Midway", "left")
   expect is_near(place_of(tab, ".scene"), -20.0, -200.0) and tab.value("Midway forward") == "134"
+}
+
+test "the keys undo and redo a nudge, while its handle has the focus" {
+  tab = open_still()
+  enter(tab, "Open tilt", "-4")
+  tab.focus("Move Midway")
+  for (key, forward) in [("left", "134"), ("ctrl+z", "135"), ("ctrl+shift+z", "134")] {
+    tab.press(key)
+    expect tab.value("Midway forward") == forward
+  }
 }

@@ -1,4 +1,4 @@
-import test_tabs { BrowserTab, css }
+import test_tabs { BrowserTab, css, open_tab }
 import ../reading { enter, is_near, open_example, open_still, place_of, problems, pull, verdict }
 
 with test_tabs
@@ -148,4 +148,52 @@ test "one that's still being neared at a lock is refused for the lock" {
   expect tab.texts(css(".turned")) == ["94°"]
   tab.click("Show: Locks short of Open")
   expect tab.texts(css(".turned")) == ["169°"]
+}
+
+test "a design with no linkage has just the one finding, and no motion or spacings" {
+  (code, fault) = each(
+    ("a_-30_140_-80_150_300_-60_190_420_0_80_140_-70_120", "Point A has no pivot"),
+    ("a_-30_140_-80_120_200_-35_190_420_0_-20_10_-160_0", "The fixed pivots are too close"),
+    ("b_-30_140_-80_120_300_-55_190_420_0_20_30_10_140", "The fixed pivots are over 2 m apart"),
+    ("b_-30_140_-80_150_250_-35_190_420_0_90_240_-200_20", "The links jam in the Tucked pose"),
+  )
+
+  tab = open_tab("/?design={code}_10_3_25_450_220")
+  expect verdict(tab) == "Not accepted" and tab.texts(css(".findings strong")) == [fault]
+  expect tab.count(css(".holes")) == 0
+  expect tab.is_visible("There's no motion to show until a linkage can be built.")
+}
+
+test "a lock may keep the linkage from Tucked or from Midway" {
+  (code, stage, one_way, other_way) = each(
+    ("b_-30_140_-80_70_260_-20_190_420_0_220_0_-150_190", "Tucked", 251, 0),
+    ("b_-30_140_-80_180_310_-60_190_420_0_-140_140_10_170", "Midway", 30, 5),
+  )
+
+  tab = open_still("/?design={code}_10_3_25_450_220")
+  expect verdict(tab) == "Not accepted" and faults(tab)[0] == "Locks short of {stage}"
+  expect tab.is_visible("From Tucked, link B turns {one_way}° one way, and {other_way}° the other.")
+}
+
+test "Midway may be the pose that needs the links taken apart" {
+  tab = open_still("/?design=a_-30_140_-80_110_160_-55_190_420_0_-130_40_60_190_10_3_25_450_220")
+  expect verdict(tab) == "Not accepted"
+    and faults(tab)[0] == "Has to be taken apart to reach Midway"
+}
+
+test "a design that reaches its poses has each of its strikes listed" {
+  tab = open_still("/?design=a_-30_140_-80_60_290_-30_190_420_0_-160_210_-70_70_10_3_25_450_220")
+  expect verdict(tab) == "Not accepted" and tab.is_visible("Reaches all three poses, in order")
+  expect faults(tab) == ["The footrest strikes the seat", "Link B strikes the floor"]
+  expect details(tab)[0].starts_with("It goes 12.8 mm deep")
+  expect details(tab)[1] == "It goes 236.0 mm deep, at Tucked."
+}
+
+test "an open footrest that slopes is a warning" {
+  tab = open_still()
+  enter(tab, "Open tilt", "-4")
+  expect verdict(tab) == "Accepted, with 2 warnings"
+  [pinch, slope] = problems(tab) else panic("there should be two")
+  expect pinch.starts_with("Pinch between link A and the footrest The gap closes to 24.3 mm")
+  expect slope == "Doesn't finish level The open footrest is tilted -3.8°."
 }

@@ -149,3 +149,15 @@ test "a design with no warnings has nothing more on its template" {
     </svg>
     """
 }
+
+test "with link B driven, each spacing and each hole still goes by its own letter" {
+  tab = open_still("/?design=b_-30_140_-80_220_215_-35_380_420_0_-54_96_-80_109_10_3_25_450_220")
+  expect tab.texts(css(".holes td strong")) == ["380.0 mm", "358.0 mm", "29.0 mm", "10.0 mm"]
+  tab.click("Where the holes go")
+  expect tab.texts(css(".holes details p")) == [
+    "Pivot A 6.4 ahead of the seat's front, 529.9 above the floor",
+    "Pivot B 9.1 ahead of the seat's front, 520.3 above the floor",
+    "Point A 54.0 from the footrest's middle toward its heel, 96.0 under",
+    "Point B 80.0 from the footrest's middle toward its heel, 109.0 under",
+  ]
+}

@@ -82,3 +82,30 @@ test "a mistyped edge isn't taken as blank" {
   expect problems(tab)
     == ["Pivot A is outside the mounting area It's 58.7 mm short of being 10 mm inside every edge."]
 }
+
+test "an edge that's too near the side panel's opposite one is kept, for that one to be typed" {
+  tab = open_still()
+  enter(tab, "Seat height", "500")
+  enter(tab, "Area front", "-470")
+  expect tab.count(css("[data-kind]")) == 0
+  tab.click("Set the area")
+  expect tab.texts(css("[data-kind]")) is [only]
+    and only.starts_with("The edges have to be whole numbers")
+  expect tab.is_visible("Set the area") and tab.value("Area front") == "-470"
+
+  tab.type("Area rear", "-490")
+  tab.click("Set the area")
+  expect area_edges(tab) == "-490 -470 40 500" and verdict(tab) == "Not accepted"
+}
+
+test "the button keeps the focus, and a typed edge outlasts an area that comes and goes" {
+  tab = open_still()
+  tab.press_in("Set the area", "enter")
+  expect tab.is_focused("Clear the area")
+  tab.press("enter")
+  enter(tab, "Area bottom", "100")
+  tab.click("Undo")
+  expect tab.value("Area bottom") == "40"
+  tab.click("Redo")
+  expect tab.value("Area bottom") == "100"
+}

@@ -123,3 +123,12 @@ test "up to eight can be added, out of the way, and removing one leaves the othe
   enter(tab, "Seat height", "500")
   expect tab.value("Tube 3 height") == "210"
 }
+
+test "Swings clear speaks of the obstacles when there are several" {
+  tab = open_still()
+  for button in ["Add a tube", "Add a rail"] { tab.click(button) }
+  expect verdict(tab) == "Accepted"
+  expect tab.is_visible(
+    "It stays 30.8 mm above the floor, and off the seat, the back and the obstacles."
+  )
+}
