@@ -139,12 +139,15 @@ standard.
 - Only the footrest's tuck is measured, so a link or the bracket may stick out with no warning.
 - A link that slides over the bracket isn't a pinch point.
 - The chair's sides, arms and legs stand beside the mechanism, and aren't checked for gaps.
+- The template and the CSV don't say which pinches aren't checked.
 - The swing is measured at samples, which are closer where a part is within 4 mm of touching an
   obstacle. If it reaches its poses with no strike at those, it's then searched between them, however
   abrupt it is, and only a graze of under 0.2 mm may be missed. *Show* goes to the nearest 0.01°.
 - Pinches, the charts and the depth of a strike at a sample go by the samples alone. The depth of a
   strike that goes right through an obstacle may read up to 2 mm short.
 - All of a browser's tabs share one design, so an edit or a link in one changes it in the others.
+- A double click on an obstacle's bin can remove two, since the next one moves up under the pointer.
+  Undo brings them back.
 - A template has to be printed at 100%, and may need several sheets. Measure its check line.
 - A browser may ignore a key that can't be part of a number, so a field's entry is what it shows.
 - A version of the page from before there were frames turns down a link that has one. It drops the
