@@ -7,7 +7,7 @@ import ./drilling
 import ./gauges { Gauge }
 import ./geometry { Point }
 import ./linkage { Linkage }
-import ./route
+import ./planner
 import ./shapes
 import ./study { Study }
 
@@ -39,9 +39,9 @@ pub fn places(interval: Int) -> List<Attachment> {
 }
 
 fn accepted_study(design: Design) -> Study? {
-  // Most proposals have no sound route, which is far quicker to find out than their hazards are.
+  // Most proposals don't reach the poses, which is far quicker to find out than their hazards are.
   linkage = construction.construct(design) catch _ { return none }
-  if route.sound(design, linkage) is none { return none }
+  if not planner.reaches_poses(design, linkage) { return none }
   :built(found) = study.review(design) else return none
   if found.is_accepted() { found } else { none }
 }

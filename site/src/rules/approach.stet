@@ -5,6 +5,7 @@ import ./design { Design, Stage }
 import ./geometry { Placement }
 import ./linkage { Linkage }
 import ./pace
+import ./route { Stop, is_in_pose }
 import ./swing
 import ./travel { Range, Travel }
 
@@ -12,15 +13,25 @@ import ./travel { Range, Travel }
 const search_width = 15 * one_degree
 
 // How far the footrest is from a pose, at whichever of its two ends is further off.
-pub fn miss(design: Design, stage: Stage, footrest: Placement) -> F64 {
+fn miss(design: Design, stage: Stage, footrest: Placement) -> F64 {
   (heel, toe) = design.board_ends(footrest)
   (wanted_heel, wanted_toe) = design.board_ends(design.pose(stage).placement())
   max(heel.distance_to(wanted_heel), toe.distance_to(wanted_toe))
 }
 
-pub fn miss_at(design: Design, linkage: Linkage, stage: Stage, angle: Int) -> F64? {
+fn miss_at(design: Design, linkage: Linkage, stage: Stage, angle: Int) -> F64? {
   position = try linkage.position(angle)
   miss(design, stage, position.footrest)
+}
+
+pub fn stop_at(design: Design, linkage: Linkage, stage: Stage, angle: Int) -> Stop {
+  proved require travel.moves_freely(linkage, angle)
+  claim never panics
+  claim result.stage == stage and result.angle == angle
+  claim if result.miss <= F64(design.tolerance) { is_in_pose(design, linkage, stage, result) }
+
+  distance = miss_at(design, linkage, stage, angle) else panic("links meet at a free angle")
+  Stop { stage, angle, miss: distance }
 }
 
 pub fn constructed_angle(design: Design, linkage: Linkage, stage: Stage) -> Int {
@@ -46,7 +57,7 @@ pub fn free_angle(design: Design, linkage: Linkage, stage: Stage) -> Int? {
 fn within_half_turn(angle: Int) -> Int { (angle + half_turn).floor_mod(full_turn) - half_turn }
 
 // Walks from an angle toward the smallest miss, in ever shorter strides, and never past a lock.
-pub fn nearest_angle(
+pub fn refine_angle(
   design: Design,
   linkage: Linkage,
   range: Range,
@@ -76,9 +87,9 @@ pub fn nearest_angle(
   best
 }
 
-// Every angle of a range at which the footrest stops getting nearer to a pose, if it's then within
-// `limit` of it. It may be an end of the range's span that stops it.
-pub fn closest_angles(
+// A pass is an angle at which the footrest stops getting nearer to a pose, even if it's an end of
+// the range's span that stops it. This finds every pass that comes within `limit` of the pose.
+pub fn passes_within(
   design: Design,
   linkage: Linkage,
   range: Range,
@@ -99,7 +110,7 @@ pub fn closest_angles(
       angle += turn.floor().to_int_clamped(1, full_turn)
     } else {
       if distance < before {
-        // It's still getting nearer, so the angle just before wasn't the closest.
+        // It's still getting nearer, so the angle just before wasn't a pass.
         if found.last() == angle - 1 { _ = found.pop() }
         found.push(angle)
       }
@@ -113,8 +124,8 @@ pub fn closest_angles(
   found
 }
 
-// The angle of a whole range at which the footrest is nearest to a pose.
-pub fn nearest_in_range(design: Design, linkage: Linkage, range: Range, stage: Stage) -> Int? {
+// Of all the passes in a range, the one that comes nearest to the pose.
+pub fn closest_pass(design: Design, linkage: Linkage, range: Range, stage: Stage) -> Int? {
   proved require travel.is_free_range(linkage, range)
   claim never panics
   claim if result is some(angle) { range.has(angle) and angle.abs() <= full_turn }
@@ -126,6 +137,6 @@ pub fn nearest_in_range(design: Design, linkage: Linkage, range: Range, stage: S
     limit = min(limit, miss_at(design, linkage, stage, angle) else continue)
   }
 
-  closest_angles(design, linkage, range, stage, limit)
+  passes_within(design, linkage, range, stage, limit)
     .min_by(angle => miss(design, stage, swing.position_at(linkage, angle).footrest))
 }

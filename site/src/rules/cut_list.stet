@@ -7,7 +7,7 @@ import ./drilling { Spacing }
 import ./figures
 import ./findings
 import ./geometry { Point }
-import ./route
+import ./planner
 import ./study { Study }
 
 // `exact` is the constructed spacing in millimeters, and `drilled` is the one that was checked.
@@ -52,7 +52,7 @@ pub fn rows(study: Study) -> List<Row> {
 // The spacings that a design's rows would have, without the work of a whole review.
 pub fn spacings(design: Design) -> List<Spacing>? {
   made = construction.construct(design) catch _ { return none }
-  if route.plan(design, made) is none { return none }
+  if planner.plan(design, made) is none { return none }
   (a, b) = if design.driven == :a {
     (made.driver, made.follower)
   } else {

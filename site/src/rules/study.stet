@@ -6,6 +6,7 @@ import ./geometry { Point, settled }
 import ./grazes
 import ./hazards { Hazard }
 import ./linkage { Linkage, Position }
+import ./planner
 import ./route { Route }
 import ./shapes
 import ./swing
@@ -47,7 +48,7 @@ pub fn review(design: Design) -> Review {
   claim terminates
 
   linkage = construction.construct(design) catch snag { return :unbuilt(snag) }
-  planned = route.plan(design, linkage) else return :unbuilt(:no_fit)
+  planned = planner.plan(design, linkage) else return :unbuilt(:no_fit)
   positions = swing.sample(design, linkage, planned)
   var found = hazards.find(design, linkage, positions)
 

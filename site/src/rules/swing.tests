@@ -1,11 +1,11 @@
 import ./construction
 import ./helpers { random_design }
-import ./route
+import ./planner
 
 test "a swing goes one way, in short moves, and its links keep their drilled lengths" (seed: Int) {
   design = random_design(seed)
   made = construction.construct(design) catch _ { return }
-  planned = route.plan(design, made) else return
+  planned = planner.plan(design, made) else return
   positions = sample(design, made, planned)
   for i in 1..positions.size {
     (before, now) = (positions[i - 1], positions[i])

@@ -1,3 +1,4 @@
+import ./construction
 import ./geometry { Point }
 import ./helpers { hole, parallelogram, pose, random_design }
 import ./joints { Bend }
