@@ -1,8 +1,9 @@
 // The room and the chair, which stay still. Only the floor, the seat, the back and the side panel
 // count in the checks, and the rest is scenery.
+import ../rules/capsules { Capsule }
 import ../rules/design { Design }
 import ../rules/geometry { Point }
-import ../rules/shapes { Capsule }
+import ../rules/shapes
 import ./paths
 
 pub view Room() {

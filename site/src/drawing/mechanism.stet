@@ -46,7 +46,7 @@ pub view Mechanism(study: Study, position: Position) {
     shapes.bracket(study.design, position.footrest, position.driver_pin, position.follower_pin)
 
   <g class="mechanism">
-    <path class="bracket" stroke-width={2.0 * shapes.bracket_rim} d="{paths.line(bracket)} Z"/>
+    <path class="bracket" stroke-width={2.0 * bracket.rim} d="{paths.line(bracket.corners)} Z"/>
     <path class="board" d={paths.outline(board)}/>
     for link in Link.all {
       bar = shapes.bar(study.design, study.linkage, position, link)

@@ -1,7 +1,7 @@
 // SVG's text for the rules' shapes. One unit is a millimeter, and y is turned over, since in SVG it
 // points down.
+import ../rules/capsules { Capsule }
 import ../rules/geometry { Point }
-import ../rules/shapes { Capsule }
 
 pub fn coordinates(point: Point) -> Text { "{point.x.round_to(2)} {0.0 - point.y.round_to(2)}" }
 

@@ -1,6 +1,6 @@
 // The three poses and the two attachment points, as handles for a pointer or the arrow keys.
+import ../rules/capsules { Plate }
 import ../rules/design { Design, Link, Stage }
-import ../rules/geometry { Point }
 import ../rules/handles { Handle }
 import ../rules/shapes
 import ../state/editor
@@ -31,13 +31,13 @@ pub view Poses(design: Design, on.press: Handle) {
       </Grip>
     </g>
   }
-  <path class="plate" d="{paths.line(plate(design, editor.selected))} Z"/>
+  <path class="plate" d="{paths.line(plate(design, editor.selected).corners)} Z"/>
   for link in Link.all {
     <Hole design={design} link={link} on.press={on.press(value)}/>
   }
 }
 
-fn plate(design: Design, stage: Stage) -> List<Point> {
+fn plate(design: Design, stage: Stage) -> Plate {
   shapes.bracket(
     design,
     design.pose(stage).placement(),

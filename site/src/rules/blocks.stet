@@ -1,8 +1,8 @@
 // The gap between a moving part and an obstacle. Both are solid, so one that's wholly inside the
 // other overlaps it.
+import ./capsules { Capsule, Gap, Plate }
 import ./frame { Obstacle }
 import ./geometry { Point }
-import ./shapes { Capsule, Gap }
 
 // Everything that's within `radius` of an upright rectangle, which reaches `half` each way from its
 // middle. A rail has no radius, and a tube has nothing else.
@@ -24,9 +24,10 @@ pub fn Block.gap_to_bar(self, bar: Capsule) -> Gap {
   @gap_to_convex([bar.from, bar.to], bar.radius)
 }
 
-// The plate's corners are in order round its edge, which may be dented or may cross itself. It's
-// then two triangles, and the depth of an overlap is that of the deeper one.
-pub fn Block.gap_to_plate(self, corners: [Point; 4], rim: F64) -> Gap {
+// A plate that's dented or crosses itself is two triangles, and the depth of an overlap is that of
+// the deeper one.
+pub fn Block.gap_to_plate(self, plate: Plate) -> Gap {
+  Plate { corners, rim } = plate
   [a, b, c, d] = corners
   (first, second): ([Point; 3], [Point; 3]) = match (are_apart(b, d, a, c), are_apart(a, c, b, d)) {
     (true, true) => return @gap_to_convex(corners, rim)
@@ -41,7 +42,7 @@ pub fn Block.gap_to_plate(self, corners: [Point; 4], rim: F64) -> Gap {
     }
   }
 
-  shapes.narrower(@gap_to_convex(first, rim), @gap_to_convex(second, rim))
+  capsules.narrower(@gap_to_convex(first, rim), @gap_to_convex(second, rim))
 }
 
 // Whether two points are on opposite sides of the line through two others. One that's on the line,
@@ -60,7 +61,7 @@ fn meeting(from: Point, to: Point, other_from: Point, other_to: Point) -> Point 
 // The gap to everything that's within `radius` of a convex outline.
 fn Block.gap_to_convex(self, corners: [Point], radius: F64) -> Gap {
   (near, own) = @nearest_points(corners)
-  found = shapes.gap_between_discs(near, radius, own, @radius)
+  found = capsules.gap_between_discs(near, radius, own, @radius)
 
   // Two convex shapes are apart just if there's room between them across a side of one of them.
   var room = max(@room_along(Point { x: 1.0 }, corners), @room_along(Point { y: 1.0 }, corners))

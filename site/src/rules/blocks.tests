@@ -7,6 +7,8 @@ fn bar(x: F64, y: F64, to_x: F64, to_y: F64) -> Capsule {
   Capsule { from: point(x, y), to: point(to_x, to_y), radius: 10.0 }
 }
 
+fn plate(corners: [Point; 4]) -> Plate { Plate { corners, rim: 10.0 } }
+
 test "a rail's corners are square, and a gap is marked halfway across" {
   block = Block.of(rail("Rail", 100, 60, 0, 100))
   found = block.gap_to_bar(bar(80, 170, 300, 170))
@@ -32,9 +34,9 @@ test "a bar that points at a thin rail, just short of its corner, is nearest at 
 }
 
 test "an obstacle that's wholly inside a plate overlaps it" {
-  plate = [point(0, 0), point(200, 0), point(200, 100), point(0, 100)]
+  corners = [point(0, 0), point(200, 0), point(200, 100), point(0, 100)]
   obstacle = each(tube("Tube", 10, 100, 40), rail("Rail", 20, 10, 100, 40))
-  expect Block.of(obstacle).gap_to_plate(plate, 10.0).width == -55.0
+  expect Block.of(obstacle).gap_to_plate(plate(corners)).width == -55.0
 }
 
 // A ray from a point that's inside crosses the outline an odd number of times.
@@ -64,7 +66,7 @@ test "a plate is just what's inside its edge, even if that's dented, crossed or 
     [a, b, c, d] = corners else panic("four corners")
     for _ in 0..10 {
       block = Block.of(tube("Tube", 6, rng.below(260) - 30, rng.below(260) + 70))
-      width = block.gap_to_plate([a, b, c, d], 10.0).width
+      width = block.gap_to_plate(plate([a, b, c, d])).width
       edges = [0, 1, 2, 3].map(i => block.gap_to_bar(Capsule {
         from: corners[i],
         to: corners[(i + 1) % 4],
@@ -100,7 +102,7 @@ test "a gap to a rail agrees with trying many points along the edges, even uprig
 
     least = if is_inside(block.middle, corners) { 0.0 } else { distances.min() else panic("four") }
     expect least - 0.71
-      <= max(block.gap_to_plate([a, b, c, d], 10.0).width + 10.0, 0.0)
+      <= max(block.gap_to_plate(plate([a, b, c, d])).width + 10.0, 0.0)
       <= least + 1e-9
     expect distances[0] - 0.71
       <= max(block.gap_to_bar(bar(a.x, a.y, b.x, b.y)).width + 10.0, 0.0)

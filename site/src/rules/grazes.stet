@@ -1,12 +1,13 @@
 // Strikes that come and go between two samples of a swing. However close the samples are, a part
 // can move a long way between them, so this goes by how fast it can move.
 import ./angles { full_turn }
+import ./capsules { Gap }
 import ./design { Design }
 import ./hazards { Hazard, Spot }
 import ./linkage { Linkage }
 import ./pace
 import ./route { Route }
-import ./shapes { Gap, Pair }
+import ./shapes { Pair }
 
 // A graze is looked for if it's deeper than this, and its depth is found to within `precision`. So
 // none of 0.2 mm is missed.

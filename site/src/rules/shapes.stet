@@ -1,5 +1,6 @@
 // The shape of each part, and the gaps between them. The page draws these same shapes.
 import ./blocks { Block }
+import ./capsules { Capsule, Gap, Plate }
 import ./design { Design, Link }
 import ./geometry { Placement, Point, is_within, settled }
 import ./linkage { Linkage, Position }
@@ -9,13 +10,7 @@ const seat_radius = 50.0
 const back_radius = 70.0
 const board_radius = 20.0
 const link_radius = 10.0
-pub const bracket_rim = 10.0
-
-// Everything that's within `radius` of a line, which makes a bar with round ends.
-pub data Capsule { from: Point, to: Point, radius: F64 }
-
-// The narrowest place between two parts. The width is negative if they overlap.
-pub data Gap { width: F64, at: Point }
+const bracket_rim = 10.0
 
 // An obstacle is known by its place in the design's list.
 pub type Part = floor | seat | back | footrest | bracket | link(Link) | obstacle(Size)
@@ -107,12 +102,14 @@ pub fn board(design: Design, footrest: Placement) -> Capsule {
   Capsule { from: footrest.origin - reach, to: footrest.origin + reach, radius: board_radius }
 }
 
-// The corners of a plate from the two pins to the footrest's center line. With the rim that goes
-// round them, they're all inside parts that are checked against the floor.
-pub fn bracket(design: Design, footrest: Placement, pin: Point, other_pin: Point) -> List<Point> {
+// A plate from the two pins to the footrest's center line. With the rim that goes round them, its
+// corners are all inside parts that are checked against the floor.
+pub fn bracket(design: Design, footrest: Placement, pin: Point, other_pin: Point) -> Plate {
+  var pins = [pin, other_pin]
+  pins.sort_by(it => (settled(footrest.own_point(it).x), footrest.own_point(it).y))
   foot = F64(design.board_length) / 5.0
-  [pin, other_pin].sorted_by(it => (settled(footrest.own_point(it).x), footrest.own_point(it).y))
-    + [footrest.point(Point { x: foot }), footrest.point(Point { x: -foot })]
+  (front, rear) = (footrest.point(Point { x: foot }), footrest.point(Point { x: -foot }))
+  Plate { corners: [pins[0], pins[1], front, rear], rim: bracket_rim }
 }
 
 // A link, from its fixed pivot to its pin.
@@ -172,24 +169,13 @@ fn block_gap(
     return block.gap_to_bar(capsule)
   }
 
-  [a, b, c, d] = bracket(design, position.footrest, position.driver_pin, position.follower_pin)
-    else panic("the bracket has four corners")
-  block.gap_to_plate([a, b, c, d], bracket_rim)
+  block.gap_to_plate(bracket(design, position.footrest, position.driver_pin, position.follower_pin))
 }
 
 // The narrowest place between the bracket's edge and the seat or the back.
 fn bracket_gap(design: Design, position: Position, cushion: Capsule) -> Gap {
-  corners = bracket(design, position.footrest, position.driver_pin, position.follower_pin)
-  var found = Gap { width: F64.infinity(), at: Point {} }
-  for i, from in corners {
-    to = corners[(i + 1) % corners.size]
-
-    // A pin may be right on another corner.
-    if from != to {
-      found = narrower(found, Capsule { from, to, radius: bracket_rim }.gap_to(cushion))
-    }
-  }
-
+  plate = bracket(design, position.footrest, position.driver_pin, position.follower_pin)
+  found = plate.gap_to(cushion)
   Gap { ..found, width: settled(found.width) }
 }
 
@@ -268,45 +254,4 @@ fn shape_of(design: Design, linkage: Linkage, position: Position, part: Part) ->
     :footrest => board(design, position.footrest)
     :link(link) => bar(design, linkage, position, link)
   }
-}
-
-pub fn Capsule.gap_to_floor(self) -> Gap {
-  low = if @from.y < @to.y { @from } else { @to }
-  Gap { width: low.y - @radius, at: Point { x: low.x, y: (low.y - @radius) / 2.0 } }
-}
-
-fn Capsule.gap_to(self, other: Capsule) -> Gap {
-  if @crossing(other) is some(at) { return Gap { width: -@radius - other.radius, at } }
-
-  // Two lines that don't cross are nearest at an end of one of them.
-  narrower(
-    narrower(@gap_to_disc(other.from, other.radius), @gap_to_disc(other.to, other.radius)),
-    narrower(other.gap_to_disc(@from, @radius), other.gap_to_disc(@to, @radius)),
-  )
-}
-
-pub fn narrower(a: Gap, b: Gap) -> Gap {
-  if b.width < a.width { b } else { a }
-}
-
-fn Capsule.gap_to_disc(self, center: Point, radius: F64) -> Gap {
-  line = @to - @from
-  nearest = @from + line * ((center - @from).dot(line) / line.dot(line)).clamp(0.0, 1.0)
-  gap_between_discs(nearest, @radius, center, radius)
-}
-
-pub fn gap_between_discs(center: Point, radius: F64, other: Point, other_radius: F64) -> Gap {
-  distance = center.distance_to(other)
-  width = distance - radius - other_radius
-  share = if distance > 0.0 { ((radius + width / 2.0) / distance).clamp(0.0, 1.0) } else { 0.0 }
-  Gap { width, at: center + (other - center) * share }
-}
-
-fn Capsule.crossing(self, other: Capsule) -> Point? {
-  (line, other_line) = (@to - @from, other.to - other.from)
-  divisor = line.cross(other_line)
-  if divisor.abs() < 1e-9 { return none }
-  share = (other.from - @from).cross(other_line) / divisor
-  other_share = (other.from - @from).cross(line) / divisor
-  if 0.0 <= share <= 1.0 and 0.0 <= other_share <= 1.0 { @from + line * share } else { none }
 }
