@@ -10,7 +10,7 @@ import ./helpers {
   recliner_design, wild_design,
 }
 import ./model { Bars, Place }
-import ./shapes { Part }
+import ./pairs { Pair }
 import ./study { Study }
 
 fn is_same(point: Point, place: Place) -> Bool {
@@ -196,11 +196,13 @@ test "a pose that's nearest at a lock isn't blamed on its order or a miss, nor i
   expect designs.count(check_reason) > 100
 }
 
-fn name(design: Design, part: Part) -> Text {
-  match part {
-    :link(link) => "link {link.letter}"
-    :obstacle(at) => design.frame.obstacles[at].name
-    else => part.name
+// The two parts, as the model calls them.
+fn names_of(design: Design, pair: Pair) -> (Text, Text) {
+  moving: Text = if pair.moving is :link(link) { "link {link.letter}" } else { pair.moving.name }
+  match pair.other {
+    :link(link) => (moving, "link {link.letter}")
+    :obstacle(at) => (moving, design.frame.obstacles[at].name)
+    else => (moving, pair.other.name)
   }
 }
 
@@ -209,7 +211,7 @@ fn reported_gap(found: Study, names: (Text, Text)) -> F64 {
   var least = F64.infinity()
   for hazard in found.hazards {
     if hazard is :strike(pair, spot) | :pinch(pair, spot, _)
-        and (name(found.design, pair.moving), name(found.design, pair.other)) == names {
+        and names_of(found.design, pair) == names {
       least = min(least, spot.least)
     }
   }

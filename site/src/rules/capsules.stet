@@ -26,6 +26,15 @@ pub fn Capsule.gap_to(self, other: Capsule) -> Gap {
   )
 }
 
+// A plate's lowest corner is at an end of one of its diagonals.
+pub fn Plate.gap_to_floor(self) -> Gap {
+  [a, b, c, d] = @corners
+  narrower(
+    Capsule { from: a, to: c, radius: @rim }.gap_to_floor(),
+    Capsule { from: b, to: d, radius: @rim }.gap_to_floor(),
+  )
+}
+
 // This goes by the plate's edge alone.
 pub fn Plate.gap_to(self, other: Capsule) -> Gap {
   var found = Gap { width: F64.infinity(), at: Point {} }

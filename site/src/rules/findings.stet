@@ -5,8 +5,8 @@ import ./design { Design, Link }
 import ./frame
 import ./gauges { Gauge }
 import ./hazards { Closing, Hazard, Spot }
+import ./pairs { Mover, Neighbor, Pair }
 import ./route { Defect }
-import ./shapes { Pair, Part }
 import ./study { Caution, Review, Study }
 
 // A fault refuses the design, and a caution doesn't.
@@ -127,7 +127,7 @@ fn of_hazard(study: Study, hazard: Hazard) -> Finding {
       "It goes {rounded_up(-spot.least)} mm deep, {moment}.",
     )
     :pinch(pair, _, closing) => (
-      "Pinch between {name(design, pair.moving)} and {name(design, pair.other)}",
+      "Pinch between {mover_name(pair.moving)} and {name(design, pair.other)}",
       pinch_detail(pair, spot, closing, moment),
     )
     :stiff(_) => ("Close to locking", "Leverage falls to {rounded_down(spot.least)}°, {moment}.")
@@ -255,7 +255,7 @@ fn degrees_between(from: Int, to: Int) -> Text {
   "{(F64((to - from).abs()) / F64(one_degree)).to_fixed(0)}°"
 }
 
-fn name(design: Design, part: Part) -> Text {
+fn name(design: Design, part: Neighbor) -> Text {
   match part {
     :link(link) => "link {link.letter}"
     :obstacle(at) => design.frame.obstacles[at].name
@@ -263,6 +263,10 @@ fn name(design: Design, part: Part) -> Text {
   }
 }
 
-fn subject(part: Part) -> Text {
+fn mover_name(part: Mover) -> Text {
+  if part is :link(link) { "link {link.letter}" } else { "the {part.name}" }
+}
+
+fn subject(part: Mover) -> Text {
   if part is :link(link) { "Link {link.letter}" } else { "The {part.name}" }
 }

@@ -1,7 +1,8 @@
 // The three measures that are charted along the swing.
+import ./gaps
 import ./hazards
 import ./linkage { Position }
-import ./shapes
+import ./pairs
 import ./study { Study }
 
 // A chart's lane runs from 0 up to `full`.
@@ -14,9 +15,9 @@ pub table Gauge | label: Str        | unit: Str | full: F64 {
 pub fn Gauge.read(self, study: Study, position: Position) -> F64 {
   if self == :leverage { return study.linkage.leverage(position) }
   var least = F64.infinity()
-  for pair in shapes.pairs(study.design) {
+  for pair in pairs.all(study.design) {
     if (pair.other == :floor) == (self == :floor) {
-      least = min(least, shapes.gap(study.design, study.linkage, position, pair).width)
+      least = min(least, gaps.between(study.design, study.linkage, position, pair).width)
     }
   }
 

@@ -3,11 +3,12 @@
 import ./angles { full_turn }
 import ./capsules { Gap }
 import ./design { Design }
+import ./gaps
 import ./hazards { Hazard, Spot }
 import ./linkage { Linkage }
 import ./pace
+import ./pairs { Pair }
 import ./route { Route }
-import ./shapes { Pair }
 
 // A graze is looked for if it's deeper than this, and its depth is found to within `precision`. So
 // none of 0.2 mm is missed.
@@ -24,7 +25,7 @@ pub fn add(edit found: List<Hazard>, design: Design, linkage: Linkage, route: Ro
   claim identical(found, old found) or found.any(hazard => hazard is :strike(..))
   claim never panics
 
-  for pair in shapes.pairs(design) {
+  for pair in pairs.all(design) {
     if not pair.can_collide() { continue }
     graze = deepest(design, linkage, route, pair) else continue
     found.retain(hazard => not is_pinch_at(hazard, pair, graze.angle))
@@ -51,7 +52,7 @@ fn deepest(design: Design, linkage: Linkage, route: Route, pair: Pair) -> Spot? 
     position = linkage.position_between(F64(sliver) / F64(slivers))
       else return spot_at(route.end, Gap { width: least, at: linkage.follower_pivot })
 
-    gap = shapes.gap(design, linkage, position, pair)
+    gap = gaps.between(design, linkage, position, pair)
     if gap.width < least { (found, least) = (spot_at(position.angle, gap), gap.width) }
     turn = pace.safe_turn(design, linkage, position, pair.moving, gap.width - least + precision)
     sliver += (turn * F64(slivers)).floor().to_int_clamped(1, full_turn * slivers)

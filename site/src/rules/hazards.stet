@@ -1,9 +1,10 @@
 // What can go wrong along a swing: a strike, a pinch, or links that are close to locking.
 import ./design { Design }
 import ./dips { Dip, dips }
+import ./gaps
 import ./geometry { Point }
 import ./linkage { Linkage, Position }
-import ./shapes { Pair }
+import ./pairs { Pair }
 
 // With less leverage than this many degrees, a linkage is stiff to move and wears its pins.
 pub const stiff_leverage = 15.0
@@ -25,7 +26,7 @@ pub type Hazard = strike(Pair, Spot) | pinch(Pair, Spot, Closing) | stiff(Spot)
 pub fn widths(design: Design, linkage: Linkage, swing: [Position], pair: Pair) -> List<F64> {
   require pair.is_in(design)
 
-  swing.map(position => shapes.gap(design, linkage, position, pair).width)
+  swing.map(position => gaps.between(design, linkage, position, pair).width)
 }
 
 pub fn find(design: Design, linkage: Linkage, swing: [Position]) -> List<Hazard> {
@@ -33,7 +34,7 @@ pub fn find(design: Design, linkage: Linkage, swing: [Position]) -> List<Hazard>
   claim if result.all(hazard => hazard is :stiff(..)) { is_finger_safe(design, linkage, swing) }
 
   var found = List<Hazard>()
-  for pair in shapes.pairs(design) { found.append(of_pair(design, linkage, swing, pair)) }
+  for pair in pairs.all(design) { found.append(of_pair(design, linkage, swing, pair)) }
   leverages = swing.map(position => linkage.leverage(position))
   for dip in dips(leverages, stiff_leverage) {
     found.push(:stiff(spot(swing, leverages, dip, swing[dip.lowest].follower_pin)))
@@ -45,18 +46,18 @@ pub fn find(design: Design, linkage: Linkage, swing: [Position]) -> List<Hazard>
 // Nothing goes into the floor or an obstacle, and the footrest doesn't go into the seat or the
 // back.
 pub spec fn is_clear(design: Design, linkage: Linkage, swing: [Position]) -> Bool {
-  every pair in shapes.pairs(design) { is_pair_clear(design, linkage, swing, pair) }
+  every pair in pairs.all(design) { is_pair_clear(design, linkage, swing, pair) }
 }
 
 spec fn is_pair_clear(design: Design, linkage: Linkage, swing: [Position], pair: Pair) -> Bool {
   every position in swing {
-    not (pair.can_collide() and shapes.gap(design, linkage, position, pair).width < 0.0)
+    not (pair.can_collide() and gaps.between(design, linkage, position, pair).width < 0.0)
   }
 }
 
 // No gap is narrower than a finger.
 pub spec fn is_finger_safe(design: Design, linkage: Linkage, swing: [Position]) -> Bool {
-  every pair in shapes.pairs(design) { is_pair_finger_safe(design, linkage, swing, pair) }
+  every pair in pairs.all(design) { is_pair_finger_safe(design, linkage, swing, pair) }
 }
 
 spec fn is_pair_finger_safe(
@@ -66,7 +67,7 @@ spec fn is_pair_finger_safe(
   pair: Pair,
 ) -> Bool {
   every position in swing {
-    not (shapes.gap(design, linkage, position, pair).width < F64(design.finger_gap))
+    not (gaps.between(design, linkage, position, pair).width < F64(design.finger_gap))
   }
 }
 
@@ -81,20 +82,20 @@ fn of_pair(design: Design, linkage: Linkage, swing: [Position], pair: Pair) -> L
     is_pair_finger_safe(design, linkage, swing, pair)
   }
 
-  gaps = widths(design, linkage, swing, pair)
+  measured = widths(design, linkage, swing, pair)
   var found = List<Hazard>()
   if pair.can_collide() {
-    for dip in dips(gaps, 0.0) {
-      at = shapes.gap(design, linkage, swing[dip.lowest], pair).at
-      found.push(:strike(pair, spot(swing, gaps, dip, at)))
+    for dip in dips(measured, 0.0) {
+      at = gaps.between(design, linkage, swing[dip.lowest], pair).at
+      found.push(:strike(pair, spot(swing, measured, dip, at)))
     }
   }
 
-  for dip in dips(gaps, F64(design.finger_gap)) {
+  for dip in dips(measured, F64(design.finger_gap)) {
     // A gap that closes all the way has been reported as a strike.
-    if pair.can_collide() and gaps[dip.lowest] < 0.0 { continue }
-    at = shapes.gap(design, linkage, swing[dip.lowest], pair).at
-    found.push(:pinch(pair, spot(swing, gaps, dip, at), closing_at(gaps, dip.lowest)))
+    if pair.can_collide() and measured[dip.lowest] < 0.0 { continue }
+    at = gaps.between(design, linkage, swing[dip.lowest], pair).at
+    found.push(:pinch(pair, spot(swing, measured, dip, at), closing_at(measured, dip.lowest)))
   }
 
   found

@@ -4,7 +4,7 @@ import ./angles { one_degree }
 import ./design { Design }
 import ./drilling { millimeters }
 import ./linkage { Linkage, Position }
-import ./shapes { Part }
+import ./pairs { Mover }
 import ./travel { locking_leverage }
 
 // The links' corner is never flatter than this short of a lock, even though a lock is rounded.
@@ -12,7 +12,7 @@ const flattest_cosine: F64 = (locking_leverage - 0.1).to_radians().cos()
 
 // How many hundredths of a degree the driver can turn from a position, either way, without any
 // point of a part moving over `room` millimeters. That holds as far as a lock.
-pub fn safe_turn(design: Design, linkage: Linkage, from: Position, part: Part, room: F64) -> F64 {
+pub fn safe_turn(design: Design, linkage: Linkage, from: Position, part: Mover, room: F64) -> F64 {
   // The leverage may fall on the way, so the driver's pin may get less far than this.
   hoped = room / gearing(design, linkage, from, part, 0.0)
   pin_travel = room / gearing(design, linkage, from, part, hoped)
@@ -24,7 +24,7 @@ pub fn safe_turn(design: Design, linkage: Linkage, from: Position, part: Part, r
 //
 // The follower's pin is at most 1 / sin(leverage) times as fast as the driver's. So is its speed
 // around the driver's pin, which sets how fast the footrest turns.
-fn gearing(design: Design, linkage: Linkage, from: Position, part: Part, pin_travel: F64) -> F64 {
+fn gearing(design: Design, linkage: Linkage, from: Position, part: Mover, pin_travel: F64) -> F64 {
   if part == :link(design.driven) { return 1.0 }
   sine = least_sine(linkage, from, pin_travel)
   if part is :link(_) { return 1.0 / sine }

@@ -4,7 +4,7 @@ import ./model { Bars, Place, distance, walk }
 import ./study
 
 // Points that a part lies between, as the model has them.
-fn corners(bars: Bars, angle: F64, part: Part) -> List<Place> {
+fn corners(bars: Bars, angle: F64, part: Mover) -> List<Place> {
   stance = bars.stance_at(angle) else panic("the model's links should meet")
   if part == :link(bars.design.driven) { return [stance.driver_pin] }
   if part is :link(_) { return [stance.follower_pin] }
@@ -23,7 +23,7 @@ fn check_turns(design: Design, edit rng: random.Rng) {
   (before, after) = found.lock_angles() else (-18_000, 18_000)
   (low, high) = (min(before, after), max(before, after))
   for from in [low, high, low + rng.below(high - low + 1), min(low + rng.below(100), high)] {
-    for part in [Part.footrest, :bracket, :link(:a), :link(:b)] {
+    for part in [Mover.footrest, :bracket, :link(:a), :link(:b)] {
       room = [0.005, 0.2, 5.0, 50.0, 500.0][rng.below(5)]
       turn = safe_turn(design, found.linkage, found.position(from), part, room)
       start = corners(bars, F64(from), part)

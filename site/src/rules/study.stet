@@ -1,4 +1,5 @@
 // The whole review of a design: its drilled linkage, how that moves, and whether it's accepted.
+import ./clearance
 import ./construction { Snag }
 import ./design { Design, Link }
 import ./drilling { Spacing }
@@ -66,15 +67,15 @@ pub fn Study.is_accepted(self) -> Bool {
 
   // The harm, said without the list of pairs or their gaps: nothing that moves is in the floor.
   claim if result {
-    every position in @swing { shapes.is_above_floor(@design, @linkage, position) }
+    every position in @swing { clearance.is_above_floor(@design, @linkage, position) }
   }
 
   claim if result {
-    every position in @swing { shapes.is_off_chair(@design, position) }
+    every position in @swing { clearance.is_off_chair(@design, position) }
   }
 
   claim if result {
-    every position in @swing { shapes.is_off_obstacles(@design, @linkage, position) }
+    every position in @swing { clearance.is_off_obstacles(@design, @linkage, position) }
   }
 
   claim if result and @design.frame.area is some(area) {
@@ -86,15 +87,15 @@ pub fn Study.is_accepted(self) -> Bool {
     and @pivot_shortfall(:a) is none
     and @pivot_shortfall(:b) is none
   if accepted {
-    prove every position in @swing { shapes.is_above_floor(@design, @linkage, position) } by {
-      shapes.floor_is_checked(@design, @linkage, position)
+    prove every position in @swing { clearance.is_above_floor(@design, @linkage, position) } by {
+      clearance.floor_is_checked(@design, @linkage, position)
     }
 
     prove every position in @swing {
-      shapes.is_off_chair(@design, position)
-        and shapes.is_off_obstacles(@design, @linkage, position)
+      clearance.is_off_chair(@design, position)
+        and clearance.is_off_obstacles(@design, @linkage, position)
     } by {
-      shapes.rest_is_checked(@design, @linkage, position)
+      clearance.rest_is_checked(@design, @linkage, position)
     }
   }
 

@@ -2,7 +2,7 @@ import random
 import ./design { Pose }
 import ./frame { Area, Frame }
 import ./helpers { area, hole, in_random_frame, is_at, parallelogram, pose, rail, random_design }
-import ./shapes { Pair }
+import ./pairs { Pair }
 
 fn study_of(design: Design) -> Study {
   :built(found) = review(design) else panic("the design should be buildable")
@@ -153,7 +153,7 @@ fn check_densely(design: Design) {
   (start, end) = (found.route.start, found.route.end)
   var dense = List<Position>()
   for angle in min(start, end)..=max(start, end) by 5 { dense.push(found.position(angle)) }
-  for pair in shapes.pairs(design) { check_pair(found, dense, pair) }
+  for pair in pairs.all(design) { check_pair(found, dense, pair) }
 }
 
 test "a rail's corner that a link's end just brushes is a strike, wherever the samples fall" {

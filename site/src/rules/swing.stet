@@ -1,9 +1,10 @@
 // The motion along a route, as positions that are close enough together to measure and to draw.
 import ./angles { one_degree }
 import ./design { Design }
+import ./gaps
 import ./linkage { Linkage, Position }
+import ./pairs
 import ./route { Route, is_drivable }
-import ./shapes
 
 // The most that a pin or an end of the footrest moves from one position to the next, in mm.
 pub const longest_move = 4.0
@@ -74,8 +75,8 @@ pub fn move_allowed(design: Design, linkage: Linkage, from: Position) -> F64 {
   claim grazing_move <= result <= longest_move
   claim never panics
 
-  is_grazing = shapes.obstacle_pairs(design)
-    .any(pair => shapes.gap(design, linkage, from, pair).width.abs() < longest_move)
+  is_grazing = pairs.with_obstacles(design)
+    .any(pair => gaps.between(design, linkage, from, pair).width.abs() < longest_move)
   if is_grazing { grazing_move } else { longest_move }
 }
 

@@ -1,4 +1,6 @@
 import ./construction
+import ./design { Link }
+import ./geometry { Point }
 import ./helpers { hole, parallelogram, pose }
 import ./swing
 
@@ -6,7 +8,7 @@ test "every gap of the hanging parallelogram" {
   design = Design { ..parallelogram(), driven: each(Link.a, Link.b) }
   made = construction.construct(design)
   hanging = swing.position_at(made, made.angle_toward(made.driver_pivot - Point { y: 1.0 }))
-  widths = pairs(design).map(pair => gap(design, made, hanging, pair).width.round_to(2))
+  widths = pairs.all(design).map(pair => between(design, made, hanging, pair).width.round_to(2))
 
   // The pins are 170 mm up, the footrest's middle 210 mm, the pivots 300 mm, and the seat's
   // underside 500 mm. Link B passes 13 mm behind the center of the footrest's round heel. The
@@ -16,6 +18,9 @@ test "every gap of the hanging parallelogram" {
   // The back's lower end is centered on (-460, 580). Nearest to it are the heel at (-190, 210), the
   // pivots at (-100, 300) and (-203, 300), and the bracket's edge from (-203, 170) to (-144, 210).
   expect widths[10..] == [368.04, 376.07, 300.06, 403.58]
+
+  // The bracket is no lower than the links' ends, so it needs no pair with the floor.
+  expect between(design, made, hanging, Pair { moving: :bracket, other: :floor }).width == 160.0
 }
 
 test "the bracket keeps its outline, even with one pin right under the other or on a corner" {
@@ -25,9 +30,11 @@ test "the bracket keeps its outline, even with one pin right under the other or 
   made = construction.construct(design)
   for angle in 0..36_000 by 100 {
     position = made.position(angle) else continue
-    corners = bracket(design, position.footrest, position.driver_pin, position.follower_pin).corners
+    corners =
+      shapes.bracket(design, position.footrest, position.driver_pin, position.follower_pin).corners
     expect position.footrest.own_point(corners[0]).y
       .is_near(-F64(max(attachments[0].depth, attachments[1].depth)), 1e-6)
-    expect bracket_gap(design, position, seat(design)).width.is_finite()
+    expect between(design, made, position, Pair { moving: :bracket, other: :seat }).width
+      .is_finite()
   }
 }
