@@ -52,7 +52,7 @@ fn warning_count(found: Study) -> Int { found.hazards.size + found.cautions().si
 const least_proposed_spacing = 20 * drilling.ticks_per_millimeter
 
 fn has_room_for_links(made: Linkage) -> Bool {
-  min(min(made.driver, made.follower), min(made.bracket, made.frame)) >= least_proposed_spacing
+  min(min(made.driver, made.follower), min(made.bracket, made.side_panel)) >= least_proposed_spacing
 }
 
 // Fewer warnings always win. After that, wider gaps, more leverage and a smaller bracket are

@@ -34,7 +34,7 @@ test "it finds nothing for a pose that's in the floor" {
 
 fn spacings(design: Design) -> List<F64> {
   made = construction.construct(design)
-  [made.driver, made.follower, made.bracket, made.frame].map(drilling.millimeters)
+  [made.driver, made.follower, made.bracket, made.side_panel].map(drilling.millimeters)
 }
 
 fn check_proposal(from: Design, best: Design) {

@@ -19,8 +19,8 @@ fn is_same(point: Point, place: Place) -> Bool {
 
 fn check_motion(found: Study, bars: Bars) {
   made = found.linkage
-  expect [made.frame, made.driver, made.bracket, made.follower].map(it => F64(it) / 80.0)
-    == [bars.frame, bars.driver, bars.bracket, bars.follower]
+  expect [made.side_panel, made.driver, made.bracket, made.follower].map(it => F64(it) / 80.0)
+    == [bars.side_panel, bars.driver, bars.bracket, bars.follower]
 
   expect is_same(made.driver_pivot, bars.driver_pivot)
   expect is_same(made.follower_pivot, bars.follower_pivot)
@@ -92,7 +92,7 @@ fn checked_verdict(design: Design) -> Verdict {
 test "the model finds the parallelogram's links and motion as they are by hand" {
   bars = model.build(parallelogram()) else panic("it should be buildable")
   hanging = bars.stance(9000) else panic("the links should meet")
-  expect (bars.frame, bars.driver, bars.bracket, bars.follower) == (103.0, 130.0, 103.0, 130.0)
+  expect (bars.side_panel, bars.driver, bars.bracket, bars.follower) == (103.0, 130.0, 103.0, 130.0)
   expect is_same(Point { x: -100.0, y: 210.0 }, hanging.board.middle)
   expect bars.clearance(hanging).is_near(160.0, 1e-6) and bars.tolerance_needed().past < 0.1
 }

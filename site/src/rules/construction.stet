@@ -84,8 +84,8 @@ fn snag(design: Design, driver: Arm, follower: Arm) -> Snag {
     if rounded(design, arm.length) > drilling.greatest_spacing { return :no_pivot(link) }
   }
 
-  frame = rounded(design, driver.pivot.distance_to(follower.pivot))
-  if frame < drilling.least_spacing { :close_pivots } else { :distant_pivots }
+  side_panel = rounded(design, driver.pivot.distance_to(follower.pivot))
+  if side_panel < drilling.least_spacing { :close_pivots } else { :distant_pivots }
 }
 
-fn rounded(design: Design, length: F64) -> Int { drilling.round_to_step(length, design.pitch()) }
+fn rounded(design: Design, length: F64) -> Int { drilling.round_to_pitch(length, design.pitch()) }

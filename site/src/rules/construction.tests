@@ -1,7 +1,7 @@
 import ./helpers { hole, is_at, parallelogram, pose, random_design, wild_design }
 
 fn spacings(made: Linkage) -> List<F64> {
-  [made.frame, made.driver, made.bracket, made.follower].map(drilling.millimeters)
+  [made.side_panel, made.driver, made.bracket, made.follower].map(drilling.millimeters)
 }
 
 test "the pivots are the centers of the circles through the attachment points" {
@@ -12,7 +12,7 @@ test "the pivots are the centers of the circles through the attachment points" {
 
 test "a coarse step rounds every spacing, and moves both pivots equally" {
   made = construct(Design { ..parallelogram(), step: 200 })
-  expect (made.frame, made.bracket) == (100 * 80, 100 * 80)
+  expect (made.side_panel, made.bracket) == (100 * 80, 100 * 80)
   expect is_at(made.driver_pivot, -101.5, 300.0) and is_at(made.follower_pivot, -201.5, 300.0)
 
   coarser = construct(Design { ..parallelogram(), step: 320 })
@@ -87,5 +87,5 @@ test "equal spacings stay equal when they're halfway between two steps" {
     step: 20,
   })
 
-  expect (made.bracket, made.frame) == (116 * 80, 116 * 80)
+  expect (made.bracket, made.side_panel) == (116 * 80, 116 * 80)
 }

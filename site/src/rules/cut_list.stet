@@ -25,7 +25,7 @@ pub fn rows(study: Study) -> List<Row> {
   }
 
   claim result.map(row => row.drilled)
-    == [study.length(:a), study.length(:b), study.linkage.bracket, study.linkage.frame]
+    == [study.length(:a), study.length(:b), study.linkage.bracket, study.linkage.side_panel]
   claim result[0].part == "Link A" and result[1].part == "Link B"
   claim result[2].part == "Footrest bracket" and result[3].part == "Side panel"
   claim never panics
@@ -44,7 +44,7 @@ pub fn rows(study: Study) -> List<Row> {
     Row {
       part: "Side panel",
       exact: driver.pivot.distance_to(follower.pivot),
-      drilled: study.linkage.frame,
+      drilled: study.linkage.side_panel,
     },
   ]
 }
@@ -59,7 +59,7 @@ pub fn spacings(design: Design) -> List<Spacing>? {
     (made.follower, made.driver)
   }
 
-  [a, b, made.bracket, made.frame]
+  [a, b, made.bracket, made.side_panel]
 }
 
 // Where a fixed pivot goes, measured from the front of the seat and from the floor.

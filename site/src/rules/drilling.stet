@@ -1,6 +1,6 @@
 // Hole spacings, and how they're rounded to what the shop can drill. They're counted in ticks, of
 // which a tenth of a millimeter and a sixteenth of an inch both have a whole number. So "a multiple
-// of the step" is exact in either.
+// of the pitch" is exact in either.
 
 pub const ticks_per_millimeter = 80
 pub const ticks_per_tenth = 8
@@ -16,7 +16,7 @@ pub table Units | label: Str    | symbol: Str {
 pub const greatest_step = 500
 pub type Step = Int where 1 <= it <= greatest_step
 
-// The step that spacings are rounded to, in ticks.
+// What spacings are rounded to, in ticks. That's the step, or in Inches a sixteenth.
 pub type Pitch = Int where ticks_per_tenth <= it <= greatest_step * ticks_per_tenth
 
 // Holes that are under 10 mm apart would run together, and no chair has room for a 2 m link.
@@ -40,7 +40,7 @@ pub spec fn is_nearest(spacing: Int, length: F64, pitch: Pitch) -> Bool {
 // Far more than the floats' noise, and far less than a shop could measure.
 const tie_break = 4e-6
 
-pub fn round_to_step(length: F64, pitch: Pitch) -> Int {
+pub fn round_to_pitch(length: F64, pitch: Pitch) -> Int {
   require 0.0 <= length <= 1e5
   claim is_nearest(result, length, pitch)
 
@@ -49,7 +49,7 @@ pub fn round_to_step(length: F64, pitch: Pitch) -> Int {
 }
 
 fn drilled(length: F64, step: Step) -> F64 {
-  millimeters(round_to_step(length, step * ticks_per_tenth))
+  millimeters(round_to_pitch(length, step * ticks_per_tenth))
 }
 
 expect drilled(183.26, 1) == 183.3
@@ -62,8 +62,8 @@ expect drilled(182.5, 50) == 185.0  // A tie goes to the longer spacing.
 test "a length goes to the nearest sixteenth of an inch, and a tie to the longer" {
   for sixteenths in 1..1300 {
     tie = (F64(sixteenths) - 0.5) / 16.0 * 25.4
-    expect millimeters(round_to_step(tie, ticks_per_sixteenth)).is_near(tie + 25.4 / 32.0, 1e-9)
-    expect millimeters(round_to_step(tie - 1e-6, ticks_per_sixteenth))
+    expect millimeters(round_to_pitch(tie, ticks_per_sixteenth)).is_near(tie + 25.4 / 32.0, 1e-9)
+    expect millimeters(round_to_pitch(tie - 1e-6, ticks_per_sixteenth))
       .is_near(tie - 25.4 / 32.0, 1e-9)
   }
 }

@@ -1,7 +1,7 @@
 // A four-bar linkage as the shop would make it. It keeps only the rounded spacings, so a check that
 // is given one can't use the exact lengths by mistake.
 import ./angles { half_turn, one_degree }
-import ./drilling { Pitch, Spacing, is_nearest, millimeters, round_to_step }
+import ./drilling { Pitch, Spacing, is_nearest, millimeters, round_to_pitch }
 import ./geometry { Placement, Point, is_heading, is_within, squared_distance }
 import ./joint_lemmas
 import ./joints { Bend, spans }
@@ -10,45 +10,46 @@ import ./joints { Bend, spans }
 pub data Arm { pivot: Point, length: F64, hole: Point }
   where is_within(pivot, 4000.0) and 0.0 <= length <= 2000.0 and is_within(hole, 1000.0)
 
-// The designer turns the driver, which carries the footrest, which carries the follower. `frame` is
-// the spacing of the fixed pivots, and `bracket` is that of the footrest's holes. The bend at the
-// follower's pin is set as the linkage is put together, and only a lock can change it.
+// The designer turns the driver, which carries the footrest, which carries the follower.
+// `side_panel` is the spacing of the fixed pivots, and `bracket` is that of the footrest's holes.
+// The bend at the follower's pin is set as the linkage is put together, and only a lock can change
+// it.
 pub type Linkage {
   pub readonly pitch: Pitch,
-  pub readonly frame: Spacing,
+  pub readonly side_panel: Spacing,
   pub readonly driver: Spacing,
   pub readonly bracket: Spacing,
   pub readonly follower: Spacing,
   pub readonly driver_pivot: Point,
   pub readonly follower_pivot: Point,
   pub readonly bend: Bend,
-  frame_heading: Point,  // From the driver's pivot toward the follower's.
+  panel_heading: Point,  // From the driver's pivot toward the follower's.
   holes: Placement,  // From between the footrest's holes toward the follower's, in its own axes.
 }
-  claim @frame % @pitch == 0 and @driver % @pitch == 0
+  claim @side_panel % @pitch == 0 and @driver % @pitch == 0
   claim @bracket % @pitch == 0 and @follower % @pitch == 0
   claim is_within(@driver_pivot, 5100.0) and is_within(@follower_pivot, 5100.0)
-  claim spans(@driver_pivot, @follower_pivot, millimeters(@frame))
-  claim joints.is_ahead(@driver_pivot, @follower_pivot, @frame_heading, millimeters(@frame))
-  claim is_heading(@frame_heading)
+  claim spans(@driver_pivot, @follower_pivot, millimeters(@side_panel))
+  claim joints.is_ahead(@driver_pivot, @follower_pivot, @panel_heading, millimeters(@side_panel))
+  claim is_heading(@panel_heading)
     and is_heading(@holes.heading)
     and is_within(@holes.origin, 4001.0)
 
 // `angle` is the driver's, counterclockwise from where it points at the other fixed pivot.
 pub data Position { angle: Int, driver_pin: Point, follower_pin: Point, footrest: Placement }
 
-// Each of the four spacings is the multiple of the step that's nearest to its exact length, and
+// Each of the four spacings is the multiple of the pitch that's nearest to its exact length, and
 // each pair of holes keeps its midpoint and its line.
 pub spec fn Linkage.is_drilled_from(self, driver: Arm, follower: Arm) -> Bool {
   is_nearest(@driver, driver.length, @pitch)
     and is_nearest(@follower, follower.length, @pitch)
-    and is_nearest(@frame, driver.pivot.distance_to(follower.pivot), @pitch)
+    and is_nearest(@side_panel, driver.pivot.distance_to(follower.pivot), @pitch)
     and is_nearest(@bracket, driver.hole.distance_to(follower.hole), @pitch)
     and joints.is_respaced(
       driver.pivot,
       follower.pivot,
       (@driver_pivot, @follower_pivot),
-      millimeters(@frame),
+      millimeters(@side_panel),
     )
     and joints.is_respaced(driver.hole, follower.hole, @drilled_holes(), millimeters(@bracket))
 }
@@ -63,29 +64,34 @@ pub fn Linkage.drilled(driver: Arm, follower: Arm, bend: Bend, pitch: Pitch) -> 
   claim if result is some(made) { made.bend == bend and made.is_drilled_from(driver, follower) }
   claim if result is some(made) {
     made.pitch == pitch
-      and made.driver == round_to_step(driver.length, pitch)
-      and made.follower == round_to_step(follower.length, pitch)
-      and made.frame == round_to_step(driver.pivot.distance_to(follower.pivot), pitch)
-      and made.bracket == round_to_step(driver.hole.distance_to(follower.hole), pitch)
+      and made.driver == round_to_pitch(driver.length, pitch)
+      and made.follower == round_to_pitch(follower.length, pitch)
+      and made.side_panel == round_to_pitch(driver.pivot.distance_to(follower.pivot), pitch)
+      and made.bracket == round_to_pitch(driver.hole.distance_to(follower.hole), pitch)
   }
 
-  frame = try Spacing.of(round_to_step(driver.pivot.distance_to(follower.pivot), pitch))
-  bracket = try Spacing.of(round_to_step(driver.hole.distance_to(follower.hole), pitch))
+  side_panel = try Spacing.of(round_to_pitch(driver.pivot.distance_to(follower.pivot), pitch))
+  bracket = try Spacing.of(round_to_pitch(driver.hole.distance_to(follower.hole), pitch))
   pivots = try joints.line_through(driver.pivot, follower.pivot)
   holes = try joints.line_through(driver.hole, follower.hole)
-  (driver_pivot, follower_pivot) = joints.straddle(pivots, millimeters(frame))
-  proof joint_lemmas.straddle_respaces(driver.pivot, follower.pivot, pivots, millimeters(frame))
+  (driver_pivot, follower_pivot) = joints.straddle(pivots, millimeters(side_panel))
+  proof joint_lemmas.straddle_respaces(
+    driver.pivot,
+    follower.pivot,
+    pivots,
+    millimeters(side_panel),
+  )
   proof joint_lemmas.straddle_respaces(driver.hole, follower.hole, holes, millimeters(bracket))
   Linkage {
     pitch,
-    frame,
-    driver: try Spacing.of(round_to_step(driver.length, pitch)),
+    side_panel,
+    driver: try Spacing.of(round_to_pitch(driver.length, pitch)),
     bracket,
-    follower: try Spacing.of(round_to_step(follower.length, pitch)),
+    follower: try Spacing.of(round_to_pitch(follower.length, pitch)),
     driver_pivot,
     follower_pivot,
     bend,
-    frame_heading: pivots.heading,
+    panel_heading: pivots.heading,
     holes,
   }
 }
@@ -113,7 +119,7 @@ pub spec fn Linkage.lean(self, position: Position) -> F64 {
 // The square of the distance from the driver's pin to the follower's pivot.
 pub spec fn Linkage.diagonal_squared(self, angle: Int) -> F64 {
   joints.side_squared(
-    millimeters(@frame),
+    millimeters(@side_panel),
     millimeters(@driver),
     angles.cosine(angles.off_zero(angle)),
   )
@@ -139,12 +145,12 @@ pub fn Linkage.position(self, angle: Int) -> Position? {
   claim never panics
 
   driver_pin =
-    joints.link_end(@driver_pivot, @frame_heading, angles.heading(angle), millimeters(@driver))
+    joints.link_end(@driver_pivot, @panel_heading, angles.heading(angle), millimeters(@driver))
   proof joint_lemmas.gap_follows_cosine(
     @driver_pivot,
     @follower_pivot,
-    @frame_heading,
-    millimeters(@frame),
+    @panel_heading,
+    millimeters(@side_panel),
     angles.heading(angle),
     millimeters(@driver),
   )
@@ -164,7 +170,7 @@ pub fn Linkage.position_between(self, angle: F64) -> Position? {
 
   turn = Point.at_degrees(angle / F64(one_degree))
   if not is_heading(turn) { return none }
-  driver_pin = joints.link_end(@driver_pivot, @frame_heading, turn, millimeters(@driver))
+  driver_pin = joints.link_end(@driver_pivot, @panel_heading, turn, millimeters(@driver))
   @joined(angle.round().to_int_clamped(), driver_pin)
 }
 
@@ -185,8 +191,8 @@ fn Linkage.joined(self, angle: Int, driver_pin: Point) -> Position? {
 
 // The angle at which the driver points at a point, from -180° to 180°.
 pub fn Linkage.angle_toward(self, point: Point) -> Int {
-  frame = Placement { origin: @driver_pivot, heading: @frame_heading }
-  (frame.own_point(point).degrees() * F64(one_degree)).round().to_int_clamped(-half_turn, half_turn)
+  panel = Placement { origin: @driver_pivot, heading: @panel_heading }
+  (panel.own_point(point).degrees() * F64(one_degree)).round().to_int_clamped(-half_turn, half_turn)
 }
 
 // How many degrees the footrest's holes are from lying in line with the follower, which is the

@@ -46,7 +46,7 @@ pub data Bars {
   design: Design,
   driver_pivot: Place,
   follower_pivot: Place,
-  frame: F64,
+  side_panel: F64,
   driver: F64,
   bracket: F64,
   follower: F64,
@@ -87,7 +87,7 @@ pub fn build(design: Design) -> Bars? {
     design,
     driver_pivot: walk(between, line, -spacings[0] / 2.0),
     follower_pivot: walk(between, line, spacings[0] / 2.0),
-    frame: spacings[0],
+    side_panel: spacings[0],
     driver: spacings[1],
     bracket: spacings[2],
     follower: spacings[3],

@@ -40,11 +40,11 @@ test "a pose that rounding moves by more than the tolerance is missed" {
 
 // A design whose poses are read off a known linkage, at some of its driver's angles and bends.
 fn design_from(lengths: [F64; 4], places: [(Int, Bend); 3]) -> Design {
-  [frame, driver, bracket, follower] = lengths
+  [panel, driver, bracket, follower] = lengths
   poses = places.map(((degrees, bend)) => {
     made = Linkage.drilled(
       Arm { pivot: Point { y: 400.0 }, length: driver, hole: Point {} },
-      Arm { pivot: Point { x: frame, y: 400.0 }, length: follower, hole: Point { x: bracket } },
+      Arm { pivot: Point { x: panel, y: 400.0 }, length: follower, hole: Point { x: bracket } },
       bend,
       drilling.ticks_per_tenth,
     ) else panic("the spacings should be drillable")

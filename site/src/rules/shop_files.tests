@@ -112,7 +112,7 @@ test "in inches, each strip's label and holes and the CSV have the model's spaci
 
     (rows, svg) = (csv.rows(cut_list.csv_file(found), ','), template.svg(found))
     strips = svg.split_text("<g transform").list()
-    for i, length in [a, b, bars.bracket, bars.frame] {
+    for i, length in [a, b, bars.bracket, bars.side_panel] {
       (row, strip) = (rows[i + 1], strips[i + 1])
       inches = inches_in(between(strip, ">{row[0]}: ", " in<"))
       expect row[1].to_float() == inches and (inches * 25.4).is_near(length, 1e-9)

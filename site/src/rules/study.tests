@@ -205,7 +205,7 @@ test "a parallelogram that's exactly on the limits is judged the same, whatever 
     })
 
     made = sloped.linkage
-    expect made.frame == 80 * (spacing + 1) and made.bracket == made.frame
+    expect made.side_panel == 80 * (spacing + 1) and made.bracket == made.side_panel
     expect made.driver == made.follower
     expect not sloped.cautions().any(it => it is :not_level(_))
 

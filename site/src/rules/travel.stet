@@ -86,10 +86,10 @@ fn cosine_at(linkage: Linkage, corner: F64) -> F64 {
   proved require corner.abs() <= 1.0
   claim result.abs() <= 1e6
 
-  (frame, driver) = (millimeters(linkage.frame), millimeters(linkage.driver))
+  (panel, driver) = (millimeters(linkage.side_panel), millimeters(linkage.driver))
   diagonal_squared =
     side_squared(millimeters(linkage.bracket), millimeters(linkage.follower), corner)
-  (frame * frame + driver * driver - diagonal_squared) / (2.0 * frame * driver)
+  (panel * panel + driver * driver - diagonal_squared) / (2.0 * panel * driver)
 }
 
 // The links are free while the driver's cosine is between those of the two locks, and only then.
@@ -118,7 +118,7 @@ proof fn cosines_decide(linkage: Linkage, angle: Int) {
 proof fn diagonal_grows(linkage: Linkage, turned: F64, corner: F64) {
   require turned.abs() <= 1.0, corner.abs() <= 1.0
 
-  spec diagonal = side_squared(millimeters(linkage.frame), millimeters(linkage.driver), turned)
+  spec diagonal = side_squared(millimeters(linkage.side_panel), millimeters(linkage.driver), turned)
   spec at_corner = side_squared(millimeters(linkage.bracket), millimeters(linkage.follower), corner)
   claim if turned <= cosine_at(linkage, corner) { diagonal >= at_corner - 1e-5 }
   claim if turned >= cosine_at(linkage, corner) { diagonal <= at_corner + 1e-5 }
@@ -163,8 +163,8 @@ proof fn corner_follows_diagonal(
 // at the other pivot, and when it points away. Where that's negative, they can't meet at all.
 pub fn slack(linkage: Linkage) -> (Int, Int) {
   (
-    (linkage.frame - linkage.driver).abs() - (linkage.bracket - linkage.follower).abs(),
-    linkage.bracket + linkage.follower - linkage.frame - linkage.driver,
+    (linkage.side_panel - linkage.driver).abs() - (linkage.bracket - linkage.follower).abs(),
+    linkage.bracket + linkage.follower - linkage.side_panel - linkage.driver,
   )
 }
 

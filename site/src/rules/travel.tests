@@ -3,10 +3,10 @@ import ./geometry { Point }
 import ./helpers { random_design }
 import ./linkage { Arm }
 
-fn four_bar(frame: F64, driver: F64, bracket: F64, follower: F64) -> Linkage {
+fn four_bar(panel: F64, driver: F64, bracket: F64, follower: F64) -> Linkage {
   Linkage.drilled(
     Arm { pivot: Point {}, length: driver, hole: Point { x: -bracket / 2.0 } },
-    Arm { pivot: Point { x: frame }, length: follower, hole: Point { x: bracket / 2.0 } },
+    Arm { pivot: Point { x: panel }, length: follower, hole: Point { x: bracket / 2.0 } },
     :left,
     drilling.ticks_per_tenth,
   ) else panic("the spacings should be drillable")

@@ -4,7 +4,7 @@ import ../drawing/extent
 import ../rules/geometry { Point }
 import ./editor
 
-// The part that's usually in sight, in SVG's units. A frame of another shape shows more on
+// The part that's usually in sight, in SVG's units. A window of another shape shows more on
 // both sides, or above.
 pub const left = -470.0
 pub const top = -620.0

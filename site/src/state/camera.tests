@@ -10,12 +10,12 @@ const wanted =
 
 // Whether all of that is inside the drawing's edges, and clear of its buttons.
 fn is_in_sight(tab: BrowserTab) -> Bool {
-  (frame, tools) = (tab.bounding_box(css(".sheet")), tab.bounding_box(css(".tools")))
+  (edges, tools) = (tab.bounding_box(css(".sheet")), tab.bounding_box(css(".tools")))
   tab.bounding_boxes(css(wanted)).all(box => {
-    frame.x <= box.x
-      and box.x + box.width <= frame.x + frame.width
-      and frame.y <= box.y
-      and box.y + box.height <= frame.y + frame.height
+    edges.x <= box.x
+      and box.x + box.width <= edges.x + edges.width
+      and edges.y <= box.y
+      and box.y + box.height <= edges.y + edges.height
       and not box.overlaps(tools)
   })
 }
