@@ -1,6 +1,5 @@
 // The drilled linkage: the whole of its swing, and its parts at one moment.
 import ../rules/design { Link }
-import ../rules/geometry { Point }
 import ../rules/linkage { Position }
 import ../rules/shapes
 import ../rules/study { Study }
@@ -20,7 +19,8 @@ pub view Swing(study: Study) {
     <path class="trace heel" d={paths.line(swing.map(it => design.board_ends(it.footrest).0))}/>
     <path class="trace toe" d={paths.line(swing.map(it => design.board_ends(it.footrest).1))}/>
     for link in Link.all {
-      <path class="arc link-{link.name}" d={paths.line(swing.map(it => pin(study, it, link)))}/>
+      pins = swing.map(it => it.pin(design.role(link)))
+      <path class="arc link-{link.name}" d={paths.line(pins)}/>
     }
   </g>
 }
@@ -60,8 +60,4 @@ pub view Mechanism(study: Study, position: Position) {
       </g>
     }
   </g>
-}
-
-fn pin(study: Study, position: Position, link: Link) -> Point {
-  shapes.bar(study.design, study.linkage, position, link).to
 }

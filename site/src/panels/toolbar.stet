@@ -84,7 +84,7 @@ view Summary(design: Design) {
 
   <small class="muted">
     if cut_list.spacings(design) is some(spacings) {
-      words = spacings.map(it => figures.on_rule(it, design.units).replace(".0", ""))
+      words = spacings.map(it => figures.brief(it, design.units))
       "{words[..3].join(", ")} and {words[3]} {design.units.symbol} · "
     }
     if count == 0 { "No obstacles" } else { {count.with_noun("obstacle", "obstacles")} }

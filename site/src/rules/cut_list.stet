@@ -30,9 +30,10 @@ pub fn rows(study: Study) -> List<Row> {
   claim result[2].part == "Footrest bracket" and result[3].part == "Side panel"
   claim never panics
 
-  a = construction.exact_arm(study.design, :a) else panic("a study has both links")
-  b = construction.exact_arm(study.design, :b) else panic("a study has both links")
-  (driver, follower) = if study.design.driven == :a { (a, b) } else { (b, a) }
+  design = study.design
+  driver = construction.exact_arm(design, design.driven) else panic("a study has a driver")
+  follower = construction.exact_arm(design, design.driven.other()) else panic("and a follower")
+  (a, b) = (design.role(:a).pick(driver, follower), design.role(:b).pick(driver, follower))
   [
     Row { part: "Link A", exact: a.length, drilled: study.length(:a) },
     Row { part: "Link B", exact: b.length, drilled: study.length(:b) },
@@ -53,13 +54,7 @@ pub fn rows(study: Study) -> List<Row> {
 pub fn spacings(design: Design) -> List<Spacing>? {
   made = construction.construct(design) catch _ { return none }
   if planner.plan(design, made) is none { return none }
-  (a, b) = if design.driven == :a {
-    (made.driver, made.follower)
-  } else {
-    (made.follower, made.driver)
-  }
-
-  [a, b, made.bracket, made.side_panel]
+  [made.length(design.role(:a)), made.length(design.role(:b)), made.bracket, made.side_panel]
 }
 
 // Where a fixed pivot goes, measured from the front of the seat and from the floor.
@@ -72,8 +67,7 @@ fn pivot_place(study: Study, link: Link) -> Text {
 // Where a hole in the bracket goes, once the rounding has moved it.
 fn hole_place(study: Study, link: Link) -> Text {
   position = study.swing[0]
-  pin = if link == study.design.driven { position.driver_pin } else { position.follower_pin }
-  Point { x, y } = position.footrest.own_point(pin)
+  Point { x, y } = position.footrest.own_point(position.pin(study.design.role(link)))
   end = if x > 0.0 { "toe" } else { "heel" }
   side = if y.round_to(1) > 0.0 { "over" } else { "under" }
   "{x.abs().to_fixed(1)} from the footrest's middle toward its {end}, {y.abs().to_fixed(1)} {side}"

@@ -5,6 +5,7 @@ import ./angles { one_degree }
 import ./drilling { Pitch, Step, Units }
 import ./frame { Frame }
 import ./geometry { Placement, Point, is_within }
+import ./linkage { Role }
 
 pub table Stage | number: Int | label: Str {
   tucked        | 1           | "Tucked"
@@ -83,6 +84,10 @@ pub fn Design.pitch(self) -> Pitch {
     :millimeters => @step * drilling.ticks_per_tenth
     :inches => drilling.ticks_per_sixteenth
   }
+}
+
+pub fn Design.role(self, link: Link) -> Role {
+  if link == @driven { :driver } else { :follower }
 }
 
 pub fn Design.pose(self, stage: Stage) -> Pose { @poses[Int(stage)] }

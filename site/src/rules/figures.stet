@@ -1,5 +1,5 @@
 // How a hole spacing is written, in the shop's units. The page and both files get theirs from here.
-import ./drilling { Units, millimeters, ticks_per_sixteenth }
+import ./drilling { Units, millimeters, ticks_per_millimeter, ticks_per_sixteenth }
 
 const millimeters_per_inch = 25.4
 
@@ -12,6 +12,12 @@ pub fn on_rule(ticks: Size, units: Units) -> Text {
 }
 
 pub fn with_symbol(ticks: Size, units: Units) -> Text { "{on_rule(ticks, units)} {units.symbol}" }
+
+// For a list with little room, in which 189.0 is just 189.
+pub fn brief(ticks: Size, units: Units) -> Text {
+  is_whole = units == :millimeters and ticks % ticks_per_millimeter == 0
+  if is_whole { "{ticks / ticks_per_millimeter}" } else { on_rule(ticks, units) }
+}
 
 // The same length for a spreadsheet, which would read a fraction as a date.
 pub fn decimal(ticks: Size, units: Units) -> Text {

@@ -9,12 +9,20 @@ test "every sixteenth up to 2 m is written in lowest terms, and to four exact de
     expect on_rule(ticks, :inches)
       == "{if whole > 0 { "{whole}" } else { "" }} {fractions[rest]}".trim()
     expect decimal(ticks, :inches) == "{whole}.{(rest * 625).zero_pad(4)}"
+    expect brief(ticks, :inches) == on_rule(ticks, :inches)
   }
 }
 
 test "every tenth up to 2 m is written with one decimal" {
   for tenths in 1..=20_000 {
     expect with_symbol(tenths * 8, :millimeters) == "{tenths / 10}.{tenths % 10} mm"
+  }
+}
+
+test "in brief, a whole number of millimeters has none" {
+  for tenths in 1..=20_000 {
+    expect brief(tenths * 8, :millimeters)
+      == if tenths % 10 == 0 { "{tenths / 10}" } else { "{tenths / 10}.{tenths % 10}" }
   }
 }
 

@@ -38,6 +38,17 @@ pub type Linkage {
 // `angle` is the driver's, counterclockwise from where it points at the other fixed pivot.
 pub data Position { angle: Int, driver_pin: Point, follower_pin: Point, footrest: Placement }
 
+// The linkage knows its two links by their roles. `Design.role` says which of them is A.
+pub type Role = driver | follower
+
+pub fn Role.pick<T: Copy>(self, driver: T, follower: T) -> T {
+  if self == :driver { driver } else { follower }
+}
+
+pub fn Linkage.length(self, role: Role) -> Spacing { role.pick(@driver, @follower) }
+pub fn Linkage.pivot(self, role: Role) -> Point { role.pick(@driver_pivot, @follower_pivot) }
+pub fn Position.pin(self, role: Role) -> Point { role.pick(@driver_pin, @follower_pin) }
+
 // Each of the four spacings is the multiple of the pitch that's nearest to its exact length, and
 // each pair of holes keeps its midpoint and its line.
 pub spec fn Linkage.is_drilled_from(self, driver: Arm, follower: Arm) -> Bool {

@@ -46,11 +46,8 @@ pub fn bracket(design: Design, footrest: Placement, pin: Point, other_pin: Point
 
 // A link, from its fixed pivot to its pin.
 pub fn bar(design: Design, linkage: Linkage, position: Position, link: Link) -> Capsule {
-  if link == design.driven {
-    Capsule { from: linkage.driver_pivot, to: position.driver_pin, radius: link_radius }
-  } else {
-    Capsule { from: linkage.follower_pivot, to: position.follower_pin, radius: link_radius }
-  }
+  role = design.role(link)
+  Capsule { from: linkage.pivot(role), to: position.pin(role), radius: link_radius }
 }
 
 // The chair's side panel, where a fixed pivot can be bolted, by its lower rear and upper front

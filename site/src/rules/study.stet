@@ -155,13 +155,8 @@ spec fn are_locks(linkage: Linkage, least: Int, most: Int) -> Bool {
     }
 }
 
-pub fn Study.pivot(self, link: Link) -> Point {
-  if link == @design.driven { @linkage.driver_pivot } else { @linkage.follower_pivot }
-}
-
-pub fn Study.length(self, link: Link) -> Spacing {
-  if link == @design.driven { @linkage.driver } else { @linkage.follower }
-}
+pub fn Study.pivot(self, link: Link) -> Point { @linkage.pivot(@design.role(link)) }
+pub fn Study.length(self, link: Link) -> Spacing { @linkage.length(@design.role(link)) }
 
 // For an angle on the route, or one that's short of a lock.
 pub fn Study.position(self, angle: Int) -> Position {
