@@ -31,7 +31,7 @@ pub fn place(study: Study, selected: Stage) -> List<Caption?> {
   var captions = List.filled<Caption?>(study.hazards.size, none)
 
   // The strikes get first choice.
-  order = List.filled_by(captions.size, i => i).sorted_by(i => study.hazards[i] is not :strike(..))
+  order = List.filled_by(captions.size, i => i).sorted_by(i => not study.hazards[i].is_strike())
   for i in order {
     hazard = study.hazards[i]
     (text, at) = (words(hazard), hazard.spot().at)

@@ -1,5 +1,4 @@
 // Marks on the drawing for the strikes, the pinch points and the locks.
-import ../rules/hazards { Spot }
 import ../rules/study { Study }
 import ../state/editor
 import ./captions
@@ -45,10 +44,10 @@ pub view Marks(study: Study, angle: Int) {
     spot = hazard.spot()
     <g
       class="mark {hazard.name}"
-      class.now={is_during(spot, angle)}
+      class.now={spot.spans(angle)}
       transform={paths.translation(spot.at)}
     >
-      if hazard is :strike(..) { <path d={burst}/> } else { <circle r="23"/> }
+      if hazard.is_strike() { <path d={burst}/> } else { <circle r="23"/> }
     </g>
   }
 }
@@ -66,8 +65,4 @@ pub view Captions(study: Study) {
       {caption.text}
     </text>
   }
-}
-
-fn is_during(spot: Spot, angle: Int) -> Bool {
-  min(spot.from, spot.to) <= angle <= max(spot.from, spot.to)
 }

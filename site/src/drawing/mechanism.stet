@@ -3,18 +3,18 @@ import ../rules/design { Link }
 import ../rules/linkage { Position }
 import ../rules/shapes
 import ../rules/study { Study }
-import ../rules/swing as sampling
+import ../rules/swing { thinned }
 import ./paths
 
-// Every so many positions of the swing, the footrest leaves a faint outline.
+// Every so many moves of the swing, the footrest leaves a faint outline.
 const echo_spacing = 6
 
 pub view Swing(study: Study) {
   (design, swing) = (study.design, study.swing)
 
   <g class="swing">
-    for i in echoed(study) {
-      <path class="echo" d={paths.outline(shapes.board(design, swing[i].footrest))}/>
+    for i, position in thinned(design, study.linkage, swing, echo_spacing) key i {
+      <path class="echo" d={paths.outline(shapes.board(design, position.footrest))}/>
     }
     <path class="trace heel" d={paths.line(swing.map(it => design.board_ends(it.footrest).0))}/>
     <path class="trace toe" d={paths.line(swing.map(it => design.board_ends(it.footrest).1))}/>
@@ -23,21 +23,6 @@ pub view Swing(study: Study) {
       <path class="arc link-{link.name}" d={paths.line(pins)}/>
     }
   </g>
-}
-
-// The positions are up to four times as close beside an obstacle, where the outlines would pile up.
-fn echoed(study: Study) -> List<Int> {
-  var found = List<Int>(), ahead = 0.0
-  for i, position in study.swing {
-    if ahead <= 0.0 {
-      found.push(i)
-      ahead = F64(echo_spacing)
-    }
-
-    ahead -= sampling.move_allowed(study.design, study.linkage, position) / sampling.longest_move
-  }
-
-  found
 }
 
 pub view Mechanism(study: Study, position: Position) {

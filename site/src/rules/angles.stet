@@ -14,6 +14,11 @@ pub fn off_zero(angle: Int) -> Int {
   min(turned, full_turn - turned)
 }
 
+// Whether an angle is in the stretch from one angle to another, whichever way that runs.
+pub fn is_between(angle: Int, from: Int, to: Int) -> Bool {
+  min(from, to) <= angle <= max(from, to)
+}
+
 // The point at a distance of 1 from the origin, counterclockwise from the x axis.
 pub fn heading(angle: Int) -> Point {
   claim is_heading(result) and result.x == cosine(off_zero(angle))
@@ -111,6 +116,9 @@ proof fn cosine_falls(less: Int, more: Int) {
     prove tried[more].x <= tried[more - 1].x
   }
 }
+
+expect [1, 2, 5, 6].map(it => (is_between(it, 2, 5), is_between(it, 5, 2)))
+  == [(false, false), (true, true), (true, true), (false, false)]
 
 expect [2.0, 1.0, 0.5, 0.0, -1.0, -2.0].map(arccosine) == [0, 0, 6000, 9000, 18_000, 18_000]
 

@@ -72,7 +72,7 @@ fn check_between_samples(design: Design, tries: Int, edit rng: random.Rng) -> In
       }
 
       // Nor is a design refused for a strike that isn't there.
-      if found.hazards.first_where(it => it is :strike(..)) is some(:strike(_, spot)) {
+      if found.hazards.first_where(it => it.is_strike()) is some(:strike(_, spot)) {
         (low, high) =
           (min(found.route.start, found.route.end), max(found.route.start, found.route.end))
         near = least_clearance(bars, F64(max(spot.angle - 1, low)), F64(min(spot.angle + 1, high)))

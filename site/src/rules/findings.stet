@@ -4,7 +4,7 @@ import ./construction { Snag }
 import ./design { Design, Link }
 import ./frame
 import ./gauges { Gauge }
-import ./hazards { Closing, Hazard, Spot }
+import ./hazards { Closing, Hazard, Spot, has_strike }
 import ./pairs { Mover, Neighbor, Pair }
 import ./route { Defect }
 import ./study { Caution, Review, Study }
@@ -134,7 +134,7 @@ fn of_hazard(study: Study, hazard: Hazard) -> Finding {
   }
 
   Finding {
-    tone: if hazard is :strike(..) { :fault } else { :caution },
+    tone: if hazard.is_strike() { :fault } else { :caution },
     title,
     detail,
     angle: spot.angle,
@@ -190,7 +190,7 @@ fn of_caution(caution: Caution) -> Finding {
 // A swing with a defect isn't the one that was wanted, so it's no comfort that it's clear.
 fn passed_checks(study: Study) -> List<Finding> {
   var passed = List<Finding>()
-  if study.route.defect is not none or study.hazards.any(it => it is :strike(..)) { return passed }
+  if study.route.defect is not none or has_strike(study.hazards) { return passed }
   floor = rounded_down(Gauge.floor.least(study))
   avoided = match study.design.frame.obstacles.size {
     0 => "the seat and the back"

@@ -17,6 +17,6 @@ test "a graze between two hundredths has the depth that the model finds" {
     bars.clearance(bars.stance_at(312.0 + F64(i) / 500.0) else panic("the links should meet"))
   })
 
-  [:strike(_, spot)] = found.hazards.filter(it => it is :strike(..)) else panic("one strike")
+  [:strike(_, spot)] = found.hazards.filter(it => it.is_strike()) else panic("one strike")
   expect spot.least.is_near(clearances.min() else panic("there are 501"), 0.005)
 }

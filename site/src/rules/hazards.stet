@@ -1,10 +1,13 @@
 // What can go wrong along a swing: a strike, a pinch, or links that are close to locking.
+import ./angles { full_turn, is_between }
 import ./design { Design }
 import ./dips { Dip, dips }
 import ./gaps
 import ./geometry { Point }
+import ./grazes { Graze }
 import ./linkage { Linkage, Position }
 import ./pairs { Pair }
+import ./route { Route }
 
 // With less leverage than this many degrees, a linkage is stiff to move and wears its pins.
 pub const stiff_leverage = 15.0
@@ -16,11 +19,17 @@ const least_closing = 1.0
 // fallen to `least`, and `at` is the place to look.
 pub data Spot { from: Int, angle: Int, to: Int, least: F64, at: Point }
 
+pub fn Spot.spans(self, angle: Int) -> Bool { is_between(angle, @from, @to) }
+
 // Which way the footrest is going when a gap closes. A `steady` gap keeps its width, because it's
 // beside a joint or the parts cross. They still turn on each other, so a wedge next to it closes.
 pub type Closing = opening | tucking | both | steady
 
 pub type Hazard = strike(Pair, Spot) | pinch(Pair, Spot, Closing) | stiff(Spot)
+
+pub fn Hazard.is_strike(self) -> Bool { self is :strike(..) }
+
+pub fn has_strike(found: [Hazard]) -> Bool { found.any(hazard => hazard.is_strike()) }
 
 // The width of one pair's gap at each position of a swing.
 pub fn widths(design: Design, linkage: Linkage, swing: [Position], pair: Pair) -> List<F64> {
@@ -29,18 +38,22 @@ pub fn widths(design: Design, linkage: Linkage, swing: [Position], pair: Pair) -
   swing.map(position => gaps.between(design, linkage, position, pair).width)
 }
 
-pub fn find(design: Design, linkage: Linkage, swing: [Position]) -> List<Hazard> {
-  claim if not result.any(hazard => hazard is :strike(..)) { is_clear(design, linkage, swing) }
+pub fn find(design: Design, linkage: Linkage, route: Route, swing: [Position]) -> List<Hazard> {
+  proved require route.start.abs() <= 3 * full_turn, route.end.abs() <= 3 * full_turn
+  claim if not has_strike(result) { is_clear(design, linkage, swing) }
   claim if result.all(hazard => hazard is :stiff(..)) { is_finger_safe(design, linkage, swing) }
 
   var found = List<Hazard>()
-  for pair in pairs.all(design) { found.append(of_pair(design, linkage, swing, pair)) }
-  leverages = swing.map(position => linkage.leverage(position))
-  for dip in dips(leverages, stiff_leverage) {
-    found.push(:stiff(spot(swing, leverages, dip, swing[dip.lowest].follower_pin)))
+  for pair in pairs.all(design) { found.append(at_samples(design, linkage, swing, pair)) }
+  found.append(stiff_stretches(linkage, swing))
+
+  // Only a swing that would be called clear needs a look between its samples.
+  if route.defect is none and not has_strike(found) {
+    found.append(grazes.find(design, linkage, route).map(of_graze))
   }
 
-  found
+  // A gap that closes all the way, at a sample or between two, is a strike and not also a pinch.
+  found.filter(hazard => not closes_to_strike(hazard, found))
 }
 
 // Nothing goes into the floor or an obstacle, and the footrest doesn't go into the seat or the
@@ -71,12 +84,11 @@ spec fn is_pair_finger_safe(
   }
 }
 
-fn of_pair(design: Design, linkage: Linkage, swing: [Position], pair: Pair) -> List<Hazard> {
+// Each stretch of samples in which a pair collides, and each in which it's within a finger's width.
+fn at_samples(design: Design, linkage: Linkage, swing: [Position], pair: Pair) -> List<Hazard> {
   require pair.is_in(design)
   claim never panics
-  claim if not result.any(hazard => hazard is :strike(..)) {
-    is_pair_clear(design, linkage, swing, pair)
-  }
+  claim if not has_strike(result) { is_pair_clear(design, linkage, swing, pair) }
 
   claim if result.all(hazard => hazard is :stiff(..)) {
     is_pair_finger_safe(design, linkage, swing, pair)
@@ -92,13 +104,28 @@ fn of_pair(design: Design, linkage: Linkage, swing: [Position], pair: Pair) -> L
   }
 
   for dip in dips(measured, F64(design.finger_gap)) {
-    // A gap that closes all the way has been reported as a strike.
-    if pair.can_collide() and measured[dip.lowest] < 0.0 { continue }
     at = gaps.between(design, linkage, swing[dip.lowest], pair).at
     found.push(:pinch(pair, spot(swing, measured, dip, at), closing_at(measured, dip.lowest)))
   }
 
   found
+}
+
+fn of_graze(graze: Graze) -> Hazard {
+  Graze { pair, angle, gap } = graze
+  :strike(pair, Spot { from: angle, angle, to: angle, least: gap.width, at: gap.at })
+}
+
+fn stiff_stretches(linkage: Linkage, swing: [Position]) -> List<Hazard> {
+  leverages = swing.map(position => linkage.leverage(position))
+  dips(leverages, stiff_leverage)
+    .map(dip => Hazard.stiff(spot(swing, leverages, dip, swing[dip.lowest].follower_pin)))
+}
+
+// Whether a hazard is a pinch in whose stretch the same two parts strike.
+fn closes_to_strike(hazard: Hazard, found: [Hazard]) -> Bool {
+  :pinch(pinched, stretch, _) = hazard else return false
+  found.any(it => it is :strike(pair, spot) and pair == pinched and stretch.spans(spot.angle))
 }
 
 fn closing_at(gaps: [F64], narrowest: Size) -> Closing {

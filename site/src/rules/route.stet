@@ -1,5 +1,5 @@
 // The driver's way through the three poses, and the rule that it has to meet.
-import ./angles { full_turn }
+import ./angles { full_turn, is_between }
 import ./design { Design, Stage }
 import ./linkage { Linkage }
 import ./travel { Range }
@@ -30,7 +30,7 @@ pub fn Route.angle_at(self, share: F64) -> Int {
 
 // The stop for a pose, if the driver comes to it between the start and the end.
 pub fn Route.stop(self, stage: Stage) -> Stop? {
-  @stops.first_where(it => it.stage == stage and min(@start, @end) <= it.angle <= max(@start, @end))
+  @stops.first_where(it => it.stage == stage and is_between(it.angle, @start, @end))
 }
 
 // The rule that a design has to meet. With one linkage, and so one bend, the driver turns one way

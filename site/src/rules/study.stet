@@ -4,8 +4,7 @@ import ./construction { Snag }
 import ./design { Design, Link }
 import ./drilling { Spacing }
 import ./geometry { Point, settled }
-import ./grazes
-import ./hazards { Hazard }
+import ./hazards { Hazard, has_strike }
 import ./linkage { Linkage, Position }
 import ./planner
 import ./route { Route }
@@ -34,9 +33,7 @@ pub type Study {
   claim swing.covers(@design, @linkage, @route, @swing)
   claim every position in @swing { @linkage.holds(position) }
   claim if @route.defect is none { route.is_sound(@design, @linkage, @route) }
-  claim if not @hazards.any(hazard => hazard is :strike(..)) {
-    hazards.is_clear(@design, @linkage, @swing)
-  }
+  claim if not has_strike(@hazards) { hazards.is_clear(@design, @linkage, @swing) }
   claim if @hazards.all(hazard => hazard is :stiff(..)) {
     hazards.is_finger_safe(@design, @linkage, @swing)
   }
@@ -51,13 +48,7 @@ pub fn review(design: Design) -> Review {
   linkage = construction.construct(design) catch snag { return :unbuilt(snag) }
   planned = planner.plan(design, linkage) else return :unbuilt(:no_fit)
   positions = swing.sample(design, linkage, planned)
-  var found = hazards.find(design, linkage, positions)
-
-  // Only a swing that would be called clear needs a look between its samples.
-  if planned.defect is none and not found.any(hazard => hazard is :strike(..)) {
-    grazes.add(edit found, design, linkage, planned)
-  }
-
+  found = hazards.find(design, linkage, planned, positions)
   :built(Study { design, linkage, route: planned, swing: positions, hazards: found })
 }
 
@@ -83,7 +74,7 @@ pub fn Study.is_accepted(self) -> Bool {
   }
 
   accepted = @route.defect is none
-    and not @hazards.any(hazard => hazard is :strike(..))
+    and not has_strike(@hazards)
     and @pivot_shortfall(:a) is none
     and @pivot_shortfall(:b) is none
   if accepted {

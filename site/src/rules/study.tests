@@ -46,7 +46,7 @@ test "so does a footrest whose center line clears the floor, but not its undersi
   expect study_of(Design { ..lowered(189), attachments: flush }).is_accepted()
 
   sunk = study_of(Design { ..lowered(191), attachments: flush })
-  [:strike(pair, spot)] = sunk.hazards.filter(it => it is :strike(..)) else panic("one strike")
+  [:strike(pair, spot)] = sunk.hazards.filter(it => it.is_strike()) else panic("one strike")
   expect pair == Pair { moving: :footrest, other: :floor } and spot.least.is_near(-1.0, 0.01)
   expect not sunk.is_accepted()
 }

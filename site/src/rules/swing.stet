@@ -7,11 +7,12 @@ import ./pairs
 import ./route { Route, is_drivable }
 
 // The most that a pin or an end of the footrest moves from one position to the next, in mm.
-pub const longest_move = 4.0
+const longest_move = 4.0
 
-// A rail's corner could get over 0.2 mm into a part between two positions that far apart. So the
-// moves are shorter while a part is that near to touching an obstacle.
-const grazing_move = 1.0
+// The moves are this short while a part is within a long one of touching an obstacle, since a
+// pinch's width and a strike's depth are read at the samples. It's grazes.stet that makes sure that
+// no strike is missed.
+const close_move = 1.0
 
 // The positions are the linkage's own, and go one way from the route's start to its end, with no
 // long move between two of them.
@@ -53,7 +54,7 @@ pub fn sample(design: Design, linkage: Linkage, route: Route) -> List<Position> 
   var allowed = move_allowed(design, linkage, last)
   while last.angle != route.end {
     decreases ((route.end - last.angle).abs(), stride)
-    invariant 1 <= stride <= one_degree and grazing_move <= allowed <= longest_move
+    invariant 1 <= stride <= one_degree and close_move <= allowed <= longest_move
     invariant min(route.start, route.end) <= last.angle <= max(route.start, route.end)
     invariant identical(positions[positions.size - 1], last)
 
@@ -71,13 +72,33 @@ pub fn sample(design: Design, linkage: Linkage, route: Route) -> List<Position> 
   positions
 }
 
-pub fn move_allowed(design: Design, linkage: Linkage, from: Position) -> F64 {
-  claim grazing_move <= result <= longest_move
+// Every so many of a swing's positions, where a close move counts as just its share of a long one.
+pub fn thinned(
+  design: Design,
+  linkage: Linkage,
+  positions: [Position],
+  moves: Int,
+) -> List<Position> {
+  var kept = List<Position>(), ahead = 0.0
+  for position in positions {
+    if ahead <= 0.0 {
+      kept.push(position)
+      ahead = F64(moves)
+    }
+
+    ahead -= move_allowed(design, linkage, position) / longest_move
+  }
+
+  kept
+}
+
+fn move_allowed(design: Design, linkage: Linkage, from: Position) -> F64 {
+  claim close_move <= result <= longest_move
   claim never panics
 
-  is_grazing = pairs.with_obstacles(design)
+  is_close = pairs.with_obstacles(design)
     .any(pair => gaps.between(design, linkage, from, pair).width.abs() < longest_move)
-  if is_grazing { grazing_move } else { longest_move }
+  if is_close { close_move } else { longest_move }
 }
 
 // For an angle on a route, where the links always meet.

@@ -1,5 +1,5 @@
 import ./construction
-import ./helpers { random_design }
+import ./helpers { framed, random_design, tube }
 import ./planner
 
 test "a swing goes one way, in short moves, and its links keep their drilled lengths" (seed: Int) {
@@ -21,4 +21,16 @@ test "a swing goes one way, in short moves, and its links keep their drilled len
     side = (made.follower_pivot - now.driver_pin).cross(now.follower_pin - now.driver_pin)
     expect (side > 0.0) == (made.bend == :left)
   }
+}
+
+test "a swing that's close to an obstacle all the way is thinned four times as much" {
+  (open, beside) = (framed([]), framed([tube("Stop", 20, -51, 332)]))
+  made = construction.construct(open)
+  planned = planner.plan(open, made) else panic("it should have a route")
+  (sparse, dense) = (sample(open, made, planned), sample(beside, made, planned))
+  expect dense.size > 3 * sparse.size
+  expect thinned(open, made, sparse, 6).map(it => it.angle)
+    == sparse.chunks(6).map(it => it[0].angle)
+  expect thinned(beside, made, dense, 6).map(it => it.angle)
+    == dense.chunks(24).map(it => it[0].angle)
 }
