@@ -15,7 +15,7 @@ import ./panels/toolbar { Toolbar }
 import ./rules/shelf
 import ./state/commands
 import ./state/editor
-import ./state/typing
+import ./state/focus
 
 const config = site.Config { base: "./" }
 
@@ -29,8 +29,8 @@ view Page() {
   <div
     class="app"
     on.keydown={commands.press(event)}
-    on.mousedown={typing.press(event)}
-    on.mouseup={typing.release()}
+    on.mousedown={focus.press(event)}
+    on.mouseup={focus.release()}
   >
     <header>
       <h1><Icon name={icons.armchair}/>"Footrest Linkage Designer"</h1>

@@ -23,7 +23,7 @@ pub view Room() {
 }
 
 pub view Chair(design: Design) {
-  (low, high) = shapes.side_panel(design)
+  (low, high) = shapes.side_panel(design).corners()
   arm = Capsule {
     from: Point { x: low.x, y: high.y + 130.0 },
     to: Point { x: -50.0, y: high.y + 130.0 },

@@ -34,8 +34,8 @@ pub fn corners(design: Design, built: Study?) -> (Point, Point) {
   }
 
   if design.frame.area is some(area) {
-    spots.push(Point { x: F64(area.rear), y: F64(area.bottom) })
-    spots.push(Point { x: F64(area.front), y: F64(area.top) })
+    (lower, upper) = area.corners()
+    spots.extend([lower, upper])
   }
 
   var patches = spots.map(spot => Patch.around(spot, spot_reach))

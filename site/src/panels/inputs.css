@@ -20,6 +20,6 @@ input[type="radio"] { justify-self: center; }
 
 .name[aria-pressed="true"] b, .points b { background: var(--link, var(--ink)); color: var(--paper); }
 
-.shop label input[type="number"] { flex: none; width: 4.5rem; }
+.shop label :global(input[type="number"]) { flex: none; width: 4.5rem; }
 .shop label select { flex: none; width: auto; min-height: 1.9rem; padding-block: 0; }
 .shop label { display: flex; flex-flow: row; justify-content: space-between; align-items: center; font-size: inherit; font-weight: 400; }

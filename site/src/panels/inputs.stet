@@ -1,15 +1,11 @@
 // The design as numbers, for when dragging isn't exact enough.
-import widgets/toasts
 import ../drawing/grip
-import ../rules/design { Design, Link, Stage, step_limits }
+import ../rules/design { Design, Link, Stage }
 import ../rules/drilling { Units }
+import ../rules/entries { Allowed }
 import ../rules/settings { Setting }
 import ../state/editor
-import ../state/typing
-
-type Tenths = Decimal(1)
-
-const step_tip = "Every hole spacing is rounded to a multiple of this"
+import ./number_field { NumberField }
 
 pub view PoseInputs() {
   <section>
@@ -28,9 +24,9 @@ pub view PoseInputs() {
         >
           <b>"{stage.number}"</b>{stage.label}
         </button>
-        <NumberField setting={:x(stage)} label="{stage.label} forward"/>
-        <NumberField setting={:y(stage)} label="{stage.label} height"/>
-        <NumberField setting={:tilt(stage)} label="{stage.label} tilt"/>
+        <SettingField setting={:x(stage)} label="{stage.label} forward"/>
+        <SettingField setting={:y(stage)} label="{stage.label} height"/>
+        <SettingField setting={:tilt(stage)} label="{stage.label} tilt"/>
       }
     </div>
   </section>
@@ -46,8 +42,8 @@ pub view PointInputs() {
       <small>"Driven"</small>
       for link in Link.all {
         <span class="name link-{link.name}"><b>{link.letter}</b>"Point"</span>
-        <NumberField setting={:along(link)} label="Point {link.letter} along"/>
-        <NumberField setting={:depth(link)} label="Point {link.letter} under"/>
+        <SettingField setting={:along(link)} label="Point {link.letter} along"/>
+        <SettingField setting={:depth(link)} label="Point {link.letter} under"/>
         <input
           type="radio"
           name="driven"
@@ -75,17 +71,12 @@ pub view ShopInputs() {
           for units in Units.all { <option value={units.name}>{units.label}</option> }
         </select>
       </label>
-      <label data-tip={step_tip}>
-        "Drilling step"
-        <input
-          type="number"
-          step="0.1"
-          data-tip={step_tip}
-          disabled={@is_in_inches}
-          value="{Tenths.units(editor.design.step)}"
-          on.change={set_step(value)}
-        />
-      </label>
+      <ShopField
+        setting={:step}
+        label="Drilling step"
+        tip="Every hole spacing is rounded to a multiple of this"
+        disabled={@is_in_inches}
+      />
       <ShopField
         setting={:tolerance}
         label="Pose tolerance"
@@ -118,35 +109,22 @@ pub view ShopInputs() {
 }
 
 // The label has the tip for a pointer, and the field has it for the focus.
-view ShopField(setting: Setting, label: Str, tip: Str) {
+view ShopField(setting: Setting, label: Str, tip: Str, ...input) {
   <label data-tip={tip}>
-    {label} <NumberField setting={setting} label={label} data-tip={tip}/>
+    {label} <SettingField setting={setting} label={label} data-tip={tip} .../>
   </label>
 }
 
-view NumberField(setting: Setting, label: Str, ...input) {
-  <input
-    type="number"
+view SettingField(setting: Setting, label: Str, ...input) {
+  <NumberField
     aria-label={label}
-    value="{setting.read(editor.design)}"
-    on.change={set_number(setting, label, value)}
+    number={setting.read(editor.design)}
+    allowed={Allowed { subject: label, limits: setting.limits(), precision: setting.precision() }}
+    on.enter={set(setting, value)}
     ...
   />
 }
 
-fn set_number(setting: Setting, label: Str, typed: Str) {
-  if not accept(setting, typing.whole_number(typed)) { typing.turn_down(label, setting.limits()) }
-}
-
-fn set_step(typed: Str) {
-  if accept(:step, typing.tenths(typed)) { return }
-  (least, most) = (Tenths.units(step_limits.least), Tenths.units(step_limits.most))
-  toasts.show("Drilling step has to be from {least} to {most}, in tenths.", kind: :warning)
-}
-
-// Returns false if there's no number, or the setting doesn't allow it.
-fn accept(setting: Setting, number: Int?) -> Bool {
-  changed = setting.changed(editor.design, number else return false) else return false
-  editor.change_to(changed)
-  true
+fn set(setting: Setting, number: Int) {
+  editor.change_to(setting.changed(editor.design, number) else panic("the field has its limits"))
 }

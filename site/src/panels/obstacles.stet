@@ -2,10 +2,11 @@
 import icons { Icon }
 import unicode
 import widgets/toasts
+import ../rules/entries { Allowed }
 import ../rules/frame { Obstacle, Shape, longest_name, most_obstacles }
 import ../rules/frame_edits { Measure }
 import ../state/editor
-import ../state/typing
+import ./number_field { NumberField }
 
 pub view ObstacleInputs() {
   <section class="obstacles" tabindex="-1">
@@ -45,11 +46,14 @@ view ObstacleFields(at: Int, obstacle: Obstacle) {
       number = measure.read(obstacle) else continue
       <label>
         <small>{measure.label}</small>
-        <input
-          type="number"
+        <NumberField
           aria-label="{obstacle.name} {measure.name}"
-          value="{number}"
-          on.change={set_measure(at, measure, value)}
+          number={number}
+          allowed={Allowed {
+            subject: "{measure.label} for {obstacle.name}",
+            limits: measure.limits,
+          }}
+          on.enter={set_measure(at, measure, value)}
         />
       </label>
     }
@@ -71,13 +75,9 @@ fn rename(at: Int, typed: Str) {
   put(at, Obstacle { ..editor.design.frame.obstacles[at], name })
 }
 
-fn set_measure(at: Int, measure: Measure, typed: Str) {
+fn set_measure(at: Int, measure: Measure, number: Int) {
   before = editor.design.frame.obstacles[at]
-  if typing.whole_number(typed) is some(number) and measure.changed(before, number) is some(after) {
-    return put(at, after)
-  }
-
-  typing.turn_down("{measure.label} for {before.name}", measure.limits)
+  put(at, measure.changed(before, number) else panic("the field has its limits"))
 }
 
 fn put(at: Int, obstacle: Obstacle) {

@@ -63,6 +63,11 @@ pub fn Area.between(rear: Int, front: Int, bottom: Int, top: Int) -> Area? {
   none
 }
 
+// The lower rear corner, and the upper front one.
+pub fn Area.corners(self) -> (Point, Point) {
+  (Point { x: F64(@rear), y: F64(@bottom) }, Point { x: F64(@front), y: F64(@top) })
+}
+
 // How much further in a pivot would have to be, from the edge that it's worst off by. It can be
 // bolted where it is if that's 0 or less.
 pub fn Area.shortfall(self, pivot: Point) -> F64 {

@@ -1,5 +1,6 @@
 // A design's numbers, one at a time, as they're typed into a field or read from a link.
 import ./design { Design, Limits, Link, Stage }
+import ./entries { Precision }
 
 pub type Setting =
   | x(Stage)
@@ -26,6 +27,10 @@ pub fn Setting.limits(self) -> Limits {
     :seat_height => design.seat_limits
     :board_length => design.board_limits
   }
+}
+
+pub fn Setting.precision(self) -> Precision {
+  if self == :step { :tenths } else { :whole }
 }
 
 pub fn Setting.read(self, from: Design) -> Int {

@@ -1,10 +1,11 @@
 // The shape of each part. The checks measure these, and the page draws them.
 import ./capsules { Capsule, Plate }
 import ./design { Design, Link }
+import ./frame { Area }
 import ./geometry { Placement, Point, settled }
 import ./linkage { Linkage, Position }
 
-pub const seat_depth = 480.0
+const seat_depth = 480
 const seat_radius = 50.0
 const back_radius = 70.0
 const board_radius = 20.0
@@ -14,7 +15,7 @@ const bracket_rim = 10.0
 pub fn seat(design: Design) -> Capsule {
   y = F64(design.seat_height) - seat_radius
   Capsule {
-    from: Point { x: seat_radius - seat_depth, y },
+    from: Point { x: seat_radius - F64(seat_depth), y },
     to: Point { x: -seat_radius, y },
     radius: seat_radius,
   }
@@ -23,8 +24,8 @@ pub fn seat(design: Design) -> Capsule {
 pub fn back(design: Design) -> Capsule {
   y = F64(design.seat_height)
   Capsule {
-    from: Point { x: 20.0 - seat_depth, y: y - 20.0 },
-    to: Point { x: -170.0 - seat_depth, y: y + 480.0 },
+    from: Point { x: 20.0 - F64(seat_depth), y: y - 20.0 },
+    to: Point { x: -170.0 - F64(seat_depth), y: y + 480.0 },
     radius: back_radius,
   }
 }
@@ -50,14 +51,13 @@ pub fn bar(design: Design, linkage: Linkage, position: Position, link: Link) -> 
   Capsule { from: linkage.pivot(role), to: position.pin(role), radius: link_radius }
 }
 
-// The chair's side panel, where a fixed pivot can be bolted, by its lower rear and upper front
-// corners.
-pub fn side_panel(design: Design) -> (Point, Point) {
-  (Point { x: -seat_depth, y: 40.0 }, Point { x: 0.0, y: F64(design.seat_height) })
+// The chair's side panel, where a fixed pivot can be bolted.
+pub fn side_panel(design: Design) -> Area {
+  Area { rear: -seat_depth, front: 0, bottom: 40, top: design.seat_height }
 }
 
 pub fn is_on_side_panel(design: Design, pivot: Point) -> Bool {
-  (low, high) = side_panel(design)
+  (low, high) = side_panel(design).corners()
   low.x + link_radius <= settled(pivot.x) <= high.x - link_radius
     and low.y + link_radius <= settled(pivot.y) <= high.y - link_radius
 }
