@@ -1,6 +1,6 @@
 import test_tabs { css }
 import ../reading { area_edges, is_near, open_design, place_of, pull, verdict }
-import ../rules/helpers { area, framed, motor, rail, tube }
+import ../rules/helpers { area, framed, motor, mounted, rail, tube }
 
 with test_tabs
 
@@ -30,7 +30,7 @@ test "an obstacle is dragged clear of the swing, as one step of Undo" {
 }
 
 test "so is the area, and Escape puts it back" {
-  tab = open_design(framed([], area: area(-200, -20, 250, 350)))
+  tab = open_design(mounted(area(-200, -20, 250, 350)))
   tab.reload()
   pull(tab, (-180.0, 270.0), (-280.0, 270.0))
   expect verdict(tab) == "Not accepted"

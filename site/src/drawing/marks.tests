@@ -1,10 +1,9 @@
 import test_tabs { BrowserTab, css, open_tab }
 import ../reading { enter, is_near, open_example, open_still, path_of, place_of }
 import ../rules/design { Design }
-import ../rules/helpers { framed, in_random_frame, rail, wild_design }
-import ../rules/model
+import ../rules/examples { starting_design }
+import ../rules/helpers { framed, in_random_frame, model_of, rail, study_of, wild_design }
 import ../rules/sharing
-import ../rules/study
 
 with test_tabs
 
@@ -26,8 +25,8 @@ test "both locks are drawn, and the one that's in the way stands out" {
 test "they're drawn where the model jams when the driven link turns clockwise too" {
   code = "a_-30_140_-80_120_250_-50_190_420_0_-200_90_-210_0_10_3_25_450_220"
   design = sharing.decode(code) else panic("that's a design")
-  :built(found) = study.review(design) else panic("it should be buildable")
-  bars = model.build(design) else panic("the model should build it too")
+  found = study_of(design)
+  bars = model_of(design)
   tab = open_still("/?design={code}")
   for (way, lock) in [(1, ".lock:has(+ .lock)"), (-1, ".lock + .lock")] {
     angle = bars.turn_until_jammed(found.route.start, way) else panic("it should jam")
@@ -101,7 +100,7 @@ test "nor does one cover those, or an obstacle's name, in a crowded frame" {
   tab.set_frame_rate(1)
   var designs: List<Design> = [framed([rail("WWWWWWWWWWWWWWWWWWWW", 40, 60, -310, 250)])]
   for seed in 0..8 {
-    designs.push(Design { ..in_random_frame(framed([]), seed), finger_gap: 50 })
+    designs.push(Design { ..in_random_frame(starting_design(), seed), finger_gap: 50 })
     designs.push(in_random_frame(wild_design(seed), seed + 8))
   }
 

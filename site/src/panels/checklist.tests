@@ -99,8 +99,8 @@ test "each lock is on its own side when the driven link turns clockwise" {
   expect tab.is_visible("The locks are 7° before Tucked, and 25° past Open.")
 }
 
-// With link B of 1.8 m, the toe moves 14 mm in the last hundredth of a degree. The ticket has 0.9
-// and 0.5 mm, which the page rounds away from their limit.
+// With link B of 1.8 m, the toe moves 14 mm in the last hundredth of a degree. It goes just over
+// 0.9 or 0.5 mm into the tube, and the page rounds a depth up.
 test "a tube that's struck between two hundredths of a degree refuses the design" {
   (height, depth) = each((459, "1.0"), (460, "0.6"))
   tab = open_still(

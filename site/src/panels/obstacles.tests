@@ -4,7 +4,7 @@ import ../rules/helpers { framed, motor, tube }
 
 with test_tabs
 
-// The ticket has 6.4, 21.1 and 3.6 mm, which the page rounds away from their limits.
+// To the nearest tenth these are 6.4, 21.1 and 3.6 mm. The page rounds a depth up, and a gap down.
 test "a tube that link B strikes refuses the design, and only pinches when it's higher" {
   tab = open_still()
   add_obstacle(tab, "Cross tube", [20], -200, 320)

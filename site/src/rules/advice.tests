@@ -1,5 +1,5 @@
-import ./examples { Example }
-import ./helpers { area, framed, in_random_frame, motor, pose, recliner_design }
+import ./examples { Example, starting_design }
+import ./helpers { area, framed, in_random_frame, motor, mounted, pose, recliner_design }
 import ./sharing
 
 fn finished(from: Design) -> Search {
@@ -23,11 +23,11 @@ test "a search rescues a design, and changes only its points and its driven link
 
 test "it doesn't make a clean design worse" {
   set_time_limit(120s)
-  expect grade(finished(examples.starting_design()).best) == :clean
+  expect grade(finished(starting_design()).best) == :clean
 }
 
 test "it finds nothing for a pose that's in the floor" {
-  var sunk = examples.starting_design()
+  var sunk = starting_design()
   sunk.poses[0] = pose(-30, 50, -80)
   expect not finished(sunk).has_found()
 }
@@ -51,7 +51,7 @@ test "it finds points that miss a motor and have their pivots in the area" {
 
 test "and some for an area that has only just room for two pivots" {
   set_time_limit(120s)
-  var from = framed([], area: area(-135, -41, 295, 321))
+  var from = mounted(area(-135, -41, 295, 321))
   from.attachments[0].along = 100
   expect grade(from) == :refused
   check_proposal(from, finished(from).best)
@@ -61,7 +61,12 @@ test "whatever it proposes is accepted in the same frame, with no spacing under 
   set_time_limit(120s)
   var proposals = 0
   for seed in 0..12 {
-    from = if seed % 2 == 0 { recliner_design(seed) } else { in_random_frame(framed([]), seed) }
+    from = if seed % 2 == 0 {
+      recliner_design(seed)
+    } else {
+      in_random_frame(starting_design(), seed)
+    }
+
     search = finished(from)
     if search.has_found() {
       check_proposal(from, search.best)

@@ -6,8 +6,8 @@ import ./findings
 import ./frame { Frame }
 import ./geometry { Point }
 import ./helpers {
-  borderline_design, in_inches, in_random_frame, parallelogram, raised_design, random_design,
-  recliner_design, wild_design,
+  borderline_design, in_inches, in_random_frame, model_of, parallelogram, raised_design,
+  random_design, recliner_design, wild_design,
 }
 import ./model { Bars, Place }
 import ./pairs { Pair }
@@ -90,7 +90,7 @@ fn checked_verdict(design: Design) -> Verdict {
 }
 
 test "the model finds the parallelogram's links and motion as they are by hand" {
-  bars = model.build(parallelogram()) else panic("it should be buildable")
+  bars = model_of(parallelogram())
   hanging = bars.stance(9000) else panic("the links should meet")
   expect (bars.side_panel, bars.driver, bars.bracket, bars.follower) == (103.0, 130.0, 103.0, 130.0)
   expect is_same(Point { x: -100.0, y: 210.0 }, hanging.board.middle)
@@ -175,7 +175,7 @@ test "it reaches the poses of any accepted design that the page allows" (design:
 fn check_reason(design: Design) -> Bool {
   :built(found) = study.review(design) else return false
   if found.route.defect is not some(:out_of_order | :misses(..)) { return false }
-  bars = model.build(design) else panic("the model should build it too")
+  bars = model_of(design)
   start = found.route.start
   low = bars.turn_until_jammed(start, -1) else return true
   high = bars.turn_until_jammed(start, 1) else panic("it jams both ways, or neither")
@@ -221,7 +221,7 @@ fn reported_gap(found: Study, names: (Text, Text)) -> F64 {
 
 fn check_gaps(design: Design) {
   :built(found) = study.review(design) else return
-  bars = model.build(design) else panic("the model should build it too")
+  bars = model_of(design)
   measured = found.swing.map(
     position => bars.gaps(bars.stance(position.angle) else panic("the model's links should meet"))
   )
@@ -258,7 +258,7 @@ test "so is each gap to an obstacle, and each strike on one" {
 
 // A lock's angle is rounded, so the review may stop a hundredth of a degree short of the model.
 fn check_locks(found: Study) {
-  bars = model.build(found.design) else panic("the model should build it too")
+  bars = model_of(found.design)
   (start, end) = (found.route.start, found.route.end)
   way = if end < start { -1 } else { 1 }
   details = findings.of_study(found).map(it => it.detail)

@@ -4,7 +4,7 @@ import math { pi }
 import random
 import ./design { Design }
 import ./frame { Frame }
-import ./helpers { abrupt_design, rail, tube, wild_design }
+import ./helpers { abrupt_design, model_of, rail, study_of, tube, wild_design }
 import ./model { Bars, Place, Stance, direction, distance, walk }
 import ./study { Study }
 
@@ -57,7 +57,7 @@ fn least_clearance(bars: Bars, from: F64, to: F64) -> F64 {
 fn check_between_samples(design: Design, tries: Int, edit rng: random.Rng) -> Int {
   :built(open) = study.review(design) else return 0
   if not open.is_accepted() { return 0 }
-  plain = model.build(design) else panic("the model should build it too")
+  plain = model_of(design)
   var hidden = 0
   for tip in 0..4 {
     (from, to) = longest_step(open, plain, tip)
@@ -65,7 +65,7 @@ fn check_between_samples(design: Design, tries: Int, edit rng: random.Rng) -> In
       angle = from + (to - from) * (0.2 + 0.6 * rng.float())
       frame = frame_beside(plain, angle, tip, edit rng) else continue
       bars = Bars { ..plain, design: Design { ..design, frame } }
-      :built(found) = study.review(bars.design) else panic("a frame doesn't change the linkage")
+      found = study_of(bars.design)
       if bars.clearance(stance_at(bars, angle)) <= -0.2 {
         expect not found.is_accepted()
         if [from, to].all(it => bars.clearance(stance_at(bars, it)) >= 0.0) { hidden += 1 }

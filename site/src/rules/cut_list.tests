@@ -1,10 +1,7 @@
 import ./design { Design }
-import ./helpers { hole, parallelogram }
+import ./helpers { hole, parallelogram, study_of }
 
-fn hole_places(design: Design) -> List<Text> {
-  :built(found) = study.review(design) else panic("the design should be buildable")
-  places(found)[2..].map(it => it.1)
-}
+fn hole_places(design: Design) -> List<Text> { places(study_of(design))[2..].map(it => it.1) }
 
 test "a hole on the footrest's center line, or over it, isn't a negative way under it" {
   expect hole_places(Design { ..parallelogram(), attachments: [hole(-10, 0), hole(-113, 0)] }) == [

@@ -1,7 +1,7 @@
 import ./design { Design, Pose }
 import ./helpers { framed, hole, in_random_frame, parallelogram, pose, random_design, tube }
 import ./frame { Frame }
-import ./examples
+import ./examples { starting_design }
 
 fn check_agreement(design: Design) {
   review = study.review(design)
@@ -100,7 +100,7 @@ test "each finding's figure is on the side of its limit that the finding says" {
 
 test "an obstacle that's far from the swing changes only the words of Swings clear" {
   (plain, found) =
-    (list(study.review(framed([]))), list(study.review(framed([tube("Far", 20, 700, 700)]))))
+    (list(study.review(starting_design())), list(study.review(framed([tube("Far", 20, 700, 700)]))))
   expect found[1].detail
     == "It stays 30.8 mm above the floor, and off the seat, the back and the obstacle."
   expect found.filter(it => it.title != "Swings clear")
@@ -115,7 +115,7 @@ test "a link that just touches an obstacle pinches, and isn't said to slide past
 }
 
 test "a miss in inches is given in millimeters, and isn't blamed on the unused drilling step" {
-  var design = Design { ..examples.starting_design(), tolerance: 1, units: :inches }
+  var design = Design { ..starting_design(), tolerance: 1, units: :inches }
   design.poses[1].x = 132
   expect list(study.review(design))[0].detail
     == "The tolerance is 1 mm. Try other points, or a fine drilling step in Millimeters."

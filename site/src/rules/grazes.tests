@@ -1,7 +1,5 @@
 import ./frame { Frame }
-import ./helpers { hole, pose, tube }
-import ./model
-import ./study
+import ./helpers { hole, model_of, pose, study_of, tube }
 
 test "a graze between two hundredths has the depth that the model finds" {
   design = Design {
@@ -11,8 +9,8 @@ test "a graze between two hundredths has the depth that the model finds" {
     frame: Frame { obstacles: [tube("Tube", 5, 224, each(459, 460))] },
   }
 
-  :built(found) = study.review(design) else panic("it should be buildable")
-  bars = model.build(design) else panic("the model should build it too")
+  found = study_of(design)
+  bars = model_of(design)
   clearances = List.filled_by(501, i => {
     bars.clearance(bars.stance_at(312.0 + F64(i) / 500.0) else panic("the links should meet"))
   })

@@ -3,11 +3,24 @@ import ./design { Attachment, Design, Pose }
 import ./examples
 import ./frame { Area, Frame, Obstacle }
 import ./geometry { Point }
+import ./model { Bars }
+import ./study { Study }
 
 pub fn pose(x: Int, y: Int, tilt: Int) -> Pose { Pose { x, y, tilt } }
 pub fn hole(along: Int, depth: Int) -> Attachment { Attachment { along, depth } }
 
 pub fn is_at(point: Point, x: F64, y: F64) -> Bool { point.distance_to(Point { x, y }) < 0.01 }
+
+// The review of a design that's known to have a linkage.
+pub fn study_of(design: Design) -> Study {
+  :built(found) = study.review(design) else panic("the design should be buildable")
+  found
+}
+
+// The model's own linkage for such a design.
+pub fn model_of(design: Design) -> Bars {
+  model.build(design) else panic("the model should build it too")
+}
 
 // A footrest that stays level on two links of 130 mm, which hang from (-100, 300) and (-203, 300).
 // Each pose is a 5-12-13 triangle from the pivots, so its answers can be worked out by hand.
@@ -100,6 +113,11 @@ pub fn motor() -> Obstacle { rail("Motor", 100, 60, -170, 100) }
 // The starting design, in a frame.
 pub fn framed(obstacles: List<Obstacle>, area: Area? = none) -> Design {
   Design { ..examples.starting_design(), frame: Frame { obstacles, area } }
+}
+
+// The starting design, with a mounting area and no obstacles.
+pub fn mounted(area: Area) -> Design {
+  Design { ..examples.starting_design(), frame: Frame { area } }
 }
 
 const odd_names: List<Text> = [

@@ -1,5 +1,5 @@
 import random
-import ./helpers { abrupt_design, wild_design }
+import ./helpers { abrupt_design, model_of, wild_design }
 import ./model { Bars, Place, distance, walk }
 import ./study
 
@@ -19,7 +19,7 @@ fn corners(bars: Bars, angle: F64, part: Mover) -> List<Place> {
 
 fn check_turns(design: Design, edit rng: random.Rng) {
   :built(found) = study.review(design) else return
-  bars = model.build(design) else panic("the model should build it too")
+  bars = model_of(design)
   (before, after) = found.lock_angles() else (-18_000, 18_000)
   (low, high) = (min(before, after), max(before, after))
   for from in [low, high, low + rng.below(high - low + 1), min(low + rng.below(100), high)] {

@@ -1,6 +1,7 @@
 import json
 import ./drilling { Units }
-import ./helpers { area, framed, in_inches, in_random_frame, motor, tube, wild_design }
+import ./examples { starting_design }
+import ./helpers { area, framed, in_inches, in_random_frame, motor, mounted, tube, wild_design }
 
 test "a whole frame comes back from a link, and from what's saved, in its units" (
   seed: Int,
@@ -29,7 +30,7 @@ fn with_checksum(words: Str) -> Text {
 test "a frame's code has its obstacles, and then its area" {
   design = framed([motor(), tube("é", 20, -200, 320)], area: area(-200, -20, 250, 350))
   expect encode(design) == with_checksum(frame_words)
-  expect decode(with_checksum("area.0.20.0.20")) == framed([], area: area(0, 20, 0, 20))
+  expect decode(with_checksum("area.0.20.0.20")) == mounted(area(0, 20, 0, 20))
 }
 
 test "a code with a frame is turned down if it's cut short, or any character is lost or changed" {
@@ -57,7 +58,7 @@ test "so is one whose checksum is right, if its frame breaks a rule" {
 }
 
 test "a code in inches starts with a word for that, and is turned down if it's cut short" {
-  (design, code) = (in_inches(framed([])), "in_{starting_code}")
+  (design, code) = (in_inches(starting_design()), "in_{starting_code}")
   expect encode(design) == code and decode(code) == design
   for at in 0..code.size { expect decode(code[..at]) is none }
   expect decode("in_{code}") is none and decode("mm_{starting_code}") is none

@@ -1,11 +1,12 @@
 // Reads both files back, and compares them with the findings that the page lists.
 import csv
 import ./cut_list
+import ./examples { starting_design }
 import ./findings { Finding }
 import ./helpers {
-  framed, in_inches, in_random_frame, rail, raised_design, recliner_design, wild_design,
+  framed, in_inches, in_random_frame, model_of, rail, raised_design, recliner_design, study_of,
+  wild_design,
 }
-import ./model
 import ./study { Study }
 import ./template
 
@@ -103,7 +104,7 @@ test "in inches, each strip's label and holes and the CSV have the model's spaci
     check_csv(found, findings.warnings(found))
     check_template(found, findings.warnings(found))
 
-    bars = model.build(design) else panic("the model should build it too")
+    bars = model_of(design)
     (a, b) = if design.driven == :a {
       (bars.driver, bars.follower)
     } else {
@@ -129,7 +130,8 @@ test "they name each obstacle just as it was typed" {
   set_time_limit(120s)
   var named = Set<Text>()
   for seed in 0..600 {
-    design = in_random_frame(if seed % 2 == 0 { framed([]) } else { recliner_design(seed) }, seed)
+    design =
+      in_random_frame(if seed % 2 == 0 { starting_design() } else { recliner_design(seed) }, seed)
     :built(found) = study.review(design) else continue
     if not found.is_accepted() { continue }
     warnings = findings.warnings(found)
@@ -145,6 +147,6 @@ test "they name each obstacle just as it was typed" {
 
 test "but no name starts a formula in a spreadsheet that splits at semicolons" {
   (name, written) = each(("a; b", "a; b"), ("a;=1+1;", "a;'=1+1;"))
-  :built(found) = study.review(framed([rail(name, 40, 60, -310, 250)])) else panic("it's buildable")
+  found = study_of(framed([rail(name, 40, 60, -310, 250)]))
   expect csv.rows(cut_list.csv_file(found), ',')[5][1] == "Pinch between link B and {written}"
 }

@@ -1,13 +1,10 @@
 import random
 import ./design { Pose }
 import ./frame { Area, Frame }
-import ./helpers { area, hole, in_random_frame, is_at, parallelogram, pose, rail, random_design }
-import ./pairs { Pair }
-
-fn study_of(design: Design) -> Study {
-  :built(found) = review(design) else panic("the design should be buildable")
-  found
+import ./helpers {
+  area, hole, in_random_frame, is_at, parallelogram, pose, rail, random_design, study_of,
 }
+import ./pairs { Pair }
 
 // The parallelogram with all its poses lowered. Its pins hang 170 mm up before that, so the links'
 // round ends clear the floor by 160 mm.

@@ -1,4 +1,5 @@
 import ./construction
+import ./examples { starting_design }
 import ./helpers { framed, random_design, tube }
 import ./planner
 
@@ -24,7 +25,7 @@ test "a swing goes one way, in short moves, and its links keep their drilled len
 }
 
 test "a swing that's close to an obstacle all the way is thinned four times as much" {
-  (open, beside) = (framed([]), framed([tube("Stop", 20, -51, 332)]))
+  (open, beside) = (starting_design(), framed([tube("Stop", 20, -51, 332)]))
   made = construction.construct(open)
   planned = planner.plan(open, made) else panic("it should have a route")
   (sparse, dense) = (sample(open, made, planned), sample(beside, made, planned))

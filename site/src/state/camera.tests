@@ -1,6 +1,6 @@
 import test_tabs { BrowserTab, becomes_true, css, open_blank_tab, wait }
 import ../reading { enter, open_design, open_still, point_to, pull, set_area, sheet }
-import ../rules/helpers { area, framed, in_random_frame, tube, wild_design }
+import ../rules/helpers { area, framed, in_random_frame, mounted, tube, wild_design }
 import ../rules/sharing
 
 with test_tabs
@@ -94,7 +94,7 @@ test "Suggest points brings the design into sight, but not under a pan" {
 }
 
 test "the view doesn't refit during a drag, even if it's reset" {
-  tab = open_design(framed([], area: area(-200, -20, 250, 350)))
+  tab = open_design(mounted(area(-200, -20, 250, 350)))
   pull(tab, (-180.0, 270.0), (-600.0, 270.0))
   tab.press_in("Reset the view", "enter")
   point_to(tab, -610.0, 270.0)

@@ -1,17 +1,16 @@
-// A design with no obstacles and no mounting area has to come out as it did before there were
-// frames. The checksums here were taken from the program as it was then, but for a few refused
-// designs that it wrongly said were out of order.
+// A design in Millimeters keeps the findings, the link and the files that are recorded here. If a
+// checksum changes, so has some design's answer.
 import crc
 import ./cut_list
 import ./design { Design }
-import ./examples { Example }
+import ./examples { Example, starting_design }
 import ./findings
-import ./helpers { raised_design, random_design, recliner_design, wild_design }
+import ./helpers { in_random_frame, raised_design, random_design, recliner_design, wild_design }
 import ./sharing
 import ./study
 import ./template
 
-pub fn checksum(designs: [Design]) -> u32 {
+fn checksum(designs: [Design]) -> u32 {
   var sum: u32 = 0
   for design in designs {
     review = study.review(design)
@@ -42,4 +41,13 @@ test "and so do 2,000 other designs with no frame" {
     checksum(List.filled_by(500, recliner_design)),
     checksum(List.filled_by(500, raised_design)),
   ] == [2_796_469_786, 1_846_112_220, 306_275_212, 232_620_311]
+}
+
+test "900 designs in a frame keep their findings, links and files" {
+  set_time_limit(120s)
+  expect [
+    checksum(List.filled_by(300, seed => in_random_frame(starting_design(), seed))),
+    checksum(List.filled_by(300, seed => in_random_frame(recliner_design(seed), seed + 300))),
+    checksum(List.filled_by(300, seed => in_random_frame(wild_design(seed), seed + 600))),
+  ] == [3_614_761_015, 3_804_975_343, 2_562_487_489]
 }
