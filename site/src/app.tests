@@ -1,5 +1,6 @@
 import test_tabs { css, open_tab, role }
-import ./reading { is_near, open_still, path_of, place_of }
+import ./driving { open_still }
+import ./reading { is_near, path_of, place_of }
 
 with test_tabs
 

@@ -1,22 +1,14 @@
 import random
 import test_tabs { BrowserTab, css, open_blank_tab, open_tab, role, wait }
-import ./reading { add_obstacle, area_edges, enter, open_still, set_area, verdict }
+import ./driving {
+  add_obstacle, enter, go_back_to, open_still, pick_pinch_example, set_area, skip_frames,
+}
+import ./kept_designs { link_with_seat, saved_before_frames }
+import ./reading { area_edges, seat, verdict }
 
 with test_tabs
 
 type Move = change | pick_example | follow_link | follow_link_elsewhere | go_back | undo | reload
-
-// Here a design is known by its seat's height, which is 450 only in the examples.
-fn seat(tab: BrowserTab) -> Text { tab.value("Seat height") }
-
-fn link_with_seat(height: Int) -> Text {
-  "/?design=a_-30_140_-80_135_215_-35_190_420_0_-55_140_-205_200_10_3_25_{height}_220"
-}
-
-fn go_back_to(tab: BrowserTab, number: Int) {
-  tab.click("Earlier designs")
-  tab.click(css("[role=menuitem]", showing: "Design {number},"))
-}
 
 fn listed(tab: BrowserTab) -> List<Text> {
   if not tab.is_visible("Earlier designs") { return [] }
@@ -26,8 +18,8 @@ fn listed(tab: BrowserTab) -> List<Text> {
   entries
 }
 
-fn seats_on_offer(tab: BrowserTab) -> List<Text> {
-  var seats = List<Text>()
+fn seats_on_offer(tab: BrowserTab) -> List<Int> {
+  var seats = List<Int>()
   for number in 1..=listed(tab).size {
     go_back_to(tab, number)
     seats.push(seat(tab))
@@ -40,17 +32,14 @@ test "every design that another took the place of can be had back" {
   set_time_limit(120s)
   var rng = random.new(each(0..8))
   tab = open_still()
-  tab.set_frame_rate(1)
+  skip_frames(tab)
   enter(tab, "Seat height", "460")
-  var replaced = List<Text>()
+  var replaced = List<Int>()
   for i in 0..12 {
     (move, before) = (Move.all[rng.below(Move.all.size)], seat(tab))
     match move {
       :change => enter(tab, "Seat height", "{470 + i}")
-      :pick_example => {
-        tab.click("Examples")
-        tab.click("Pinches a finger")
-      }
+      :pick_example => pick_pinch_example(tab)
       :follow_link => tab.visit(link_with_seat(500 + i))
       :follow_link_elsewhere => open_tab(link_with_seat(500 + i)).close()
       :go_back => if tab.is_visible("Earlier designs") { go_back_to(tab, 1) }
@@ -59,7 +48,7 @@ test "every design that another took the place of can be had back" {
     }
 
     wait(10ms)
-    if move is not (:change | :undo) and before != "450" and seat(tab) != before {
+    if move is not (:change | :undo) and before != 450 and seat(tab) != before {
       replaced.push(before)
     }
   }
@@ -75,17 +64,17 @@ test "an example isn't put aside, and a design is put aside only once" {
   tab.visit(link_with_seat(510))
   expect tab.is_visible("The design that you had is under Earlier designs.")
   for number in [1, 2, 1] { go_back_to(tab, number) }
-  expect seats_on_offer(tab) == ["500", "510"]
+  expect seats_on_offer(tab) == [500, 510]
 }
 
 // This list is as it was saved before entries could be removed. Design 1 has a seat of 501 mm, and
 // was put aside on the 1st, and so on.
 fn open_with_three() -> BrowserTab {
-  start = `{"design":{"poses":[{"x":-30,"y":140,"tilt":-80},{"x":135,"y":215,"tilt":-35},`
-    + `{"x":190,"y":420,"tilt":0}],"attachments":[{"along":-55,"depth":140},`
-    + `{"along":-205,"depth":200}],"driven":"a","step":10,"tolerance":3,"finger_gap":25,`
-  entry = start + `"seat_height":50#,"board_length":220},"put_aside":"2027-01-0#T09:00:00Z"}`
-  entries = ["1", "2", "3"].map(number => entry.replace("#", number))
+  entries = [1, 2, 3].map(number => {
+    design = saved_before_frames(500 + number)
+    `{"design":` + design + `,"put_aside":"2027-01-0#T09:00:00Z"}`.replace("#", "{number}")
+  })
+
   tab = open_blank_tab()
   tab.store(:local, "footrest-shelf", `{"entries":[` + entries.join(",") + "]}")
   tab.visit("/")
@@ -111,10 +100,10 @@ test "removing a design leaves the others as they were, and the one on the page"
   go_back_to(tab, 2)
   remove(tab, 2)
   tab.reload()
-  expect listed(tab) == [third, first] and seat(tab) == "502"
+  expect listed(tab) == [third, first] and seat(tab) == 502
   for number in [3, 1] {
     go_back_to(tab, number)
-    expect seat(tab) == "50{number}"
+    expect seat(tab) == 500 + number
   }
 }
 
@@ -158,16 +147,11 @@ test "only the design that was asked about goes, whatever another tab does meanw
   expect listed(tab).map(entry => Text(entry.cut(',').0)) == left
 }
 
-fn open_pinch_example(tab: BrowserTab) {
-  tab.click("Examples")
-  tab.click("Pinches a finger")
-}
-
 test "a design is put aside with its whole frame, and the example that replaces it has none" {
   tab = open_still()
   add_obstacle(tab, "Motor", [100, 60], -170, 100)
   set_area(tab, [-200, -20, 250, 350])
-  open_pinch_example(tab)
+  pick_pinch_example(tab)
   expect tab.count(css(".solid, .mounting-area")) == 0
     and verdict(tab) == "Accepted, with 1 warning"
 
@@ -183,11 +167,11 @@ test "an entry shows its drilled spacings, if it has any" {
   tab = open_still()
   tab.click("Drive link B")
   enter(tab, "Drilling step", "2.5")
-  open_pinch_example(tab)
+  pick_pinch_example(tab)
   enter(tab, "Point A along", "-205")
   enter(tab, "Point A under", "200")
   for _ in 0..2 { tab.click("Add a tube") }
-  open_pinch_example(tab)
+  pick_pinch_example(tab)
   [unbuilt, coarse] = listed(tab) else panic("there should be two")
   expect coarse.ends_with(" 190, 137.5, 162.5 and 72.5 mm · No obstacles")
   expect unbuilt.ends_with(" 2 obstacles") and not unbuilt.contains("mm")

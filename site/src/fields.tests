@@ -2,7 +2,8 @@
 import json
 import random
 import test_tabs { BrowserTab, css, wait }
-import ./reading { area_edges, click_by_hand, open_design, open_still }
+import ./driving { click_by_hand, open_design, open_still, skip_frames }
+import ./reading { area_edges }
 import ./rules/design { Design }
 import ./rules/helpers { area, framed, rail, tube }
 import ./rules/sharing
@@ -49,7 +50,7 @@ fn all_fields() -> List<Field> {
 fn open_with_every_field() -> BrowserTab {
   obstacles = [rail("Motor", 50, 30, -400, 80), tube("Pole", 20, -400, 200)].list()
   tab = open_design(framed(obstacles, area: area(-200, -20, 250, 350)))
-  tab.set_frame_rate(1)
+  skip_frames(tab)
   tab
 }
 
@@ -141,7 +142,7 @@ test "the area gets each edge as it was typed, or the side panel's for an empty 
   ][edge]
 
   tab = open_still()
-  tab.set_frame_rate(1)
+  skip_frames(tab)
   for i, entry in Entry.all {
     tab.type(label, entry.spelling(field(label, edge, least, most), number))
     if (edge + i) % 3 > 0 { tab.press(["enter", "tab"][(edge + i) % 3 - 1]) }

@@ -2,7 +2,9 @@
 import json
 import random
 import test_tabs { BrowserTab, css, wait }
-import ./reading { enter, open_still }
+import ./driving { enter, go_back_to, open_still, pick_example, pick_pinch_example, skip_frames }
+import ./kept_designs { link_with_seat }
+import ./reading { seat }
 import ./rules/design { Design }
 import ./rules/examples { starting_design }
 import ./rules/shelf { Shelf }
@@ -23,18 +25,9 @@ fn leave_room(tab: BrowserTab, room: Int) {
 // The simulated browser has no quota, and a question about the layout moves a test to Chromium.
 fn open_in_chromium() -> BrowserTab {
   tab = open_still()
-  tab.set_frame_rate(1)
+  skip_frames(tab)
   _ = tab.bounding_box("Examples")
   tab
-}
-
-fn link_with_seat(height: Int) -> Text {
-  "/?design=a_-30_140_-80_135_215_-35_190_420_0_-55_140_-205_200_10_3_25_{height}_220"
-}
-
-fn pick_example(tab: BrowserTab) {
-  tab.click("Examples")
-  tab.click("Pinches a finger")
 }
 
 test "with no room to put a design aside, an example or a link doesn't cost it" {
@@ -42,17 +35,12 @@ test "with no room to put a design aside, an example or a link doesn't cost it" 
   enter(tab, "Midway forward", "131")
   tab.click("Add a tube")
   leave_room(tab, 50)
-  if each(true, false) { pick_example(tab) } else { tab.visit(link_with_seat(500)) }
+  if each(true, false) { pick_pinch_example(tab) } else { tab.visit(link_with_seat(500)) }
   messages = tab.texts(css("[data-kind]"))
   enter(tab, "Finger gap", "30")
   tab.reload()
   expect tab.value("Midway forward") == "131" and tab.is_visible("Remove Tube 1")
   expect messages is [only] and only.starts_with("That design wasn't opened")
-}
-
-// From here on, a design is known by its seat's height, which is 450 only in the examples.
-fn seat(tab: BrowserTab) -> Int {
-  tab.value("Seat height").to_int() else panic("it's a number")
 }
 
 fn seats_put_aside(tab: BrowserTab) -> List<Int> {
@@ -69,12 +57,10 @@ fn seats_saved(tab: BrowserTab) -> List<Int> {
 test "nor does going back to an earlier design cost the one on the page" {
   tab = open_in_chromium()
   enter(tab, "Seat height", "460")
-  tab.click("Examples")
-  tab.click("A clean swing")
+  pick_example(tab, "A clean swing")
   enter(tab, "Seat height", "470")
   leave_room(tab, 50)
-  tab.click("Earlier designs")
-  tab.click(css("[role=menuitem]", showing: "Design 1,"))
+  go_back_to(tab, 1)
   expect tab.has_text(css("body"), "That design wasn't opened") and seat(tab) == 470
 
   tab.reload()
@@ -86,7 +72,7 @@ test "nor does going back to an earlier design cost the one on the page" {
 fn check_opening(tab: BrowserTab, wanted: Int, has_room: Bool) {
   wait(10s)
   (saved, shown) = (seats_saved(tab), seat(tab))
-  if wanted == 450 { pick_example(tab) } else { tab.visit(link_with_seat(wanted)) }
+  if wanted == 450 { pick_pinch_example(tab) } else { tab.visit(link_with_seat(wanted)) }
   for height in saved { expect height == 450 or seats_saved(tab).has(height) }
 
   // A link loads the page afresh, and so replaces the saved design.

@@ -1,6 +1,8 @@
 // Hole spacings in inches, as the designer meets them on the page.
 import test_tabs { BrowserTab, css, open_tab, wait }
-import ./reading { add_obstacle, enter, open_still, verdict }
+import ./driving { add_obstacle, enter, open_still, pick_example }
+import ./kept_designs { saved_before_inches }
+import ./reading { verdict }
 
 with test_tabs
 
@@ -157,8 +159,7 @@ test "a link, a reload and another tab all have the units and the frame" {
 
 test "an example is in Millimeters, and the design that it replaces is put aside in Inches" {
   tab = open_in_inches()
-  tab.click("Examples")
-  tab.click("Strikes the floor")
+  pick_example(tab, "Strikes the floor")
   expect chosen(tab) == "millimeters" and tab.is_visible("Hole spacings, to 1.0 mm")
 
   choose(tab, "Inches")
@@ -178,10 +179,7 @@ test "an example is in Millimeters, and the design that it replaces is put aside
 
 test "a design that was saved or put aside before there were inches is in Millimeters" {
   tab = open_still()
-  old_text = `{"poses":[{"x":-30,"y":140,"tilt":-80},{"x":135,"y":215,"tilt":-35},`
-    + `{"x":190,"y":420,"tilt":0}],"attachments":[{"along":-55,"depth":140},`
-    + `{"along":-205,"depth":200}],"driven":"a","step":10,"tolerance":3,"finger_gap":25,`
-    + `"seat_height":470,"board_length":220,"frame":{"obstacles":[],"area":null}}`
+  old_text = saved_before_inches(470)
   old_shelf = `{"entries":[{"design":`
     + old_text
     + `,"put_aside":"2026-12-01T10:00:00Z","removed_before":0}],"removed":0}`

@@ -1,5 +1,6 @@
 import test_tabs { BrowserTab, css, open_tab }
-import ./reading { click_by_hand, enter, open_design, open_still, problems, verdict }
+import ./driving { click_by_hand, enter, open_design, open_still, skip_frames }
+import ./reading { problems, verdict }
 import ./rules/helpers { framed, rail }
 
 with test_tabs
@@ -8,7 +9,7 @@ with test_tabs
 fn open_with(length: Int, width: Int, browser: Str) -> BrowserTab {
   code = "a_-30_140_-80_110_190_-35_190_420_0_-55_140_-205_200_10_3_25_450_{length}"
   tab = open_tab("/?design={code}", browser: browser)
-  tab.set_frame_rate(1)
+  skip_frames(tab)
   tab.resize(width, 900)
   tab.click("Go to Tucked")
   tab
@@ -75,7 +76,7 @@ test "a menu that's opened straight after typing gets the keys" {
 fn open_renaming() -> BrowserTab {
   tab = open_design(framed([rail("Rail", 40, 60, -310, 250)]))
   tab.reload()
-  tab.set_frame_rate(1)
+  skip_frames(tab)
   tab.resize(1440, 900)
   tab.type("Name of obstacle 1", "The rear cross rail")
   tab
@@ -95,7 +96,7 @@ test "and Show works, though the name changes its finding" {
 
 fn open_wide() -> BrowserTab {
   tab = open_still()
-  tab.set_frame_rate(1)
+  skip_frames(tab)
   tab.resize(1440, 900)
   tab
 }

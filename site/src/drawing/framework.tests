@@ -1,5 +1,6 @@
 import test_tabs { css }
-import ../reading { area_edges, is_near, open_design, place_of, pull, verdict }
+import ../driving { open_design, pull }
+import ../reading { area_edges, is_near, place_of, verdict }
 import ../rules/helpers { area, framed, motor, mounted, rail, tube }
 
 with test_tabs

@@ -1,5 +1,6 @@
 import test_tabs { BrowserTab, css, open_tab }
-import ../reading { enter, is_near, open_example, open_still, path_of, place_of }
+import ../driving { enter, open_example, open_still, pick_pinch_example, skip_frames }
+import ../reading { is_near, path_of, place_of }
 import ../rules/design { Design }
 import ../rules/examples { starting_design }
 import ../rules/helpers { framed, in_random_frame, model_of, rail, study_of, wild_design }
@@ -68,8 +69,7 @@ fn check_captions(tab: BrowserTab) -> Int {
 test "no handle covers the pinch example's caption, whichever pose has the points" {
   tab = open_tab("/")
   tab.resize(each(1440, 390), 900)
-  tab.click("Examples")
-  tab.click("Pinches a finger")
+  pick_pinch_example(tab)
   for stage in ["Open", "Midway", "Tucked"] {
     tab.click("Select {stage}")
     expect tab.texts(css(".caption")) == ["pinch 3.4"] and check_captions(tab) == 1
@@ -97,7 +97,7 @@ test "of three pinch marks beside a pivot, no caption covers another or a pivot"
 test "nor does one cover those, or an obstacle's name, in a crowded frame" {
   set_time_limit(120s)
   tab = open_still()
-  tab.set_frame_rate(1)
+  skip_frames(tab)
   var designs: List<Design> = [framed([rail("WWWWWWWWWWWWWWWWWWWW", 40, 60, -310, 250)])]
   for seed in 0..8 {
     designs.push(Design { ..in_random_frame(starting_design(), seed), finger_gap: 50 })

@@ -1,5 +1,6 @@
 import test_tabs { BrowserTab, css }
-import ../reading { enter, is_near, open_still, place_of, point_to, pull, sheet }
+import ../driving { enter, open_still, point_to, pull }
+import ../reading { is_near, place_of, sheet }
 
 with test_tabs
 

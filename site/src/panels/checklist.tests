@@ -1,5 +1,6 @@
 import test_tabs { BrowserTab, css, open_tab }
-import ../reading { enter, is_near, open_example, open_still, place_of, problems, pull, verdict }
+import ../driving { enter, open_example, open_still, pull }
+import ../reading { is_near, place_of, problems, verdict }
 
 with test_tabs
 

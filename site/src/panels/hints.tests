@@ -1,7 +1,6 @@
 import test_tabs { becomes_true, css, wait }
-import ../reading {
-  area_edges, enter, open_design, open_example, open_still, place_of, pull, set_area, verdict,
-}
+import ../driving { enter, open_design, open_example, open_still, pull, set_area }
+import ../reading { area_edges, place_of, verdict }
 import ../rules/design { Design }
 import ../rules/helpers { area, framed, motor, recliner_design }
 import ../rules/sharing

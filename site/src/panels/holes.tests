@@ -1,5 +1,6 @@
 import test_tabs { css }
-import ../reading { click_by_hand, enter, open_example, open_still, verdict }
+import ../driving { click_by_hand, enter, open_example, open_still }
+import ../reading { verdict }
 
 with test_tabs
 

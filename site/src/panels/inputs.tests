@@ -1,5 +1,6 @@
 import test_tabs { css, role, wait }
-import ../reading { enter, is_near, open_example, open_still, place_of, pull, verdict }
+import ../driving { enter, open_example, open_still, pull }
+import ../reading { is_near, place_of, verdict }
 
 with test_tabs
 

@@ -1,5 +1,6 @@
 import test_tabs { css }
-import ../reading { area_edges, click_by_hand, enter, open_still, problems, set_area, verdict }
+import ../driving { click_by_hand, enter, open_still, set_area, skip_frames }
+import ../reading { area_edges, problems, verdict }
 
 with test_tabs
 
@@ -67,7 +68,7 @@ test "edges that are out of range, or under 20 mm apart, are turned down" {
 test "a mistyped edge isn't taken as blank" {
   set_time_limit(120s)
   tab = open_still()
-  tab.set_frame_rate(1)
+  skip_frames(tab)
   typed = each("-100-", "--100")
   for field in ["Area rear", "Area bottom", "Area top", "Area front"] {
     tab.type(field, typed)

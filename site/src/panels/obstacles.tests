@@ -1,5 +1,6 @@
 import test_tabs { css, open_tab }
-import ../reading { add_obstacle, enter, open_design, open_still, problems, verdict }
+import ../driving { add_obstacle, enter, open_design, open_still }
+import ../reading { problems, verdict }
 import ../rules/helpers { framed, motor, tube }
 
 with test_tabs

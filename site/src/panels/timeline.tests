@@ -1,5 +1,6 @@
 import test_tabs { css, open_blank_tab, open_tab, wait }
-import ../reading { is_near, open_example, open_still, path_of, place_of }
+import ../driving { open_example, open_still }
+import ../reading { is_near, path_of, place_of }
 
 with test_tabs
 

@@ -1,5 +1,8 @@
 import test_tabs { BrowserTab, becomes_true, css, open_blank_tab, wait }
-import ../reading { enter, open_design, open_still, point_to, pull, set_area, sheet }
+import ../driving {
+  enter, go_back_to, open_design, open_still, pick_example, point_to, pull, set_area, skip_frames,
+}
+import ../reading { sheet }
 import ../rules/helpers { area, framed, in_random_frame, mounted, tube, wild_design }
 import ../rules/sharing
 
@@ -28,24 +31,22 @@ test "a design is in sight when it's opened by a link, a reload or Earlier desig
   tab = open_blank_tab()
   (across, down) = each((1440, 900), (390, 800))
   tab.resize(across, down)
-  tab.set_frame_rate(1)
+  skip_frames(tab)
   tab.visit("/?design={long_code}")
   expect is_in_sight(tab)
   tab.reload()
   expect is_in_sight(tab)
 
-  tab.click("Examples")
-  tab.click("A clean swing")
+  pick_example(tab, "A clean swing")
   expect view_of(tab) == "translate(0 0) scale(1)"
-  tab.click("Earlier designs")
-  tab.click(css("[role=menuitem]", showing: "Design 1,"))
+  go_back_to(tab, 1)
   expect is_in_sight(tab)
 }
 
 test "so are designs and frames from all over the sheet, in windows of any shape" {
   set_time_limit(120s)
   tab = open_still()
-  tab.set_frame_rate(1)
+  skip_frames(tab)
   for seed in 0..18 {
     (across, down) = [(1440, 900), (390, 800), (1900, 700)][seed % 3]
     tab.resize(across, down)

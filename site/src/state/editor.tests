@@ -1,5 +1,7 @@
 import test_tabs { wait }
-import ../reading { enter, open_still, pull, verdict }
+import ../driving { enter, open_still, pull }
+import ../kept_designs { saved_before_frames }
+import ../reading { verdict }
 
 with test_tabs
 
@@ -30,11 +32,7 @@ test "two tabs keep each other's changes, and neither can undo the other's" {
 
 test "a design that was saved before there were frames opens, with none" {
   tab = open_still()
-  old_text = `{"poses":[{"x":-30,"y":140,"tilt":-80},{"x":135,"y":215,"tilt":-35},`
-    + `{"x":190,"y":420,"tilt":0}],"attachments":[{"along":-55,"depth":140},`
-    + `{"along":-205,"depth":200}],"driven":"a","step":10,"tolerance":3,"finger_gap":25,`
-    + `"seat_height":470,"board_length":220}`
-  tab.store(:local, "footrest-design", old_text, is_heard: false)
+  tab.store(:local, "footrest-design", saved_before_frames(470), is_heard: false)
   tab.reload()
   expect tab.value("Seat height") == "470" and tab.is_visible("Set the area")
   expect verdict(tab) == "Accepted" and not tab.is_visible("Name of obstacle 1")

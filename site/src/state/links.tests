@@ -1,5 +1,6 @@
-import test_tabs { css, open_tab }
-import ../reading { enter, open_still }
+import test_tabs { open_tab }
+import ../driving { enter, go_back_to, open_still }
+import ../kept_designs { link_with_seat }
 import ../rules/design { Design }
 import ../rules/helpers { area, framed, motor }
 import ../rules/sharing
@@ -23,7 +24,7 @@ test "a copied link opens the same design elsewhere, and changes to it outlast a
 test "Undo brings back the work that a link replaced" {
   tab = open_still()
   enter(tab, "Seat height", "470")
-  tab.visit("/?design=a_-30_140_-80_135_215_-35_190_420_0_-55_140_-205_200_10_3_25_500_220")
+  tab.visit(link_with_seat(500))
   expect tab.value("Seat height") == "500"
   tab.click("Undo")
   expect tab.value("Seat height") == "470"
@@ -51,11 +52,10 @@ test "so does one whose frame is cut short, or has a wrong figure" {
 test "the work that a link replaced can be had back after the link's tab is closed" {
   tab = open_still()
   enter(tab, "Seat height", "470")
-  open_tab("/?design=a_-30_140_-80_135_215_-35_190_420_0_-55_140_-205_200_10_3_25_500_220").close()
+  open_tab(link_with_seat(500)).close()
   tab.reload()
   expect tab.value("Seat height") == "500"
-  tab.click("Earlier designs")
-  tab.click(css("[role=menuitem]", showing: "Design 1,"))
+  go_back_to(tab, 1)
   expect tab.value("Seat height") == "470"
 }
 
