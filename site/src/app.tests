@@ -1,6 +1,6 @@
 import test_tabs { css, open_tab, role }
-import ./driving { open_still }
-import ./reading { is_near, path_of, place_of }
+import ./driving { enter, open_still, pick_example }
+import ./reading { is_near, path_of, place_of, verdict }
 
 with test_tabs
 
@@ -16,6 +16,27 @@ test "the first screen has the pivots, and the toe's curve from tucked to open" 
 
   heel = path_of(tab, ".trace.heel")
   expect is_near(heel[0], -49.1, 248.3) and is_near(heel[heel.size - 1], 80.0, 420.0)
+}
+
+test "the example in README.md runs as shown" {
+  tab = open_tab("/")
+  pick_example(tab, "A clean swing")
+  enter(tab, "Open height", "440")
+  enter(tab, "Drilling step", "10")
+  expect verdict(tab) == "Not accepted" and tab.is_visible("Misses Tucked by 5.1 mm")
+  enter(tab, "Drilling step", "1")
+  expect verdict(tab) == "Accepted"
+
+  tab.click("CSV")
+  [file] = tab.downloads() else panic("there should be one file")
+  expect file.name == "footrest-holes.csv"
+    and file.text().lines() == [
+      "Part,Drill at (mm),Exact (mm)",
+      "Link A,187.0,187.07",
+      "Link B,131.0,130.86",
+      "Footrest bracket,162.0,161.55",
+      "Side panel,81.0,80.70",
+    ]
 }
 
 test "P plays and pauses, but not while a number is being typed" {
