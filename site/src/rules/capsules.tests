@@ -30,3 +30,14 @@ test "a gap agrees with trying many points along both bars" (ends: [i8; 8]) {
 
   expect least - 3.7 <= first.gap_to(second).width <= least + 1e-9
 }
+
+test "a plate is as far from the floor as the rim of its lowest corner" {
+  var corners = [
+    Point { y: 90.0 },
+    Point { x: 50.0, y: 90.0 },
+    Point { x: 50.0, y: 70.0 },
+    Point { y: 70.0 },
+  ]
+  corners[each(0..4)].y = 30.0
+  expect Plate { corners, rim: 10.0 }.gap_to_floor().width == 20.0
+}

@@ -28,6 +28,13 @@ pub fn rows(study: Study) -> List<Row> {
     == [study.length(:a), study.length(:b), study.linkage.bracket, study.linkage.side_panel]
   claim result[0].part == "Link A" and result[1].part == "Link B"
   claim result[2].part == "Footrest bracket" and result[3].part == "Side panel"
+
+  // Each link's row is that link's own, without relying on `Design.role`.
+  claim every link: Link {
+    construction.exact_arm(study.design, link) is some(arm)
+      and identical(result[Int(link)].exact, arm.length)
+  }
+
   claim never panics
 
   design = study.design

@@ -18,9 +18,6 @@ test "every gap of the hanging parallelogram" {
   // The back's lower end is centered on (-460, 580). Nearest to it are the heel at (-190, 210), the
   // pivots at (-100, 300) and (-203, 300), and the bracket's edge from (-203, 170) to (-144, 210).
   expect widths[10..] == [368.04, 376.07, 300.06, 403.58]
-
-  // The bracket is no lower than the links' ends, so it needs no pair with the floor.
-  expect between(design, made, hanging, Pair { moving: :bracket, other: :floor }).width == 160.0
 }
 
 test "the bracket keeps its outline, even with one pin right under the other or on a corner" {

@@ -7,7 +7,9 @@ pub type Mover = footrest | bracket | link(Link)
 // What it might come close to. An obstacle is known by its place in the design's list.
 pub type Neighbor = floor | seat | back | footrest | link(Link) | obstacle(Size)
 
+// The bracket is fixed to the footrest, the links slide over it, and it's never the lowest part.
 pub data Pair { moving: Mover, other: Neighbor }
+  where moving != :bracket or other is :seat | :back | :obstacle(_)
 
 const chair_pairs: List<Pair> = [
   Pair { moving: :footrest, other: :floor },
